@@ -1,0 +1,18 @@
+# Notes
+
+## Open questions about the spec
+- **Is a lookup many-to-one as a whole, or value by value?** Taken as a whole: if any two keys share
+  a value, the lookup never runs backward, even from a value that only one key has.
+- **Is `5 = price * 0` a disagreement?** The spec says that dividing by zero leaves the field
+  undetermined, so that's what happens. No addition is offered, since no price would finish it.
+- **Which additions "would finish it", when that depends on the value?** A field is offered exactly
+  when at least one value for it would give a complete record with no disagreement.
+
+## Rules that must always hold
+1. A value that I supplied comes back as I gave it.
+2. Nothing is rounded, and nothing overflows.
+3. A record that's called complete has every field, and satisfies every relation.
+4. Nothing is guessed. A field stays undetermined if it would take a division by zero, or a
+   many-to-one lookup run backward. Whatever else one relation at a time can give me, I get.
+5. A disagreement names the supplied fields behind both answers.
+6. Each addition that I'm offered can finish my record, and none that can is left out.
