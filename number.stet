@@ -1,6 +1,7 @@
 // Exact fractions of any size.
 
 import big { Integer }
+import decimal
 
 // A fraction is kept in lowest terms, so == compares values.
 pub type Number { pub readonly numerator: Integer, pub readonly denominator: Integer }
@@ -87,4 +88,66 @@ pub fn Number.div(self, divisor: Number) -> Number? {
   }
 
   Number.ratio(@numerator.mul(divisor.denominator), @denominator.mul(divisor.numerator))
+}
+
+// Returns the nearest number with that many decimal places, in the direction that `rounding` says.
+pub fn Number.round(self, places: Size, rounding: Round) -> Number {
+  scale = power_of_ten(places)
+  units =
+    @numerator.mul(scale).div_rounded(@denominator, rounding) else panic("a denominator isn't zero")
+  Number.ratio(units, scale) else panic("a power of ten isn't zero")
+}
+
+fn power_of_ten(exponent: Size) -> Integer { Integer.from_int(10).pow(exponent) }
+
+// Returns none if the number isn't whole, or is too large.
+pub fn Number.to_int(self) -> Int? {
+  if @denominator.to_int() == 1 { @numerator.to_int() } else { none }
+}
+
+pub fn Number.from_decimal<D: Decimal>(amount: D) -> Number {
+  Number.read(amount.text()) else panic("a Decimal prints as a short decimal")
+}
+
+// Returns none if D can't hold the number exactly. To lose digits on purpose, call `round` first.
+pub fn Number.to_decimal<D: Decimal>(self) -> D? { D.read("{self}") }
+
+// Reads a decimal such as "-2.50" or "1.5e3", or a fraction such as "10/3". Returns none for
+// anything else, or for a number that takes more than `max_digits` digits to write out, since a few
+// bytes such as "1e999999999" could otherwise fill the memory.
+pub fn Number.read(text: Str, max_digits: Size = big.max_decimal_digits) -> Number? {
+  (top, after_slash) = text.cut('/')
+  bottom = after_slash else return read_decimal(text, max_digits)
+  numerator = try Integer.parse_decimal(top, max_digits)
+  Number.ratio(numerator, try Integer.parse_decimal(bottom, max_digits))
+}
+
+fn read_decimal(text: Str, max_digits: Size) -> Number? {
+  written = try decimal.split(text)
+  digits = written.digits()
+  (zeros, places) = (max(written.scale(), 0), max(-written.scale(), 0))
+  if max(digits.size + zeros, places) > max_digits { return none }
+
+  magnitude = try big.Nat.parse_decimal(digits, max_digits)
+  units = Integer.from_sign_and_magnitude(written.is_negative, magnitude)
+  Number.ratio(units.mul(power_of_ten(zeros)), power_of_ten(places))
+}
+
+// A number prints exactly: as a decimal if it has one, such as 2.5, and otherwise as 10/3.
+pub Number is Shown {
+  fn text(self) -> Text { @decimal_text() else "{@numerator}/{@denominator}" }
+}
+
+fn Number.decimal_text(self) -> Text? {
+  // A denominator that divides some power of ten divides this one, as it has fewer factors than
+  // bits.
+  places = @denominator.magnitude.bit_length()
+  scaled = @numerator.abs().mul(power_of_ten(places)).div_rem_truncated(@denominator)
+    else panic("a denominator isn't zero")
+  if not scaled.remainder.is_zero() { return none }
+
+  digits = scaled.quotient.decimal().pad_start(places + 1, '0')
+  point = digits.size - places
+  sign = if @numerator.negative { "-" } else { "" }
+  "{sign}{digits[..point]}.{digits[point..]}".without_trailing_zeros()
 }
