@@ -1,0 +1,70 @@
+// A relation among fields, and how it gives one of them from the others.
+
+import ./number { Number }
+import ./value { Value, Values }
+
+// The rule gives the target from the operands.
+pub type Relation {
+  pub readonly target: Text,
+  pub readonly operands: List<Text>,
+  internal readonly rule: Rule,
+}
+
+// A sum holds its constant term.
+internal type Rule = sum(Number)
+
+pub type InvalidRelation = repeated_field(Text)
+
+pub InvalidRelation is Shown {
+  fn text(self) -> Text {
+    match self {
+      :repeated_field(field) => "a relation names {field} twice"
+    }
+  }
+}
+
+// Declares that total = parts[0] + parts[1] + … + plus.
+pub fn Relation.sum(total: Str, parts: [Str], plus: Number = Number(0)) -> Relation {
+  // A field that's named twice could never be solved for, though the sum determines it.
+  var seen = Set.of([total])
+  for part in parts {
+    if not seen.add(part) { fail InvalidRelation.repeated_field(part) }
+  }
+
+  Relation { target: total, operands: parts.map(part => Text(part)), rule: :sum(plus) }
+}
+
+// Returns the target, and then the operands.
+pub fn Relation.fields(self) -> List<Text> { [@target] + @operands }
+
+// Returns the value that the relation gives to one of its fields. All the others have to be known.
+internal fn Relation.solve(self, field: Str, values: Values) -> Value? {
+  match @rule {
+    :sum(constant) => {
+      var rest = constant
+      for part in @operands {
+        if part != field { rest = rest.add(number_in(values, part)) }
+      }
+
+      :number(if field == @target { rest } else { number_in(values, @target).sub(rest) })
+    }
+  }
+}
+
+fn number_in(values: Values, field: Str) -> read Number {
+  values.get(field)?.as_number() else panic("the other fields of an equation are known numbers")
+}
+
+pub Relation is Shown {
+  fn text(self) -> Text {
+    match @rule {
+      :sum(constant) => @equation(" + ", constant, neutral: Number(0))
+    }
+  }
+}
+
+fn Relation.equation(self, operator: Str, constant: Number, neutral: Number) -> Text {
+  var terms = copy @operands
+  if constant != neutral or terms.is_empty() { terms.push("{constant}") }
+  "{@target} = {terms.join(operator)}"
+}

@@ -1,0 +1,19 @@
+import ./helpers { exact, given }
+
+test "a sum gives any one of its fields from the others" {
+  bill = Relation.sum("total", ["food", "tip"], plus: exact("0.5"))
+  expect bill.solve("total", given("food=20 tip=3")) == Value(exact("23.5"))
+  expect bill.solve("food", given("total=23.5 tip=3")) == Value(20)
+  expect bill.solve("tip", given("total=18.5 food=20")) == Value(-2)
+}
+
+test "a sum can't name a field twice" {
+  expect Relation.sum("a", ["b", "b"]) fails :repeated_field("b")
+  expect Relation.sum("a", ["b", "a"]) fails :repeated_field("a")
+}
+
+test "a sum prints as an equation" {
+  expect "{Relation.sum("end", ["start", "hours"])}" == "end = start + hours"
+  expect "{Relation.sum("last", ["first", "days"], plus: Number(-1))}" == "last = first + days + -1"
+  expect "{Relation.sum("extras", [])}" == "extras = 0"
+}

@@ -1,0 +1,58 @@
+// What a field can hold.
+
+import ./number { Number }
+
+pub type Value = number(Number) | text(Text)
+pub type Kind = number | text
+
+// The values of a record's fields, by name.
+pub type Values = Map<Text, Value>
+
+pub fn Value.kind(self) -> Kind {
+  match self {
+    :number(_) => :number
+    :text(_) => :text
+  }
+}
+
+pub fn Value.as_number(self) -> read Number? {
+  if self is :number(number) { number } else { none }
+}
+
+pub fn Value.as_text(self) -> Str? {
+  if self is :text(text) { text } else { none }
+}
+
+pub Value is Shown {
+  fn text(self) -> Text {
+    match self {
+      :number(number) => "{number}"
+      :text(text) => "\"{text}\""
+    }
+  }
+}
+
+// A type that can be given wherever a Value is wanted.
+pub trait ToValue { to_value(self) -> Value }
+
+pub Int is ToValue {
+  fn to_value(self) -> Value { :number(Number(self)) }
+}
+
+pub Number is ToValue {
+  fn to_value(self) -> Value { :number(self) }
+}
+
+pub Str is ToValue {
+  fn to_value(self) -> Value { :text(self) }
+}
+
+pub Text is ToValue {
+  fn to_value(self) -> Value { :text(self) }
+}
+
+pub every Decimal is ToValue {
+  fn to_value(self) -> Value { :number(Number.from_decimal(self)) }
+}
+
+pub fn Value.new(value: any ToValue) -> Value { value.to_value() }
