@@ -24,11 +24,12 @@ pub InvalidRelation is Shown {
 }
 
 // Declares that total = parts[0] + parts[1] + … + plus.
-pub fn Relation.sum(total: Str, parts: [Str], plus: Number = Number(0)) -> Relation {
+pub fn Relation.sum(total: Str, parts: [Str], plus: Number = Number(0)) -> Relation
+    fails InvalidRelation {
   // A field that's named twice could never be solved for, though the sum determines it.
   var seen = Set.of([total])
   for part in parts {
-    if not seen.add(part) { fail InvalidRelation.repeated_field(part) }
+    if not seen.add(part) { fail :repeated_field(part) }
   }
 
   Relation { target: total, operands: parts.map(part => Text(part)), rule: :sum(plus) }

@@ -1,0 +1,48 @@
+// A record's values, and how those that weren't supplied were derived.
+
+import ./agenda { Agenda }
+import ./number { Number }
+import ./schema { Schema }
+import ./value { Value, Values }
+
+// Each derivation comes after those of its inputs. A field that has none was supplied.
+pub type Record { pub readonly values: Values, pub readonly derivations: List<Derivation> }
+
+// `relation` is how the relation prints, and `inputs` are its other fields.
+pub data Derivation { field: Text, value: Value, relation: Text, inputs: List<Text> }
+
+pub Derivation is Shown {
+  fn text(self) -> Text { "{@field} is {@value}, by {@relation}" }
+}
+
+// Derives all that it can, one relation at a time.
+internal fn derive(schema: Schema, supplied: Values) -> Record {
+  claim keeps_all(result.values, supplied)
+
+  var values = copy supplied, derivations = List<Derivation>()
+  var agenda = Agenda(schema, supplied)
+  while agenda.next(schema) is some(step) {
+    invariant keeps_all(values, supplied)
+
+    relation = schema.relations[step.relation]
+    value = relation.solve(step.field, values) else continue
+    if values.has(step.field) { panic("the agenda only offers unknown fields") }
+    values[step.field] = value
+    agenda.mark_known(schema, step.field)
+
+    inputs = relation.fields().filter(name => name != step.field)
+    derivations.push(Derivation { field: step.field, value, relation: "{relation}", inputs })
+  }
+
+  Record { values, derivations }
+}
+
+pub spec fn keeps_all(values: Values, supplied: Values) -> Bool {
+  every field, value in supplied { values.get(field) == value }
+}
+
+// Returns none if the field is undetermined, isn't in the schema or holds text.
+pub fn Record.number(self, field: Str) -> read Number? { @values.get(field)?.as_number() }
+
+// Returns none if the field is undetermined, isn't in the schema or holds a number.
+pub fn Record.text(self, field: Str) -> Str? { @values.get(field)?.as_text() }

@@ -1,0 +1,29 @@
+// The relations among a record's fields.
+
+import ./relation { Relation }
+import ./value { Kind }
+
+// The fields are those that the relations name, in the order in which they're first named.
+pub type Schema {
+  pub readonly relations: List<Relation>,
+  internal readonly fields: Map<Text, Field>,
+}
+
+// `mentions` has the index of a relation for each time that it names this field.
+internal data Field { kind: Kind, mentions: List<Size> = [] }
+
+pub fn Schema.new(take relations: List<Relation>) -> Schema {
+  var fields = Map<Text, Field>()
+  for index, relation in relations {
+    for name in relation.fields() {
+      fields.get_or_insert(name, Field { kind: :number }).mentions.push(index)
+    }
+  }
+
+  Schema { relations, fields }
+}
+
+pub fn Schema.field_names(self) -> List<Text> { @fields.keys() }
+
+// Returns none if no relation names the field.
+pub fn Schema.kind_of(self, field: Str) -> Kind? { @fields.get(field)?.kind }

@@ -1,0 +1,50 @@
+import ./helpers { given }
+
+fn shift() -> Schema {
+  Schema([Relation.sum("end", ["start", "hours"]), Relation.sum("hours", ["worked", "rest"])])
+}
+
+fn completed(rules: Schema, supplied: Str) -> Record {
+  :complete(whole) = complete(rules, given(supplied)) else panic("{supplied} isn't enough")
+  whole
+}
+
+fn incomplete(rules: Schema, supplied: Str) -> Incomplete {
+  :incomplete(rest) = complete(rules, given(supplied)) else panic("{supplied} is enough")
+  rest
+}
+
+test "any sufficient set of fields gives the same record" {
+  times = each("start=9 end=17.5", "start=9 hours=8.5", "end=17.5 hours=8.5", "end=17.5 rest=1")
+  whole = completed(shift(), "{times} worked=7.5")
+  expect whole.values == given("start=9 end=17.5 hours=8.5 worked=7.5 rest=1")
+}
+
+test "each derivation comes after those of its inputs" {
+  whole = completed(shift(), "start=9 worked=7 rest=1")
+  expect whole.derivations.map(step => "{step}")
+    == ["hours is 8, by hours = worked + rest", "end is 17, by end = start + hours"]
+  expect whole.derivations.map(step => step.inputs) == [["worked", "rest"], ["start", "hours"]]
+  expect whole.number("end") == Number(17) and whole.text("end") is none
+}
+
+test "an incomplete record has what could be derived" {
+  rest = incomplete(shift(), "start=9 end=17")
+  expect rest.known.values == given("start=9 end=17 hours=8")
+  expect rest.undetermined == ["worked", "rest"]
+}
+
+test "relations aren't solved together" {
+  pair = Schema([Relation.sum("both", ["a", "b"]), Relation.sum("a", ["b", "gap"])])
+  expect incomplete(pair, "both=10 gap=2").undetermined == ["a", "b"]
+}
+
+test "nothing has to be supplied if nothing is needed" {
+  expect completed(Schema([]), "").values.is_empty()
+  expect completed(Schema([Relation.sum("fee", [], plus: Number(5))]), "").values == given("fee=5")
+}
+
+test "a field has to be in the schema, and of the right kind" {
+  expect complete(shift(), given("strat=9")) fails :unknown_field("strat")
+  expect complete(shift(), given("start=nine")) fails :wrong_kind("start", :number)
+}
