@@ -46,3 +46,13 @@ pub fn Record.number(self, field: Str) -> read Number? { @values.get(field)?.as_
 
 // Returns none if the field is undetermined, isn't in the schema or holds a number.
 pub fn Record.text(self, field: Str) -> Str? { @values.get(field)?.as_text() }
+
+// Returns the supplied fields that these fields' values rest on, in the order they were supplied.
+pub fn Record.sources(self, fields: [Text]) -> List<Text> {
+  var needed = Set.of(fields)
+  for derivation in reverse @derivations {
+    if needed.swap_remove(derivation.field) { needed.extend(derivation.inputs) }
+  }
+
+  @values.keys().filter(field => needed.has(field))
+}

@@ -52,6 +52,18 @@ internal fn Relation.solve(self, field: Str, values: Values) -> Value? {
   }
 }
 
+// `differs` holds the value that the operands give the target.
+internal type Violation = differs(Value)
+
+// Says how the values break the relation. Returns none if they don't, or if it's too soon to tell.
+internal fn Relation.violation(self, values: Values) -> Violation? {
+  held = try values.get(@target)
+  if not @operands.all(field => values.has(field)) { return none }
+
+  computed = try @solve(@target, values)
+  if computed == held { none } else { :differs(computed) }
+}
+
 fn number_in(values: Values, field: Str) -> read Number {
   values.get(field)?.as_number() else panic("the other fields of an equation are known numbers")
 }

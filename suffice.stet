@@ -5,6 +5,7 @@ pub module
 
 import ./number
 import ./record
+import ./refusal
 import ./relation
 import ./schema
 import ./value
@@ -18,38 +19,26 @@ pub type InvalidRelation = relation.InvalidRelation
 pub type Schema = schema.Schema
 pub type Record = record.Record
 pub type Derivation = record.Derivation
+pub type Refusal = refusal.Refusal
+pub type Answer = refusal.Answer
+pub type Disagreement = refusal.Disagreement
 
 pub type Outcome = complete(Record) | incomplete(Incomplete)
 
 // `known` has all that was supplied or could be derived.
 pub data Incomplete { known: Record, undetermined: List<Text> }
 
-pub type Refusal = unknown_field(Text) | wrong_kind(Text, Kind)
-
-pub Refusal is Shown {
-  fn text(self) -> Text {
-    match self {
-      :unknown_field(field) => "there's no field called {field}"
-      :wrong_kind(field, :number) => "{field} has to be a number"
-      :wrong_kind(field, :text) => "{field} has to be text"
-    }
-  }
-}
-
-// Derives the fields that weren't supplied.
+// Derives the fields that weren't supplied, and checks every value that can be reached twice.
 pub fn complete(rules: Schema, supplied: Values) -> Outcome fails Refusal {
   claim if succeeds { record.keeps_all(result.record().values, supplied) }
   claim if succeeds and result is :complete(found) {
     every field, _ in rules.fields { found.values.has(field) }
   }
 
-  for field, given in supplied {
-    // If a misspelled field were passed over, its value would go unchecked.
-    kind = rules.kind_of(field) else fail :unknown_field(field)
-    if given.kind() != kind { fail :wrong_kind(field, kind) }
-  }
-
+  refusal.check_fields(rules, supplied)
   known = record.derive(rules, supplied)
+  refusal.check_relations(rules, known)
+
   undetermined = rules.field_names().filter(field => not known.values.has(field))
   if undetermined.is_empty() { return :complete(known) }
 

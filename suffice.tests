@@ -48,3 +48,43 @@ test "a field has to be in the schema, and of the right kind" {
   expect complete(shift(), given("strat=9")) fails :unknown_field("strat")
   expect complete(shift(), given("start=nine")) fails :wrong_kind("start", :number)
 }
+
+fn refusal_of(rules: Schema, supplied: Str) -> Refusal {
+  _ = complete(rules, given(supplied)) catch e { return e }
+  panic("{supplied} was accepted")
+}
+
+test "extra fields that agree are accepted" {
+  whole = completed(shift(), "start=9 end=17 hours=8 worked=7.9 rest=0.1")
+  expect whole.derivations.is_empty()
+}
+
+test "a supplied value that disagrees is refused, even in an incomplete record" {
+  expect refusal_of(shift(), "start=9 end=17 hours=7") == :disagreement(Disagreement {
+    field: "end",
+    relation: "end = start + hours",
+    held: Answer { value: Value(17), sources: ["end"] },
+    computed: Answer { value: Value(16), sources: ["start", "hours"] },
+  })
+}
+
+test "a disagreement over a derived field names the supplied fields behind it" {
+  expect refusal_of(shift(), "start=9 end=17 worked=7 rest=2").text()
+    == "hours is 8 (from start, end), but hours = worked + rest gives 9 (from worked, rest)"
+}
+
+test "the smallest difference is a disagreement" {
+  supplied = given("start=9 hours=8 end=17.000000000000000000000000000001")
+  expect complete(shift(), supplied) fails :disagreement(_)
+}
+
+test "relations that contradict each other need no supplied field to disagree" {
+  rules = Schema([Relation.sum("fee", [], plus: Number(5)), Relation.sum("fee", [])])
+  expect refusal_of(rules, "").text() == "fee is 5, but fee = 0 gives 0"
+}
+
+test "a field's sources are only the supplied fields that it rests on" {
+  whole = completed(shift(), "rest=1 start=9 worked=7")
+  expect whole.sources(["end"]) == ["rest", "start", "worked"]
+  expect whole.sources(["hours"]) == ["rest", "worked"] and whole.sources(["start"]) == ["start"]
+}

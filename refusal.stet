@@ -1,0 +1,59 @@
+// Why a record can be refused, and the checks that find out.
+
+import ./record { Record }
+import ./schema { Schema }
+import ./value { Kind, Value, Values }
+
+pub type Refusal = unknown_field(Text) | wrong_kind(Text, Kind) | disagreement(Disagreement)
+
+// `held` is the field's value, as it was supplied or first derived. `computed` is what the relation
+// gives it from its other fields.
+pub data Disagreement { field: Text, relation: Text, held: Answer, computed: Answer }
+
+// A value, and the supplied fields behind it.
+pub data Answer { value: Value, sources: List<Text> }
+
+internal fn check_fields(schema: Schema, supplied: Values) fails Refusal {
+  for field, value in supplied {
+    // If a misspelled field were passed over, its value would go unchecked.
+    kind = schema.kind_of(field) else fail :unknown_field(field)
+    if value.kind() != kind { fail :wrong_kind(field, kind) }
+  }
+}
+
+// Fails for the first relation that the record breaks.
+internal fn check_relations(schema: Schema, record: Record) fails Refusal {
+  for relation in schema.relations {
+    violation = relation.violation(record.values) else continue
+    match violation {
+      :differs(computed) => fail :disagreement(Disagreement {
+        field: relation.target,
+        relation: "{relation}",
+        held: answer_for(record, relation.target),
+        computed: Answer { value: computed, sources: record.sources(relation.operands) },
+      })
+    }
+  }
+}
+
+fn answer_for(record: Record, field: Text) -> Answer {
+  Answer { value: record.values[field], sources: record.sources([field]) }
+}
+
+pub Refusal is Shown {
+  fn text(self) -> Text {
+    match self {
+      :unknown_field(field) => "there's no field called {field}"
+      :wrong_kind(field, :number) => "{field} has to be a number"
+      :wrong_kind(field, :text) => "{field} has to be text"
+      :disagreement(both) =>
+        "{both.field} is {both.held}, but {both.relation} gives {both.computed}"
+    }
+  }
+}
+
+pub Answer is Shown {
+  fn text(self) -> Text {
+    if @sources.is_empty() { "{@value}" } else { "{@value} (from {@sources.join(", ")})" }
+  }
+}
