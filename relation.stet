@@ -10,8 +10,8 @@ pub type Relation {
   internal readonly rule: Rule,
 }
 
-// A sum holds its constant term.
-internal type Rule = sum(Number)
+// A sum holds its constant term, and a product its constant factor.
+internal type Rule = sum(Number) | product(Number)
 
 pub type InvalidRelation = repeated_field(Text)
 
@@ -35,21 +35,44 @@ pub fn Relation.sum(total: Str, parts: [Str], plus: Number = Number(0)) -> Relat
   Relation { target: total, operands: parts.map(part => Text(part)), rule: :sum(plus) }
 }
 
+// Declares that total = factors[0] * factors[1] * … * times. A factor may be repeated, as in
+// area = side * side, but it's then never derived from this relation, since no roots are taken.
+pub fn Relation.product(total: Str, factors: [Str], times: Number = Number(1)) -> Relation
+    fails InvalidRelation {
+  if factors.has(total) { fail :repeated_field(total) }
+
+  Relation { target: total, operands: factors.map(factor => Text(factor)), rule: :product(times) }
+}
+
 // Returns the target, and then the operands.
 pub fn Relation.fields(self) -> List<Text> { [@target] + @operands }
 
-// Returns the value that the relation gives to one of its fields. All the others have to be known.
+// Returns the value that the relation gives to one of its fields, or none if it doesn't determine
+// it. All the other fields have to be known.
 internal fn Relation.solve(self, field: Str, values: Values) -> Value? {
+  others = @operands.filter(operand => operand != field)
   match @rule {
     :sum(constant) => {
-      var rest = constant
-      for part in @operands {
-        if part != field { rest = rest.add(number_in(values, part)) }
-      }
-
+      rest = sum_of(constant, others, values)
       :number(if field == @target { rest } else { number_in(values, @target).sub(rest) })
     }
+    :product(constant) => {
+      rest = product_of(constant, others, values)
+      :number(if field == @target { rest } else { try number_in(values, @target).div(rest) })
+    }
   }
+}
+
+fn sum_of(constant: Number, fields: [Text], values: Values) -> Number {
+  var total = constant
+  for field in fields { total = total.add(number_in(values, field)) }
+  total
+}
+
+fn product_of(constant: Number, fields: [Text], values: Values) -> Number {
+  var total = constant
+  for field in fields { total = total.mul(number_in(values, field)) }
+  total
 }
 
 // `differs` holds the value that the operands give the target.
@@ -72,6 +95,7 @@ pub Relation is Shown {
   fn text(self) -> Text {
     match @rule {
       :sum(constant) => @equation(" + ", constant, neutral: Number(0))
+      :product(constant) => @equation(" * ", constant, neutral: Number(1))
     }
   }
 }

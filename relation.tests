@@ -17,3 +17,14 @@ test "a sum prints as an equation" {
   expect "{Relation.sum("last", ["first", "days"], plus: Number(-1))}" == "last = first + days + -1"
   expect "{Relation.sum("extras", [])}" == "extras = 0"
 }
+
+test "a product gives any one of its fields from the others" {
+  tax = Relation.product("tax", ["net", "percent"], times: exact("0.01"))
+  expect tax.solve("tax", given("net=50 percent=19")) == Value(exact("9.5"))
+  expect tax.solve("net", given("tax=1 percent=3")) == Value(exact("100/3"))
+  expect tax.solve("percent", given("tax=0 net=50")) == Value(0)
+  expect tax.solve("percent", given("tax=0 net=0")) is none
+  expect "{tax}" == "tax = net * percent * 0.01"
+}
+
+expect Relation.product("a", ["b", "a"]) fails :repeated_field("a")

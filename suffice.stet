@@ -4,6 +4,7 @@
 pub module
 
 import ./number
+import ./obstacle
 import ./record
 import ./refusal
 import ./relation
@@ -19,6 +20,8 @@ pub type InvalidRelation = relation.InvalidRelation
 pub type Schema = schema.Schema
 pub type Record = record.Record
 pub type Derivation = record.Derivation
+pub type Obstacle = obstacle.Obstacle
+pub type Cause = obstacle.Cause
 pub type Refusal = refusal.Refusal
 pub type Answer = refusal.Answer
 pub type Disagreement = refusal.Disagreement
@@ -26,7 +29,7 @@ pub type Disagreement = refusal.Disagreement
 pub type Outcome = complete(Record) | incomplete(Incomplete)
 
 // `known` has all that was supplied or could be derived.
-pub data Incomplete { known: Record, undetermined: List<Text> }
+pub data Incomplete { known: Record, undetermined: List<Text>, obstacles: List<Obstacle> }
 
 // Derives the fields that weren't supplied, and checks every value that can be reached twice.
 pub fn complete(rules: Schema, supplied: Values) -> Outcome fails Refusal {
@@ -42,7 +45,7 @@ pub fn complete(rules: Schema, supplied: Values) -> Outcome fails Refusal {
   undetermined = rules.field_names().filter(field => not known.values.has(field))
   if undetermined.is_empty() { return :complete(known) }
 
-  :incomplete(Incomplete { known, undetermined })
+  :incomplete(Incomplete { known, undetermined, obstacles: obstacle.find_all(rules, known.values) })
 }
 
 // Returns all that's known, whether or not it's the whole record.

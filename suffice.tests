@@ -88,3 +88,38 @@ test "a field's sources are only the supplied fields that it rests on" {
   expect whole.sources(["end"]) == ["rest", "start", "worked"]
   expect whole.sources(["hours"]) == ["rest", "worked"] and whole.sources(["start"]) == ["start"]
 }
+
+fn order() -> Schema {
+  Schema([
+    Relation.product("subtotal", ["price", "quantity"]),
+    Relation.sum("total", ["subtotal", "shipping"]),
+  ])
+}
+
+test "a quotient isn't rounded, and a rounded one doesn't agree" {
+  whole = completed(order(), "total=14 shipping=4 quantity=3")
+  expect whole.values == given("total=14 shipping=4 quantity=3 subtotal=10 price=10/3")
+  expect refusal_of(order(), "total=14 shipping=4 quantity=3 price=3.33").text()
+    == "total is 14 (from total), but total = subtotal + shipping gives 13.99 (from shipping, quantity, price)"
+}
+
+test "a division by zero leaves the field undetermined" {
+  rest = incomplete(order(), "quantity=0 shipping=4 total={each(4, 9)}")
+  expect rest.undetermined == ["price"]
+  expect rest.obstacles.map(found => "{found}")
+    == ["subtotal = price * quantity can't give price, as that would divide by zero"]
+}
+
+test "another relation can give a field that a zero hides" {
+  rules = Schema(order().relations + [Relation.sum("list", ["price", "discount"])])
+  expect completed(rules, "quantity=0 total=4 shipping=4 list=7 discount=2").number("price")
+    == Number(5)
+  expect complete(rules, given("quantity=0 subtotal=1 list=7 discount=2")) fails :disagreement(_)
+}
+
+test "a square runs forward only" {
+  square = Schema([Relation.product("area", ["side", "side"])])
+  expect completed(square, "side=-3").number("area") == Number(9)
+  expect incomplete(square, "area=9").undetermined == ["side"]
+  expect complete(square, given("area=9 side=2")) fails :disagreement(_)
+}
