@@ -6,7 +6,7 @@ import ./schema { Schema }
 import ./value { Values }
 
 pub data Obstacle { field: Text, relation: Text, cause: Cause }
-pub type Cause = division_by_zero
+pub type Cause = division_by_zero | many_to_one
 
 // `known` has to have all that can be derived, so that any relation that's still ready is blocked.
 internal fn find_all(schema: Schema, known: Values) -> List<Obstacle> {
@@ -27,6 +27,7 @@ fn cause_in(relation: Relation) -> Cause {
   match relation.rule {
     :sum(_) => panic("a sum always gives its last field")
     :product(_) => :division_by_zero
+    :lookup(_) => :many_to_one
   }
 }
 
@@ -34,6 +35,7 @@ pub Obstacle is Shown {
   fn text(self) -> Text {
     match @cause {
       :division_by_zero => "{@relation} can't give {@field}, as that would divide by zero"
+      :many_to_one => "{@relation} can't give {@field}, as it's many-to-one"
     }
   }
 }

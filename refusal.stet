@@ -4,11 +4,18 @@ import ./record { Record }
 import ./schema { Schema }
 import ./value { Kind, Value, Values }
 
-pub type Refusal = unknown_field(Text) | wrong_kind(Text, Kind) | disagreement(Disagreement)
+pub type Refusal =
+  | unknown_field(Text)
+  | wrong_kind(Text, Kind)
+  | disagreement(Disagreement)
+  | no_row(NoRow)
 
 // `held` is the field's value, as it was supplied or first derived. `computed` is what the relation
 // gives it from its other fields.
 pub data Disagreement { field: Text, relation: Text, held: Answer, computed: Answer }
+
+// A lookup has no row with the value that this field holds.
+pub data NoRow { field: Text, relation: Text, held: Answer }
 
 // A value, and the supplied fields behind it.
 pub data Answer { value: Value, sources: List<Text> }
@@ -32,6 +39,8 @@ internal fn check_relations(schema: Schema, record: Record) fails Refusal {
         held: answer_for(record, relation.target),
         computed: Answer { value: computed, sources: record.sources(relation.operands) },
       })
+      :no_row(field) =>
+        fail :no_row(NoRow { field, relation: "{relation}", held: answer_for(record, field) })
     }
   }
 }
@@ -48,6 +57,8 @@ pub Refusal is Shown {
       :wrong_kind(field, :text) => "{field} has to be text"
       :disagreement(both) =>
         "{both.field} is {both.held}, but {both.relation} gives {both.computed}"
+      :no_row(missing) =>
+        "{missing.field} is {missing.held}, but {missing.relation} has no such row"
     }
   }
 }

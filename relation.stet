@@ -1,7 +1,8 @@
 // A relation among fields, and how it gives one of them from the others.
 
+import ./lookup { Lookup }
 import ./number { Number }
-import ./value { Value, Values }
+import ./value { Kind, ToValue, Value, Values }
 
 // The rule gives the target from the operands.
 pub type Relation {
@@ -10,22 +11,30 @@ pub type Relation {
   internal readonly rule: Rule,
 }
 
-// A sum holds its constant term, and a product its constant factor.
-internal type Rule = sum(Number) | product(Number)
+// A sum holds its constant term, and a product its constant factor. A lookup's only operand is its
+// key.
+internal type Rule = sum(Number) | product(Number) | lookup(Lookup)
 
-pub type InvalidRelation = repeated_field(Text)
+pub type InvalidSchema =
+  | repeated_field(Text)
+  | mixed_kinds(Text)
+  | empty_lookup(Text)
+  | ambiguous_key(Text, Value)
 
-pub InvalidRelation is Shown {
+pub InvalidSchema is Shown {
   fn text(self) -> Text {
     match self {
       :repeated_field(field) => "a relation names {field} twice"
+      :mixed_kinds(field) => "{field} is used both as a number and as text"
+      :empty_lookup(field) => "the lookup of {field} has no rows"
+      :ambiguous_key(field, key) => "a lookup has two different rows where {field} is {key}"
     }
   }
 }
 
 // Declares that total = parts[0] + parts[1] + … + plus.
 pub fn Relation.sum(total: Str, parts: [Str], plus: Number = Number(0)) -> Relation
-    fails InvalidRelation {
+    fails InvalidSchema {
   // A field that's named twice could never be solved for, though the sum determines it.
   var seen = Set.of([total])
   for part in parts {
@@ -38,14 +47,44 @@ pub fn Relation.sum(total: Str, parts: [Str], plus: Number = Number(0)) -> Relat
 // Declares that total = factors[0] * factors[1] * … * times. A factor may be repeated, as in
 // area = side * side, but it's then never derived from this relation, since no roots are taken.
 pub fn Relation.product(total: Str, factors: [Str], times: Number = Number(1)) -> Relation
-    fails InvalidRelation {
+    fails InvalidSchema {
   if factors.has(total) { fail :repeated_field(total) }
 
   Relation { target: total, operands: factors.map(factor => Text(factor)), rule: :product(times) }
 }
 
+// Declares that the two fields hold one of these (key, value) rows. It also runs backward, unless
+// some two keys share a value.
+pub fn Relation.lookup<K: ToValue, V: ToValue>(
+  key_field: Str,
+  value_field: Str,
+  rows: [(K, V)],
+) -> Relation fails InvalidSchema {
+  if key_field == value_field { fail :repeated_field(key_field) }
+  (first_key, first_value) = rows.first() else fail :empty_lookup(value_field)
+  (key_kind, value_kind) = (Value(first_key).kind(), Value(first_value).kind())
+
+  var lookup = Lookup(key_kind, value_kind)
+  for row in rows {
+    (key, value) = (Value(row.0), Value(row.1))
+    if key.kind() != key_kind { fail :mixed_kinds(key_field) }
+    if value.kind() != value_kind { fail :mixed_kinds(value_field) }
+    if not lookup.add(key, value) { fail :ambiguous_key(key_field, key) }
+  }
+
+  Relation { target: value_field, operands: [key_field], rule: :lookup(lookup) }
+}
+
 // Returns the target, and then the operands.
 pub fn Relation.fields(self) -> List<Text> { [@target] + @operands }
+
+// Returns the kind of value that the relation needs in one of its fields.
+internal fn Relation.kind_of(self, field: Str) -> Kind {
+  match @rule {
+    :sum(_) | :product(_) => :number
+    :lookup(lookup) => if field == @target { lookup.value_kind } else { lookup.key_kind }
+  }
+}
 
 // Returns the value that the relation gives to one of its fields, or none if it doesn't determine
 // it. All the other fields have to be known.
@@ -59,6 +98,11 @@ internal fn Relation.solve(self, field: Str, values: Values) -> Value? {
     :product(constant) => {
       rest = product_of(constant, others, values)
       :number(if field == @target { rest } else { try number_in(values, @target).div(rest) })
+    }
+    :lookup(lookup) => if field == @target {
+      lookup.forward(values[@operands[0]])
+    } else {
+      lookup.backward(values[@target])
     }
   }
 }
@@ -75,16 +119,23 @@ fn product_of(constant: Number, fields: [Text], values: Values) -> Number {
   total
 }
 
-// `differs` holds the value that the operands give the target.
-internal type Violation = differs(Value)
+// `differs` holds the value that the operands give the target. `no_row` holds a field whose value
+// the lookup doesn't have.
+internal type Violation = differs(Value) | no_row(Text)
 
 // Says how the values break the relation. Returns none if they don't, or if it's too soon to tell.
 internal fn Relation.violation(self, values: Values) -> Violation? {
-  held = try values.get(@target)
-  if not @operands.all(field => values.has(field)) { return none }
+  if @operands.all(field => values.has(field)) {
+    computed = @solve(@target, values) else return :no_row(@operands[0])
+    return if computed == try values.get(@target) { none } else { :differs(computed) }
+  }
 
-  computed = try @solve(@target, values)
-  if computed == held { none } else { :differs(computed) }
+  // A lookup needs no key to rule out a value that it never gives.
+  if @rule is :lookup(lookup) and not lookup.has_value(try values.get(@target)) {
+    return :no_row(@target)
+  }
+
+  none
 }
 
 fn number_in(values: Values, field: Str) -> read Number {
@@ -96,6 +147,7 @@ pub Relation is Shown {
     match @rule {
       :sum(constant) => @equation(" + ", constant, neutral: Number(0))
       :product(constant) => @equation(" * ", constant, neutral: Number(1))
+      :lookup(_) => "{@target} = lookup({@operands[0]})"
     }
   }
 }

@@ -28,3 +28,16 @@ test "a product gives any one of its fields from the others" {
 }
 
 expect Relation.product("a", ["b", "a"]) fails :repeated_field("a")
+
+test "a lookup needs rows, with one value for each key and one kind in each column" {
+  expect Relation.lookup("a", "b", List<(Int, Int)>()) fails :empty_lookup("b")
+  expect Relation.lookup("a", "a", [(1, 1)]) fails :repeated_field("a")
+  expect Relation.lookup("a", "b", [("x", 1), ("x", 2)]) fails :ambiguous_key("a", :text("x"))
+  expect Relation.lookup("a", "b", [(Value(1), 1), (Value("x"), 2)]) fails :mixed_kinds("a")
+  expect Relation.lookup("a", "b", [(1, Value(1)), (2, Value("x"))]) fails :mixed_kinds("b")
+}
+
+test "a row that's repeated doesn't make a lookup many-to-one" {
+  sizes = Relation.lookup("size", "liters", [("small", 1), ("small", 1), ("large", 2)])
+  expect sizes.solve("size", given("liters=1")) == Value("small")
+}

@@ -1,6 +1,6 @@
 // The relations among a record's fields.
 
-import ./relation { Relation }
+import ./relation { InvalidSchema, Relation }
 import ./value { Kind }
 
 // The fields are those that the relations name, in the order in which they're first named.
@@ -12,11 +12,14 @@ pub type Schema {
 // `mentions` has the index of a relation for each time that it names this field.
 internal data Field { kind: Kind, mentions: List<Size> = [] }
 
-pub fn Schema.new(take relations: List<Relation>) -> Schema {
+pub fn Schema.new(take relations: List<Relation>) -> Schema fails InvalidSchema {
   var fields = Map<Text, Field>()
   for index, relation in relations {
     for name in relation.fields() {
-      fields.get_or_insert(name, Field { kind: :number }).mentions.push(index)
+      kind = relation.kind_of(name)
+      edit field = fields.get_or_insert(name, Field { kind })
+      if field.kind != kind { fail :mixed_kinds(name) }
+      field.mentions.push(index)
     }
   }
 

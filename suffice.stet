@@ -16,7 +16,7 @@ pub type Value = value.Value
 pub type Values = value.Values
 pub type Kind = value.Kind
 pub type Relation = relation.Relation
-pub type InvalidRelation = relation.InvalidRelation
+pub type InvalidSchema = relation.InvalidSchema
 pub type Schema = schema.Schema
 pub type Record = record.Record
 pub type Derivation = record.Derivation
@@ -25,6 +25,7 @@ pub type Cause = obstacle.Cause
 pub type Refusal = refusal.Refusal
 pub type Answer = refusal.Answer
 pub type Disagreement = refusal.Disagreement
+pub type NoRow = refusal.NoRow
 
 pub type Outcome = complete(Record) | incomplete(Incomplete)
 

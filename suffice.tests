@@ -1,4 +1,4 @@
-import ./helpers { given }
+import ./helpers { exact, given }
 
 fn shift() -> Schema {
   Schema([Relation.sum("end", ["start", "hours"]), Relation.sum("hours", ["worked", "rest"])])
@@ -122,4 +122,50 @@ test "a square runs forward only" {
   expect completed(square, "side=-3").number("area") == Number(9)
   expect incomplete(square, "area=9").undetermined == ["side"]
   expect complete(square, given("area=9 side=2")) fails :disagreement(_)
+}
+
+// Each item has a price of its own, but two zones share a shipping fee.
+fn shop() -> Schema {
+  Schema(
+    order().relations + [
+      Relation.lookup("item", "price", [
+        ("bolt", exact("0.25")),
+        ("nut", exact("0.1")),
+        ("flyer", Number(0)),
+      ]),
+      Relation.lookup("zone", "shipping", [("city", 4), ("north", 9), ("south", 9)]),
+    ]
+  )
+}
+
+test "a lookup runs forward, and backward if it's one-to-one" {
+  whole = given("item=bolt price=0.25 quantity=8 subtotal=2 zone=north shipping=9 total=11")
+  expect completed(shop(), "item=bolt quantity=8 zone=north").values == whole
+  expect completed(shop(), "total=11 quantity=8 zone=north").values == whole
+  expect completed(shop(), "price=1/10 quantity=1 zone=city").text("item") == "nut"
+}
+
+test "a many-to-one lookup never runs backward" {
+  rest = incomplete(shop(), "item=bolt quantity=8 shipping={each(9, 4)}")
+  expect rest.undetermined == ["zone"]
+  expect rest.obstacles.map(found => "{found}")
+    == ["shipping = lookup(zone) can't give zone, as it's many-to-one"]
+}
+
+test "a lookup checks a value that's reached another way" {
+  expect refusal_of(shop(), "zone=city total=11 subtotal=2 shipping=9").text()
+    == "shipping is 9 (from shipping), but shipping = lookup(zone) gives 4 (from zone)"
+}
+
+test "a key or a value that a lookup doesn't have is refused" {
+  expect refusal_of(shop(), "zone=North {each("", "shipping=9")}").text()
+    == `zone is "North" (from zone), but shipping = lookup(zone) has no such row`
+  expect refusal_of(shop(), "total=7 subtotal=2").text()
+    == "shipping is 5 (from total, subtotal), but shipping = lookup(zone) has no such row"
+}
+
+test "a field holds either numbers or text" {
+  names = Relation.lookup("id", "price", [(1, "one")])
+  expect Schema(order().relations + [names]) fails :mixed_kinds("price")
+  expect complete(shop(), given("zone=1")) fails :wrong_kind("zone", :text)
 }

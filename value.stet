@@ -35,6 +35,10 @@ pub Value is Shown {
 // A type that can be given wherever a Value is wanted.
 pub trait ToValue { to_value(self) -> Value }
 
+pub Value is ToValue {
+  fn to_value(self) -> Value { self }
+}
+
 pub Int is ToValue {
   fn to_value(self) -> Value { :number(Number(self)) }
 }
