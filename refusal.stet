@@ -7,6 +7,8 @@ import ./value { Kind, Value, Values }
 pub type Refusal =
   | unknown_field(Text)
   | wrong_kind(Text, Kind)
+  | supplied_twice(Text)
+  | unreadable_number(Text, Size)
   | disagreement(Disagreement)
   | no_row(NoRow)
 
@@ -55,6 +57,9 @@ pub Refusal is Shown {
       :unknown_field(field) => "there's no field called {field}"
       :wrong_kind(field, :number) => "{field} has to be a number"
       :wrong_kind(field, :text) => "{field} has to be text"
+      :supplied_twice(field) => "{field} was supplied twice"
+      :unreadable_number(field, max_digits) =>
+        "{field} has to be a number of at most {max_digits} digits"
       :disagreement(both) =>
         "{both.field} is {both.held}, but {both.relation} gives {both.computed}"
       :no_row(missing) =>

@@ -3,6 +3,7 @@
 
 pub module
 
+import big
 import ./number
 import ./obstacle
 import ./record
@@ -47,6 +48,27 @@ pub fn complete(rules: Schema, supplied: Values) -> Outcome fails Refusal {
   if undetermined.is_empty() { return :complete(known) }
 
   :incomplete(Incomplete { known, undetermined, obstacles: obstacle.find_all(rules, known.values) })
+}
+
+// Reads (field, text) pairs, such as a form's, as values of the kinds that their fields hold.
+// Numbers are read as `Number.read` does.
+pub fn read_fields(
+  rules: Schema,
+  pairs: [(Str, Str)],
+  max_digits: Size = big.max_decimal_digits,
+) -> Values fails Refusal {
+  var values = Values()
+  for (field, text) in pairs {
+    kind = rules.kind_of(field) else fail :unknown_field(field)
+    if values.has(field) { fail :supplied_twice(field) }
+    values[field] = match kind {
+      :number =>
+        :number(Number.read(text, max_digits) else fail :unreadable_number(field, max_digits))
+      :text => :text(text)
+    }
+  }
+
+  values
 }
 
 // Returns all that's known, whether or not it's the whole record.

@@ -169,3 +169,15 @@ test "a field holds either numbers or text" {
   expect Schema(order().relations + [names]) fails :mixed_kinds("price")
   expect complete(shop(), given("zone=1")) fails :wrong_kind("zone", :text)
 }
+
+test "text is read as the kind that its field holds" {
+  expect read_fields(shop(), [("item", "007"), ("quantity", "007")])
+    == Map.of_pairs([("item", Value("007")), ("quantity", Value(7))])
+}
+
+test "reading never drops or replaces a value" {
+  expect read_fields(shop(), [("total", "1"), ("total", "2")]) fails :supplied_twice("total")
+  expect read_fields(shop(), [("totl", "1")]) fails :unknown_field("totl")
+  expect read_fields(shop(), [("total", each("", "ten"))]) fails :unreadable_number("total", 5000)
+  expect read_fields(shop(), [("total", "1e3")], max_digits: 3) fails :unreadable_number("total", 3)
+}
