@@ -87,8 +87,11 @@ internal fn Relation.kind_of(self, field: Str) -> Kind {
 }
 
 // Returns the value that the relation gives to one of its fields, or none if it doesn't determine
-// it. All the other fields have to be known.
+// it.
 internal fn Relation.solve(self, field: Str, values: Values) -> Value? {
+  require field == @target or @operands.has(field) and @is_known(@target, values)
+  require @operands.all(operand => operand == field or @is_known(operand, values))
+
   others = @operands.filter(operand => operand != field)
   match @rule {
     :sum(constant) => {
@@ -105,6 +108,10 @@ internal fn Relation.solve(self, field: Str, values: Values) -> Value? {
       lookup.backward(values[@target])
     }
   }
+}
+
+fn Relation.is_known(self, field: Str, values: Values) -> Bool {
+  values.get(field)?.kind() == @kind_of(field)
 }
 
 fn sum_of(constant: Number, fields: [Text], values: Values) -> Number {

@@ -1,0 +1,96 @@
+// Finds the rational roots of a polynomial, without factoring any number.
+
+import big { Integer }
+import ./number { Number }
+import ./polynomial { Polynomial }
+
+// Returns the fractions at which the polynomial is zero, from the greatest to the least.
+pub fn rational_roots(polynomial: Polynomial) -> List<Number> {
+  require not polynomial.is_zero()
+
+  monic = polynomial.monic().coefficients
+  if monic.size == 1 { return [] }
+  if monic.size == 2 { return [Number(0).sub(monic[0])] }
+
+  // By the rational root theorem, each root is y / scale for some integer y.
+  scale = common_denominator(monic)
+  var in_y = List<Integer>(), bound = Integer.from_int(0)
+  for power, coefficient in monic {
+    in_y.push(times_multiple(coefficient, scale, monic.size - 1 - power))
+
+    // By Cauchy's bound, no root is further from zero than the sum of the coefficients' sizes.
+    bound = bound.add(times_multiple(coefficient, scale, 1).abs())
+  }
+
+  integer_roots(in_y, bound)
+    .reversed()
+    .map(y => Number.ratio(y, scale) else panic("a denominator isn't zero"))
+}
+
+fn common_denominator(numbers: [Number]) -> Integer {
+  var common = Integer.from_int(1)
+  for number in numbers {
+    // Reducing the fraction leaves just the factors that `common` lacks.
+    reduced = Number.ratio(common, number.denominator) else panic("a denominator isn't zero")
+    common = common.mul(reduced.denominator)
+  }
+
+  common
+}
+
+// Returns number * scale^exponent, which has to be whole.
+fn times_multiple(number: Number, scale: Integer, exponent: Size) -> Integer {
+  division = number.numerator.mul(scale.pow(exponent)).div_rem_truncated(number.denominator)
+  division?.quotient else panic("a denominator isn't zero")
+}
+
+// Returns the integer roots from -bound to bound, in rising order.
+fn integer_roots(coefficients: [Integer], bound: Integer) -> List<Integer> {
+  var derivatives: List<List<Integer>> = [copy coefficients]
+  while derivatives.last() is some(last) and last.size > 2 { derivatives.push(derivative(last)) }
+
+  // Each pass leaves its polynomial with no root between two neighboring posts, unless they're only
+  // 1 apart. The next pass's polynomial therefore only rises or only falls there.
+  var posts: List<Integer> = [bound.neg(), bound]
+  for each_order in reverse derivatives { posts = fence_roots(each_order, posts) }
+  posts.filter(post => sign_at(coefficients, post) == 0)
+}
+
+fn derivative(coefficients: [Integer]) -> List<Integer> {
+  List.filled_by(coefficients.size - 1, power => coefficients[power + 1].mul_int(power + 1))
+}
+
+// Adds a post on either side of each place where the sign changes between two of them.
+fn fence_roots(coefficients: [Integer], posts: [Integer]) -> List<Integer> {
+  signs = posts.map(post => sign_at(coefficients, post))
+  var fenced = List<Integer>()
+  for i, post in posts {
+    if i > 0 and signs[i - 1] * signs[i] < 0 {
+      before = last_with_same_sign(coefficients, posts[i - 1], post)
+      fenced.extend([before, before.add_int(1)])
+    }
+
+    fenced.push(post)
+  }
+
+  fenced.dedup()
+  fenced
+}
+
+// Bisects a range in which the sign changes once, for the last integer before it does.
+fn last_with_same_sign(coefficients: [Integer], start: Integer, end: Integer) -> Integer {
+  sign = sign_at(coefficients, start)
+  var low = start, high = end
+  while low.add_int(1) != high {
+    middle = low.add(high).shr(1)
+    if sign_at(coefficients, middle) == sign { low = middle } else { high = middle }
+  }
+
+  low
+}
+
+fn sign_at(coefficients: [Integer], y: Integer) -> Int {
+  var total = Integer.from_int(0)
+  for coefficient in reverse coefficients { total = total.mul(y).add(coefficient) }
+  total.sign()
+}

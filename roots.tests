@@ -1,0 +1,25 @@
+import ./helpers { exact }
+
+fn roots_of(coefficients: Str) -> List<Text> {
+  rational_roots(Polynomial(coefficients.words().map(word => exact(word)))).map(root => "{root}")
+}
+
+expect roots_of("7") == [] and roots_of("1 3") == ["-1/3"]
+expect roots_of("-9 0 4") == ["1.5", "-1.5"] and roots_of("0 0 0 5") == ["0"]
+expect roots_of("-2 0 1") == [] and roots_of("1 0 1") == []
+expect roots_of("-1e60 0 0 27") == ["100000000000000000000/3"]
+
+type Top = Int where -12 <= it <= 12
+type Bottom = Int where 1 <= it <= 6
+
+test "a product of linear factors has just their roots" (roots: [(Top, Bottom); 5], count: Bottom) {
+  // Its own roots are irrational, and lie among the others.
+  var product = Polynomial([Number(-6), Number(0), Number(3)]), expected = Set<Number>()
+  for (top, bottom) in roots[..count - 1] {
+    product = product.mul(Polynomial([Number(-top), Number(bottom)]))
+    expected.add(exact("{top}/{bottom}"))
+  }
+
+  found = rational_roots(product)
+  expect Set.of(found) == expected and found.size == expected.size
+}
