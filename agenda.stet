@@ -45,3 +45,5 @@ pub fn Agenda.mark_known(edit self, schema: Schema, field: Str) {
     if @unknown_counts[relation] == 1 { @ready.push_back(relation) }
   }
 }
+
+pub fn Agenda.is_finished(self) -> Bool { @unknown.is_empty() }

@@ -31,3 +31,8 @@ pub fn Lookup.backward(self, value: Value) -> Value? {
 }
 
 pub fn Lookup.has_value(self, value: Value) -> Bool { @key_by_value.has(value) }
+
+pub fn Lookup.keys(self) -> List<Value> { @value_by_key.keys() }
+
+// Returns each value once.
+pub fn Lookup.values(self) -> List<Value> { @key_by_value.keys() }

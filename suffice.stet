@@ -4,6 +4,7 @@
 pub module
 
 import big
+import ./addition
 import ./number
 import ./obstacle
 import ./record
@@ -21,6 +22,7 @@ pub type InvalidSchema = relation.InvalidSchema
 pub type Schema = schema.Schema
 pub type Record = record.Record
 pub type Derivation = record.Derivation
+pub type Addition = addition.Addition
 pub type Obstacle = obstacle.Obstacle
 pub type Cause = obstacle.Cause
 pub type Refusal = refusal.Refusal
@@ -30,8 +32,14 @@ pub type NoRow = refusal.NoRow
 
 pub type Outcome = complete(Record) | incomplete(Incomplete)
 
-// `known` has all that was supplied or could be derived.
-pub data Incomplete { known: Record, undetermined: List<Text>, obstacles: List<Obstacle> }
+// `known` has all that was supplied or could be derived. Any one of `additions` would finish the
+// record, and there are none if no single field can.
+pub data Incomplete {
+  known: Record,
+  undetermined: List<Text>,
+  obstacles: List<Obstacle>,
+  additions: List<Addition>,
+}
 
 // Derives the fields that weren't supplied, and checks every value that can be reached twice.
 pub fn complete(rules: Schema, supplied: Values) -> Outcome fails Refusal {
@@ -47,7 +55,12 @@ pub fn complete(rules: Schema, supplied: Values) -> Outcome fails Refusal {
   undetermined = rules.field_names().filter(field => not known.values.has(field))
   if undetermined.is_empty() { return :complete(known) }
 
-  :incomplete(Incomplete { known, undetermined, obstacles: obstacle.find_all(rules, known.values) })
+  :incomplete(Incomplete {
+    known,
+    undetermined,
+    obstacles: obstacle.find_all(rules, known.values),
+    additions: addition.find_all(rules, supplied, known.values),
+  })
 }
 
 // Reads (field, text) pairs, such as a form's, as values of the kinds that their fields hold.

@@ -181,3 +181,66 @@ test "reading never drops or replaces a value" {
   expect read_fields(shop(), [("total", each("", "ten"))]) fails :unreadable_number("total", 5000)
   expect read_fields(shop(), [("total", "1e3")], max_digits: 3) fails :unreadable_number("total", 3)
 }
+
+// Returns the additions in the form that `given` reads, after trying each.
+fn additions(rules: Schema, supplied: Str) -> Text {
+  offered = incomplete(rules, supplied).additions.map(each_one => {
+    "{each_one.field}={each_one.example.as_text() else "{each_one.example}"}"
+  })
+
+  for extra in offered { _ = completed(rules, "{supplied} {extra}") }
+  offered.join(" ")
+}
+
+test "an addition has to finish the whole record" {
+  expect additions(order(), "quantity=3 shipping=4") == "subtotal=1 price=1 total=1"
+  expect additions(order(), "subtotal=6 shipping=4") == "price=1 quantity=1"
+  expect additions(order(), "quantity=3") == ""
+}
+
+test "an addition isn't offered if it would run into a division by zero" {
+  expect additions(order(), "quantity=0 shipping=4") == "price=1"
+  expect additions(order(), "quantity=0 subtotal=5 shipping=4") == ""
+}
+
+test "an addition isn't offered if it would run a many-to-one lookup backward" {
+  expect additions(shop(), "item=bolt quantity=8") == "zone=city"
+}
+
+test "an addition has to fit a lookup's rows" {
+  expect additions(shop(), "zone=city total=6") == "price=0.25 quantity=8 item=bolt"
+  expect additions(shop(), "zone=city total=4") == "price=0.25 quantity=1 item=bolt"
+  only_free = Schema(order().relations + [Relation.lookup("item", "price", [("flyer", 0)])])
+  expect additions(only_free, "subtotal=0 shipping=4") == "quantity=1"
+}
+
+test "an addition isn't offered if a divisor would cancel to zero" {
+  rules = Schema([
+    Relation.sum("end", ["start", "gap"]),
+    Relation.sum("end", ["start", "hours"]),
+    Relation.product("pay", ["rate", "hours"]),
+  ])
+
+  expect additions(rules, "gap=0 pay=0") == ""
+  expect additions(rules, "gap=2 pay=0") == "end=1 start=1"
+}
+
+test "an addition in a cycle is offered only if some value agrees" {
+  field = Schema([
+    Relation.sum("half_fence", ["width", "length"]),
+    Relation.product("area", ["width", "length"]),
+  ])
+
+  expect additions(field, "half_fence=7 area=12") == "width=4 length=4"
+  expect additions(field, "half_fence=7 area=11") == ""
+}
+
+test "an addition is offered even if the only value that works makes a divisor zero" {
+  rules = Schema([
+    Relation.product("zero", ["a", "b"]),
+    Relation.product("b_squared", ["b", "b"]),
+    Relation.sum("a", ["b_squared"], plus: Number(1)),
+  ])
+
+  expect additions(rules, "zero=0") == "a=1 b=0 b_squared=0"
+}

@@ -5,9 +5,11 @@ import big { Integer }
 // It's never reduced, so compare with `is_same`.
 pub data Ratio { top: Integer, bottom: Integer }
 
-pub fn whole(n: Int) -> Ratio {
-  Ratio { top: Integer.from_int(n), bottom: Integer.from_int(1) }
+pub fn fraction(top: Int, bottom: Int) -> Ratio {
+  Ratio { top: Integer.from_int(top), bottom: Integer.from_int(bottom) }
 }
+
+pub fn whole(n: Int) -> Ratio { fraction(n, 1) }
 
 fn is_same(a: Ratio, b: Ratio) -> Bool { a.top.mul(b.bottom) == b.top.mul(a.bottom) }
 

@@ -113,3 +113,37 @@ test "a derived value follows from its inputs, and from its sources" (seed: u64)
     expect earlier == Set.of(known.keys())
   }
 }
+
+fn is_finished(case: Case, field: Text, value: model.Ratio) -> Bool {
+  var extended = copy case.supplied
+  extended[field] = value
+  model.close(case.rules, extended)?.size == fields_of(case.rules).size
+}
+
+test "each addition finishes the record, and no small value finishes it for another field" (
+  seed: u64,
+) {
+  var rng = random.new(seed), small_values = List<model.Ratio>()
+  for top in -6..=8 { small_values.push(model.whole(top)) }
+  for top in -5..=5 {
+    for bottom in [2, 3] { small_values.push(model.fraction(top, bottom)) }
+  }
+
+  for _ in 0..20 {
+    case = random_case(edit rng)
+    if model.close(case.rules, case.supplied) is none { continue }
+    :incomplete(rest) =
+      suffice.complete(schema_of(case.rules), values_of(case.supplied)) else continue
+    for field in fields_of(case.rules).filter(field => not case.supplied.has(field)) {
+      if rest.additions.first_where(addition => addition.field == field) is some(addition) {
+        example = addition.example.as_number() else panic("every field holds numbers")
+        expect is_finished(case, field, model.Ratio {
+          top: example.numerator,
+          bottom: example.denominator,
+        })
+      } else {
+        expect not small_values.any(value => is_finished(case, field, value))
+      }
+    }
+  }
+}

@@ -1,0 +1,50 @@
+// Finds the fields that would each finish a record.
+//
+// That depends on values as well as on the schema: a zero can block a division, a lookup may have
+// no row that fits, and a cycle of relations may allow one value or none. So candidates.stet
+// proposes values, and a field is offered only once one of them has really finished the record.
+
+import ./agenda { Agenda }
+import ./candidates
+import ./record
+import ./schema { Schema }
+import ./value { Value, Values }
+
+// Supplying the field with this example finishes the record. Other values may or may not.
+pub data Addition { field: Text, example: Value }
+
+// `known` has all that can be derived from `supplied`.
+internal fn find_all(schema: Schema, supplied: Values, known: Values) -> List<Addition> {
+  var additions = List<Addition>()
+  for field, _ in schema.fields {
+    if known.has(field) or not could_reach_all(schema, known, field) { continue }
+
+    found =
+      candidates.first_that(schema, known, field, value => finishes(schema, supplied, field, value))
+    if found is some(example) { additions.push(Addition { field, example }) }
+  }
+
+  additions
+}
+
+// Rules out most fields cheaply, by supposing that no divisor is zero and no row is missing.
+fn could_reach_all(schema: Schema, known: Values, added: Str) -> Bool {
+  var agenda = Agenda(schema, known)
+  agenda.mark_known(schema, added)
+  while agenda.next(schema) is some(step) {
+    relation = schema.relations[step.relation]
+    is_blocked =
+      relation.rule is :lookup(lookup) and lookup.is_many_to_one() and step.field != relation.target
+    if not is_blocked { agenda.mark_known(schema, step.field) }
+  }
+
+  agenda.is_finished()
+}
+
+fn finishes(schema: Schema, supplied: Values, field: Str, value: Value) -> Bool {
+  var extended = copy supplied
+  extended[field] = value
+  values = record.derive(schema, extended).values
+  schema.fields.all((name, _) => values.has(name))
+    and schema.relations.all(relation => relation.violation(values) is none)
+}
