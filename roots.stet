@@ -14,15 +14,9 @@ pub fn rational_roots(polynomial: Polynomial) -> List<Number> {
 
   // By the rational root theorem, each root is y / scale for some integer y.
   scale = common_denominator(monic)
-  var in_y = List<Integer>(), bound = Integer.from_int(0)
-  for power, coefficient in monic {
-    in_y.push(times_multiple(coefficient, scale, monic.size - 1 - power))
-
-    // By Cauchy's bound, no root is further from zero than the sum of the coefficients' sizes.
-    bound = bound.add(times_multiple(coefficient, scale, 1).abs())
-  }
-
-  integer_roots(in_y, bound)
+  degree = monic.size - 1
+  in_y = List.filled_by(monic.size, power => times_multiple(monic[power], scale, degree - power))
+  integer_roots(in_y)
     .reversed()
     .map(y => Number.ratio(y, scale) else panic("a denominator isn't zero"))
 }
@@ -44,8 +38,15 @@ fn times_multiple(number: Number, scale: Integer, exponent: Size) -> Integer {
   division?.quotient else panic("a denominator isn't zero")
 }
 
-// Returns the integer roots from -bound to bound, in rising order.
-fn integer_roots(coefficients: [Integer], bound: Integer) -> List<Integer> {
+// Returns the integer roots of a monic polynomial, in rising order.
+fn integer_roots(coefficients: [Integer]) -> List<Integer> {
+  // A high degree makes the search slow, and such a polynomial seldom has a root. A small modulus
+  // nearly always shows that.
+  for modulus in 2..10 * coefficients.size {
+    if not has_root_modulo(coefficients, modulus) { return [] }
+  }
+
+  bound = root_bound(coefficients)
   var derivatives: List<List<Integer>> = [copy coefficients]
   while derivatives.last() is some(last) and last.size > 2 { derivatives.push(derivative(last)) }
 
@@ -54,6 +55,33 @@ fn integer_roots(coefficients: [Integer], bound: Integer) -> List<Integer> {
   var posts: List<Integer> = [bound.neg(), bound]
   for each_order in reverse derivatives { posts = fence_roots(each_order, posts) }
   posts.filter(post => sign_at(coefficients, post) == 0)
+}
+
+fn has_root_modulo(coefficients: [Integer], modulus: Int) -> Bool {
+  residues = coefficients.map(coefficient => {
+    coefficient.div_rem_floor(Integer.from_int(modulus))?.remainder.to_int()
+      else panic("a remainder is less than the modulus")
+  })
+
+  for y in 0..modulus {
+    var total = 0
+    for residue in reverse residues { total = (total * y + residue) % modulus }
+    if total == 0 { return true }
+  }
+
+  false
+}
+
+// Fujiwara's bound: no root is further from zero than twice the greatest k-th root of the
+// coefficient that's k places below the last.
+fn root_bound(coefficients: [Integer]) -> Integer {
+  degree = coefficients.size - 1
+  var bits = 0
+  for power, coefficient in coefficients[..degree] {
+    bits = max(bits, coefficient.magnitude.bit_length().ceil_div(degree - power))
+  }
+
+  Integer.from_int(2).shl(bits)
 }
 
 fn derivative(coefficients: [Integer]) -> List<Integer> {
