@@ -22,6 +22,10 @@ pub fn Lookup.add(edit self, key: Value, value: Value) -> Bool {
   true
 }
 
+pub spec fn Lookup.has_row(self, key: Value, value: Value) -> Bool {
+  @value_by_key.get(key) == value
+}
+
 pub fn Lookup.is_many_to_one(self) -> Bool { @key_by_value.size < @value_by_key.size }
 
 pub fn Lookup.forward(self, key: Value) -> Value? { @value_by_key.get(key) }

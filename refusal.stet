@@ -1,5 +1,6 @@
 // Why a record can be refused, and the checks that find out.
 
+import ./meaning { has_all_fields, satisfies }
 import ./record { Record }
 import ./schema { Schema }
 import ./value { Kind, Value, Values }
@@ -32,6 +33,12 @@ internal fn check_fields(schema: Schema, supplied: Values) fails Refusal {
 
 // Fails for the first relation that the record breaks.
 internal fn check_relations(schema: Schema, record: Record) fails Refusal {
+  claim if succeeds {
+    every relation in schema.relations {
+      if has_all_fields(record.values, relation) { satisfies(record.values, relation) }
+    }
+  }
+
   for relation in schema.relations {
     violation = relation.violation(record.values) else continue
     match violation {

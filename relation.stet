@@ -1,6 +1,7 @@
 // A relation among fields, and how it gives one of them from the others.
 
 import ./lookup { Lookup }
+import ./meaning { exact_product, exact_sum, has_all_fields, is_exactly, satisfies }
 import ./number { Number }
 import ./value { Kind, ToValue, Value, Values }
 
@@ -10,6 +11,8 @@ pub type Relation {
   pub readonly operands: List<Text>,
   internal readonly rule: Rule,
 }
+  claim not @operands.has(@target)
+  claim if @rule is :lookup(_) { @operands.size == 1 }
 
 // A sum holds its constant term, and a product its constant factor. A lookup's only operand is its
 // key.
@@ -36,7 +39,8 @@ pub InvalidSchema is Shown {
 pub fn Relation.sum(total: Str, parts: [Str], plus: Number = Number(0)) -> Relation
     fails InvalidSchema {
   // A field that's named twice could never be solved for, though the sum determines it.
-  var seen = Set.of([total])
+  if parts.has(total) { fail :repeated_field(total) }
+  var seen = Set<Str>()
   for part in parts {
     if not seen.add(part) { fail :repeated_field(part) }
   }
@@ -115,14 +119,44 @@ fn Relation.is_known(self, field: Str, values: Values) -> Bool {
 }
 
 fn sum_of(constant: Number, fields: [Text], values: Values) -> Number {
+  claim is_exactly(result, exact_sum(constant, fields, values))
+
   var total = constant
-  for field in fields { total = total.add(number_in(values, field)) }
+  for at, field in fields {
+    invariant is_exactly(total, exact_sum(constant, fields[..at], values))
+
+    term = number_in(values, field)
+    spec before = total
+    total = total.add(term)
+    proof meaning.sum_ignores_reducing(
+      before,
+      exact_sum(constant, fields[..at], values),
+      term,
+      total,
+    )
+  }
+
   total
 }
 
 fn product_of(constant: Number, fields: [Text], values: Values) -> Number {
+  claim is_exactly(result, exact_product(constant, fields, values))
+
   var total = constant
-  for field in fields { total = total.mul(number_in(values, field)) }
+  for at, field in fields {
+    invariant is_exactly(total, exact_product(constant, fields[..at], values))
+
+    factor = number_in(values, field)
+    spec before = total
+    total = total.mul(factor)
+    proof meaning.product_ignores_reducing(
+      before,
+      exact_product(constant, fields[..at], values),
+      factor,
+      total,
+    )
+  }
+
   total
 }
 
@@ -132,6 +166,8 @@ internal type Violation = differs(Value) | no_row(Text)
 
 // Says how the values break the relation. Returns none if they don't, or if it's too soon to tell.
 internal fn Relation.violation(self, values: Values) -> Violation? {
+  claim if result is none and has_all_fields(values, self) { satisfies(values, self) }
+
   if @operands.all(field => values.has(field)) {
     computed = @solve(@target, values) else return :no_row(@operands[0])
     return if computed == try values.get(@target) { none } else { :differs(computed) }

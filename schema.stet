@@ -8,6 +8,7 @@ pub type Schema {
   pub readonly relations: List<Relation>,
   internal readonly fields: Map<Text, Field>,
 }
+  claim every relation in @relations { names_all(@fields, relation) }
 
 // `mentions` has the index of a relation for each time that it names this field.
 internal data Field { kind: Kind, mentions: List<Size> = [] }
@@ -30,3 +31,7 @@ pub fn Schema.field_names(self) -> List<Text> { @fields.keys() }
 
 // Returns none if no relation names the field.
 pub fn Schema.kind_of(self, field: Str) -> Kind? { @fields.get(field)?.kind }
+
+spec fn names_all(fields: Map<Text, Field>, relation: Relation) -> Bool {
+  fields.has(relation.target) and every name in relation.operands { fields.has(name) }
+}

@@ -5,6 +5,7 @@ pub module
 
 import big
 import ./addition
+import ./meaning { has_all_fields, satisfies }
 import ./number
 import ./obstacle
 import ./record
@@ -44,8 +45,16 @@ pub data Incomplete {
 // Derives the fields that weren't supplied, and checks every value that can be reached twice.
 pub fn complete(rules: Schema, supplied: Values) -> Outcome fails Refusal {
   claim if succeeds { record.keeps_all(result.record().values, supplied) }
-  claim if succeeds and result is :complete(found) {
-    every field, _ in rules.fields { found.values.has(field) }
+  claim if succeeds {
+    (result is :complete(_)) == every field, _ in rules.fields { result.record().values.has(field) }
+  }
+
+  claim if succeeds {
+    every rule in rules.relations {
+      if result is :complete(_) or has_all_fields(result.record().values, rule) {
+        satisfies(result.record().values, rule)
+      }
+    }
   }
 
   refusal.check_fields(rules, supplied)

@@ -1,0 +1,97 @@
+// What a relation means. Claims are written in these terms, and none of this is ever run.
+
+import big
+import ./number { Number }
+import ./relation { Relation }
+import ./value { Values }
+
+// A fraction that's never reduced.
+pub spec data Ratio { top: Int, bottom: Int }
+
+pub spec fn is_exactly(number: Number, ratio: Ratio) -> Bool {
+  number.is_ratio(ratio.top, ratio.bottom)
+}
+
+pub spec fn has_all_fields(values: Values, relation: Relation) -> Bool {
+  values.has(relation.target) and every field in relation.operands { values.has(field) }
+}
+
+pub spec fn satisfies(values: Values, relation: Relation) -> Bool {
+  target = values.get(relation.target) else return false
+  match relation.rule {
+    :sum(constant) =>
+      target is :number(total) and is_exactly(total, exact_sum(constant, relation.operands, values))
+    :product(constant) => target is :number(total)
+      and is_exactly(total, exact_product(constant, relation.operands, values))
+    :lookup(lookup) => values.get(relation.operands[0]) is some(key) and lookup.has_row(key, target)
+  }
+}
+
+pub spec fn exact_sum(constant: Number, fields: [Text], values: Values) -> Ratio {
+  last = fields.last() else return ratio_of(constant)
+  plus(exact_sum(constant, fields[..fields.size - 1], values), ratio_in(values, last))
+}
+
+pub spec fn exact_product(constant: Number, fields: [Text], values: Values) -> Ratio {
+  last = fields.last() else return ratio_of(constant)
+  times(exact_product(constant, fields[..fields.size - 1], values), ratio_in(values, last))
+}
+
+spec fn plus(a: Ratio, b: Ratio) -> Ratio {
+  Ratio { top: a.top * b.bottom + b.top * a.bottom, bottom: a.bottom * b.bottom }
+}
+
+spec fn times(a: Ratio, b: Ratio) -> Ratio {
+  Ratio { top: a.top * b.top, bottom: a.bottom * b.bottom }
+}
+
+// A field that doesn't hold a number gives 0/0, and no number is exactly a sum or product of that.
+spec fn ratio_in(values: Values, field: Text) -> Ratio {
+  if values.get(field) is some(:number(number)) {
+    ratio_of(number)
+  } else {
+    Ratio { top: 0, bottom: 0 }
+  }
+}
+
+spec fn ratio_of(number: Number) -> Ratio { Ratio { top: number.top(), bottom: number.bottom() } }
+
+// The code reduces its running total at each step, and the definitions above don't. These lemmas
+// say that it comes to the same thing.
+
+pub proof fn sum_ignores_reducing(total: Number, exact: Ratio, term: Number, next: Number) {
+  require is_exactly(total, exact), is_exactly(next, plus(ratio_of(total), ratio_of(term)))
+  claim is_exactly(next, plus(exact, ratio_of(term)))
+
+  big.multiply_both_sides(
+    term.bottom() * term.bottom(),
+    total.top() * exact.bottom,
+    exact.top * total.bottom(),
+  )
+  sameness_is_transitive(
+    ratio_of(next),
+    plus(ratio_of(total), ratio_of(term)),
+    plus(exact, ratio_of(term)),
+  )
+}
+
+pub proof fn product_ignores_reducing(total: Number, exact: Ratio, factor: Number, next: Number) {
+  require is_exactly(total, exact), is_exactly(next, times(ratio_of(total), ratio_of(factor)))
+  claim is_exactly(next, times(exact, ratio_of(factor)))
+
+  big.multiply_both_sides(
+    factor.top() * factor.bottom(),
+    total.top() * exact.bottom,
+    exact.top * total.bottom(),
+  )
+  sameness_is_transitive(
+    ratio_of(next),
+    times(ratio_of(total), ratio_of(factor)),
+    times(exact, ratio_of(factor)),
+  )
+}
+
+proof fn sameness_is_transitive(a: Ratio, b: Ratio, c: Ratio) {
+  require b.bottom != 0, a.top * b.bottom == b.top * a.bottom, b.top * c.bottom == c.top * b.bottom
+  claim a.top * c.bottom == c.top * a.bottom
+}
