@@ -15,6 +15,8 @@ pub data Addition { field: Text, example: Value }
 
 // `known` has all that can be derived from `supplied`.
 internal fn find_all(schema: Schema, supplied: Values, known: Values) -> List<Addition> {
+  claim every addition in result { finishes(schema, supplied, addition.field, addition.example) }
+
   var additions = List<Addition>()
   for field, _ in schema.fields {
     if known.has(field) or not could_reach_all(schema, known, field) { continue }
@@ -34,7 +36,7 @@ fn could_reach_all(schema: Schema, known: Values, added: Str) -> Bool {
   while agenda.next(schema) is some(step) {
     relation = schema.relations[step.relation]
     is_blocked =
-      relation.rule is :lookup(lookup) and lookup.is_many_to_one() and step.field != relation.target
+      relation.rule is :lookup(lookup) and lookup.is_many_to_one and step.field != relation.target
     if not is_blocked { agenda.mark_known(schema, step.field) }
   }
 

@@ -26,8 +26,10 @@ pub fn first_that(
   schema: Schema,
   known: Values,
   field: Text,
-  finishes: fn(Value) -> Bool,
+  finishes: pure fn(Value) -> Bool,
 ) -> Value? {
+  claim if result is some(value) { finishes(value) }
+
   if column_of(schema, field) is some(column) {
     return column.first_where(value => finishes(value))
   }
@@ -44,7 +46,9 @@ pub fn first_that(
   found else first_number(zeros, finishes)
 }
 
-fn first_number(numbers: [Number], finishes: fn(Value) -> Bool) -> Value? {
+fn first_number(numbers: [Number], finishes: pure fn(Value) -> Bool) -> Value? {
+  claim if result is some(value) { finishes(value) }
+
   numbers.map(number => Value(number)).first_where(value => finishes(value))
 }
 
@@ -52,8 +56,10 @@ fn first_in_column(
   schema: Schema,
   field: Str,
   formula: Formula,
-  finishes: fn(Value) -> Bool,
+  finishes: pure fn(Value) -> Bool,
 ) -> Value? {
+  claim if result is some(value) { finishes(value) }
+
   for value in column_of(schema, field) else panic("a row is only demanded of a lookup's field") {
     number = value.as_number() else panic("a field that has a formula holds numbers")
     if first_number(formula.crossings(Formula.constant(number)), finishes) is some(found) {

@@ -7,18 +7,30 @@ pub type Lookup {
   pub readonly value_kind: Kind,
   value_by_key: Map<Value, Value>,
   key_by_value: Map<Value, Value>,
+
+  // Whether some two keys share a value.
+  pub readonly is_many_to_one: Bool,
 }
+  claim every value, key in @key_by_value { @value_by_key.get(key) == value }
+  claim every key, value in @value_by_key {
+    @key_by_value.get(value) is some(first) and (first == key or @is_many_to_one)
+  }
 
 pub fn Lookup.new(key_kind: Kind, value_kind: Kind) -> Lookup {
-  Lookup { key_kind, value_kind, value_by_key: Map(), key_by_value: Map() }
+  Lookup { key_kind, value_kind, value_by_key: Map(), key_by_value: Map(), is_many_to_one: false }
 }
 
 // Returns false, and changes nothing, if the key already has a different value.
 pub fn Lookup.add(edit self, key: Value, value: Value) -> Bool {
+  claim result == @has_row(key, value)
+  claim every other: Value {
+    (result and other == key) or @value_by_key.get(other) == (old @value_by_key).get(other)
+  }
+
   if @value_by_key.get(key) is some(earlier) { return earlier == value }
 
   @value_by_key[key] = value
-  @key_by_value[value] = key
+  if @key_by_value.has(value) { @is_many_to_one = true } else { @key_by_value[value] = key }
   true
 }
 
@@ -26,12 +38,18 @@ pub spec fn Lookup.has_row(self, key: Value, value: Value) -> Bool {
   @value_by_key.get(key) == value
 }
 
-pub fn Lookup.is_many_to_one(self) -> Bool { @key_by_value.size < @value_by_key.size }
+pub spec fn Lookup.shares_a_value(self) -> Bool {
+  any a, value in @value_by_key {
+    any b, other in @value_by_key { a != b and value == other }
+  }
+}
 
 pub fn Lookup.forward(self, key: Value) -> Value? { @value_by_key.get(key) }
 
 pub fn Lookup.backward(self, value: Value) -> Value? {
-  if @is_many_to_one() { none } else { @key_by_value.get(value) }
+  claim if result is some(key) { @has_row(key, value) and not @shares_a_value() }
+
+  if @is_many_to_one { none } else { @key_by_value.get(value) }
 }
 
 pub fn Lookup.has_value(self, value: Value) -> Bool { @key_by_value.has(value) }

@@ -96,6 +96,16 @@ internal fn Relation.solve(self, field: Str, values: Values) -> Value? {
   require field == @target or @operands.has(field) and @is_known(@target, values)
   require @operands.all(operand => operand == field or @is_known(operand, values))
 
+  // Nothing is guessed.
+  claim if field != @target and @rule is :lookup(lookup) and lookup.shares_a_value() {
+    result is none
+  }
+
+  claim if field != @target and @rule is :product(constant) {
+    (result is none)
+      == (exact_product(constant, @operands.filter(operand => operand != field), values).top == 0)
+  }
+
   others = @operands.filter(operand => operand != field)
   match @rule {
     :sum(constant) => {
