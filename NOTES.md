@@ -16,3 +16,19 @@
    many-to-one lookup run backward. Whatever else one relation at a time can give me, I get.
 5. A disagreement names the supplied fields behind both answers.
 6. Each addition that I'm offered can finish my record, and none that can is left out.
+
+## Other rules
+- A relation gives a field only when all its other fields are known. So a quantity of 0 doesn't give
+  a total until the price is known, and two relations are never solved together.
+- A field that could be derived in several ways comes from the relation that was ready first.
+- If several relations are broken, the refusal is about the one that was declared first. A
+  disagreement is about that relation's own total, or its lookup's value.
+- A record that breaks a relation is refused even if it's also incomplete.
+- A product may repeat a factor, as in `area = side * side`, but never gives that factor. No other
+  field may be named twice in a relation.
+- A sum or a product of no fields fixes its total at its constant.
+- A lookup has one key field and at least one row. A row may be repeated, but a key can't have two
+  values.
+- Names and text are compared exactly, with no trimming or folding of case.
+- Undetermined fields and additions are listed in the order in which the relations first name them.
+  Sources are listed in the order in which they were supplied.
