@@ -1,6 +1,5 @@
 // What a relation means. Claims are written in these terms, and none of this is ever run.
 
-import big
 import ./number { Number }
 import ./relation { Relation }
 import ./value { Values }
@@ -63,11 +62,6 @@ pub proof fn sum_ignores_reducing(total: Number, exact: Ratio, term: Number, nex
   require is_exactly(total, exact), is_exactly(next, plus(ratio_of(total), ratio_of(term)))
   claim is_exactly(next, plus(exact, ratio_of(term)))
 
-  big.multiply_both_sides(
-    term.bottom() * term.bottom(),
-    total.top() * exact.bottom,
-    exact.top * total.bottom(),
-  )
   sameness_is_transitive(
     ratio_of(next),
     plus(ratio_of(total), ratio_of(term)),
@@ -79,11 +73,6 @@ pub proof fn product_ignores_reducing(total: Number, exact: Ratio, factor: Numbe
   require is_exactly(total, exact), is_exactly(next, times(ratio_of(total), ratio_of(factor)))
   claim is_exactly(next, times(exact, ratio_of(factor)))
 
-  big.multiply_both_sides(
-    factor.top() * factor.bottom(),
-    total.top() * exact.bottom,
-    exact.top * total.bottom(),
-  )
   sameness_is_transitive(
     ratio_of(next),
     times(ratio_of(total), ratio_of(factor)),

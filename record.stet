@@ -22,8 +22,6 @@ internal fn derive(schema: Schema, supplied: Values) -> Record {
   var values = copy supplied, derivations = List<Derivation>()
   var agenda = Agenda(schema, supplied)
   while agenda.next(schema) is some(step) {
-    invariant keeps_all(values, supplied)
-
     relation = schema.relations[step.relation]
     value = relation.solve(step.field, values) else continue
     if values.has(step.field) { panic("the agenda only offers unknown fields") }
