@@ -20,7 +20,8 @@
 ## Other rules
 - A relation gives a field only when all its other fields are known. So a quantity of 0 doesn't give
   a total until the price is known, and two relations are never solved together.
-- A field that could be derived in several ways comes from the relation that was ready first.
+- A field that could be derived in several ways comes from the relation that was ready first. Of
+  those that became ready together, that's the one that was declared first.
 - If several relations are broken, the refusal is about the one that was declared first. A
   disagreement is about that relation's own total, or its lookup's value.
 - A record that breaks a relation is refused even if it's also incomplete.
@@ -31,4 +32,5 @@
   values.
 - Names and text are compared exactly, with no trimming or folding of case.
 - Undetermined fields and additions are listed in the order in which the relations first name them.
-  Sources are listed in the order in which they were supplied.
+  Sources are listed in the order in which they were supplied, and obstacles in the order of their
+  relations.

@@ -73,6 +73,14 @@ test "a disagreement over a derived field names the supplied fields behind it" {
     == "hours is 8 (from start, end), but hours = worked + rest gives 9 (from worked, rest)"
 }
 
+test "of two broken relations, the refusal is about the one that was declared first" {
+  supplied = "worked=5 rest=1 hours=7 start=9 end=17"
+  expect refusal_of(shift(), supplied).text()
+    == "end is 17 (from end), but end = start + hours gives 16 (from hours, start)"
+  expect refusal_of(Schema(shift().relations.reversed()), supplied).text()
+    == "hours is 7 (from hours), but hours = worked + rest gives 6 (from worked, rest)"
+}
+
 test "the smallest difference is a disagreement" {
   supplied = given("start=9 hours=8 end=17.000000000000000000000000000001")
   expect complete(shift(), supplied) fails :disagreement(_)
@@ -108,6 +116,14 @@ test "a division by zero leaves the field undetermined" {
   expect rest.undetermined == ["price"]
   expect rest.obstacles.map(found => "{found}")
     == ["subtotal = price * quantity can't give price, as that would divide by zero"]
+}
+
+test "every obstacle is listed, in the order of the relations" {
+  rules = Schema([Relation.product("a", ["p", "q"]), Relation.product("b", ["r", "q"])])
+  expect incomplete(rules, "b=0 a=0 q=0").obstacles == [
+    Obstacle { field: "p", relation: "a = p * q", cause: :division_by_zero },
+    Obstacle { field: "r", relation: "b = r * q", cause: :division_by_zero },
+  ]
 }
 
 test "another relation can give a field that a zero hides" {
@@ -243,4 +259,24 @@ test "an addition is offered even if the only value that works makes a divisor z
   ])
 
   expect additions(rules, "zero=0") == "a=1 b=0 b_squared=0"
+}
+
+test "an addition is found through a constant that isn't whole" {
+  gross = Relation.sum("gross", ["net", "tax"])
+  share = Relation.product("tax", ["net"], times: exact("0.2"))
+  expect additions(Schema([share, gross]), "gross=120") == "tax=20 net=100"
+
+  markup = Relation.sum("net", ["tax"], plus: exact("80.5"))
+  expect additions(Schema([markup, gross]), "gross=120") == "net=100.25 tax=19.75"
+}
+
+test "an addition is found past a lookup whose key doesn't depend on it" {
+  rules = Schema([
+    Relation.sum("end", ["start", "gap"]),
+    Relation.sum("end", ["start", "hours"]),
+    Relation.lookup("hours", "rate", [(2, 5)]),
+    Relation.product("pay", ["start", "rate", "rate"]),
+  ])
+
+  expect additions(rules, "gap=2 pay=75") == "end=5 start=3 hours=2 rate=5"
 }

@@ -1,68 +1,16 @@
-// Compares the package with the model, on small schemas that are full of cycles, zeros and ties.
+// Compares the package with the model, on random schemas.
 
 import random
-import suffice { Number, Relation, Schema, Value, Values }
-import ./model { Known, Rule }
-
-data Case { rules: List<Rule>, supplied: Known }
-
-fn small(edit rng: random.Rng) -> Int { rng.below(5) - 1 }
-
-fn random_rule(edit rng: random.Rng) -> Rule {
-  var names: List<Text> = ["a", "b", "c", "d", "e"]
-  rng.shuffle(edit names)
-  (target, operands) = (names[0], copy names[1..2 + rng.below(3)])
-  match rng.below(8) {
-    0..=2 => Rule { target, operands, operation: :sum(small(edit rng)) }
-    3..=4 => Rule { target, operands, operation: :product(small(edit rng)) }
-    5 => Rule { target, operands: operands + [operands[0]], operation: :product(1) }
-    else => {
-      var rows = List<(Int, Int)>()
-      for key in 0..=rng.below(4) { rows.push((key, small(edit rng))) }
-      Rule { target, operands: [operands[0]], operation: :lookup(rows) }
-    }
-  }
-}
-
-fn random_case(edit rng: random.Rng) -> Case {
-  var rules = List<Rule>(), supplied = Known()
-  for _ in 0..=rng.below(4) { rules.push(random_rule(edit rng)) }
-  for field in fields_of(rules) {
-    if rng.below(5) < 2 { supplied[field] = model.whole(small(edit rng)) }
-  }
-
-  Case { rules, supplied }
-}
-
-fn fields_of(rules: [Rule]) -> List<Text> {
-  Set.of(rules.flat_map(rule => [rule.target] + rule.operands)).keys()
-}
-
-fn schema_of(rules: [Rule]) -> Schema {
-  Schema(rules.map(rule => {
-    operands = rule.operands.map(name => name[..])
-    match rule.operation {
-      :sum(constant) => Relation.sum(rule.target, operands, plus: Number(constant))
-      :product(constant) => Relation.product(rule.target, operands, times: Number(constant))
-      :lookup(rows) => Relation.lookup(operands[0], rule.target, rows)
-    }
-  }))
-}
-
-fn values_of(known: Known) -> Values {
-  Map.of_pairs(known.map((field, ratio) => {
-    (field, Value(Number.ratio(ratio.top, ratio.bottom) else panic("the model divided by zero")))
-  }))
-}
-
-fn only(known: Known, fields: [Text]) -> Known { Map.of(fields, field => (field, known[field])) }
+import suffice { Answer, Derivation, Disagreement, NoRow, Obstacle, Refusal }
+import ./cases { Case, cell_of, fields_of, only, planted_case, random_case, value_of, values_of }
+import ./model { Cell, Rule, Trace }
 
 test "the package derives and refuses just what the model does" (seed: u64) {
   var rng = random.new(seed)
   for _ in 0..50 {
     case = random_case(edit rng)
     expected = model.close(case.rules, case.supplied)
-    outcome = suffice.complete(schema_of(case.rules), values_of(case.supplied)) catch _ {
+    outcome = case.complete() catch _ {
       expect expected is none
       continue
     }
@@ -80,7 +28,7 @@ test "the fields that a refusal names are enough to cause one" (seed: u64) {
   var rng = random.new(seed)
   for _ in 0..50 {
     case = random_case(edit rng)
-    _ = suffice.complete(schema_of(case.rules), values_of(case.supplied)) catch e {
+    _ = case.complete() catch e {
       named = match e {
         :disagreement(both) => both.held.sources + both.computed.sources
         :no_row(missing) => missing.held.sources
@@ -94,12 +42,83 @@ test "the fields that a refusal names are enough to cause one" (seed: u64) {
   }
 }
 
+fn printed(rule: Rule) -> Text { "{cases.relation_of(rule)}" }
+
+fn answer_for(done: Trace, field: Text) -> Answer {
+  Answer { value: value_of(done.known[field]), sources: done.sources[field] }
+}
+
+fn refusal_by(rule: Rule, done: Trace) -> Refusal {
+  relation = printed(rule)
+  if not rule.operands.all(field => done.known.has(field)) {
+    return :no_row(NoRow { field: rule.target, relation, held: answer_for(done, rule.target) })
+  }
+
+  computed = model.evaluate(rule, done.known) else {
+    key = rule.operands[0]
+    return :no_row(NoRow { field: key, relation, held: answer_for(done, key) })
+  }
+
+  :disagreement(Disagreement {
+    field: rule.target,
+    relation,
+    held: answer_for(done, rule.target),
+    computed: Answer { value: value_of(computed), sources: done.sources_of(rule.operands) },
+  })
+}
+
+test "a refusal has the first broken relation, both answers and just their sources" (seed: u64) {
+  var rng = random.new(seed)
+  for _ in 0..50 {
+    case = random_case(edit rng)
+    done = model.trace(case.rules, case.supplied)
+    broken = case.rules.first_where(rule => model.is_broken(rule, done.known)) else continue
+    _ = case.complete() catch e {
+      expect e == refusal_by(broken, done)
+      continue
+    }
+
+    panic("a record that breaks {printed(broken)} was accepted")
+  }
+}
+
+test "each field comes from the relation that was ready first" (seed: u64) {
+  var rng = random.new(seed)
+  for _ in 0..50 {
+    (case, _) = planted_case(edit rng)
+    done = model.trace(case.rules, case.supplied)
+    record = case.complete().record()
+    expect record.derivations == done.steps.map(step => Derivation {
+      field: step.field,
+      value: value_of(done.known[step.field]),
+      relation: printed(case.rules[step.rule]),
+      inputs: case.rules[step.rule].fields().filter(name => name != step.field),
+    })
+
+    for field, sources in done.sources { expect record.sources([field]) == sources }
+  }
+}
+
+test "each relation that's left with one unknown field is an obstacle" (seed: u64) {
+  var rng = random.new(seed)
+  for _ in 0..50 {
+    (case, _) = planted_case(edit rng)
+    known = model.close(case.rules, case.supplied) else panic("part of a true record is valid")
+    :incomplete(rest) = case.complete() else continue
+    expect rest.obstacles == case.rules.filter_map(rule => Obstacle {
+      field: try model.only_missing(rule, known),
+      relation: printed(rule),
+      cause: if rule.operation is :lookup(_) { :many_to_one } else { :division_by_zero },
+    })
+  }
+}
+
 test "a derived value follows from its inputs, and from its sources" (seed: u64) {
   var rng = random.new(seed)
   for _ in 0..50 {
     case = random_case(edit rng)
     known = model.close(case.rules, case.supplied) else continue
-    record = suffice.complete(schema_of(case.rules), values_of(case.supplied)).record()
+    record = case.complete().record()
     var earlier = Set.of(case.supplied.keys())
     for step in record.derivations {
       expect step.inputs.all(input => earlier.has(input)) and earlier.add(step.field)
@@ -114,36 +133,66 @@ test "a derived value follows from its inputs, and from its sources" (seed: u64)
   }
 }
 
-fn is_finished(case: Case, field: Text, value: model.Ratio) -> Bool {
+fn is_finished(case: Case, field: Text, value: Cell) -> Bool {
   var extended = copy case.supplied
   extended[field] = value
   model.close(case.rules, extended)?.size == fields_of(case.rules).size
 }
 
+// Returns the fields that are offered, after trying each one's example on the model.
+fn offered(case: Case) -> List<Text> {
+  :incomplete(rest) = case.complete() else panic("the model says that a field is missing")
+  for addition in rest.additions {
+    expect is_finished(case, addition.field, cell_of(addition.example))
+  }
+
+  fields = rest.additions.map(addition => addition.field)
+  expect fields == rest.undetermined.filter(field => fields.has(field))
+  fields
+}
+
+fn small_values(field: Text) -> List<Cell> {
+  if cases.text_fields.has(field) { return cases.words.map(word => Cell.text(word)) }
+
+  var values = List<Cell>()
+  for top in -6..=8 { values.push(:number(model.whole(top))) }
+  for top in -5..=5 {
+    for bottom in [2, 3] { values.push(:number(model.fraction(top, bottom))) }
+  }
+
+  values
+}
+
 test "each addition finishes the record, and no small value finishes it for another field" (
   seed: u64,
 ) {
-  var rng = random.new(seed), small_values = List<model.Ratio>()
-  for top in -6..=8 { small_values.push(model.whole(top)) }
-  for top in -5..=5 {
-    for bottom in [2, 3] { small_values.push(model.fraction(top, bottom)) }
-  }
-
+  var rng = random.new(seed)
   for _ in 0..20 {
     case = random_case(edit rng)
-    if model.close(case.rules, case.supplied) is none { continue }
-    :incomplete(rest) =
-      suffice.complete(schema_of(case.rules), values_of(case.supplied)) else continue
-    for field in fields_of(case.rules).filter(field => not case.supplied.has(field)) {
-      if rest.additions.first_where(addition => addition.field == field) is some(addition) {
-        example = addition.example.as_number() else panic("every field holds numbers")
-        expect is_finished(case, field, model.Ratio {
-          top: example.numerator,
-          bottom: example.denominator,
-        })
-      } else {
-        expect not small_values.any(value => is_finished(case, field, value))
-      }
+    known = model.close(case.rules, case.supplied) else continue
+    if known.size == fields_of(case.rules).size { continue }
+
+    additions = offered(case)
+    for field in fields_of(case.rules) {
+      if case.supplied.has(field) or additions.has(field) { continue }
+      expect not small_values(field).any(value => is_finished(case, field, value))
+    }
+  }
+}
+
+// In a cycle, the true value is often the only one that works, and no list of guesses would have
+// it.
+test "a field is offered if its true value would finish the record" (seed: u64) {
+  var rng = random.new(seed)
+  for _ in 0..50 {
+    (case, truth) = planted_case(edit rng)
+    known = model.close(case.rules, case.supplied) else panic("part of a true record is valid")
+    expect case.complete().record().values == values_of(only(truth, known.keys()))
+    if known.size == fields_of(case.rules).size { continue }
+
+    additions = offered(case)
+    for field in fields_of(case.rules) {
+      expect additions.has(field) or not is_finished(case, field, truth[field])
     }
   }
 }

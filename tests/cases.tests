@@ -1,0 +1,149 @@
+// Draws small schemas that are full of cycles, zeros and ties, and hands them to the package.
+
+import random
+import suffice { Number, Outcome, Relation, Schema, Value, Values }
+import ./model { Cell, Known, Ratio, Rule }
+
+pub data Case { rules: List<Rule>, supplied: Known }
+
+const number_fields: List<Text> = ["a", "b", "c", "d", "e"]
+pub const text_fields: List<Text> = ["s", "t"]
+
+// Some differ only by case or by a space, and one looks like a number.
+pub const words: List<Text> = ["x", "X", "x ", "1"]
+
+// Most are small and whole, so that they often collide.
+fn random_ratio(edit rng: random.Rng) -> Ratio {
+  match rng.below(12) {
+    0..=7 => model.whole(rng.below(5) - 1)
+    8..=10 => model.fraction(rng.below(11) - 5, 2 + rng.below(2))
+    else => model.fraction(rng.below(2_000_000) - 1_000_000, 1 + rng.below(1000))
+  }
+}
+
+fn random_cell(edit rng: random.Rng, field: Text) -> Cell {
+  if text_fields.has(field) { return :text(words[rng.below(words.size)]) }
+
+  :number(random_ratio(edit rng))
+}
+
+fn random_rule(edit rng: random.Rng) -> Rule {
+  var names = copy number_fields
+  rng.shuffle(edit names)
+  count = if rng.below(16) == 0 { 0 } else { 1 + rng.below(3) }
+  (target, operands) = (names[0], copy names[1..=count])
+  match rng.below(8) {
+    0..=2 => Rule { target, operands, operation: :sum(random_ratio(edit rng)) }
+    3..=4 => Rule { target, operands, operation: :product(random_ratio(edit rng)) }
+    5 => Rule { target, operands: operands + [names[1]], operation: :product(model.whole(1)) }
+    else => random_lookup(edit rng)
+  }
+}
+
+fn random_lookup(edit rng: random.Rng) -> Rule {
+  var names = number_fields + text_fields, rows = List<(Cell, Cell)>()
+  rng.shuffle(edit names)
+  for _ in 0..=rng.below(5) {
+    key = random_cell(edit rng, names[1])
+    if rows.any(row => model.is_same(row.0, key)) { continue }
+    rows.push((key, random_cell(edit rng, names[0])))
+  }
+
+  Rule { target: names[0], operands: [names[1]], operation: :lookup(rows) }
+}
+
+// The supplied values often disagree.
+pub fn random_case(edit rng: random.Rng) -> Case {
+  var rules = List<Rule>()
+  for _ in 0..=rng.below(4) { rules.push(random_rule(edit rng)) }
+  Case { rules, supplied: random_part(edit rng, rules, random_record(edit rng)) }
+}
+
+// Returns a case whose relations are all true of one whole record, and that record.
+pub fn planted_case(edit rng: random.Rng) -> (Case, Known) {
+  truth = random_record(edit rng)
+  var rules = List<Rule>()
+  for _ in 0..=rng.below(5) {
+    if fitted(random_rule(edit rng), truth) is some(rule) { rules.push(rule) }
+  }
+
+  (Case { rules, supplied: random_part(edit rng, rules, truth) }, truth)
+}
+
+fn random_record(edit rng: random.Rng) -> Known {
+  Map.of(number_fields + text_fields, field => (field, random_cell(edit rng, field)))
+}
+
+// Takes some of the fields that the rules name, in any order.
+fn random_part(edit rng: random.Rng, rules: [Rule], record: Known) -> Known {
+  var fields = fields_of(rules).filter(_ => rng.below(5) < 2)
+  rng.shuffle(edit fields)
+  only(record, fields)
+}
+
+// Changes a constant or a row, so that the rule is true of the record. Returns none if it can't be.
+fn fitted(rule: Rule, truth: Known) -> Rule? {
+  match rule.operation {
+    :sum(_) => {
+      rest = model.sum_of(model.whole(0), rule.operands, truth)
+      Rule { ..rule, operation: :sum(model.minus(model.ratio_in(truth, rule.target), rest)) }
+    }
+    :product(_) => {
+      total = model.ratio_in(truth, rule.target)
+      rest = model.product_of(model.whole(1), rule.operands, truth)
+      if rest.top.is_zero() and total.top.is_zero() { return rule }
+      Rule { ..rule, operation: :product(try model.over(total, rest)) }
+    }
+    :lookup(rows) => {
+      key = truth[rule.operands[0]]
+      others = rows.filter(row => not model.is_same(row.0, key))
+      Rule { ..rule, operation: :lookup(others + [(key, truth[rule.target])]) }
+    }
+  }
+}
+
+// Returns the fields in the order in which they're first named.
+pub fn fields_of(rules: [Rule]) -> List<Text> {
+  Set.of(rules.flat_map(rule => rule.fields())).keys()
+}
+
+pub fn only(known: Known, fields: [Text]) -> Known {
+  Map.of(fields, field => (field, known[field]))
+}
+
+pub fn Case.complete(self) -> Outcome {
+  rules = Schema(@rules.map(rule => relation_of(rule))) catch e { panic("it's valid, but {e}") }
+  suffice.complete(rules, values_of(@supplied))
+}
+
+pub fn relation_of(rule: Rule) -> Relation {
+  operands = rule.operands.map(name => name[..])
+  match rule.operation {
+    :sum(constant) => Relation.sum(rule.target, operands, plus: number_of(constant))
+    :product(constant) => Relation.product(rule.target, operands, times: number_of(constant))
+    :lookup(rows) =>
+      Relation.lookup(operands[0], rule.target, rows.map(row => (value_of(row.0), value_of(row.1))))
+  }
+}
+
+pub fn values_of(known: Known) -> Values {
+  Map.of_pairs(known.map((field, cell) => (field, value_of(cell))))
+}
+
+pub fn value_of(cell: Cell) -> Value {
+  match cell {
+    :number(ratio) => :number(number_of(ratio))
+    :text(text) => :text(text)
+  }
+}
+
+fn number_of(ratio: Ratio) -> Number {
+  Number.ratio(ratio.top, ratio.bottom) else panic("the model divided by zero")
+}
+
+pub fn cell_of(value: Value) -> Cell {
+  match value {
+    :number(number) => :number(Ratio { top: number.numerator, bottom: number.denominator })
+    :text(text) => :text(text)
+  }
+}
