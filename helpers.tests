@@ -1,4 +1,6 @@
+import big { Integer }
 import ./number { Number }
+import ./polynomial { Polynomial }
 import ./value { Value, Values }
 
 pub fn exact(text: Str) -> Number { Number.read(text) else panic("{text} isn't a number") }
@@ -17,4 +19,8 @@ pub fn given(text: Str) -> Values {
   }
 
   values
+}
+
+pub fn polynomial_of(coefficients: [Int]) -> Polynomial {
+  Polynomial(coefficients.map(whole => Integer.from_int(whole)))
 }

@@ -1,11 +1,13 @@
-// Polynomials in one unknown, x, with exact coefficients.
+// Polynomials in one unknown, x. Their coefficients are whole, since reducing a fraction for each
+// one would take nearly all the time.
 
-import ./number { Number }
+import big { Integer }
+import ./modular
 
 // `coefficients[i]` belongs to x^i. The last is never zero, so the zero polynomial has none.
-pub type Polynomial { pub readonly coefficients: List<Number> }
+pub type Polynomial { pub readonly coefficients: List<Integer> }
 
-pub fn Polynomial.new(take coefficients: List<Number>) -> Polynomial {
+pub fn Polynomial.new(take coefficients: List<Integer>) -> Polynomial {
   var trimmed = take coefficients
   while trimmed.last() is some(last) and last.is_zero() { _ = trimmed.pop() }
   Polynomial { coefficients: trimmed }
@@ -16,23 +18,27 @@ pub fn Polynomial.is_zero(self) -> Bool { @coefficients.is_empty() }
 // The zero polynomial's degree is -1.
 pub fn Polynomial.degree(self) -> Int { @coefficients.size - 1 }
 
+pub fn Polynomial.leading(self) -> read Integer {
+  require not @is_zero()
+
+  @coefficients[@degree()]
+}
+
 pub fn Polynomial.add(self, other: Polynomial) -> Polynomial {
   var sums = copy @coefficients
-  sums.grow_to(other.coefficients.size, Number(0))
+  sums.grow_to(other.coefficients.size, Integer.from_int(0))
   for i, coefficient in other.coefficients { sums[i] = sums[i].add(coefficient) }
   Polynomial(sums)
 }
 
-pub fn Polynomial.sub(self, other: Polynomial) -> Polynomial { @add(other.scale(Number(-1))) }
-
-pub fn Polynomial.scale(self, factor: Number) -> Polynomial {
-  Polynomial(@coefficients.map(coefficient => coefficient.mul(factor)))
+pub fn Polynomial.neg(self) -> Polynomial {
+  Polynomial(@coefficients.map(coefficient => coefficient.neg()))
 }
 
 pub fn Polynomial.mul(self, other: Polynomial) -> Polynomial {
   if @is_zero() or other.is_zero() { return Polynomial([]) }
 
-  var sums = List.filled(@degree() + other.degree() + 1, Number(0))
+  var sums = List.filled(@degree() + other.degree() + 1, Integer.from_int(0))
   for i, left in @coefficients {
     for j, right in other.coefficients { sums[i + j] = sums[i + j].add(left.mul(right)) }
   }
@@ -40,40 +46,77 @@ pub fn Polynomial.mul(self, other: Polynomial) -> Polynomial {
   Polynomial(sums)
 }
 
-// Returns the quotient and the remainder.
-pub fn Polynomial.div_rem(self, divisor: Polynomial) -> (Polynomial, Polynomial) {
+// Returns none unless the quotient has whole coefficients, and leaves no remainder.
+pub fn Polynomial.div(self, divisor: Polynomial) -> Polynomial? {
   require not divisor.is_zero()
 
-  inverse = divisor.inverse_of_leading()
+  if divisor.degree() == 0 and divisor.leading().to_int() == 1 { return self }
+
   var rest = copy @coefficients
-  var quotient = List.filled(max(@degree() - divisor.degree() + 1, 0), Number(0))
+  var quotient = List.filled(max(@degree() - divisor.degree() + 1, 0), Integer.from_int(0))
   for i in reverse 0..quotient.size {
-    quotient[i] = rest[i + divisor.degree()].mul(inverse)
+    division = rest[i + divisor.degree()].div_rem_truncated(divisor.leading())
+      else panic("the last coefficient isn't zero")
+    if not division.remainder.is_zero() { return none }
+
+    quotient[i] = division.quotient
     for j, coefficient in divisor.coefficients {
       rest[i + j] = rest[i + j].sub(coefficient.mul(quotient[i]))
     }
   }
 
-  (Polynomial(quotient), Polynomial(rest))
+  if Polynomial(rest).is_zero() { Polynomial(quotient) } else { none }
 }
 
-// Returns the multiple whose last coefficient is 1. Zero stays zero.
-pub fn Polynomial.monic(self) -> Polynomial {
-  if @is_zero() { self } else { @scale(@inverse_of_leading()) }
+pub fn Polynomial.without(self, factor: Polynomial) -> Polynomial {
+  @div(factor) else panic("a factor divides evenly")
 }
 
-fn Polynomial.inverse_of_leading(self) -> Number {
-  Number(1).div(@coefficients[@degree()]) else panic("the last coefficient isn't zero")
-}
-
-// Returns the monic greatest common divisor.
+// Returns the greatest common divisor, including any whole number that divides both. Its last
+// coefficient is positive.
 pub fn Polynomial.gcd(self, other: Polynomial) -> Polynomial {
-  var larger = @monic(), smaller = other.monic()
+  require not other.is_zero()
+
+  whole = Polynomial([content(@coefficients, content(other.coefficients))])
+
+  // Most pairs share no factor with x in it, and those are the ones that Euclid is slowest on.
+  if modular.are_surely_coprime(@coefficients, other.coefficients) { return whole }
+
+  var larger = @primitive(), smaller = other.primitive()
   while not smaller.is_zero() {
-    // Scaling each remainder keeps its coefficients short.
-    remainder = larger.div_rem(smaller).1.monic()
+    remainder = larger.scaled_remainder(smaller).primitive()
     larger = replace(edit smaller, remainder)
   }
 
-  larger
+  larger.mul(whole)
+}
+
+// Returns the greatest number that divides all of these and `start`.
+fn content(numbers: [Integer], start: Integer = Integer.from_int(0)) -> Integer {
+  var common = start.magnitude
+  for number in numbers {
+    if common.to_u64() == 1 { break }
+    common = common.gcd(number.magnitude)
+  }
+
+  common.to_integer()
+}
+
+// Returns the smallest multiple that's still whole, and whose last coefficient is positive.
+pub fn Polynomial.primitive(self) -> Polynomial {
+  if @is_zero() { return self }
+
+  common = content(@coefficients)
+  @without(Polynomial([if @leading().negative { common.neg() } else { common }]))
+}
+
+// Returns the remainder times some number, which keeps it whole.
+fn Polynomial.scaled_remainder(self, divisor: Polynomial) -> Polynomial {
+  var rest = copy self
+  while rest.degree() >= divisor.degree() {
+    term = List.filled(rest.degree() - divisor.degree(), Integer.from_int(0)) + [rest.leading()]
+    rest = rest.mul(Polynomial([divisor.leading()])).add(divisor.mul(Polynomial(term).neg()))
+  }
+
+  rest
 }

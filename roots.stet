@@ -1,6 +1,7 @@
 // Finds the rational roots of a polynomial, without factoring any number.
 
 import big { Integer }
+import ./modular
 import ./number { Number }
 import ./polynomial { Polynomial }
 
@@ -8,34 +9,20 @@ import ./polynomial { Polynomial }
 pub fn rational_roots(polynomial: Polynomial) -> List<Number> {
   require not polynomial.is_zero()
 
-  monic = polynomial.monic().coefficients
-  if monic.size == 1 { return [] }
-  if monic.size == 2 { return [Number(0).sub(monic[0])] }
+  whole = polynomial.primitive()
+  (degree, scale) = (whole.degree(), whole.leading())
+  if degree == 0 { return [] }
 
   // By the rational root theorem, each root is y / scale for some integer y.
-  scale = common_denominator(monic)
-  degree = monic.size - 1
-  in_y = List.filled_by(monic.size, power => times_multiple(monic[power], scale, degree - power))
-  integer_roots(in_y)
-    .reversed()
-    .map(y => Number.ratio(y, scale) else panic("a denominator isn't zero"))
-}
-
-fn common_denominator(numbers: [Number]) -> Integer {
-  var common = Integer.from_int(1)
-  for number in numbers {
-    // Reducing the fraction leaves just the factors that `common` lacks.
-    reduced = Number.ratio(common, number.denominator) else panic("a denominator isn't zero")
-    common = common.mul(reduced.denominator)
+  in_y =
+    List.filled_by(degree, power => whole.coefficients[power].mul(scale.pow(degree - 1 - power)))
+  found = if degree == 1 {
+    List.filled(1, in_y[0].neg())
+  } else {
+    integer_roots(in_y + [Integer.from_int(1)])
   }
 
-  common
-}
-
-// Returns number * scale^exponent, which has to be whole.
-fn times_multiple(number: Number, scale: Integer, exponent: Size) -> Integer {
-  division = number.numerator.mul(scale.pow(exponent)).div_rem_truncated(number.denominator)
-  division?.quotient else panic("a denominator isn't zero")
+  found.reversed().map(y => Number.ratio(y, scale) else panic("a denominator isn't zero"))
 }
 
 // Returns the integer roots of a monic polynomial, in rising order.
@@ -58,11 +45,7 @@ fn integer_roots(coefficients: [Integer]) -> List<Integer> {
 }
 
 fn has_root_modulo(coefficients: [Integer], modulus: Int) -> Bool {
-  residues = coefficients.map(coefficient => {
-    coefficient.div_rem_floor(Integer.from_int(modulus))?.remainder.to_int()
-      else panic("a remainder is less than the modulus")
-  })
-
+  residues = modular.residues(coefficients, modulus)
   for y in 0..modulus {
     var total = 0
     for residue in reverse residues { total = (total * y + residue) % modulus }

@@ -1,7 +1,8 @@
-import ./helpers { exact }
+import ./helpers { exact, polynomial_of }
 
 fn roots_of(coefficients: Str) -> List<Text> {
-  rational_roots(Polynomial(coefficients.words().map(word => exact(word)))).map(root => "{root}")
+  rational_roots(Polynomial(coefficients.words().map(word => exact(word).numerator)))
+    .map(root => "{root}")
 }
 
 expect roots_of("7") == [] and roots_of("1 3") == ["-1/3"]
@@ -20,9 +21,9 @@ type Bottom = Int where 1 <= it <= 6
 
 test "a product of linear factors has just their roots" (roots: [(Top, Bottom); 5], count: Bottom) {
   // Its own roots are irrational, and lie among the others.
-  var product = Polynomial([Number(-6), Number(0), Number(3)]), expected = Set<Number>()
+  var product = polynomial_of([-6, 0, 3]), expected = Set<Number>()
   for (top, bottom) in roots[..count - 1] {
-    product = product.mul(Polynomial([Number(-top), Number(bottom)]))
+    product = product.mul(polynomial_of([-top, bottom]))
     expected.add(exact("{top}/{bottom}"))
   }
 
