@@ -83,10 +83,21 @@ round, call `round(2, :half_even)` first.
 
 ## Speed
 Completing a record takes a few microseconds for each relation. Finding additions takes time for
-each missing field: at worst about 0.1 s in all for 100 of them, and 7 s for 1,000. It may try each
-row of a lookup, at 0.25 s for 100,000 rows. It's slower where a missing field is multiplied by
-itself many times: a loan of 120 periods with no rate takes a second, and the time grows steeply
-with the periods and the digits. With such a schema, set a low `max_digits` for outside input.
+each missing field: in a chain of sums where any would do, about 0.03 s in all for 100 of them, and
+3 s for 1,000. A chain of products by 1.5 takes 10 s for 1,000, as its numbers grow long. It may try
+each row of a lookup, at 0.25 s for 100,000 rows.
+
+It's slower where a missing field is multiplied by itself many times. Take a loan with no rate, whose
+periods are each `interest = balance * rate`, `owed = balance + interest` and
+`owed = next_balance + payment`:
+
+| First balance | Payment | Last balance | 120 periods | 360 periods |
+|-|-|-|-|-|
+| 200000 | 1199.10 | 0 | 0.4 s | 6 s, 130 MB |
+| 200000 | 1000 | 200000 | 1.5 s | 21 s, 330 MB |
+
+The time grows steeply with the periods and the digits, and has no limit. With such a schema, set a
+low `max_digits` for outside input.
 
 ## What's proved
 These are about the calls that return.

@@ -65,3 +65,23 @@ pub fn inverse(residue: Int, prime: Int) -> Int {
 
   product
 }
+
+pub fn value_at(small: [Int], x: Int, prime: Int) -> Int {
+  var total = 0
+  for residue in reverse small { total = (total * x + residue) % prime }
+  total
+}
+
+pub fn next_prime(after: Int) -> Int {
+  var number = after + 1
+  while not is_prime(number) { number += 1 }
+  number
+}
+
+fn is_prime(number: Int) -> Bool {
+  for divisor in 2..=number.isqrt() {
+    if number % divisor == 0 { return false }
+  }
+
+  number >= 2
+}

@@ -46,6 +46,10 @@ pub fn Polynomial.mul(self, other: Polynomial) -> Polynomial {
   Polynomial(sums)
 }
 
+pub fn Polynomial.derivative(self) -> Polynomial {
+  Polynomial(List.filled_by(max(@degree(), 0), i => @coefficients[i + 1].mul_int(i + 1)))
+}
+
 // Returns none unless the quotient has whole coefficients, and leaves no remainder.
 pub fn Polynomial.div(self, divisor: Polynomial) -> Polynomial? {
   require not divisor.is_zero()

@@ -1,4 +1,8 @@
 // Finds the rational roots of a polynomial, without factoring any number.
+//
+// Each is also a root modulo a prime that doesn't divide the last coefficient. So those are found
+// by trying every residue, lifted to a modulus that's large enough to tell fractions apart, and
+// then checked. This is Hensel lifting.
 
 import big { Integer }
 import ./modular
@@ -9,99 +13,80 @@ import ./polynomial { Polynomial }
 pub fn rational_roots(polynomial: Polynomial) -> List<Number> {
   require not polynomial.is_zero()
 
-  whole = polynomial.primitive()
-  (degree, scale) = (whole.degree(), whole.leading())
-  if degree == 0 { return [] }
+  if polynomial.degree() == 0 { return [] }
+
+  // This has the same roots, but none twice, as only a simple root can be lifted.
+  simple = polynomial.without(polynomial.gcd(polynomial.derivative())).primitive()
 
   // By the rational root theorem, each root is y / scale for some integer y.
-  in_y =
-    List.filled_by(degree, power => whole.coefficients[power].mul(scale.pow(degree - 1 - power)))
-  found = if degree == 1 {
-    List.filled(1, in_y[0].neg())
-  } else {
-    integer_roots(in_y + [Integer.from_int(1)])
-  }
+  scale = simple.leading()
+  if simple.degree() == 1 { return [fraction(simple.coefficients[0].neg(), scale)] }
 
-  found.reversed().map(y => Number.ratio(y, scale) else panic("a denominator isn't zero"))
+  (prime, residues) = simple_roots_modulo_a_prime(simple)
+  var tops = residues.map(residue => lifted_top(simple, prime, residue))
+  tops.sort_with((a, b) => a.compare(b) > 0)
+  tops.map(y => fraction(y, scale)).filter(number => is_root(simple, number))
 }
 
-// Returns the integer roots of a monic polynomial, in rising order.
-fn integer_roots(coefficients: [Integer]) -> List<Integer> {
-  // A high degree makes the search slow, and such a polynomial seldom has a root. A small modulus
-  // nearly always shows that.
-  for modulus in 2..10 * coefficients.size {
-    if not has_root_modulo(coefficients, modulus) { return [] }
-  }
-
-  bound = root_bound(coefficients)
-  var derivatives: List<List<Integer>> = [copy coefficients]
-  while derivatives.last() is some(last) and last.size > 2 { derivatives.push(derivative(last)) }
-
-  // Each pass leaves its polynomial with no root between two neighboring posts, unless they're only
-  // 1 apart. The next pass's polynomial therefore only rises or only falls there.
-  var posts: List<Integer> = [bound.neg(), bound]
-  for each_order in reverse derivatives { posts = fence_roots(each_order, posts) }
-  posts.filter(post => sign_at(coefficients, post) == 0)
+fn fraction(top: Integer, bottom: Integer) -> Number {
+  Number.ratio(top, bottom) else panic("the last coefficient isn't zero")
 }
 
-fn has_root_modulo(coefficients: [Integer], modulus: Int) -> Bool {
-  residues = modular.residues(coefficients, modulus)
-  for y in 0..modulus {
-    var total = 0
-    for residue in reverse residues { total = (total * y + residue) % modulus }
-    if total == 0 { return true }
-  }
-
-  false
+fn is_root(polynomial: Polynomial, number: Number) -> Bool {
+  polynomial.div(Polynomial([number.numerator.neg(), number.denominator])) is not none
 }
 
-// Fujiwara's bound: no root is further from zero than twice the greatest k-th root of the
-// coefficient that's k places below the last.
-fn root_bound(coefficients: [Integer]) -> Integer {
-  degree = coefficients.size - 1
+// Returns a prime that keeps the degree and makes no root a double one, and the roots modulo it.
+// Only finitely many primes are unfit, since the polynomial has no repeated factor.
+fn simple_roots_modulo_a_prime(polynomial: Polynomial) -> (Int, List<Int>) {
+  derivative = polynomial.derivative()
+  var prime = 1
+  loop {
+    prime = modular.next_prime(prime)
+    small = modular.residues(polynomial.coefficients, prime)
+    if small.size < polynomial.coefficients.size { continue }
+
+    slopes = modular.residues(derivative.coefficients, prime)
+    roots = List.filled_by(prime, x => x).filter(x => modular.value_at(small, x, prime) == 0)
+    if roots.all(x => modular.value_at(slopes, x, prime) != 0) { return (prime, roots) }
+  }
+}
+
+// If the residue is that of a rational root, returns that root times the last coefficient.
+fn lifted_top(polynomial: Polynomial, prime: Int, residue: Int) -> Integer {
+  derivative = polynomial.derivative()
+  slope = modular.value_at(modular.residues(derivative.coefficients, prime), residue, prime)
+
+  // By Cauchy's bound, the answer is less than twice the largest coefficient. It may have either
+  // sign, so the modulus has to be twice that again.
   var bits = 0
-  for power, coefficient in coefficients[..degree] {
-    bits = max(bits, coefficient.magnitude.bit_length().ceil_div(degree - power))
+  for coefficient in polynomial.coefficients {
+    bits = max(bits, coefficient.magnitude.bit_length())
   }
 
-  Integer.from_int(2).shl(bits)
-}
-
-fn derivative(coefficients: [Integer]) -> List<Integer> {
-  List.filled_by(coefficients.size - 1, power => coefficients[power + 1].mul_int(power + 1))
-}
-
-// Adds a post on either side of each place where the sign changes between two of them.
-fn fence_roots(coefficients: [Integer], posts: [Integer]) -> List<Integer> {
-  signs = posts.map(post => sign_at(coefficients, post))
-  var fenced = List<Integer>()
-  for i, post in posts {
-    if i > 0 and signs[i - 1] * signs[i] < 0 {
-      before = last_with_same_sign(coefficients, posts[i - 1], post)
-      fenced.extend([before, before.add_int(1)])
-    }
-
-    fenced.push(post)
+  // Each of Newton's steps squares the modulus, for the root and for the inverse of its slope.
+  var modulus = Integer.from_int(prime), root = Integer.from_int(residue)
+  var inverse = Integer.from_int(modular.inverse(slope, prime))
+  while modulus.magnitude.bit_length() <= bits + 2 {
+    modulus = modulus.mul(modulus)
+    root = modulo(root.sub(value_modulo(polynomial, root, modulus).mul(inverse)), modulus)
+    error = value_modulo(derivative, root, modulus).mul(inverse).sub_int(1)
+    inverse = modulo(inverse.sub(inverse.mul(error)), modulus)
   }
 
-  fenced.dedup()
-  fenced
+  top = modulo(root.mul(polynomial.leading()), modulus)
+  if top.shl(1).compare(modulus) > 0 { top.sub(modulus) } else { top }
 }
 
-// Bisects a range in which the sign changes once, for the last integer before it does.
-fn last_with_same_sign(coefficients: [Integer], start: Integer, end: Integer) -> Integer {
-  sign = sign_at(coefficients, start)
-  var low = start, high = end
-  while low.add_int(1) != high {
-    middle = low.add(high).shr(1)
-    if sign_at(coefficients, middle) == sign { low = middle } else { high = middle }
-  }
-
-  low
-}
-
-fn sign_at(coefficients: [Integer], y: Integer) -> Int {
+fn value_modulo(polynomial: Polynomial, x: Integer, modulus: Integer) -> Integer {
   var total = Integer.from_int(0)
-  for coefficient in reverse coefficients { total = total.mul(y).add(coefficient) }
-  total.sign()
+  for coefficient in reverse polynomial.coefficients {
+    total = modulo(total.mul(x).add(coefficient), modulus)
+  }
+
+  total
+}
+
+fn modulo(number: Integer, modulus: Integer) -> Integer {
+  number.div_rem_floor(modulus)?.remainder else panic("a power of a prime isn't zero")
 }
