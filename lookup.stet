@@ -15,6 +15,9 @@ pub type Lookup {
   claim every key, value in @value_by_key {
     @key_by_value.get(value) is some(first) and (first == key or @is_many_to_one)
   }
+  claim if @is_many_to_one {
+    any key, value in @value_by_key { @key_by_value.get(value) != key }
+  }
 
 pub fn Lookup.new(key_kind: Kind, value_kind: Kind) -> Lookup {
   Lookup { key_kind, value_kind, value_by_key: Map(), key_by_value: Map(), is_many_to_one: false }
@@ -38,6 +41,12 @@ pub spec fn Lookup.has_row(self, key: Value, value: Value) -> Bool {
   @value_by_key.get(key) == value
 }
 
+pub spec fn Lookup.has_row_with_key(self, key: Value) -> Bool { @value_by_key.has(key) }
+
+pub spec fn Lookup.has_row_with_value(self, value: Value) -> Bool {
+  any _, listed in @value_by_key { listed == value }
+}
+
 pub spec fn Lookup.shares_a_value(self) -> Bool {
   any a, value in @value_by_key {
     any b, other in @value_by_key { a != b and value == other }
@@ -48,11 +57,16 @@ pub fn Lookup.forward(self, key: Value) -> Value? { @value_by_key.get(key) }
 
 pub fn Lookup.backward(self, value: Value) -> Value? {
   claim if result is some(key) { @has_row(key, value) and not @shares_a_value() }
+  claim (result is none) == (@shares_a_value() or not @has_row_with_value(value))
 
   if @is_many_to_one { none } else { @key_by_value.get(value) }
 }
 
-pub fn Lookup.has_value(self, value: Value) -> Bool { @key_by_value.has(value) }
+pub fn Lookup.has_value(self, value: Value) -> Bool {
+  claim result == @has_row_with_value(value)
+
+  @key_by_value.has(value)
+}
 
 pub fn Lookup.keys(self) -> List<Value> { @value_by_key.keys() }
 

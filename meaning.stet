@@ -2,7 +2,7 @@
 
 import ./number { Number }
 import ./relation { Relation }
-import ./value { Values }
+import ./value { Value, Values }
 
 // A fraction that's never reduced.
 pub spec data Ratio { top: Int, bottom: Int }
@@ -16,13 +16,35 @@ pub spec fn has_all_fields(values: Values, relation: Relation) -> Bool {
 }
 
 pub spec fn satisfies(values: Values, relation: Relation) -> Bool {
-  target = values.get(relation.target) else return false
+  values.get(relation.target) is some(target) and yields(relation, values, target)
+}
+
+// Whether the relation's operands come to this value for its target.
+pub spec fn yields(relation: Relation, values: Values, target: Value) -> Bool {
   match relation.rule {
     :sum(constant) =>
       target is :number(total) and is_exactly(total, exact_sum(constant, relation.operands, values))
     :product(constant) => target is :number(total)
       and is_exactly(total, exact_product(constant, relation.operands, values))
     :lookup(lookup) => values.get(relation.operands[0]) is some(key) and lookup.has_row(key, target)
+  }
+}
+
+// A sum or a product can only be broken once all its fields are known.
+pub spec fn breaks(values: Values, relation: Relation) -> Bool {
+  (has_all_fields(values, relation) and not satisfies(values, relation))
+    or lacks_row(relation, relation.target, values)
+    or any operand in relation.operands { lacks_row(relation, operand, values) }
+}
+
+// Whether the relation is a lookup, and has no row with the value that this field of it holds.
+pub spec fn lacks_row(relation: Relation, field: Str, values: Values) -> Bool {
+  :lookup(lookup) = relation.rule else return false
+  value = values.get(field) else return false
+  if field == relation.target {
+    not lookup.has_row_with_value(value)
+  } else {
+    field == relation.operands[0] and not lookup.has_row_with_key(value)
   }
 }
 
@@ -78,6 +100,27 @@ pub proof fn product_ignores_reducing(total: Number, exact: Ratio, factor: Numbe
     times(ratio_of(total), ratio_of(factor)),
     times(exact, ratio_of(factor)),
   )
+}
+
+pub proof fn yields_one_value(relation: Relation, values: Values, a: Value, b: Value) {
+  require yields(relation, values, a), yields(relation, values, b)
+  claim a.is_same_as(b)
+
+  if a is :number(x) and b is :number(y) {
+    match relation.rule {
+      :sum(constant) => sameness_is_transitive(
+        ratio_of(x),
+        exact_sum(constant, relation.operands, values),
+        ratio_of(y),
+      )
+      :product(constant) => sameness_is_transitive(
+        ratio_of(x),
+        exact_product(constant, relation.operands, values),
+        ratio_of(y),
+      )
+      :lookup(_) => {}
+    }
+  }
 }
 
 proof fn sameness_is_transitive(a: Ratio, b: Ratio, c: Ratio) {

@@ -54,6 +54,17 @@ pub fn Number.is_zero(self) -> Bool {
   @numerator.is_zero()
 }
 
+// That fractions are in lowest terms rests on big's gcd, which isn't proved. So before two are said
+// to differ, this checks that their values do.
+internal fn Number.differs_from(self, other: Number) -> Bool {
+  claim result == (self != other)
+  claim result == not @is_ratio(other.top(), other.bottom())
+
+  if self == other { return false }
+  if @sub(other).is_zero() { panic("equal fractions are reduced alike") }
+  true
+}
+
 pub fn Number.add(self, other: Number) -> Number {
   claim result.is_ratio(
     @top() * other.bottom() + other.top() * @bottom(),

@@ -1,7 +1,8 @@
 // Why a record can be refused, and the checks that find out.
 
-import ./meaning { has_all_fields, satisfies }
+import ./meaning { breaks, has_all_fields, lacks_row, satisfies, yields }
 import ./record { Record }
+import ./relation { Relation }
 import ./schema { Schema }
 import ./value { Kind, Value, Values }
 
@@ -23,7 +24,36 @@ pub data NoRow { field: Text, relation: Text, held: Answer }
 // A value, and the supplied fields behind it.
 pub data Answer { value: Value, sources: List<Text> }
 
+// Whether each supplied field is in the schema, and has the right kind of value.
+pub spec fn fits(schema: Schema, supplied: Values) -> Bool {
+  every field, value in supplied { schema.kind_of(field) == value.kind() }
+}
+
+// Whether the refusal is about the first relation that the record breaks, and is true of it.
+pub spec fn Refusal.is_about_first_broken(self, schema: Schema, record: Record) -> Bool {
+  any index, relation in schema.relations {
+    @is_true_of(relation, record)
+      and every earlier in schema.relations[..index] { not breaks(record.values, earlier) }
+  }
+}
+
+spec fn Refusal.is_true_of(self, relation: Relation, record: Record) -> Bool {
+  breaks(record.values, relation) and match self {
+    :disagreement(both) => both.field == relation.target
+      and has_all_fields(record.values, relation)
+      and record.values.get(both.field) == both.held.value
+      and yields(relation, record.values, both.computed.value)
+      and not both.computed.value.is_same_as(both.held.value)
+    :no_row(missing) => lacks_row(relation, missing.field, record.values)
+      and record.values.get(missing.field) == missing.held.value
+    else => false
+  }
+}
+
 internal fn check_fields(schema: Schema, supplied: Values) fails Refusal {
+  claim succeeds == fits(schema, supplied)
+  claim if fails refusal { refusal is :unknown_field(_) | :wrong_kind(_, _) }
+
   for field, value in supplied {
     // If a misspelled field were passed over, its value would go unchecked.
     kind = schema.kind_of(field) else fail :unknown_field(field)
@@ -38,6 +68,9 @@ internal fn check_relations(schema: Schema, record: Record) fails Refusal {
       if has_all_fields(record.values, relation) { satisfies(record.values, relation) }
     }
   }
+
+  claim fails == any relation in schema.relations { breaks(record.values, relation) }
+  claim if fails refusal { refusal.is_about_first_broken(schema, record) }
 
   for relation in schema.relations {
     violation = relation.violation(record.values) else continue

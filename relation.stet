@@ -1,7 +1,9 @@
 // A relation among fields, and how it gives one of them from the others.
 
 import ./lookup { Lookup }
-import ./meaning { exact_product, exact_sum, has_all_fields, is_exactly, satisfies }
+import ./meaning {
+  breaks, exact_product, exact_sum, has_all_fields, is_exactly, lacks_row, satisfies, yields,
+}
 import ./number { Number }
 import ./value { Kind, ToValue, Value, Values }
 
@@ -96,6 +98,8 @@ internal fn Relation.solve(self, field: Str, values: Values) -> Value? {
   require field == @target or @operands.has(field) and @is_known(@target, values)
   require @operands.all(operand => operand == field or @is_known(operand, values))
 
+  claim if field == @target and result is some(value) { yields(self, values, value) }
+
   // Nothing is guessed.
   claim if field != @target and @rule is :lookup(lookup) and lookup.shares_a_value() {
     result is none
@@ -177,10 +181,21 @@ internal type Violation = differs(Value) | no_row(Text)
 // Says how the values break the relation. Returns none if they don't, or if it's too soon to tell.
 internal fn Relation.violation(self, values: Values) -> Violation? {
   claim if result is none and has_all_fields(values, self) { satisfies(values, self) }
+  claim (result is not none) == breaks(values, self)
+  claim if result is some(:no_row(field)) { lacks_row(self, field, values) }
+  claim if result is some(:differs(computed)) {
+    has_all_fields(values, self)
+      and yields(self, values, computed)
+      and not computed.is_same_as(values[@target])
+  }
 
   if @operands.all(field => values.has(field)) {
     computed = @solve(@target, values) else return :no_row(@operands[0])
-    return if computed == try values.get(@target) { none } else { :differs(computed) }
+    prove if satisfies(values, self) { computed.is_same_as(values[@target]) } by {
+      meaning.yields_one_value(self, values, computed, values[@target])
+    }
+
+    return if computed.differs_from(try values.get(@target)) { :differs(computed) } else { none }
   }
 
   // A lookup needs no key to rule out a value that it never gives.

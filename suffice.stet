@@ -5,7 +5,7 @@ pub module
 
 import big
 import ./addition
-import ./meaning { has_all_fields, satisfies }
+import ./meaning { breaks, has_all_fields, satisfies }
 import ./number
 import ./obstacle
 import ./record
@@ -56,6 +56,15 @@ pub fn complete(rules: Schema, supplied: Values) -> Outcome fails Refusal {
       }
     }
   }
+
+  // This is all that can be reached, whether or not it's returned.
+  spec reached = record.derive(rules, supplied)
+
+  // A record is refused only for a reason, and then for the first relation that it breaks.
+  claim succeeds
+    == (refusal.fits(rules, supplied)
+      and every rule in rules.relations { not breaks(reached.values, rule) })
+  claim if refusal.fits(rules, supplied) and fails why { why.is_about_first_broken(rules, reached) }
 
   refusal.check_fields(rules, supplied)
   known = record.derive(rules, supplied)

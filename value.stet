@@ -23,6 +23,22 @@ pub fn Value.as_text(self) -> Str? {
   if self is :text(text) { text } else { none }
 }
 
+// Numbers are compared by their values, however they're written.
+pub spec fn Value.is_same_as(self, other: Value) -> Bool {
+  if self is :number(a) and other is :number(b) {
+    a.is_ratio(b.top(), b.bottom())
+  } else {
+    self == other
+  }
+}
+
+internal fn Value.differs_from(self, other: Value) -> Bool {
+  claim result == (self != other)
+  claim result == not @is_same_as(other)
+
+  if self is :number(a) and other is :number(b) { a.differs_from(b) } else { self != other }
+}
+
 pub Value is Shown {
   fn text(self) -> Text {
     match self {
