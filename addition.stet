@@ -30,7 +30,7 @@ internal fn find_all(schema: Schema, supplied: Values, known: Values) -> List<Ad
 }
 
 // Rules out most fields cheaply, by supposing that no divisor is zero and no row is missing.
-fn could_reach_all(schema: Schema, known: Values, added: Str) -> Bool {
+fn could_reach_all(schema: Schema, known: Values, added: Text) -> Bool {
   var agenda = Agenda(schema, known)
   agenda.mark_known(schema, added)
   while agenda.next(schema) is some(step) {

@@ -1,5 +1,7 @@
 // Chooses the relation to use next: one that has a single unknown field.
 
+import ./meaning { names_in }
+import ./relation { Relation }
 import ./schema { Schema }
 import ./value { Values }
 
@@ -10,16 +12,78 @@ pub type Agenda { unknown: Set<Text>, unknown_counts: List<Size>, ready: Deque<S
 // `relation` is an index in the schema, and `field` is the only field of it that's unknown.
 pub data Step { relation: Size, field: Text }
 
+pub spec fn Agenda.is_unknown(self, field: Text) -> Bool { @unknown.has(field) }
+pub spec fn Agenda.is_waiting(self, relation: Int) -> Bool { @ready.items().has(relation) }
+
+// How many times the relation names a field that's unknown.
+pub spec fn Agenda.count_in(self, relation: Relation) -> Int {
+  names_in(relation).count(name => @unknown.has(name))
+}
+
+// Whether the counts are right, and only relations with at most one unknown field are waiting.
+pub spec fn Agenda.follows(self, schema: Schema) -> Bool {
+  @unknown_counts.size == schema.relations.size
+    and (every index, relation in schema.relations {
+      @unknown_counts[index] == @count_in(relation)
+    })
+    and every index in @ready.items() {
+      index < @unknown_counts.size and @unknown_counts[index] <= 1
+    }
+}
+
 pub fn Agenda.new(schema: Schema, known: Values) -> Agenda {
+  claim result.follows(schema)
+  claim every name: Text {
+    result.is_unknown(name) == (schema.fields.has(name) and not known.has(name))
+  }
+
+  claim every index, relation in schema.relations {
+    if result.count_in(relation) == 1 { result.is_waiting(index) }
+  }
+
   var unknown = Set<Text>(), unknown_counts = List.filled(schema.relations.size, Size(0))
   for name, field in schema.fields {
+    invariant unknown_counts.size == schema.relations.size
+    invariant every other: Text {
+      unknown.has(other)
+        == (schema.fields.has(other) and not _rest.has(other) and not known.has(other))
+    }
+
+    invariant every index, each_one in schema.relations {
+      unknown_counts[index] == names_in(each_one).count(other => unknown.has(other))
+    }
+
     if known.has(name) { continue }
+    spec before = unknown_counts
+    spec fewer = unknown
+    prove not unknown.has(name)
     unknown.add(name)
-    for relation in field.mentions { unknown_counts[relation] += 1 }
+    prove every other: Text { unknown.has(other) == (fewer.has(other) or other == name) }
+    for at, relation in field.mentions {
+      invariant unknown_counts.size == before.size
+      invariant every index in 0..before.size {
+        unknown_counts[index] == before[index] + field.mentions[..at].count_of(index)
+      }
+
+      unknown_counts[relation] += 1
+    }
+
+    prove every index, each_one in schema.relations {
+      unknown_counts[index] == names_in(each_one).count(other => unknown.has(other))
+    } by {
+      count_with_one_more(names_in(each_one), fewer, unknown, name)
+      prove field.mentions.count_of(index) == names_in(each_one).count_of(name)
+      prove unknown_counts[index] == before[index] + field.mentions.count_of(index)
+    }
   }
 
   var ready = Deque<Size>()
   for relation, count in unknown_counts {
+    invariant every index in ready.items() { index < relation and unknown_counts[index] == 1 }
+    invariant every index in 0..relation {
+      if unknown_counts[index] == 1 { ready.items().has(index) }
+    }
+
     if count == 1 { ready.push_back(relation) }
   }
 
@@ -28,7 +92,29 @@ pub fn Agenda.new(schema: Schema, known: Values) -> Agenda {
 
 // Returns the relation that has been ready for longest, so that derivations are short.
 pub fn Agenda.next(edit self, schema: Schema) -> Step? {
+  claim every name: Text { @is_unknown(name) == (old self).is_unknown(name) }
+  claim if (old self).follows(schema) { @follows(schema) }
+  claim if (old self).follows(schema) and result is some(step) {
+    step.relation < schema.relations.size
+      and @count_in(schema.relations[step.relation]) == 1
+      and @is_unknown(step.field)
+      and names_in(schema.relations[step.relation]).has(step.field)
+  }
+
+  // No relation that's ready is passed over.
+  claim every index, relation in schema.relations {
+    if (old self).is_waiting(index) and @count_in(relation) > 0 {
+      result is some(step) and (step.relation == index or @is_waiting(index))
+    }
+  }
+
   while @ready.pop_front() is some(relation) {
+    invariant identical(@unknown, old @unknown) and @unknown_counts == old @unknown_counts
+    invariant every index in @ready.items() { (old @ready).items().has(index) }
+    invariant every index, each_one in schema.relations {
+      if (old self).is_waiting(index) and @count_in(each_one) > 0 { @is_waiting(index) }
+    }
+
     // Another relation may have given its last field while it waited.
     if schema.relations[relation].fields().first_where(name => @unknown.has(name)) is some(field) {
       return Step { relation, field }
@@ -38,12 +124,64 @@ pub fn Agenda.next(edit self, schema: Schema) -> Step? {
   none
 }
 
-pub fn Agenda.mark_known(edit self, schema: Schema, field: Str) {
+pub fn Agenda.mark_known(edit self, schema: Schema, field: Text) {
+  spec is_proper = (old self).follows(schema) and (old self).is_unknown(field)
+
+  claim every name: Text {
+    @is_unknown(name) == ((old self).is_unknown(name) and name != field)
+  }
+
+  claim if is_proper { @follows(schema) }
+
+  // A relation that becomes ready joins those that were waiting.
+  claim if is_proper {
+    every index, relation in schema.relations {
+      if (old self).is_waiting(index)
+          or (@count_in(relation) == 1 and (old self).count_in(relation) != 1) {
+        @is_waiting(index)
+      }
+    }
+  }
+
   _ = @unknown.swap_remove(field)
-  for relation in schema.fields[field].mentions {
+  mentions = schema.fields[field].mentions
+  for at, relation in mentions {
+    invariant @unknown_counts.size == old @unknown_counts.size
+    invariant every index in 0..@unknown_counts.size {
+      @unknown_counts[index] == (old @unknown_counts)[index] - mentions[..at].count_of(index)
+    }
+
+    invariant every index in 0..@unknown_counts.size {
+      if (old self).is_waiting(index)
+          or (@unknown_counts[index] == 1 and (old @unknown_counts)[index] != 1) {
+        @is_waiting(index)
+      }
+    }
+
+    invariant if is_proper {
+      every index in @ready.items() { index < @unknown_counts.size and @unknown_counts[index] <= 1 }
+    }
+
     @unknown_counts[relation] -= 1
     if @unknown_counts[relation] == 1 { @ready.push_back(relation) }
+  }
+
+  prove if is_proper {
+    every index, relation in schema.relations { @unknown_counts[index] == @count_in(relation) }
+  } by {
+    prove every index, relation in schema.relations {
+      @unknown_counts[index] == @count_in(relation)
+    } by {
+      count_with_one_more(names_in(relation), @unknown, old @unknown, field)
+    }
   }
 }
 
 pub fn Agenda.is_finished(self) -> Bool { @unknown.is_empty() }
+
+proof fn count_with_one_more(names: [Text], fewer: Set<Text>, more: Set<Text>, added: Text) {
+  require not fewer.has(added),
+    every name: Text { more.has(name) == (fewer.has(name) or name == added) }
+  claim names.count(name => more.has(name))
+    == names.count(name => fewer.has(name)) + names.count_of(added)
+}

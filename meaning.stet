@@ -11,6 +11,22 @@ pub spec fn is_exactly(number: Number, ratio: Ratio) -> Bool {
   number.is_ratio(ratio.top, ratio.bottom)
 }
 
+pub spec fn keeps_all(values: Values, supplied: Values) -> Bool {
+  every field, value in supplied { values.get(field) == value }
+}
+
+// A repeated factor is listed each time.
+pub spec fn names_in(relation: Relation) -> [Text] { [relation.target] + relation.operands }
+
+// Whether the relation has every field but this one, and names this one just once.
+pub spec fn lacks_only(relation: Relation, field: Text, values: Values) -> Bool {
+  names_in(relation).has(field) and not values.has(field) and unknown_count(relation, values) == 1
+}
+
+pub spec fn unknown_count(relation: Relation, values: Values) -> Int {
+  names_in(relation).count(name => not values.has(name))
+}
+
 pub spec fn has_all_fields(values: Values, relation: Relation) -> Bool {
   values.has(relation.target) and every field in relation.operands { values.has(field) }
 }
@@ -33,8 +49,13 @@ pub spec fn yields(relation: Relation, values: Values, target: Value) -> Bool {
 // A sum or a product can only be broken once all its fields are known.
 pub spec fn breaks(values: Values, relation: Relation) -> Bool {
   (has_all_fields(values, relation) and not satisfies(values, relation))
-    or lacks_row(relation, relation.target, values)
-    or any operand in relation.operands { lacks_row(relation, operand, values) }
+    or lacks_any_row(relation, values)
+}
+
+pub spec fn lacks_any_row(relation: Relation, values: Values) -> Bool {
+  relation.rule is :lookup(_)
+    and (lacks_row(relation, relation.target, values)
+      or lacks_row(relation, relation.operands[0], values))
 }
 
 // Whether the relation is a lookup, and has no row with the value that this field of it holds.
@@ -48,12 +69,46 @@ pub spec fn lacks_row(relation: Relation, field: Str, values: Values) -> Bool {
   }
 }
 
+// These are the two ways in which the spec lets a relation leave its last field undetermined.
+pub spec fn is_blocked(relation: Relation, field: Str, values: Values) -> Bool {
+  would_divide_by_zero(relation, field, values) or would_reverse_many_to_one(relation, field)
+}
+
+pub spec fn would_divide_by_zero(relation: Relation, field: Str, values: Values) -> Bool {
+  :product(constant) = relation.rule else return false
+  field != relation.target
+    and (constant.top() == 0
+      or any other in relation.operands { other != field and is_zero_in(values, other) })
+}
+
+pub spec fn would_reverse_many_to_one(relation: Relation, field: Str) -> Bool {
+  field != relation.target and relation.rule is :lookup(lookup) and lookup.shares_a_value()
+}
+
+pub spec fn gives_no_more(relation: Relation, values: Values) -> Bool {
+  unknown_count(relation, values) != 1 or is_stuck(relation, values)
+}
+
+// Whether the relation can't give any field that's unknown.
+pub spec fn is_stuck(relation: Relation, values: Values) -> Bool {
+  lacks_any_row(relation, values) or every field in names_in(relation) {
+    values.has(field) or is_blocked(relation, field, values)
+  }
+}
+
+spec fn is_zero_in(values: Values, field: Text) -> Bool {
+  values.get(field) is some(:number(number)) and number.top() == 0
+}
+
 pub spec fn exact_sum(constant: Number, fields: [Text], values: Values) -> Ratio {
   last = fields.last() else return ratio_of(constant)
   plus(exact_sum(constant, fields[..fields.size - 1], values), ratio_in(values, last))
 }
 
 pub spec fn exact_product(constant: Number, fields: [Text], values: Values) -> Ratio {
+  claim (result.top == 0)
+    == (constant.top() == 0 or any field in fields { ratio_in(values, field).top == 0 })
+
   last = fields.last() else return ratio_of(constant)
   times(exact_product(constant, fields[..fields.size - 1], values), ratio_in(values, last))
 }
@@ -126,4 +181,15 @@ pub proof fn yields_one_value(relation: Relation, values: Values, a: Value, b: V
 proof fn sameness_is_transitive(a: Ratio, b: Ratio, c: Ratio) {
   require b.bottom != 0, a.top * b.bottom == b.top * a.bottom, b.top * c.bottom == c.top * b.bottom
   claim a.top * c.bottom == c.top * a.bottom
+}
+
+pub proof fn stuck_at_its_last_field(relation: Relation, field: Text, values: Values) {
+  require lacks_only(relation, field, values)
+  require is_blocked(relation, field, values) or lacks_any_row(relation, values)
+  claim is_stuck(relation, values)
+}
+
+pub proof fn stays_stuck(relation: Relation, before: Values, after: Values) {
+  require is_stuck(relation, before), keeps_all(after, before)
+  claim is_stuck(relation, after)
 }

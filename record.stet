@@ -1,6 +1,7 @@
 // A record's values, and how those that weren't supplied were derived.
 
 import ./agenda { Agenda }
+import ./meaning { gives_no_more, keeps_all, is_stuck, lacks_only, names_in, unknown_count }
 import ./number { Number }
 import ./schema { Schema }
 import ./value { Value, Values }
@@ -18,25 +19,41 @@ pub Derivation is Shown {
 // Derives all that it can, one relation at a time.
 internal fn derive(schema: Schema, supplied: Values) -> Record {
   claim keeps_all(result.values, supplied)
+  claim every relation in schema.relations { gives_no_more(relation, result.values) }
 
   var values = copy supplied, derivations = List<Derivation>()
   var agenda = Agenda(schema, supplied)
   while agenda.next(schema) is some(step) {
+    invariant keeps_all(values, supplied) and agenda.follows(schema)
+    invariant every name: Text {
+      agenda.is_unknown(name) == (schema.fields.has(name) and not values.has(name))
+    }
+
+    invariant every index, each_one in schema.relations {
+      agenda.count_in(each_one) != 1 or agenda.is_waiting(index) or is_stuck(each_one, values)
+    }
+
     relation = schema.relations[step.relation]
-    value = relation.solve(step.field, values) else continue
+    value = relation.solve(step.field, values) else {
+      proof meaning.stuck_at_its_last_field(relation, step.field, values)
+      continue
+    }
+
+    spec before = values
     if values.has(step.field) { panic("the agenda only offers unknown fields") }
     values[step.field] = value
     agenda.mark_known(schema, step.field)
+    prove every each_one in schema.relations {
+      if is_stuck(each_one, before) { is_stuck(each_one, values) }
+    } by {
+      meaning.stays_stuck(each_one, before, values)
+    }
 
     inputs = relation.fields().filter(name => name != step.field)
     derivations.push(Derivation { field: step.field, value, relation: "{relation}", inputs })
   }
 
   Record { values, derivations }
-}
-
-pub spec fn keeps_all(values: Values, supplied: Values) -> Bool {
-  every field, value in supplied { values.get(field) == value }
 }
 
 // Returns none if the field is undetermined, isn't in the schema or holds text.

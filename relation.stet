@@ -2,7 +2,8 @@
 
 import ./lookup { Lookup }
 import ./meaning {
-  breaks, exact_product, exact_sum, has_all_fields, is_exactly, lacks_row, satisfies, yields,
+  breaks, exact_product, exact_sum, has_all_fields, is_exactly, is_blocked, lacks_any_row,
+  lacks_row, satisfies, yields,
 }
 import ./number { Number }
 import ./value { Kind, ToValue, Value, Values }
@@ -100,7 +101,12 @@ internal fn Relation.solve(self, field: Str, values: Values) -> Value? {
 
   claim if field == @target and result is some(value) { yields(self, values, value) }
 
+  claim if result is none {
+    is_blocked(self, field, values) or lacks_any_row(self, values)
+  }
+
   // Nothing is guessed.
+  claim if is_blocked(self, field, values) { result is none }
   claim if field != @target and @rule is :lookup(lookup) and lookup.shares_a_value() {
     result is none
   }

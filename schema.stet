@@ -1,5 +1,6 @@
 // The relations among a record's fields.
 
+import ./meaning { names_in }
 import ./relation { InvalidSchema, Relation }
 import ./value { Kind }
 
@@ -9,6 +10,7 @@ pub type Schema {
   internal readonly fields: Map<Text, Field>,
 }
   claim every relation in @relations { names_all(@fields, relation) }
+  claim every name, field in @fields { lists_mentions(field.mentions, name, @relations) }
 
 // `mentions` has the index of a relation for each time that it names this field.
 internal data Field { kind: Kind, mentions: List<Size> = [] }
@@ -16,7 +18,23 @@ internal data Field { kind: Kind, mentions: List<Size> = [] }
 pub fn Schema.new(take relations: List<Relation>) -> Schema fails InvalidSchema {
   var fields = Map<Text, Field>()
   for index, relation in relations {
-    for name in relation.fields() {
+    invariant every earlier in relations[..index] { names_all(fields, earlier) }
+    invariant every name, field in fields {
+      lists_mentions(field.mentions, name, relations[..index])
+    }
+
+    names = relation.fields()
+    for at, name in names {
+      invariant every earlier in relations[..index] { names_all(fields, earlier) }
+      invariant every done in names[..at] { fields.has(done) }
+      invariant every each_name, each_field in fields {
+        each_field.mentions.count_of(index) == names[..at].count_of(each_name)
+          and (every mention in each_field.mentions { mention <= index })
+          and every i in 0..index {
+            each_field.mentions.count_of(i) == names_in(relations[i]).count_of(each_name)
+          }
+      }
+
       kind = relation.kind_of(name)
       edit field = fields.get_or_insert(name, Field { kind })
       if field.kind != kind { fail :mixed_kinds(name) }
@@ -34,4 +52,10 @@ pub fn Schema.kind_of(self, field: Str) -> Kind? { @fields.get(field)?.kind }
 
 spec fn names_all(fields: Map<Text, Field>, relation: Relation) -> Bool {
   fields.has(relation.target) and every name in relation.operands { fields.has(name) }
+}
+
+spec fn lists_mentions(mentions: [Size], name: Text, relations: [Relation]) -> Bool {
+  (every index in mentions { index < relations.size }) and every index, relation in relations {
+    mentions.count_of(index) == names_in(relation).count_of(name)
+  }
 }

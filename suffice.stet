@@ -5,7 +5,7 @@ pub module
 
 import big
 import ./addition
-import ./meaning { breaks, has_all_fields, satisfies }
+import ./meaning { breaks, has_all_fields, keeps_all, satisfies }
 import ./number
 import ./obstacle
 import ./record
@@ -44,7 +44,7 @@ pub data Incomplete {
 
 // Derives the fields that weren't supplied, and checks every value that can be reached twice.
 pub fn complete(rules: Schema, supplied: Values) -> Outcome fails Refusal {
-  claim if succeeds { record.keeps_all(result.record().values, supplied) }
+  claim if succeeds { keeps_all(result.record().values, supplied) }
   claim if succeeds {
     (result is :complete(_)) == every field, _ in rules.fields { result.record().values.has(field) }
   }
@@ -65,6 +65,11 @@ pub fn complete(rules: Schema, supplied: Values) -> Outcome fails Refusal {
     == (refusal.fits(rules, supplied)
       and every rule in rules.relations { not breaks(reached.values, rule) })
   claim if refusal.fits(rules, supplied) and fails why { why.is_about_first_broken(rules, reached) }
+
+  // All that one relation at a time can give is given, and each relation that can't says why.
+  claim if succeeds and result is :incomplete(rest) {
+    obstacle.are_all(rest.obstacles, rules.relations, rest.known.values)
+  }
 
   refusal.check_fields(rules, supplied)
   known = record.derive(rules, supplied)
