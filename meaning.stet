@@ -1,5 +1,7 @@
 // What a relation means. Claims are written in these terms, and none of this is ever run.
 
+part proofs/meaning
+
 import ./number { Number }
 import ./relation { Relation }
 import ./value { Value, Values }
@@ -85,6 +87,31 @@ pub spec fn would_reverse_many_to_one(relation: Relation, field: Str) -> Bool {
   field != relation.target and relation.rule is :lookup(lookup) and lookup.shares_a_value()
 }
 
+// Whether the relation holds, and may be used to give this field from its others.
+pub spec fn determines(relation: Relation, field: Text, values: Values) -> Bool {
+  has_all_fields(values, relation)
+    and satisfies(values, relation)
+    and names_in(relation).count_of(field) == 1
+    and not is_blocked(relation, field, values)
+}
+
+// Whether giving the field this value would make the relation hold.
+pub spec fn solves(relation: Relation, field: Str, value: Value, values: Values) -> Bool {
+  if field == relation.target { return yields(relation, values, value) }
+
+  target = values.get(relation.target) else return false
+  others = relation.operands.filter(operand => operand != field)
+  match relation.rule {
+    :sum(constant) => target is :number(total)
+      and value is :number(part)
+      and is_exactly(total, plus(exact_sum(constant, others, values), ratio_of(part)))
+    :product(constant) => target is :number(total)
+      and value is :number(factor)
+      and is_exactly(total, times(exact_product(constant, others, values), ratio_of(factor)))
+    :lookup(lookup) => lookup.has_row(value, target)
+  }
+}
+
 pub spec fn gives_no_more(relation: Relation, values: Values) -> Bool {
   unknown_count(relation, values) != 1 or is_stuck(relation, values)
 }
@@ -131,65 +158,3 @@ spec fn ratio_in(values: Values, field: Text) -> Ratio {
 }
 
 spec fn ratio_of(number: Number) -> Ratio { Ratio { top: number.top(), bottom: number.bottom() } }
-
-// The code reduces its running total at each step, and the definitions above don't. These lemmas
-// say that it comes to the same thing.
-
-pub proof fn sum_ignores_reducing(total: Number, exact: Ratio, term: Number, next: Number) {
-  require is_exactly(total, exact), is_exactly(next, plus(ratio_of(total), ratio_of(term)))
-  claim is_exactly(next, plus(exact, ratio_of(term)))
-
-  sameness_is_transitive(
-    ratio_of(next),
-    plus(ratio_of(total), ratio_of(term)),
-    plus(exact, ratio_of(term)),
-  )
-}
-
-pub proof fn product_ignores_reducing(total: Number, exact: Ratio, factor: Number, next: Number) {
-  require is_exactly(total, exact), is_exactly(next, times(ratio_of(total), ratio_of(factor)))
-  claim is_exactly(next, times(exact, ratio_of(factor)))
-
-  sameness_is_transitive(
-    ratio_of(next),
-    times(ratio_of(total), ratio_of(factor)),
-    times(exact, ratio_of(factor)),
-  )
-}
-
-pub proof fn yields_one_value(relation: Relation, values: Values, a: Value, b: Value) {
-  require yields(relation, values, a), yields(relation, values, b)
-  claim a.is_same_as(b)
-
-  if a is :number(x) and b is :number(y) {
-    match relation.rule {
-      :sum(constant) => sameness_is_transitive(
-        ratio_of(x),
-        exact_sum(constant, relation.operands, values),
-        ratio_of(y),
-      )
-      :product(constant) => sameness_is_transitive(
-        ratio_of(x),
-        exact_product(constant, relation.operands, values),
-        ratio_of(y),
-      )
-      :lookup(_) => {}
-    }
-  }
-}
-
-proof fn sameness_is_transitive(a: Ratio, b: Ratio, c: Ratio) {
-  require b.bottom != 0, a.top * b.bottom == b.top * a.bottom, b.top * c.bottom == c.top * b.bottom
-  claim a.top * c.bottom == c.top * a.bottom
-}
-
-pub proof fn stuck_at_its_last_field(relation: Relation, field: Text, values: Values) {
-  require lacks_only(relation, field, values)
-  require is_blocked(relation, field, values) or lacks_any_row(relation, values)
-  claim is_stuck(relation, values)
-}
-
-pub proof fn stays_stuck(relation: Relation, before: Values, after: Values) {
-  require is_stuck(relation, before), keeps_all(after, before)
-  claim is_stuck(relation, after)
-}

@@ -1,8 +1,13 @@
 // A record's values, and how those that weren't supplied were derived.
 
+part proofs/record
+
 import ./agenda { Agenda }
-import ./meaning { gives_no_more, keeps_all, is_stuck, lacks_only, names_in, unknown_count }
+import ./meaning {
+  determines, gives_no_more, keeps_all, is_stuck, lacks_only, names_in, unknown_count,
+}
 import ./number { Number }
+import ./relation { Relation }
 import ./schema { Schema }
 import ./value { Value, Values }
 
@@ -16,15 +21,57 @@ pub Derivation is Shown {
   fn text(self) -> Text { "{@field} is {@value}, by {@relation}" }
 }
 
+// Whether each value was either supplied or derived by one of the relations.
+pub spec fn Record.is_derived_from(self, relations: [Relation], supplied: Values) -> Bool {
+  accounts_for(@values, @derivations, relations, supplied)
+}
+
+spec fn accounts_for(
+  values: Values,
+  derivations: [Derivation],
+  relations: [Relation],
+  supplied: Values,
+) -> Bool {
+  keeps_all(values, supplied)
+    and (every field: Text {
+      values.has(field) == is_reached(field, derivations, supplied)
+    })
+    and are_in_order(derivations, supplied)
+    and every derivation in derivations { derivation.is_justified(relations, values) }
+}
+
+spec fn is_reached(field: Text, derivations: [Derivation], supplied: Values) -> Bool {
+  supplied.has(field) or any derivation in derivations { derivation.field == field }
+}
+
+// Each derivation gives a new field, from fields that were reached before it.
+spec fn are_in_order(derivations: [Derivation], supplied: Values) -> Bool {
+  last = derivations.last() else return true
+  earlier = derivations[..derivations.size - 1]
+  are_in_order(earlier, supplied)
+    and not is_reached(last.field, earlier, supplied)
+    and every input in last.inputs { is_reached(input, earlier, supplied) }
+}
+
+spec fn Derivation.is_justified(self, relations: [Relation], values: Values) -> Bool {
+  values.get(@field) == @value and any relation in relations { @follows_by(relation, values) }
+}
+
+spec fn Derivation.follows_by(self, relation: Relation, values: Values) -> Bool {
+  determines(relation, @field, values)
+    and @inputs == names_in(relation).filter(name => name != @field)
+}
+
 // Derives all that it can, one relation at a time.
 internal fn derive(schema: Schema, supplied: Values) -> Record {
-  claim keeps_all(result.values, supplied)
+  claim result.is_derived_from(schema.relations, supplied)
   claim every relation in schema.relations { gives_no_more(relation, result.values) }
 
   var values = copy supplied, derivations = List<Derivation>()
   var agenda = Agenda(schema, supplied)
   while agenda.next(schema) is some(step) {
-    invariant keeps_all(values, supplied) and agenda.follows(schema)
+    invariant accounts_for(values, derivations, schema.relations, supplied)
+    invariant agenda.follows(schema)
     invariant every name: Text {
       agenda.is_unknown(name) == (schema.fields.has(name) and not values.has(name))
     }
@@ -34,12 +81,14 @@ internal fn derive(schema: Schema, supplied: Values) -> Record {
     }
 
     relation = schema.relations[step.relation]
+    prove lacks_only(relation, step.field, values)
     value = relation.solve(step.field, values) else {
       proof meaning.stuck_at_its_last_field(relation, step.field, values)
       continue
     }
 
     spec before = values
+    spec index = step.relation
     if values.has(step.field) { panic("the agenda only offers unknown fields") }
     values[step.field] = value
     agenda.mark_known(schema, step.field)
@@ -50,7 +99,9 @@ internal fn derive(schema: Schema, supplied: Values) -> Record {
     }
 
     inputs = relation.fields().filter(name => name != step.field)
-    derivations.push(Derivation { field: step.field, value, relation: "{relation}", inputs })
+    derivation = Derivation { field: step.field, value, relation: "{relation}", inputs }
+    proof one_more_step(schema.relations, supplied, derivations, derivation, index, before, values)
+    derivations.push(derivation)
   }
 
   Record { values, derivations }

@@ -3,7 +3,7 @@
 import ./lookup { Lookup }
 import ./meaning {
   breaks, exact_product, exact_sum, has_all_fields, is_exactly, is_blocked, lacks_any_row,
-  lacks_row, satisfies, yields,
+  lacks_row, satisfies, solves, yields,
 }
 import ./number { Number }
 import ./value { Kind, ToValue, Value, Values }
@@ -99,7 +99,7 @@ internal fn Relation.solve(self, field: Str, values: Values) -> Value? {
   require field == @target or @operands.has(field) and @is_known(@target, values)
   require @operands.all(operand => operand == field or @is_known(operand, values))
 
-  claim if field == @target and result is some(value) { yields(self, values, value) }
+  claim if result is some(value) { solves(self, field, value, values) }
 
   claim if result is none {
     is_blocked(self, field, values) or lacks_any_row(self, values)
@@ -120,11 +120,26 @@ internal fn Relation.solve(self, field: Str, values: Values) -> Value? {
   match @rule {
     :sum(constant) => {
       rest = sum_of(constant, others, values)
-      :number(if field == @target { rest } else { number_in(values, @target).sub(rest) })
+      if field == @target { return :number(rest) }
+
+      total = number_in(values, @target)
+      part = total.sub(rest)
+      proof meaning.difference_undoes_sum(total, rest, exact_sum(constant, others, values), part)
+      :number(part)
     }
     :product(constant) => {
       rest = product_of(constant, others, values)
-      :number(if field == @target { rest } else { try number_in(values, @target).div(rest) })
+      if field == @target { return :number(rest) }
+
+      total = number_in(values, @target)
+      factor = try total.div(rest)
+      proof meaning.quotient_undoes_product(
+        total,
+        rest,
+        exact_product(constant, others, values),
+        factor,
+      )
+      :number(factor)
     }
     :lookup(lookup) => if field == @target {
       lookup.forward(values[@operands[0]])

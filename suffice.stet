@@ -66,6 +66,11 @@ pub fn complete(rules: Schema, supplied: Values) -> Outcome fails Refusal {
       and every rule in rules.relations { not breaks(reached.values, rule) })
   claim if refusal.fits(rules, supplied) and fails why { why.is_about_first_broken(rules, reached) }
 
+  // Nothing is guessed: each value was supplied, or a relation gave it from earlier ones without
+  // dividing by zero or running a many-to-one lookup backward.
+  claim if refusal.fits(rules, supplied) { reached.is_derived_from(rules.relations, supplied) }
+  claim if succeeds { identical(result.record(), reached) }
+
   // All that one relation at a time can give is given, and each relation that can't says why.
   claim if succeeds and result is :incomplete(rest) {
     obstacle.are_all(rest.obstacles, rules.relations, rest.known.values)
