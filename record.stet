@@ -113,11 +113,45 @@ pub fn Record.number(self, field: Str) -> read Number? { @values.get(field)?.as_
 // Returns none if the field is undetermined, isn't in the schema or holds a number.
 pub fn Record.text(self, field: Str) -> Str? { @values.get(field)?.as_text() }
 
+// Whether these are just the supplied fields that the others' derivations lead back to.
+pub spec fn Record.are_sources(self, listed: [Text], fields: [Text]) -> Bool {
+  every source: Text {
+    listed.has(source)
+      == (@values.has(source) and any field in fields { rests_on(@derivations, field, source) })
+  }
+}
+
+// A field that has no derivation rests on itself, and any other on what its inputs rest on.
+spec fn rests_on(derivations: [Derivation], field: Text, source: Text) -> Bool {
+  last = derivations.last() else return field == source
+  earlier = derivations[..derivations.size - 1]
+  if last.field == field {
+    any input in last.inputs { rests_on(earlier, input, source) }
+  } else {
+    rests_on(earlier, field, source)
+  }
+}
+
 // Returns the supplied fields that these fields' values rest on, in the order they were supplied.
 pub fn Record.sources(self, fields: [Text]) -> List<Text> {
+  claim @are_sources(result, fields)
+
   var needed = Set.of(fields)
-  for derivation in reverse @derivations {
+  for at, derivation in reverse @derivations {
+    invariant every source: Text {
+      any_rests_on(@derivations[..at], needed, source)
+        == any field in fields { rests_on(@derivations, field, source) }
+    }
+
+    spec before = needed
     if needed.swap_remove(derivation.field) { needed.extend(derivation.inputs) }
+    prove @derivations[..at + 1] == @derivations[..at] + [derivation]
+    prove every source: Text {
+      any_rests_on(@derivations[..at], needed, source)
+        == any_rests_on(@derivations[..at + 1], before, source)
+    } by {
+      one_step_back(@derivations[..at + 1], before, needed, source)
+    }
   }
 
   @values.keys().filter(field => needed.has(field))

@@ -41,13 +41,18 @@ spec fn Refusal.is_true_of(self, relation: Relation, record: Record) -> Bool {
   breaks(record.values, relation) and match self {
     :disagreement(both) => both.field == relation.target
       and has_all_fields(record.values, relation)
-      and record.values.get(both.field) == both.held.value
+      and both.held.is_for(record, both.field)
       and yields(relation, record.values, both.computed.value)
       and not both.computed.value.is_same_as(both.held.value)
+      and record.are_sources(both.computed.sources, relation.operands)
     :no_row(missing) => lacks_row(relation, missing.field, record.values)
-      and record.values.get(missing.field) == missing.held.value
+      and missing.held.is_for(record, missing.field)
     else => false
   }
+}
+
+spec fn Answer.is_for(self, record: Record, field: Text) -> Bool {
+  record.values.get(field) == @value and record.are_sources(@sources, [field])
 }
 
 internal fn check_fields(schema: Schema, supplied: Values) fails Refusal {
@@ -88,6 +93,8 @@ internal fn check_relations(schema: Schema, record: Record) fails Refusal {
 }
 
 fn answer_for(record: Record, field: Text) -> Answer {
+  claim result.is_for(record, field)
+
   Answer { value: record.values[field], sources: record.sources([field]) }
 }
 

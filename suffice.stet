@@ -60,7 +60,8 @@ pub fn complete(rules: Schema, supplied: Values) -> Outcome fails Refusal {
   // This is all that can be reached, whether or not it's returned.
   spec reached = record.derive(rules, supplied)
 
-  // A record is refused only for a reason, and then for the first relation that it breaks.
+  // A record is refused only for a reason, and then for the first relation that it breaks. The
+  // refusal names just the supplied fields that each of its answers was derived from.
   claim succeeds
     == (refusal.fits(rules, supplied)
       and every rule in rules.relations { not breaks(reached.values, rule) })

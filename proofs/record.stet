@@ -51,3 +51,40 @@ proof fn stays_justified(
     prove derivation.follows_by(relation, after)
   }
 }
+
+spec fn any_rests_on(derivations: [Derivation], fields: Set<Text>, source: Text) -> Bool {
+  any field in fields { rests_on(derivations, field, source) }
+}
+
+proof fn one_step_back(
+  derivations: [Derivation],
+  before: Set<Text>,
+  after: Set<Text>,
+  source: Text,
+) {
+  spec last = derivations[derivations.size - 1]
+  spec earlier = derivations[..derivations.size - 1]
+
+  require derivations.size > 0
+  require every name: Text {
+    after.has(name)
+      == ((before.has(name) and name != last.field)
+        or (before.has(last.field) and last.inputs.has(name)))
+  }
+
+  claim any_rests_on(earlier, after, source) == any_rests_on(derivations, before, source)
+
+  prove every field in after {
+    if rests_on(earlier, field, source) { any_rests_on(derivations, before, source) }
+  } by {
+    prove rests_on(
+      derivations,
+      if before.has(field) and field != last.field { field } else { last.field },
+      source,
+    )
+  }
+
+  prove every field in before {
+    if rests_on(derivations, field, source) { any_rests_on(earlier, after, source) }
+  }
+}
