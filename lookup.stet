@@ -53,6 +53,16 @@ pub spec fn Lookup.shares_a_value(self) -> Bool {
   }
 }
 
+// Whether no column has one number written in two ways, such as 1/2 and 2/4.
+pub spec fn Lookup.is_reduced(self) -> Bool {
+  every key, value in @value_by_key {
+    every other_key, other_value in @value_by_key {
+      (key == other_key or not key.is_same_as(other_key))
+        and (value == other_value or not value.is_same_as(other_value))
+    }
+  }
+}
+
 pub fn Lookup.forward(self, key: Value) -> Value? { @value_by_key.get(key) }
 
 pub fn Lookup.backward(self, value: Value) -> Value? {

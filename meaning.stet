@@ -127,12 +127,50 @@ spec fn is_zero_in(values: Values, field: Text) -> Bool {
   values.get(field) is some(:number(number)) and number.top() == 0
 }
 
+// Whether the supplied values of `sources` leave the field no value but this one, in any record
+// that satisfies the relations. It says nothing of how the package derives.
+pub spec fn forces(
+  relations: [Relation],
+  supplied: Values,
+  sources: [Text],
+  field: Text,
+  value: Value,
+) -> Bool {
+  every truth: Values {
+    if is_solution(truth, relations)
+        and every source in sources { agree_at(supplied, truth, source) } {
+      truth.get(field) is some(actual) and value.is_same_as(actual)
+    }
+  }
+}
+
+pub spec fn is_solution(values: Values, relations: [Relation]) -> Bool {
+  every relation in relations {
+    has_all_fields(values, relation) and satisfies(values, relation)
+  }
+}
+
+pub spec fn agree_at(a: Values, b: Values, field: Text) -> Bool {
+  a.get(field) is some(x) and b.get(field) is some(y) and x.is_same_as(y)
+}
+
+// This is true of any real schema, since every fraction is in lowest terms. But that rests on big's
+// gcd, which isn't proved.
+pub spec fn are_reduced(relations: [Relation]) -> Bool {
+  every relation in relations { is_reduced(relation) }
+}
+
+pub spec fn is_reduced(relation: Relation) -> Bool {
+  if relation.rule is :lookup(lookup) { lookup.is_reduced() } else { true }
+}
+
 pub spec fn exact_sum(constant: Number, fields: [Text], values: Values) -> Ratio {
   last = fields.last() else return ratio_of(constant)
   plus(exact_sum(constant, fields[..fields.size - 1], values), ratio_in(values, last))
 }
 
 pub spec fn exact_product(constant: Number, fields: [Text], values: Values) -> Ratio {
+  claim result.bottom == 0 or every field in fields { values.get(field) is some(:number(_)) }
   claim (result.top == 0)
     == (constant.top() == 0 or any field in fields { ratio_in(values, field).top == 0 })
 

@@ -4,7 +4,8 @@ part proofs/record
 
 import ./agenda { Agenda }
 import ./meaning {
-  determines, gives_no_more, keeps_all, is_stuck, lacks_only, names_in, unknown_count,
+  agree_at, are_reduced, determines, forces, is_solution, gives_no_more, keeps_all, is_stuck,
+  lacks_only, names_in, unknown_count,
 }
 import ./number { Number }
 import ./relation { Relation }

@@ -1,6 +1,10 @@
 // Why a record can be refused, and the checks that find out.
 
-import ./meaning { breaks, has_all_fields, lacks_row, satisfies, yields }
+part proofs/refusal
+
+import ./meaning {
+  agree_at, are_reduced, breaks, forces, is_solution, has_all_fields, lacks_row, satisfies, yields,
+}
 import ./record { Record }
 import ./relation { Relation }
 import ./schema { Schema }
@@ -49,6 +53,16 @@ spec fn Refusal.is_true_of(self, relation: Relation, record: Record) -> Bool {
       and missing.held.is_for(record, missing.field)
     else => false
   }
+}
+
+// Whether the answer names only supplied fields, and those alone leave the field no other value.
+pub spec fn Answer.is_forced(self, field: Text, relations: [Relation], supplied: Values) -> Bool {
+  (every source in @sources { supplied.has(source) })
+    and if are_reduced(relations) {
+      forces(relations, supplied, @sources, field, @value)
+    } else {
+      true
+    }
 }
 
 spec fn Answer.is_for(self, record: Record, field: Text) -> Bool {

@@ -5,7 +5,7 @@ pub module
 
 import big
 import ./addition
-import ./meaning { breaks, has_all_fields, keeps_all, satisfies }
+import ./meaning { are_reduced, breaks, forces, has_all_fields, keeps_all, satisfies }
 import ./number
 import ./obstacle
 import ./record
@@ -72,6 +72,24 @@ pub fn complete(rules: Schema, supplied: Values) -> Outcome fails Refusal {
   claim if refusal.fits(rules, supplied) { reached.is_derived_from(rules.relations, supplied) }
   claim if succeeds { identical(result.record(), reached) }
 
+  // Whatever the true record is, if it satisfies the relations, it has each value that's returned.
+  claim if succeeds and are_reduced(rules.relations) {
+    every field, value in result.record().values {
+      forces(rules.relations, supplied, supplied.keys(), field, value)
+    }
+  }
+
+  // No supplied field that's needed for an answer goes unnamed, and the two answers really differ.
+  claim if fails :disagreement(both) {
+    both.held.is_forced(both.field, rules.relations, supplied)
+      and both.computed.is_forced(both.field, rules.relations, supplied)
+      and not both.computed.value.is_same_as(both.held.value)
+  }
+
+  claim if fails :no_row(missing) {
+    missing.held.is_forced(missing.field, rules.relations, supplied)
+  }
+
   // All that one relation at a time can give is given, and each relation that can't says why.
   claim if succeeds and result is :incomplete(rest) {
     obstacle.are_all(rest.obstacles, rules.relations, rest.known.values)
@@ -79,7 +97,11 @@ pub fn complete(rules: Schema, supplied: Values) -> Outcome fails Refusal {
 
   refusal.check_fields(rules, supplied)
   known = record.derive(rules, supplied)
-  refusal.check_relations(rules, known)
+  proof known.is_all_forced(rules.relations, supplied)
+  refusal.check_relations(rules, known) catch why {
+    proof refusal.answers_are_forced(why, rules, known, supplied)
+    fail why
+  }
 
   undetermined = rules.field_names().filter(field => not known.values.has(field))
   if undetermined.is_empty() { return :complete(known) }

@@ -164,3 +164,173 @@ pub proof fn stays_determined(relation: Relation, field: Text, before: Values, a
     reads_only_its_fields(constant, relation.operands, before, after)
   }
 }
+
+// The rest shows that a relation that isn't blocked has only one solution.
+
+spec fn are_same(a: Ratio, b: Ratio) -> Bool { a.top * b.bottom == b.top * a.bottom }
+
+proof fn same_terms_give_the_same(a: Ratio, b: Ratio, c: Ratio, d: Ratio) {
+  require are_same(a, b), are_same(c, d)
+  claim are_same(plus(a, c), plus(b, d))
+  claim are_same(times(a, c), times(b, d))
+}
+
+proof fn same_fields_give_the_same(constant: Number, fields: [Text], a: Values, b: Values) {
+  require every field in fields { agree_at(a, b, field) }
+  claim are_same(exact_sum(constant, fields, a), exact_sum(constant, fields, b))
+  claim are_same(exact_product(constant, fields, a), exact_product(constant, fields, b))
+
+  last = fields.last() else return
+  earlier = fields[..fields.size - 1]
+  same_fields_give_the_same(constant, earlier, a, b)
+  (x, y) = (ratio_in(a, last), ratio_in(b, last))
+  prove are_same(x, y)
+  same_terms_give_the_same(exact_sum(constant, earlier, a), exact_sum(constant, earlier, b), x, y)
+  same_terms_give_the_same(
+    exact_product(constant, earlier, a),
+    exact_product(constant, earlier, b),
+    x,
+    y,
+  )
+}
+
+proof fn same_through(a: Ratio, b: Ratio, c: Ratio, d: Ratio) {
+  require b.bottom != 0, c.bottom != 0, are_same(a, b), are_same(b, c), are_same(d, c)
+  claim are_same(a, d)
+
+  sameness_is_transitive(a, b, c)
+  sameness_is_transitive(a, c, d)
+}
+
+proof fn sum_cancels(a: Ratio, b: Ratio, x: Ratio, y: Ratio) {
+  require a.bottom != 0, b.bottom != 0, are_same(a, b), are_same(plus(a, x), plus(b, y))
+  claim are_same(x, y)
+
+  prove a.bottom * b.bottom * (x.top * y.bottom - y.top * x.bottom) == 0
+}
+
+proof fn product_cancels(a: Ratio, b: Ratio, x: Ratio, y: Ratio) {
+  require a.top != 0, b.bottom != 0, are_same(a, b), are_same(times(a, x), times(b, y))
+  claim are_same(x, y)
+
+  prove a.top * b.bottom * (x.top * y.bottom - y.top * x.bottom) == 0
+}
+
+pub proof fn has_one_solution(
+  relation: Relation,
+  field: Text,
+  a: Values,
+  x: Value,
+  b: Values,
+  y: Value,
+) {
+  require is_reduced(relation), names_in(relation).has(field), not is_blocked(relation, field, a)
+  require solves(relation, field, x, a), solves(relation, field, y, b)
+  require every name in names_in(relation) { name == field or agree_at(a, b, name) }
+  claim x.is_same_as(y)
+
+  if relation.rule is :lookup(_) {
+    prove agree_at(
+      a,
+      b,
+      if field == relation.target { relation.operands[0] } else { relation.target },
+    )
+  } else if field == relation.target {
+    prove every name in relation.operands { agree_at(a, b, name) }
+    has_one_total(relation, a, x, b, y)
+  } else {
+    prove agree_at(a, b, relation.target)
+    prove every name in relation.operands { name == field or agree_at(a, b, name) }
+    if relation.rule is :sum(_) {
+      has_one_part(relation, field, a, x, b, y)
+    } else {
+      has_one_factor(relation, field, a, x, b, y)
+    }
+  }
+}
+
+proof fn has_one_total(relation: Relation, a: Values, x: Value, b: Values, y: Value) {
+  require relation.rule is not :lookup(_), yields(relation, a, x), yields(relation, b, y)
+  require every name in relation.operands { agree_at(a, b, name) }
+  claim x.is_same_as(y)
+
+  :number(m) = x else return
+  :number(n) = y else return
+  fields = relation.operands
+  if relation.rule is :sum(constant) {
+    same_fields_give_the_same(constant, fields, a, b)
+    same_through(
+      ratio_of(m),
+      exact_sum(constant, fields, a),
+      exact_sum(constant, fields, b),
+      ratio_of(n),
+    )
+  } else if relation.rule is :product(constant) {
+    same_fields_give_the_same(constant, fields, a, b)
+    same_through(
+      ratio_of(m),
+      exact_product(constant, fields, a),
+      exact_product(constant, fields, b),
+      ratio_of(n),
+    )
+  }
+}
+
+proof fn has_one_part(relation: Relation, field: Text, a: Values, x: Value, b: Values, y: Value) {
+  require relation.rule is :sum(_), field != relation.target, agree_at(a, b, relation.target)
+  require solves(relation, field, x, a), solves(relation, field, y, b)
+  require every name in relation.operands { name == field or agree_at(a, b, name) }
+  claim x.is_same_as(y)
+
+  :sum(constant) = relation.rule else return
+  :number(m) = x else return
+  :number(n) = y else return
+  others = relation.operands.filter(operand => operand != field)
+  (in_a, in_b) = (exact_sum(constant, others, a), exact_sum(constant, others, b))
+  same_fields_give_the_same(constant, others, a, b)
+  same_through(
+    plus(in_a, ratio_of(m)),
+    ratio_in(a, relation.target),
+    ratio_in(b, relation.target),
+    plus(in_b, ratio_of(n)),
+  )
+  sum_cancels(in_a, in_b, ratio_of(m), ratio_of(n))
+}
+
+proof fn has_one_factor(relation: Relation, field: Text, a: Values, x: Value, b: Values, y: Value) {
+  require relation.rule is :product(_), field != relation.target, agree_at(a, b, relation.target)
+  require solves(relation, field, x, a),
+    solves(relation, field, y, b),
+    not is_blocked(relation, field, a)
+  require every name in relation.operands { name == field or agree_at(a, b, name) }
+  claim x.is_same_as(y)
+
+  :product(constant) = relation.rule else return
+  :number(m) = x else return
+  :number(n) = y else return
+  others = relation.operands.filter(operand => operand != field)
+  (in_a, in_b) = (exact_product(constant, others, a), exact_product(constant, others, b))
+  same_fields_give_the_same(constant, others, a, b)
+  same_through(
+    times(in_a, ratio_of(m)),
+    ratio_in(a, relation.target),
+    ratio_in(b, relation.target),
+    times(in_b, ratio_of(n)),
+  )
+  prove in_a.bottom != 0
+  prove every other in others { ratio_in(a, other).top != 0 }
+  product_cancels(in_a, in_b, ratio_of(m), ratio_of(n))
+}
+
+pub proof fn satisfying_solves(relation: Relation, field: Text, values: Values) {
+  require has_all_fields(values, relation),
+    satisfies(values, relation),
+    names_in(relation).count_of(field) == 1
+  claim values.get(field) is some(value) and solves(relation, field, value, values)
+
+  prove names_in(relation).has(field)
+
+  if field != relation.target and relation.rule is :sum(constant) | :product(constant) {
+    any_field_can_go_last(constant, relation.operands, field, values)
+  }
+}

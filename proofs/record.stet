@@ -88,3 +88,167 @@ proof fn one_step_back(
     if rests_on(derivations, field, source) { any_rests_on(earlier, after, source) }
   }
 }
+
+proof fn sources_are_supplied(
+  derivations: [Derivation],
+  supplied: Values,
+  field: Text,
+  source: Text,
+) {
+  require are_in_order(derivations, supplied), is_reached(field, derivations, supplied)
+  require rests_on(derivations, field, source)
+  claim supplied.has(source)
+
+  last = derivations.last() else return
+  earlier = derivations[..derivations.size - 1]
+  if last.field != field {
+    sources_are_supplied(earlier, supplied, field, source)
+  } else if last.inputs.first_where(input => rests_on(earlier, input, source)) is some(input) {
+    sources_are_supplied(earlier, supplied, input, source)
+  }
+}
+
+proof fn sources_fix_the_value(
+  relations: [Relation],
+  values: Values,
+  derivations: [Derivation],
+  truth: Values,
+  field: Text,
+) {
+  require are_reduced(relations), is_solution(truth, relations)
+  require every derivation in derivations { derivation.is_justified(relations, values) }
+  require every source: Text {
+    if rests_on(derivations, field, source) { agree_at(values, truth, source) }
+  }
+
+  claim agree_at(values, truth, field)
+
+  last = derivations.last() else {
+    prove rests_on(derivations, field, field)
+    return
+  }
+
+  earlier = derivations[..derivations.size - 1]
+  if last.field != field {
+    prove every source: Text {
+      if rests_on(earlier, field, source) { rests_on(derivations, field, source) }
+    }
+
+    sources_fix_the_value(relations, values, earlier, truth, field)
+    return
+  }
+
+  prove every input in last.inputs { agree_at(values, truth, input) } by {
+    prove every source: Text {
+      if rests_on(earlier, input, source) { rests_on(derivations, field, source) }
+    }
+
+    sources_fix_the_value(relations, values, earlier, truth, input)
+  }
+
+  inputs_fix_the_value(relations, values, last, truth)
+}
+
+proof fn inputs_fix_the_value(
+  relations: [Relation],
+  values: Values,
+  step: Derivation,
+  truth: Values,
+) {
+  require are_reduced(relations),
+    is_solution(truth, relations),
+    step.is_justified(relations, values)
+  require every input in step.inputs { agree_at(values, truth, input) }
+  claim agree_at(values, truth, step.field)
+
+  relation = relations.first_where(each_one => step.follows_by(each_one, values)) else return
+  meaning.satisfying_solves(relation, step.field, values)
+  meaning.satisfying_solves(relation, step.field, truth)
+  prove every name in names_in(relation) { name == step.field or step.inputs.has(name) }
+  meaning.has_one_solution(relation, step.field, values, step.value, truth, truth[step.field])
+}
+
+pub proof fn Record.names_only_supplied(
+  self,
+  relations: [Relation],
+  supplied: Values,
+  listed: [Text],
+  fields: [Text],
+) {
+  require @is_derived_from(relations, supplied), @are_sources(listed, fields)
+  require every field in fields { @values.has(field) }
+  claim every source in listed { supplied.has(source) }
+
+  prove every source in listed { supplied.has(source) } by {
+    if fields.first_where(field => rests_on(@derivations, field, source)) is some(field) {
+      sources_are_supplied(@derivations, supplied, field, source)
+    }
+  }
+}
+
+pub proof fn Record.agrees_with_any_solution(
+  self,
+  relations: [Relation],
+  supplied: Values,
+  listed: [Text],
+  field: Text,
+  truth: Values,
+) {
+  require @is_derived_from(relations, supplied),
+    are_reduced(relations),
+    is_solution(truth, relations)
+  require @values.has(field), @has_sources_in(listed, field, supplied)
+  require every source in listed { agree_at(supplied, truth, source) }
+  claim agree_at(@values, truth, field)
+
+  prove every source: Text {
+    if rests_on(@derivations, field, source) { agree_at(@values, truth, source) }
+  } by {
+    sources_are_supplied(@derivations, supplied, field, source)
+    prove listed.has(source)
+  }
+
+  sources_fix_the_value(relations, @values, @derivations, truth, field)
+}
+
+pub spec fn Record.has_sources_in(self, listed: [Text], field: Text, supplied: Values) -> Bool {
+  every source, _ in supplied {
+    listed.has(source) or not rests_on(@derivations, field, source)
+  }
+}
+
+pub proof fn Record.is_forced(
+  self,
+  relations: [Relation],
+  supplied: Values,
+  listed: [Text],
+  field: Text,
+) {
+  require @is_derived_from(relations, supplied), are_reduced(relations)
+  require @values.has(field), @has_sources_in(listed, field, supplied)
+  claim forces(relations, supplied, listed, field, @values[field])
+
+  prove every truth: Values {
+    if is_solution(truth, relations)
+        and every source in listed { agree_at(supplied, truth, source) } {
+      agree_at(@values, truth, field)
+    }
+  } by {
+    @agrees_with_any_solution(relations, supplied, listed, field, truth)
+  }
+}
+
+pub proof fn Record.is_all_forced(self, relations: [Relation], supplied: Values) {
+  require @is_derived_from(relations, supplied)
+  claim if are_reduced(relations) {
+    every field, value in @values { forces(relations, supplied, supplied.keys(), field, value) }
+  }
+
+  if not are_reduced(relations) { return }
+
+  prove every field, value in @values {
+    forces(relations, supplied, supplied.keys(), field, value)
+  } by {
+    @is_forced(relations, supplied, supplied.keys(), field)
+  }
+}
