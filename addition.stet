@@ -6,7 +6,9 @@
 
 import ./agenda { Agenda }
 import ./candidates
+import ./meaning { breaks }
 import ./record
+import ./refusal
 import ./schema { Schema }
 import ./value { Value, Values }
 
@@ -15,7 +17,11 @@ pub data Addition { field: Text, example: Value }
 
 // `known` has all that can be derived from `supplied`.
 internal fn find_all(schema: Schema, supplied: Values, known: Values) -> List<Addition> {
-  claim every addition in result { finishes(schema, supplied, addition.field, addition.example) }
+  claim every addition in result {
+    schema.fields.has(addition.field)
+      and not known.has(addition.field)
+      and finishes(schema, supplied, addition.field, addition.example)
+  }
 
   var additions = List<Addition>()
   for field, _ in schema.fields {
@@ -43,10 +49,31 @@ fn could_reach_all(schema: Schema, known: Values, added: Text) -> Bool {
   agenda.is_finished()
 }
 
-fn finishes(schema: Schema, supplied: Values, field: Str, value: Value) -> Bool {
+fn finishes(schema: Schema, supplied: Values, field: Text, value: Value) -> Bool {
+  is_enough(schema, with_value(supplied, field, value))
+}
+
+internal fn with_value(supplied: Values, field: Text, value: Value) -> Values {
+  claim result.get(field) == value
+  claim every other: Text { other == field or result.get(other) == supplied.get(other) }
+
   var extended = copy supplied
   extended[field] = value
-  values = record.derive(schema, extended).values
+  extended
+}
+
+// Whether `complete` would return a whole record. This doesn't spend time on wording a refusal.
+internal fn is_enough(schema: Schema, supplied: Values) -> Bool {
+  spec reached = record.derive(schema, supplied).values
+
+  claim result
+    == (refusal.fits(schema, supplied)
+      and (every name, _ in schema.fields { reached.has(name) })
+      and every relation in schema.relations { not breaks(reached, relation) })
+
+  if not supplied.all((field, value) => schema.kind_of(field) == value.kind()) { return false }
+
+  values = record.derive(schema, supplied).values
   schema.fields.all((name, _) => values.has(name))
     and schema.relations.all(relation => relation.violation(values) is none)
 }

@@ -95,6 +95,22 @@ pub fn complete(rules: Schema, supplied: Values) -> Outcome fails Refusal {
     obstacle.are_all(rest.obstacles, rules.relations, rest.known.values)
   }
 
+  claim if succeeds and result is :incomplete(rest) {
+    every field: Text {
+      rest.undetermined.has(field) == (rules.fields.has(field) and not rest.known.values.has(field))
+    }
+  }
+
+  // Each addition is an undetermined field, and a call that adds its example gets a whole record.
+  claim if succeeds and result is :incomplete(rest) {
+    every offer in rest.additions {
+      rest.undetermined.has(offer.field)
+        and addition.is_enough(rules, addition.with_value(supplied, offer.field, offer.example))
+    }
+  }
+
+  claim if addition.is_enough(rules, supplied) returns true { succeeds and result is :complete(_) }
+
   refusal.check_fields(rules, supplied)
   known = record.derive(rules, supplied)
   proof known.is_all_forced(rules.relations, supplied)
