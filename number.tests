@@ -61,3 +61,25 @@ test "a conversion never rounds unless it's asked to" {
   expect fraction(6, 2).to_int() == 3 and fraction(5, 2).to_int() is none
   expect Number(Int.max_value()).add(Number(1)).to_int() is none
 }
+
+// The proofs don't cover this, and a lookup finds its rows by it.
+test "a large fraction is reduced to the same terms however it's written" (
+  top: [Int; 3],
+  bottom: [u64; 3],
+  factor: [Int; 4],
+) {
+  (a, b, common) = (joined(top), joined(bottom.map(n => Int(n >> 1))), joined(factor))
+  if b.is_zero() or common.is_zero() { return }
+
+  expect Number.ratio(a.mul(common), b.mul(common)) == Number.ratio(a, b)
+
+  // Neighboring numbers share no factor, so these are the lowest terms.
+  reduced = Number.ratio(b.add_int(1).mul(common), b.mul(common)) else panic("neither is zero")
+  expect reduced.numerator == b.add_int(1) and reduced.denominator == b
+}
+
+fn joined(digits: [Int]) -> Integer {
+  var total = Integer.from_int(0)
+  for digit in digits { total = total.shl(63).add_int(digit) }
+  total
+}

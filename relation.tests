@@ -41,3 +41,11 @@ test "a row that's repeated doesn't make a lookup many-to-one" {
   sizes = Relation.lookup("size", "liters", [("small", 1), ("small", 1), ("large", 2)])
   expect sizes.solve("size", given("liters=1")) == Value("small")
 }
+
+test "a mistake in a schema says which field it's about" {
+  expect InvalidSchema.repeated_field("a").text() == "a relation names a twice"
+  expect InvalidSchema.mixed_kinds("a").text() == "a is used both as a number and as text"
+  expect InvalidSchema.empty_lookup("a").text() == "the lookup of a has no rows"
+  expect InvalidSchema.ambiguous_key("a", Value(1)).text()
+    == "a lookup has two different rows where a is 1"
+}

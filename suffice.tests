@@ -49,6 +49,20 @@ test "a field has to be in the schema, and of the right kind" {
   expect complete(shift(), given("start=nine")) fails :wrong_kind("start", :number)
 }
 
+test "a field's name has to match exactly" {
+  name = each("Start", "start ", " start")
+  expect complete(shift(), Map.of_pairs([(name, Value(9))])) fails :unknown_field(_)
+  expect read_fields(shift(), [(name, "9")]) fails :unknown_field(_)
+}
+
+test "a refusal of a field says which, and why" {
+  expect Refusal.unknown_field("a").text() == "there's no field called a"
+  expect Refusal.wrong_kind("a", :number).text() == "a has to be a number"
+  expect Refusal.wrong_kind("a", :text).text() == "a has to be text"
+  expect Refusal.supplied_twice("a").text() == "a was supplied twice"
+  expect Refusal.unreadable_number("a", 3).text() == "a has to be a number of at most 3 digits"
+}
+
 fn refusal_of(rules: Schema, supplied: Str) -> Refusal {
   _ = complete(rules, given(supplied)) catch e { return e }
   panic("{supplied} was accepted")
@@ -189,6 +203,12 @@ test "a field holds either numbers or text" {
 test "text is read as the kind that its field holds" {
   expect read_fields(shop(), [("item", "007"), ("quantity", "007")])
     == Map.of_pairs([("item", Value("007")), ("quantity", Value(7))])
+}
+
+test "text is read as it was written, and fields stay in their order" {
+  values = read_fields(shop(), [("zone", " North "), ("total", "1"), ("item", "")])
+  expect values.keys() == ["zone", "total", "item"]
+  expect values.values() == [Value(" North "), Value(1), Value("")]
 }
 
 test "reading never drops or replaces a value" {

@@ -9,5 +9,6 @@ test "text is never a number" {
   expect Value("3") != Value(3)
   expect Value("3").as_text() == "3" and Value("3").as_number() is none
   expect Value(3).as_number() == Number(3) and Value(3).as_text() is none
+  expect Value(Text(" A")) == Value(" A")
   expect "{Value("3")} and {Value(3)}" == `"3" and 3`
 }
