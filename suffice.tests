@@ -300,3 +300,14 @@ test "an addition is found past a lookup whose key doesn't depend on it" {
 
   expect additions(rules, "gap=2 pay=75") == "end=5 start=3 hours=2 rate=5"
 }
+
+test "an example avoids every divisor's zero" {
+  rules = Schema([
+    Relation.sum("x", ["u"], plus: Number(1)),
+    Relation.sum("x", ["v"], plus: Number(2)),
+    Relation.product("zero", ["u", "p"]),
+    Relation.product("zero", ["v", "q"]),
+  ])
+
+  expect additions(rules, "zero=0") == "x=3 u=2 v=1 p=1 q=1"
+}
