@@ -144,6 +144,13 @@ pub fn Agenda.mark_known(edit self, schema: Schema, field: Text) {
   }
 
   _ = @unknown.swap_remove(field)
+  prove not @unknown.has(field)
+  prove if is_proper {
+    every name: Text {
+      (old @unknown).has(name) == (@unknown.has(name) or name == field)
+    }
+  }
+
   mentions = schema.fields[field].mentions
   for at, relation in mentions {
     invariant @unknown_counts.size == old @unknown_counts.size
@@ -166,14 +173,11 @@ pub fn Agenda.mark_known(edit self, schema: Schema, field: Text) {
     if @unknown_counts[relation] == 1 { @ready.push_back(relation) }
   }
 
-  prove if is_proper {
-    every index, relation in schema.relations { @unknown_counts[index] == @count_in(relation) }
+  prove every index, relation in schema.relations {
+    if is_proper { @unknown_counts[index] == @count_in(relation) }
   } by {
-    prove every index, relation in schema.relations {
-      @unknown_counts[index] == @count_in(relation)
-    } by {
-      count_with_one_more(names_in(relation), @unknown, old @unknown, field)
-    }
+    count_with_one_more(names_in(relation), @unknown, old @unknown, field)
+    prove mentions.count_of(index) == names_in(relation).count_of(field)
   }
 }
 

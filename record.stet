@@ -4,7 +4,7 @@ part proofs/record
 
 import ./agenda { Agenda }
 import ./meaning {
-  agree_at, are_reduced, determines, forces, is_solution, gives_no_more, keeps_all, is_stuck,
+  agree_at, are_reduced, determines, forces, gives_no_more, is_solution, is_stuck, keeps_all,
   lacks_only, names_in, unknown_count,
 }
 import ./number { Number }
