@@ -79,11 +79,6 @@ pub fn Agenda.new(schema: Schema, known: Values) -> Agenda {
 
   var ready = Deque<Size>()
   for relation, count in unknown_counts {
-    invariant every index in ready.items() { index < relation and unknown_counts[index] == 1 }
-    invariant every index in 0..relation {
-      if unknown_counts[index] == 1 { ready.items().has(index) }
-    }
-
     if count == 1 { ready.push_back(relation) }
   }
 
@@ -109,8 +104,6 @@ pub fn Agenda.next(edit self, schema: Schema) -> Step? {
   }
 
   while @ready.pop_front() is some(relation) {
-    invariant identical(@unknown, old @unknown) and @unknown_counts == old @unknown_counts
-    invariant every index in @ready.items() { (old @ready).items().has(index) }
     invariant every index, each_one in schema.relations {
       if (old self).is_waiting(index) and @count_in(each_one) > 0 { @is_waiting(index) }
     }

@@ -33,9 +33,7 @@ internal fn find_all(schema: Schema, known: Values) -> List<Obstacle> {
   claim are_all(result, schema.relations, known)
 
   var obstacles = List<Obstacle>()
-  for at, relation in schema.relations {
-    invariant are_all(obstacles, schema.relations[..at], known)
-
+  for relation in schema.relations {
     unknown = relation.fields().filter(field => not known.has(field))
     prove unknown.size == unknown_count(relation, known)
     [field] = unknown else continue

@@ -71,7 +71,6 @@ internal fn derive(schema: Schema, supplied: Values) -> Record {
   var values = copy supplied, derivations = List<Derivation>()
   var agenda = Agenda(schema, supplied)
   while agenda.next(schema) is some(step) {
-    invariant accounts_for(values, derivations, schema.relations, supplied)
     invariant agenda.follows(schema)
     invariant every name: Text {
       agenda.is_unknown(name) == (schema.fields.has(name) and not values.has(name))

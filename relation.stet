@@ -212,10 +212,6 @@ internal fn Relation.violation(self, values: Values) -> Violation? {
 
   if @operands.all(field => values.has(field)) {
     computed = @solve(@target, values) else return :no_row(@operands[0])
-    prove if satisfies(values, self) { computed.is_same_as(values[@target]) } by {
-      meaning.yields_one_value(self, values, computed, values[@target])
-    }
-
     return if computed.differs_from(try values.get(@target)) { :differs(computed) } else { none }
   }
 

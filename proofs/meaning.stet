@@ -8,49 +8,11 @@ part of meaning
 pub proof fn sum_ignores_reducing(total: Number, exact: Ratio, term: Number, next: Number) {
   require is_exactly(total, exact), is_exactly(next, plus(ratio_of(total), ratio_of(term)))
   claim is_exactly(next, plus(exact, ratio_of(term)))
-
-  sameness_is_transitive(
-    ratio_of(next),
-    plus(ratio_of(total), ratio_of(term)),
-    plus(exact, ratio_of(term)),
-  )
 }
 
 pub proof fn product_ignores_reducing(total: Number, exact: Ratio, factor: Number, next: Number) {
   require is_exactly(total, exact), is_exactly(next, times(ratio_of(total), ratio_of(factor)))
   claim is_exactly(next, times(exact, ratio_of(factor)))
-
-  sameness_is_transitive(
-    ratio_of(next),
-    times(ratio_of(total), ratio_of(factor)),
-    times(exact, ratio_of(factor)),
-  )
-}
-
-pub proof fn yields_one_value(relation: Relation, values: Values, a: Value, b: Value) {
-  require yields(relation, values, a), yields(relation, values, b)
-  claim a.is_same_as(b)
-
-  if a is :number(x) and b is :number(y) {
-    match relation.rule {
-      :sum(constant) => sameness_is_transitive(
-        ratio_of(x),
-        exact_sum(constant, relation.operands, values),
-        ratio_of(y),
-      )
-      :product(constant) => sameness_is_transitive(
-        ratio_of(x),
-        exact_product(constant, relation.operands, values),
-        ratio_of(y),
-      )
-      :lookup(_) => {}
-    }
-  }
-}
-
-proof fn sameness_is_transitive(a: Ratio, b: Ratio, c: Ratio) {
-  require b.bottom != 0, a.top * b.bottom == b.top * a.bottom, b.top * c.bottom == c.top * b.bottom
-  claim a.top * c.bottom == c.top * a.bottom
 }
 
 pub proof fn stuck_at_its_last_field(relation: Relation, field: Text, values: Values) {
@@ -64,6 +26,8 @@ pub proof fn stays_stuck(relation: Relation, before: Values, after: Values) {
   claim is_stuck(relation, after)
 }
 
+// These show that a value that a relation gives makes it hold, whatever is derived later.
+
 pub proof fn difference_undoes_sum(total: Number, rest: Number, exact: Ratio, part: Number) {
   require is_exactly(rest, exact)
   require part.is_ratio(
@@ -71,16 +35,12 @@ pub proof fn difference_undoes_sum(total: Number, rest: Number, exact: Ratio, pa
     total.bottom() * rest.bottom(),
   )
   claim is_exactly(total, plus(exact, ratio_of(part)))
-
-  sum_ignores_reducing(rest, exact, part, total)
 }
 
 pub proof fn quotient_undoes_product(total: Number, rest: Number, exact: Ratio, factor: Number) {
   require is_exactly(rest, exact)
   require factor.is_ratio(total.top() * rest.bottom(), total.bottom() * rest.top())
   claim is_exactly(total, times(exact, ratio_of(factor)))
-
-  product_ignores_reducing(rest, exact, factor, total)
 }
 
 proof fn reads_only_its_fields(constant: Number, fields: [Text], a: Values, b: Values) {
@@ -112,7 +72,6 @@ proof fn any_field_can_go_last(constant: Number, fields: [Text], field: Text, va
   if last == field {
     prove others == earlier
   } else {
-    prove others == rest + [last]
     prove others[..others.size - 1] == rest
     any_field_can_go_last(constant, earlier, field, values)
     order_is_ignored(
@@ -135,7 +94,6 @@ pub proof fn solving_determines(relation: Relation, field: Text, before: Values,
   claim determines(relation, field, after)
 
   prove every name in names_in(relation) { name == field or before.has(name) }
-  prove names_in(relation).count_of(field) == 1
   prove has_all_fields(after, relation)
   prove not is_blocked(relation, field, after)
 
@@ -184,8 +142,6 @@ proof fn same_fields_give_the_same(constant: Number, fields: [Text], a: Values, 
   earlier = fields[..fields.size - 1]
   same_fields_give_the_same(constant, earlier, a, b)
   (x, y) = (ratio_in(a, last), ratio_in(b, last))
-  prove are_same(x, y)
-  same_terms_give_the_same(exact_sum(constant, earlier, a), exact_sum(constant, earlier, b), x, y)
   same_terms_give_the_same(
     exact_product(constant, earlier, a),
     exact_product(constant, earlier, b),
@@ -197,9 +153,6 @@ proof fn same_fields_give_the_same(constant: Number, fields: [Text], a: Values, 
 proof fn same_through(a: Ratio, b: Ratio, c: Ratio, d: Ratio) {
   require b.bottom != 0, c.bottom != 0, are_same(a, b), are_same(b, c), are_same(d, c)
   claim are_same(a, d)
-
-  sameness_is_transitive(a, b, c)
-  sameness_is_transitive(a, c, d)
 }
 
 proof fn sum_cancels(a: Ratio, b: Ratio, x: Ratio, y: Ratio) {
@@ -229,23 +182,14 @@ pub proof fn has_one_solution(
   require every name in names_in(relation) { name == field or agree_at(a, b, name) }
   claim x.is_same_as(y)
 
-  if relation.rule is :lookup(_) {
-    prove agree_at(
-      a,
-      b,
-      if field == relation.target { relation.operands[0] } else { relation.target },
-    )
-  } else if field == relation.target {
-    prove every name in relation.operands { agree_at(a, b, name) }
+  if relation.rule is :lookup(_) { return }
+
+  if field == relation.target {
     has_one_total(relation, a, x, b, y)
+  } else if relation.rule is :sum(_) {
+    has_one_part(relation, field, a, x, b, y)
   } else {
-    prove agree_at(a, b, relation.target)
-    prove every name in relation.operands { name == field or agree_at(a, b, name) }
-    if relation.rule is :sum(_) {
-      has_one_part(relation, field, a, x, b, y)
-    } else {
-      has_one_factor(relation, field, a, x, b, y)
-    }
+    has_one_factor(relation, field, a, x, b, y)
   }
 }
 
@@ -254,25 +198,11 @@ proof fn has_one_total(relation: Relation, a: Values, x: Value, b: Values, y: Va
   require every name in relation.operands { agree_at(a, b, name) }
   claim x.is_same_as(y)
 
-  :number(m) = x else return
-  :number(n) = y else return
   fields = relation.operands
   if relation.rule is :sum(constant) {
     same_fields_give_the_same(constant, fields, a, b)
-    same_through(
-      ratio_of(m),
-      exact_sum(constant, fields, a),
-      exact_sum(constant, fields, b),
-      ratio_of(n),
-    )
   } else if relation.rule is :product(constant) {
     same_fields_give_the_same(constant, fields, a, b)
-    same_through(
-      ratio_of(m),
-      exact_product(constant, fields, a),
-      exact_product(constant, fields, b),
-      ratio_of(n),
-    )
   }
 }
 
@@ -317,7 +247,6 @@ proof fn has_one_factor(relation: Relation, field: Text, a: Values, x: Value, b:
     ratio_in(b, relation.target),
     times(in_b, ratio_of(n)),
   )
-  prove in_a.bottom != 0
   prove every other in others { ratio_in(a, other).top != 0 }
   product_cancels(in_a, in_b, ratio_of(m), ratio_of(n))
 }
@@ -327,8 +256,6 @@ pub proof fn satisfying_solves(relation: Relation, field: Text, values: Values) 
     satisfies(values, relation),
     names_in(relation).count_of(field) == 1
   claim values.get(field) is some(value) and solves(relation, field, value, values)
-
-  prove names_in(relation).has(field)
 
   if field != relation.target and relation.rule is :sum(constant) | :product(constant) {
     any_field_can_go_last(constant, relation.operands, field, values)

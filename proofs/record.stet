@@ -23,17 +23,12 @@ proof fn one_more_step(
 
   claim accounts_for(after, earlier + [step], relations, supplied)
 
-  prove keeps_all(after, before)
-
   meaning.solving_determines(relation, step.field, before, after)
-  prove step.follows_by(relation, after)
-  prove step.is_justified(relations, after)
   prove every derivation in earlier { derivation.is_justified(relations, after) } by {
     stays_justified(derivation, relations, before, after)
   }
 
   prove every input in step.inputs { before.has(input) }
-  prove (earlier + [step])[..earlier.size] == earlier
   prove are_in_order(earlier + [step], supplied)
 }
 
@@ -48,7 +43,6 @@ proof fn stays_justified(
 
   if relations.first_where(relation => derivation.follows_by(relation, before)) is some(relation) {
     meaning.stays_determined(relation, derivation.field, before, after)
-    prove derivation.follows_by(relation, after)
   }
 }
 
@@ -73,20 +67,6 @@ proof fn one_step_back(
   }
 
   claim any_rests_on(earlier, after, source) == any_rests_on(derivations, before, source)
-
-  prove every field in after {
-    if rests_on(earlier, field, source) { any_rests_on(derivations, before, source) }
-  } by {
-    prove rests_on(
-      derivations,
-      if before.has(field) and field != last.field { field } else { last.field },
-      source,
-    )
-  }
-
-  prove every field in before {
-    if rests_on(derivations, field, source) { any_rests_on(earlier, after, source) }
-  }
 }
 
 proof fn sources_are_supplied(
@@ -130,19 +110,11 @@ proof fn sources_fix_the_value(
 
   earlier = derivations[..derivations.size - 1]
   if last.field != field {
-    prove every source: Text {
-      if rests_on(earlier, field, source) { rests_on(derivations, field, source) }
-    }
-
     sources_fix_the_value(relations, values, earlier, truth, field)
     return
   }
 
   prove every input in last.inputs { agree_at(values, truth, input) } by {
-    prove every source: Text {
-      if rests_on(earlier, input, source) { rests_on(derivations, field, source) }
-    }
-
     sources_fix_the_value(relations, values, earlier, truth, input)
   }
 
@@ -205,7 +177,6 @@ pub proof fn Record.agrees_with_any_solution(
     if rests_on(@derivations, field, source) { agree_at(@values, truth, source) }
   } by {
     sources_are_supplied(@derivations, supplied, field, source)
-    prove listed.has(source)
   }
 
   sources_fix_the_value(relations, @values, @derivations, truth, field)

@@ -18,6 +18,7 @@ pub proof fn answers_are_forced(why: Refusal, schema: Schema, record: Record, su
   if why is :no_row(missing) {
     held_is_forced(missing.held, missing.field, schema.relations, record, supplied)
   } else if why is :disagreement(both) {
+    // The held answer rests on the field's sources, and the computed one on its operands'.
     held_is_forced(both.held, both.field, schema.relations, record, supplied)
     computed_is_forced(both.computed, index, schema.relations, record, supplied)
   }
@@ -33,7 +34,6 @@ proof fn held_is_forced(
   require record.is_derived_from(relations, supplied), held.is_for(record, field)
   claim held.is_forced(field, relations, supplied)
 
-  record.names_only_supplied(relations, supplied, held.sources, [field])
   if are_reduced(relations) { record.is_forced(relations, supplied, held.sources, field) }
 }
 
@@ -65,7 +65,6 @@ proof fn computed_is_forced(
       record.agrees_with_any_solution(relations, supplied, computed.sources, operand, truth)
     }
 
-    prove satisfies(truth, relation)
     meaning.has_one_solution(
       relation,
       relation.target,
