@@ -83,9 +83,9 @@ round, call `round(2, :half_even)` first.
 
 ## Speed
 Completing a record takes a few microseconds for each relation. Finding additions takes time for
-each missing field: in a chain of sums where any would do, about 0.03 s in all for 100 of them, and
-3 s for 1,000. A chain of products by 1.5 takes 10 s for 1,000, as its numbers grow long. It may try
-each row of a lookup, at 0.25 s for 100,000 rows.
+each missing field: in a chain of sums where any would do, about 0.05 s in all for 100 of them, and
+3 s for 1,000. A chain of products by 1.5 takes 11 s for 1,000, as its numbers grow long. It may try
+each row of a lookup, at 0.4 s for 100,000 rows.
 
 It's slower where a missing field is multiplied by itself many times. Take a loan with no rate, whose
 periods are each `interest = balance * rate`, `owed = balance + interest` and
@@ -94,27 +94,45 @@ periods are each `interest = balance * rate`, `owed = balance + interest` and
 | First balance | Payment | Last balance | 120 periods | 360 periods |
 |-|-|-|-|-|
 | 200000 | 1199.10 | 0 | 0.4 s | 6 s, 130 MB |
-| 200000 | 1000 | 200000 | 1.5 s | 21 s, 330 MB |
+| 200000 | 1000 | 200000 | 1.5 s | 23 s, 330 MB |
 
 The time grows steeply with the periods and the digits, and has no limit. With such a schema, set a
 low `max_digits` for outside input.
 
 ## What's proved
-These are about the calls that return.
+These are proved of `complete`, for the calls that return or refuse. Its claims are at the top of
+the function in suffice.stet, and meaning.stet says what a relation means.
 - Every supplied value is in the record that comes back, unchanged.
-- A record is called complete exactly when it has every field.
+- A record is called complete exactly when it has every field, and otherwise `undetermined` has just
+  those that it lacks.
+- Nothing is guessed. Each value was supplied, or has a derivation from earlier ones by a relation
+  that holds, with no division by zero and no many-to-one lookup run backward. Any record that has
+  the supplied values and satisfies the relations has the derived values too.
+- All that one relation at a time can give is given. Each relation that's left with one unknown
+  field, named once, is listed as an obstacle, with that field and its true cause.
+- A record is refused exactly when a supplied field is unknown or of the wrong kind, or else when
+  what was supplied and derived breaks a relation. The refusal is then about the first that's broken.
+- A disagreement's two answers differ. Each names just the supplied fields that it was derived from,
+  and those fields alone leave no other answer. A `:no_row` names its value's sources in the same way.
+- Adding, subtracting, multiplying and dividing are exact.
+
+These are checked on every call, by checks that are proved:
 - A complete record satisfies every relation, and an incomplete one satisfies those whose fields it
-  has. This is checked on every call, and the check is proved to be exact.
-- Adding, subtracting, multiplying and dividing are exact. That reducing a fraction loses nothing is
-  checked on every call.
-- A product, run backward, gives no value exactly when it would divide by zero. A lookup in which two
-  keys share a value never gives a key.
+  has.
+- Each addition is an undetermined field, and adding its example gives a complete record.
+- Reducing a fraction loses nothing, and two answers that are said to differ do so in value.
 
-Each addition is checked on every call, by deriving the record with its example.
+The proofs stop at `big`'s gcd, so that a fraction is always in lowest terms is only tested. A lookup
+relies on that to find a number's row, and the two statements above about there being no other value
+assume it of a lookup's rows.
 
-These are only tested, by examples and against a plain model on random schemas:
-- that all that can be derived is, and that a record that agrees is never refused;
-- the derivations, and the supplied fields that a refusal names;
-- that no addition is left out.
+These are only tested, by examples and against a plain model on random schemas, which have
+fractions, text fields and cycles:
+- that no addition is left out, which takes the formulas, polynomials and roots;
+- which relation gives a field when several could, and the order of sources, undetermined fields and
+  additions;
+- the `relation` text in a derivation, an obstacle or a refusal;
+- that no call panics or runs forever.
 
-Declaring relations, the obstacles, and reading, printing and rounding numbers are only tested too.
+Declaring relations, which field an `:unknown_field` or a `:wrong_kind` names, `read_fields`, and
+reading, printing and rounding numbers are only tested too.
