@@ -29,3 +29,15 @@ test "a rate that compounds is an addition only if it's exact" {
   expect additions(savings, [("month0", "1"), ("month60", "1152921504606846976")])
     == ["month1=2", "rate=2", "month59=576460752303423488"]
 }
+
+test "an item is found in a long catalog, however many other lines the invoice has" {
+  lines = List.filled_by(2000, i => Relation.sum("total{i + 1}", ["total{i}"], plus: Number(7)))
+  invoice = Schema(
+    lines + [
+      Relation.lookup("item", "price", List.filled_by(10_000, i => ("part{i}", i / 2))),
+      Relation.sum("total0", ["price", "shipping"]),
+    ]
+  )
+
+  expect additions(invoice, [("shipping", "1"), ("total2000", "19000")]) == [`item="part9998"`]
+}
