@@ -1,6 +1,9 @@
 // Far larger schemas than a form has. A step that's needlessly slow runs these out of time.
 
+import random
 import suffice { Number, Relation, Schema, Value }
+import ./cases { Case, planted_case }
+import ./model { Cell, Rule }
 
 fn additions(rules: Schema, pairs: [(Str, Str)]) -> List<Text> {
   :incomplete(rest) =
@@ -40,4 +43,36 @@ test "an item is found in a long catalog, however many other lines the invoice h
   )
 
   expect additions(invoice, [("shipping", "1"), ("total2000", "19000")]) == [`item="part9998"`]
+}
+
+// Puts rows that are unlikely to fit ahead of a lookup's own.
+fn with_long_table(rule: Rule) -> Rule {
+  :lookup(rows) = rule.operation else return rule
+  extra = List.filled_by(3000, i => (unusual(rows[0].0, i), unusual(rows[0].1, i)))
+  Rule { ..rule, operation: :lookup(extra + rows) }
+}
+
+fn unusual(like: Cell, i: Int) -> Cell {
+  if like is :text(_) { :text("row{i}") } else { :number(model.whole(5_000_000 + i)) }
+}
+
+test "relations that are settled neither change the search for additions nor slow it" {
+  settled = List.filled_by(2000, i => Rule {
+    target: "fee{i}",
+    operands: [],
+    operation: :sum(model.whole(i)),
+  })
+
+  var rng = random.new(1), tried = 0
+  while tried < 15 {
+    (drawn, _) = planted_case(edit rng)
+    if not drawn.rules.any(rule => rule.operation is :lookup(_)) { continue }
+    case = Case { ..drawn, rules: drawn.rules.map(rule => with_long_table(rule)) }
+    :incomplete(alone) = case.complete() else continue
+    if alone.additions.is_empty() { continue }
+
+    padded = Case { ..case, rules: settled + case.rules }
+    expect padded.complete() is :incomplete(rest) and rest.additions == alone.additions
+    tried += 1
+  }
 }
