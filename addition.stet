@@ -15,7 +15,7 @@ import ./value { Value, Values }
 // Supplying the field with this example finishes the record. Other values may or may not.
 pub data Addition { field: Text, example: Value }
 
-// `known` has all that can be derived from `supplied`.
+// `known` has all that can be derived from `supplied`, and breaks no relation.
 internal fn find_all(schema: Schema, supplied: Values, known: Values) -> List<Addition> {
   claim every addition in result {
     schema.fields.has(addition.field)
@@ -23,16 +23,36 @@ internal fn find_all(schema: Schema, supplied: Values, known: Values) -> List<Ad
       and finishes(schema, supplied, addition.field, addition.example)
   }
 
-  var additions = List<Addition>()
-  for field, _ in schema.fields {
-    if known.has(field) or not could_reach_all(schema, known, field) { continue }
+  hopeful = schema.field_names()
+    .filter(field => not known.has(field) and could_reach_all(schema, known, field))
+  if hopeful.is_empty() { return [] }
 
-    found =
-      candidates.first_that(schema, known, field, value => finishes(schema, supplied, field, value))
-    if found is some(example) { additions.push(Addition { field, example }) }
+  // Every row of a lookup may be tried, so the search leaves out all that's settled.
+  open = unsettled_part(schema, known)
+  settled = Map.of_pairs(open.fields.filter_map((name, _) => (name, try known.get(name))))
+
+  var additions = List<Addition>()
+  for field in hopeful {
+    example = candidates.first_that(
+      open,
+      settled,
+      field,
+      value => finishes(open, settled, field, value),
+    ) else continue
+    if not finishes(schema, supplied, field, example) { panic("what's settled stays satisfied") }
+    additions.push(Addition { field, example })
   }
 
   additions
+}
+
+// Returns the relations that still have an unknown field.
+fn unsettled_part(schema: Schema, known: Values) -> Schema {
+  Schema(
+    schema.relations.filter(relation => relation.fields().any(field => not known.has(field)))
+  ) catch e {
+    panic("part of a valid schema is valid, but {e}")
+  }
 }
 
 // Rules out most fields cheaply, by supposing that no divisor is zero and no row is missing.
