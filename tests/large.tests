@@ -76,3 +76,9 @@ test "relations that are settled neither change the search for additions nor slo
     tried += 1
   }
 }
+
+test "a blank form is answered at once, though its rate is squared again and again" {
+  squares = List.filled_by(16, i => Relation.product("g{i + 1}", ["g{i}", "g{i}"]))
+  growth = Schema([Relation.sum("g0", ["rate"], plus: Number(1))] + squares)
+  expect additions(growth, []) == ["g0=1", "rate=1"]
+}
