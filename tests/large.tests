@@ -82,3 +82,38 @@ test "a blank form is answered at once, though its rate is squared again and aga
   growth = Schema([Relation.sum("g0", ["rate"], plus: Number(1))] + squares)
   expect additions(growth, []) == ["g0=1", "rate=1"]
 }
+
+// Returns f0 and the fields that follow from it, one by one. Nothing limits f0, except that it may
+// have to avoid a few small values, at which a divisor is zero.
+fn open_chain(edit rng: random.Rng) -> Schema {
+  var relations = List<Relation>()
+  for i in 0..rng.below(4) {
+    relations.push(Relation.sum("f0", ["gap{i}"], plus: Number(1 + rng.below(3))))
+    relations.push(Relation.product("one", ["gap{i}", "share{i}"]))
+  }
+
+  var degree = 1, i = 0
+  while degree < 10_000 {
+    (last, next, constant) = ("f{i}", "f{i + 1}", Number(1 + rng.below(3)))
+    match rng.below(4) {
+      0 => relations.push(Relation.sum(next, [last], plus: constant))
+      1 => relations.push(Relation.product(next, [last], times: constant))
+      else => {
+        power = 2 + rng.below(2)
+        relations.push(Relation.product(next, List.filled(power, last)))
+        degree *= power
+      }
+    }
+
+    i += 1
+  }
+
+  relations.push(Relation.sum("one", [], plus: Number(1)))
+  rng.shuffle(edit relations)
+  Schema(relations)
+}
+
+test "a field that nothing limits is offered at once, however high its powers go" (seed: u64) {
+  var rng = random.new(seed)
+  expect additions(open_chain(edit rng), []).any(offer => offer.starts_with("f0="))
+}
