@@ -21,7 +21,7 @@ type Demand =
 // `formulas` has the fields that depend on x, and `fixed` has the other known ones.
 type Derived { fixed: Values, formulas: Map<Text, Formula> = Map(), divisors: List<Formula> = [] }
 
-// Returns the first candidate that `finishes` accepts.
+// Returns the first candidate that `finishes` accepts. Each relation of `schema` lacks some field.
 pub fn first_that(
   schema: Schema,
   known: Values,
@@ -32,6 +32,11 @@ pub fn first_that(
 
   if column_of(schema, field) is some(column) {
     return column.first_where(value => finishes(value))
+  }
+
+  // Formulas can be huge, as each square doubles their degree, so a free x is first just guessed.
+  if is_free(schema, known) and first_number(first_guesses(), finishes) is some(guess) {
+    return guess
   }
 
   var derived = Derived { fixed: known }
@@ -45,6 +50,16 @@ pub fn first_that(
 
   found else first_number(zeros, finishes)
 }
+
+// Whether no demand can be made of x: there's no lookup, and each relation is needed to give one of
+// the other unknown fields. Then only a divisor's zero can keep a value from finishing the record.
+fn is_free(schema: Schema, known: Values) -> Bool {
+  schema.relations.size == schema.fields.count((name, _) => not known.has(name)) - 1
+    and not schema.relations.any(relation => relation.rule is :lookup(_))
+}
+
+// There are several, since a divisor such as growth - 1 may rule out the first.
+fn first_guesses() -> List<Number> { [Number(1), Number(2), Number(3), Number(4)] }
 
 fn first_number(numbers: [Number], finishes: pure fn(Value) -> Bool) -> Value? {
   claim if result is some(value) { finishes(value) }

@@ -311,3 +311,9 @@ test "an example avoids every divisor's zero" {
 
   expect additions(rules, "zero=0") == "x=3 u=2 v=1 p=1 q=1"
 }
+
+test "an example is found even if every small value makes a divisor zero" {
+  gaps = List.filled_by(9, i => Relation.sum("x", ["gap{i}"], plus: Number(i + 1)))
+  shares = List.filled_by(9, i => Relation.product("one", ["gap{i}", "share{i}"]))
+  expect additions(Schema(gaps + shares), "one=1").starts_with("x=10 ")
+}
