@@ -41,6 +41,13 @@ pub spec fn Lookup.has_row(self, key: Value, value: Value) -> Bool {
   @value_by_key.get(key) == value
 }
 
+// Whether it has these rows and no others, and their values are of its kinds.
+pub spec fn Lookup.has_just(self, rows: [(Value, Value)]) -> Bool {
+  (every row in rows {
+    @has_row(row.0, row.1) and row.0.kind() == @key_kind and row.1.kind() == @value_kind
+  }) and every key, value in @value_by_key { rows.has((key, value)) }
+}
+
 pub spec fn Lookup.has_row_with_key(self, key: Value) -> Bool { @value_by_key.has(key) }
 
 pub spec fn Lookup.has_row_with_value(self, value: Value) -> Bool {

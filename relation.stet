@@ -41,6 +41,11 @@ pub InvalidSchema is Shown {
 // Declares that total = parts[0] + parts[1] + … + plus.
 pub fn Relation.sum(total: Str, parts: [Str], plus: Number = Number(0)) -> Relation
     fails InvalidSchema {
+  claim succeeds == (not parts.has(total) and every i, part in parts { not parts[..i].has(part) })
+  claim if succeeds {
+    result.names(total, parts) and result.rule is :sum(constant) and constant == plus
+  }
+
   // A field that's named twice could never be solved for, though the sum determines it.
   if parts.has(total) { fail :repeated_field(total) }
   var seen = Set<Str>()
@@ -55,6 +60,11 @@ pub fn Relation.sum(total: Str, parts: [Str], plus: Number = Number(0)) -> Relat
 // area = side * side, but it's then never derived from this relation, since no roots are taken.
 pub fn Relation.product(total: Str, factors: [Str], times: Number = Number(1)) -> Relation
     fails InvalidSchema {
+  claim succeeds == not factors.has(total)
+  claim if succeeds {
+    result.names(total, factors) and result.rule is :product(constant) and constant == times
+  }
+
   if factors.has(total) { fail :repeated_field(total) }
 
   Relation { target: total, operands: factors.map(factor => Text(factor)), rule: :product(times) }
@@ -67,12 +77,24 @@ pub fn Relation.lookup<K: ToValue, V: ToValue>(
   value_field: Str,
   rows: [(K, V)],
 ) -> Relation fails InvalidSchema {
+  spec cells = rows.map(row => (Value(row.0), Value(row.1)))
+
+  claim succeeds == (key_field != value_field and is_table(cells))
+  claim if succeeds {
+    result.names(value_field, [key_field])
+      and result.rule is :lookup(table)
+      and table.has_just(cells)
+  }
+
   if key_field == value_field { fail :repeated_field(key_field) }
   (first_key, first_value) = rows.first() else fail :empty_lookup(value_field)
   (key_kind, value_kind) = (Value(first_key).kind(), Value(first_value).kind())
 
   var lookup = Lookup(key_kind, value_kind)
-  for row in rows {
+  for at, row in rows {
+    invariant lookup.key_kind == key_kind and lookup.value_kind == value_kind
+    invariant lookup.has_just(cells[..at])
+
     (key, value) = (Value(row.0), Value(row.1))
     if key.kind() != key_kind { fail :mixed_kinds(key_field) }
     if value.kind() != value_kind { fail :mixed_kinds(value_field) }
@@ -80,6 +102,21 @@ pub fn Relation.lookup<K: ToValue, V: ToValue>(
   }
 
   Relation { target: value_field, operands: [key_field], rule: :lookup(lookup) }
+}
+
+spec fn Relation.names(self, target: Str, operands: [Str]) -> Bool {
+  @target == target
+    and @operands.size == operands.size
+    and every i, operand in operands { @operands[i] == operand }
+}
+
+// Whether there's a row, each column has one kind of value, and no key has two values.
+spec fn is_table(rows: [(Value, Value)]) -> Bool {
+  rows.size > 0 and every a in rows {
+    every b in rows {
+      a.0.kind() == b.0.kind() and a.1.kind() == b.1.kind() and (a.0 != b.0 or a.1 == b.1)
+    }
+  }
 }
 
 // Returns the target, and then the operands.

@@ -10,6 +10,7 @@ test "a sum gives any one of its fields from the others" {
 test "a sum can't name a field twice" {
   expect Relation.sum("a", ["b", "b"]) fails :repeated_field("b")
   expect Relation.sum("a", ["b", "a"]) fails :repeated_field("a")
+  expect Relation.sum("a", ["b", "c", "d", "c"]) fails :repeated_field("c")
 }
 
 test "a sum prints as an equation" {
@@ -33,6 +34,10 @@ test "a lookup needs rows, with one value for each key and one kind in each colu
   expect Relation.lookup("a", "b", List<(Int, Int)>()) fails :empty_lookup("b")
   expect Relation.lookup("a", "a", [(1, 1)]) fails :repeated_field("a")
   expect Relation.lookup("a", "b", [("x", 1), ("x", 2)]) fails :ambiguous_key("a", :text("x"))
+  expect Relation.lookup("a", "b", [("x", 1), ("y", 2), ("y", 1)]) fails :ambiguous_key(
+    "a",
+    :text("y"),
+  )
   expect Relation.lookup("a", "b", [(Value(1), 1), (Value("x"), 2)]) fails :mixed_kinds("a")
   expect Relation.lookup("a", "b", [(1, Value(1)), (2, Value("x"))]) fails :mixed_kinds("b")
 }
