@@ -16,8 +16,13 @@ pub type Schema {
 internal data Field { kind: Kind, mentions: List<Size> = [] }
 
 pub fn Schema.new(take relations: List<Relation>) -> Schema fails InvalidSchema {
+  claim succeeds == agree_on_kinds(old relations)
+  claim if succeeds { identical(result.relations, old relations) }
+  claim if succeeds { has_just_fields_of(result.fields, result.relations) }
+
   var fields = Map<Text, Field>()
   for index, relation in relations {
+    invariant has_just_fields_of(fields, relations[..index])
     invariant every earlier in relations[..index] { names_all(fields, earlier) }
     invariant every name, field in fields {
       lists_mentions(field.mentions, name, relations[..index])
@@ -26,7 +31,12 @@ pub fn Schema.new(take relations: List<Relation>) -> Schema fails InvalidSchema 
     names = relation.fields()
     for at, name in names {
       invariant every earlier in relations[..index] { names_all(fields, earlier) }
-      invariant every done in names[..at] { fields.has(done) }
+      invariant every done in names[..at] { fields.get(done)?.kind == relation.kind_of(done) }
+      invariant has_kinds_of(fields, relations[..index])
+      invariant every each_name, _ in fields {
+        names[..at].has(each_name) or is_named_in(relations[..index], each_name)
+      }
+
       invariant every each_name, each_field in fields {
         each_field.mentions.count_of(index) == names[..at].count_of(each_name)
           and (every mention in each_field.mentions { mention <= index })
@@ -49,6 +59,32 @@ pub fn Schema.field_names(self) -> List<Text> { @fields.keys() }
 
 // Returns none if no relation names the field.
 pub fn Schema.kind_of(self, field: Str) -> Kind? { @fields.get(field)?.kind }
+
+// Whether no field is a number in one relation and text in another.
+spec fn agree_on_kinds(relations: [Relation]) -> Bool {
+  every a in relations {
+    every b in relations {
+      every name in names_in(a) {
+        not names_in(b).has(name) or a.kind_of(name) == b.kind_of(name)
+      }
+    }
+  }
+}
+
+// Whether these are the fields that the relations name, each of the kind that they need.
+spec fn has_just_fields_of(fields: Map<Text, Field>, relations: [Relation]) -> Bool {
+  has_kinds_of(fields, relations) and every name, _ in fields { is_named_in(relations, name) }
+}
+
+spec fn has_kinds_of(fields: Map<Text, Field>, relations: [Relation]) -> Bool {
+  every relation in relations {
+    every name in names_in(relation) { fields.get(name)?.kind == relation.kind_of(name) }
+  }
+}
+
+spec fn is_named_in(relations: [Relation], name: Text) -> Bool {
+  any relation in relations { names_in(relation).has(name) }
+}
 
 spec fn names_all(fields: Map<Text, Field>, relation: Relation) -> Bool {
   fields.has(relation.target) and every name in relation.operands { fields.has(name) }

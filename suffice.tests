@@ -197,6 +197,7 @@ test "a key or a value that a lookup doesn't have is refused" {
 test "a field holds either numbers or text" {
   names = Relation.lookup("id", "price", [(1, "one")])
   expect Schema(order().relations + [names]) fails :mixed_kinds("price")
+  expect Schema([names] + order().relations) fails :mixed_kinds("price")
   expect complete(shop(), given("zone=1")) fails :wrong_kind("zone", :text)
 }
 
