@@ -33,6 +33,16 @@ pub spec fn fits(schema: Schema, supplied: Values) -> Bool {
   every field, value in supplied { schema.kind_of(field) == value.kind() }
 }
 
+// Whether the refusal names a supplied field that doesn't fit, and says what's wrong with it.
+pub spec fn Refusal.is_about_misfit(self, schema: Schema, supplied: Values) -> Bool {
+  match self {
+    :unknown_field(field) => supplied.has(field) and schema.kind_of(field) is none
+    :wrong_kind(field, kind) =>
+      schema.kind_of(field) == kind and supplied.get(field) is some(value) and value.kind() != kind
+    else => false
+  }
+}
+
 // Whether the refusal is about the first relation that the record breaks, and is true of it.
 pub spec fn Refusal.is_about_first_broken(self, schema: Schema, record: Record) -> Bool {
   any index, relation in schema.relations {
@@ -71,7 +81,7 @@ spec fn Answer.is_for(self, record: Record, field: Text) -> Bool {
 
 internal fn check_fields(schema: Schema, supplied: Values) fails Refusal {
   claim succeeds == fits(schema, supplied)
-  claim if fails refusal { refusal is :unknown_field(_) | :wrong_kind(_, _) }
+  claim if fails refusal { refusal.is_about_misfit(schema, supplied) }
 
   for field, value in supplied {
     // If a misspelled field were passed over, its value would go unchecked.

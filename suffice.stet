@@ -66,6 +66,7 @@ pub fn complete(rules: Schema, supplied: Values) -> Outcome fails Refusal {
     == (refusal.fits(rules, supplied)
       and every rule in rules.relations { not breaks(reached.values, rule) })
   claim if refusal.fits(rules, supplied) and fails why { why.is_about_first_broken(rules, reached) }
+  claim if not refusal.fits(rules, supplied) and fails why { why.is_about_misfit(rules, supplied) }
 
   // Nothing is guessed: each value was supplied, or a relation gave it from earlier ones without
   // dividing by zero or running a many-to-one lookup backward.
@@ -137,8 +138,15 @@ pub fn read_fields(
   pairs: [(Str, Str)],
   max_digits: Size = big.max_decimal_digits,
 ) -> Values fails Refusal {
+  // Each pair is read as it was written, and none is dropped, replaced or made up.
+  claim succeeds == are_readable(rules, pairs, max_digits)
+  claim if succeeds { holds_just(result, rules, pairs, max_digits) }
+
   var values = Values()
-  for (field, text) in pairs {
+  for at, (field, text) in pairs {
+    invariant are_readable(rules, pairs[..at], max_digits)
+    invariant holds_just(values, rules, pairs[..at], max_digits)
+
     kind = rules.kind_of(field) else fail :unknown_field(field)
     if values.has(field) { fail :supplied_twice(field) }
     values[field] = match kind {
@@ -149,6 +157,30 @@ pub fn read_fields(
   }
 
   values
+}
+
+// Whether each pair has a value for a field that no earlier pair names.
+spec fn are_readable(rules: Schema, pairs: [(Str, Str)], max_digits: Size) -> Bool {
+  every i, pair in pairs {
+    value_in(pair, rules, max_digits) is not none
+      and every earlier in pairs[..i] { earlier.0 != pair.0 }
+  }
+}
+
+spec fn holds_just(values: Values, rules: Schema, pairs: [(Str, Str)], max_digits: Size) -> Bool {
+  (every pair in pairs {
+    values.has(pair.0) and values.get(pair.0) == value_in(pair, rules, max_digits)
+  })
+    and every field, _ in values {
+      any pair in pairs { pair.0 == field }
+    }
+}
+
+spec fn value_in(pair: (Str, Str), rules: Schema, max_digits: Size) -> Value? {
+  match try rules.kind_of(pair.0) {
+    :number => :number(try Number.read(pair.1, max_digits))
+    :text => :text(pair.1)
+  }
 }
 
 // Returns all that's known, whether or not it's the whole record.

@@ -47,6 +47,8 @@ test "nothing has to be supplied if nothing is needed" {
 test "a field has to be in the schema, and of the right kind" {
   expect complete(shift(), given("strat=9")) fails :unknown_field("strat")
   expect complete(shift(), given("start=nine")) fails :wrong_kind("start", :number)
+  expect complete(shift(), given("end=17 strat=9")) fails :unknown_field("strat")
+  expect complete(shift(), given("end=17 start=nine")) fails :wrong_kind("start", :number)
 }
 
 test "a field's name has to match exactly" {
@@ -214,8 +216,10 @@ test "text is read as it was written, and fields stay in their order" {
 
 test "reading never drops or replaces a value" {
   expect read_fields(shop(), [("total", "1"), ("total", "2")]) fails :supplied_twice("total")
+  expect read_fields(shop(), [("zone", "city"), ("zone", "north")]) fails :supplied_twice("zone")
   expect read_fields(shop(), [("totl", "1")]) fails :unknown_field("totl")
   expect read_fields(shop(), [("total", each("", "ten"))]) fails :unreadable_number("total", 5000)
+  expect read_fields(shop(), [("total", "1,000")]) fails :unreadable_number("total", 5000)
   expect read_fields(shop(), [("total", "1e3")], max_digits: 3) fails :unreadable_number("total", 3)
 }
 
