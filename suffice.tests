@@ -322,3 +322,17 @@ test "an example is found even if every small value makes a divisor zero" {
   shares = List.filled_by(9, i => Relation.product("one", ["gap{i}", "share{i}"]))
   expect additions(Schema(gaps + shares), "one=1").starts_with("x=10 ")
 }
+
+// Unless x is 0, the division makes y equal to x, and the sums make it x + 5.
+test "an addition is offered even if only a divisor's zero gets it past a lookup" {
+  rules = Schema([
+    Relation.product("square", ["x", "x"]),
+    Relation.product("square", ["x", "y"]),
+    Relation.sum("a", ["x"], plus: Number(1)),
+    Relation.sum("b", ["a"], plus: Number(1)),
+    Relation.sum("y", ["b"], plus: Number(3)),
+    Relation.lookup("y", "name", [(5, "five")]),
+  ])
+
+  expect additions(rules, "") == "x=0 y=5 a=1 b=2 name=five"
+}
