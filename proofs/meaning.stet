@@ -72,7 +72,6 @@ proof fn any_field_can_go_last(constant: Number, fields: [Text], field: Text, va
   if last == field {
     prove others == earlier
   } else {
-    prove others[..others.size - 1] == rest
     any_field_can_go_last(constant, earlier, field, values)
     order_is_ignored(
       exact_sum(constant, rest, values),
@@ -247,7 +246,6 @@ proof fn has_one_factor(relation: Relation, field: Text, a: Values, x: Value, b:
     ratio_in(b, relation.target),
     times(in_b, ratio_of(n)),
   )
-  prove every other in others { ratio_in(a, other).top != 0 }
   product_cancels(in_a, in_b, ratio_of(m), ratio_of(n))
 }
 
