@@ -7,19 +7,27 @@
   undetermined, so that's what happens. No addition is offered, since no price would finish it.
 - **Which additions "would finish it", when that depends on the value?** A field is offered exactly
   when at least one value for it would give a complete record with no disagreement.
+- **Should the search for additions give up after some amount of work?** It never does, so that no
+  addition is left out. So a few bytes in a form can keep a schema such as a loan's busy for minutes
+  (README.md, Speed). A limit would need a third answer, "I couldn't tell", or additions could be a
+  separate call, which those who only check a record needn't make.
+- **Should an example be a sensible value?** It's any that works, since a schema can't say that a
+  field is positive or whole. So a loan's example may come from a rate of -2.
+- **Should a quantity of 0 give a total of 0 while the price is unknown?** It doesn't, as a relation
+  gives a field only when all its others are known. Nor does `area = side * side` give a side for an
+  area of 0. Both have only one answer, so "derives what it can" could cover them.
 
 ## Rules that must always hold
 1. A value that I supplied comes back as I gave it.
 2. Nothing is rounded, and nothing overflows.
 3. A record that's called complete has every field, and satisfies every relation.
 4. Nothing is guessed. A field stays undetermined if it would take a division by zero, or a
-   many-to-one lookup run backward. Whatever else one relation at a time can give me, I get.
+   many-to-one lookup run backward. Otherwise, if a relation lacks just one field and names it once,
+   I get that field.
 5. A disagreement names the supplied fields behind both answers.
 6. Each addition that I'm offered can finish my record, and none that can is left out.
 
 ## Other rules
-- A relation gives a field only when all its other fields are known. So a quantity of 0 doesn't give
-  a total until the price is known, and two relations are never solved together.
 - A field that could be derived in several ways comes from the relation that was ready first. Of
   those that became ready together, that's the one that was declared first.
 - If several relations are broken, the refusal is about the one that was declared first. A

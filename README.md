@@ -85,7 +85,9 @@ round, call `round(2, :half_even)` first.
 Completing a record takes a few microseconds for each relation. Finding additions takes time for
 each missing field: in a chain of sums where any would do, about 0.05 s in all for 100 of them, and
 3 s for 1,000. A chain of products by 1.5 takes 11 s for 1,000, as its numbers grow long. It may try
-each row of a lookup, at 0.4 s for 100,000 rows.
+each row of a lookup for each missing field, against the relations that still lack a field. That's
+0.4 s for 100,000 rows and two such relations, but 5 s for 1,000 rows and a chain of 100, if no row
+fits.
 
 It's slower where a missing field is multiplied by itself many times. Take a loan with no rate, whose
 periods are each `interest = balance * rate`, `owed = balance + interest` and
@@ -96,8 +98,10 @@ periods are each `interest = balance * rate`, `owed = balance + interest` and
 | 200000 | 1199.10 | 0 | 0.4 s | 6 s, 130 MB |
 | 200000 | 1000 | 200000 | 1.5 s | 23 s, 330 MB |
 
-The time grows steeply with the periods and the digits, and has no limit. With such a schema, set a
-low `max_digits` for outside input.
+The time grows steeply with the periods and the digits, and has no limit. Just 30 periods take 33 s
+for a first balance of `1e4999` and a payment of `1e-4999`, which `read_fields` accepts by default.
+With such a schema, set a low `max_digits` for outside input, and give the call a limit, as in
+`tasks.isolated(limits: tasks.Limits { cpu: :total(1s) }, () => suffice.complete(loan, supplied))`.
 
 ## What's proved
 These are proved of `complete`, for the calls that return or refuse. Its claims are at the top of
@@ -108,13 +112,23 @@ the function in suffice.stet, and meaning.stet says what a relation means.
 - Nothing is guessed. Each value was supplied, or has a derivation from earlier ones by a relation
   that holds, with no division by zero and no many-to-one lookup run backward. Any record that has
   the supplied values and satisfies the relations has the derived values too.
-- All that one relation at a time can give is given. Each relation that's left with one unknown
-  field, named once, is listed as an obstacle, with that field and its true cause.
+- A relation that lacks just one field, named once, either gives it or is listed as an obstacle, with
+  that field and its true cause.
 - A record is refused exactly when a supplied field is unknown or of the wrong kind, or else when
-  what was supplied and derived breaks a relation. The refusal is then about the first that's broken.
+  what was supplied and derived breaks a relation. The refusal names such a field, or else is about
+  the first relation that's broken. A sum or a product that lacks a field never counts as broken.
 - A disagreement's two answers differ. Each names just the supplied fields that it was derived from,
   and those fields alone leave no other answer. A `:no_row` names its value's sources in the same way.
 - Adding, subtracting, multiplying and dividing are exact.
+
+These are proved of what comes before `complete`, again for the calls that return or refuse:
+- A relation has just the fields, and the constant or rows, that it was declared with. It's refused
+  exactly when it repeats a field that it mustn't, or its rows are missing, mix kinds or give a key
+  two values. Each row is taken as `Value(x)` gives it.
+- A schema has just its relations and their fields, each of the kind that they need. It's refused
+  exactly when two relations need different kinds in one field.
+- `read_fields` returns just the pairs that it was given, with text unchanged and numbers as
+  `Number.read` reads them. It refuses exactly when a field is unknown, repeated or unreadable.
 
 These are checked on every call, by checks that are proved:
 - A complete record satisfies every relation, and an incomplete one satisfies those whose fields it
@@ -134,5 +148,5 @@ fractions, text fields and cycles:
 - the `relation` text in a derivation, an obstacle or a refusal;
 - that no call panics or runs forever.
 
-Declaring relations, which field an `:unknown_field` or a `:wrong_kind` names, `read_fields`, and
-reading, printing and rounding numbers are only tested too.
+These are only tested too: what an `InvalidSchema` or a refusal from `read_fields` says, a record's
+`number` and `text`, `Value(x)`, and reading, printing, converting and rounding numbers.
