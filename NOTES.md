@@ -1,21 +1,10 @@
 # Notes
 
 ## Open questions about the spec
-- **Is a lookup many-to-one as a whole, or value by value?** Taken as a whole: if any two keys share
-  a value, the lookup never runs backward, even from a value that only one key has.
-- **Is `5 = price * 0` a disagreement?** The spec says that dividing by zero leaves the field
-  undetermined, so that's what happens. No addition is offered, since no price would finish it.
-- **Which additions "would finish it", when that depends on the value?** A field is offered exactly
-  when at least one value for it would give a complete record with no disagreement.
 - **Should the search for additions give up after some amount of work?** It never does, so that no
   addition is left out. So a few bytes in a form can keep a schema such as a loan's busy for minutes
   (README.md, Speed). A limit would need a third answer, "I couldn't tell", or additions could be a
   separate call, which those who only check a record needn't make.
-- **Should an example be a sensible value?** It's any that works, since a schema can't say that a
-  field is positive or whole. So a loan's example may come from a rate of -2.
-- **Should a quantity of 0 give a total of 0 while the price is unknown?** It doesn't, as a relation
-  gives a field only when all its others are known. Nor does `area = side * side` give a side for an
-  area of 0. Both have only one answer, so "derives what it can" could cover them.
 
 ## Rules that must always hold
 1. A value that I supplied comes back as I gave it.
@@ -28,6 +17,14 @@
 6. Each addition that I'm offered can finish my record, and none that can is left out.
 
 ## Other rules
+- A lookup is many-to-one as a whole. If any two keys share a value, it never runs backward, even
+  from a value that only one key has.
+- `5 = price * 0` leaves the price undetermined, and isn't a disagreement. No addition is offered,
+  since no price would finish it.
+- A field is an addition if some value for it would give a complete record with no disagreement.
+- An example is any value that works, sensible or not. A loan's may come from a rate of -2.
+- A relation gives a field only when all its others are known. So a quantity of 0 gives no total
+  while the price is unknown, and an area of 0 gives no side.
 - A field that could be derived in several ways comes from the relation that was ready first. Of
   those that became ready together, that's the one that was declared first.
 - If several relations are broken, the refusal is about the one that was declared first. A

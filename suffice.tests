@@ -156,6 +156,12 @@ test "a square runs forward only" {
   expect complete(square, given("area=9 side=2")) fails :disagreement(_)
 }
 
+test "a zero gives no field while its relation lacks another" {
+  expect incomplete(order(), "quantity=0 shipping=4").undetermined == ["subtotal", "price", "total"]
+  square = Schema([Relation.product("area", ["side", "side"])])
+  expect incomplete(square, "area=0").undetermined == ["side"]
+}
+
 // Each item has a price of its own, but two zones share a shipping fee.
 fn shop() -> Schema {
   Schema(
