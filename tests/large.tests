@@ -117,3 +117,8 @@ test "a field that nothing limits is offered at once, however high its powers go
   var rng = random.new(seed)
   expect additions(open_chain(edit rng), []).any(offer => offer.starts_with("f0="))
 }
+
+test "twenty-four squares with the last given are answered" {
+  squares = Schema(List.filled_by(24, i => Relation.product("x{i + 1}", ["x{i}", "x{i}"])))
+  expect additions(squares, [("x24", "1")]).all(offer => offer == "x0=1")
+}
