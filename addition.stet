@@ -6,57 +6,102 @@
 
 import ./agenda { Agenda }
 import ./candidates
+import ./cost
 import ./meaning { breaks }
 import ./record
 import ./refusal
+import ./relation { Relation }
 import ./schema { Schema }
 import ./value { Value, Values }
+import ./work { Budget, OutOfWork, Work, WorkLimit }
 
 // Supplying the field with this example finishes the record. Other values may or may not.
 pub data Addition { field: Text, example: Value }
 
-// `known` has all that can be derived from `supplied`, and breaks no relation.
-internal fn find_all(schema: Schema, supplied: Values, known: Values) -> List<Addition> {
-  claim every addition in result {
-    schema.fields.has(addition.field)
-      and not known.has(addition.field)
-      and finishes(schema, supplied, addition.field, addition.example)
+// `undecided` has the fields that the search hadn't settled when it reached its limit.
+internal data Findings { additions: List<Addition>, undecided: List<Text> }
+
+// `known` has all that can be derived from `supplied`, and breaks no relation. `missing` has the
+// fields that it lacks.
+internal fn find_all(
+  schema: Schema,
+  supplied: Values,
+  known: Values,
+  missing: [Text],
+  limit: WorkLimit,
+) -> Findings {
+  claim every addition in result.additions {
+    missing.has(addition.field) and finishes(schema, supplied, addition.field, addition.example)
   }
 
-  hopeful = schema.field_names()
-    .filter(field => not known.has(field) and could_reach_all(schema, known, field))
-  if hopeful.is_empty() { return [] }
+  var additions = List<Addition>(), decided = Set<Text>()
+  with Work = Budget { left: limit } {
+    // What was decided before the work ran out stays decided.
+    search(schema, supplied, known, missing, edit additions, edit decided) catch OutOfWork(_) {}
+  }
+
+  Findings { additions, undecided: missing.filter(field => not decided.has(field)) }
+}
+
+fn search(
+  schema: Schema,
+  supplied: Values,
+  known: Values,
+  missing: [Text],
+  edit additions: List<Addition>,
+  edit decided: Set<Text>,
+) fails OutOfWork {
+  var hopeful = List<Text>()
+  for field in missing {
+    if could_reach_all(schema, known, field) { hopeful.push(field) } else { decided.add(field) }
+  }
+
+  if hopeful.is_empty() { return }
 
   // Every row of a lookup may be tried, so the search leaves out all that's settled.
   open = unsettled_part(schema, known)
   settled = Map.of_pairs(open.fields.filter_map((name, _) => (name, try known.get(name))))
 
-  var additions = List<Addition>()
   for field in hopeful {
-    example = candidates.first_that(
-      open,
-      settled,
-      field,
-      value => finishes(open, settled, field, value),
-    ) else continue
-    if not finishes(schema, supplied, field, example) { panic("what's settled stays satisfied") }
-    additions.push(Addition { field, example })
-  }
+    if candidates.first_to_finish(open, settled, field) is some(found) {
+      pay_for_check(schema, known, found)
+      example = found[field]
+      if not finishes(schema, supplied, field, example) { panic("what's settled stays satisfied") }
+      additions.push(Addition { field, example })
+    }
 
-  additions
+    decided.add(field)
+  }
+}
+
+// `finishes` derives the whole record again, and can't be stopped. But the values that it will
+// reach are known by now. It uses each relation at most twice, and with those values, running one
+// backward takes little longer than running it forward.
+fn pay_for_check(schema: Schema, known: Values, found: Values) fails OutOfWork {
+  var whole = copy known
+  for name, value in found { whole[name] = value }
+  Work.spend(2 * cost.of_walk(schema, whole))
+  for relation in schema.relations {
+    Work.spend(2 * cost.of_solving(relation, relation.target, whole) + cost.of_printing(relation))
+  }
 }
 
 // Returns the relations that still have an unknown field.
-fn unsettled_part(schema: Schema, known: Values) -> Schema {
-  Schema(
-    schema.relations.filter(relation => relation.fields().any(field => not known.has(field)))
-  ) catch e {
-    panic("part of a valid schema is valid, but {e}")
+fn unsettled_part(schema: Schema, known: Values) -> Schema fails OutOfWork {
+  var open = List<Relation>()
+  for relation in schema.relations {
+    if relation.fields().all(field => known.has(field)) { continue }
+
+    Work.spend(2 * cost.of_relation(relation))
+    open.push(relation)
   }
+
+  Schema(open) catch e { panic("part of a valid schema is valid, but {e}") }
 }
 
 // Rules out most fields cheaply, by supposing that no divisor is zero and no row is missing.
-fn could_reach_all(schema: Schema, known: Values, added: Text) -> Bool {
+fn could_reach_all(schema: Schema, known: Values, added: Text) -> Bool fails OutOfWork {
+  Work.spend(cost.of_walk(schema, known))
   var agenda = Agenda(schema, known)
   agenda.mark_known(schema, added)
   while agenda.next(schema) is some(step) {

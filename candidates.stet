@@ -5,11 +5,14 @@
 // a divisor zero, or meets the first demand that a relation makes of x.
 
 import ./agenda { Agenda }
+import ./cost
 import ./formula { Formula }
 import ./number { Number }
 import ./relation { Relation }
 import ./schema { Schema }
+import ./trial
 import ./value { Value, Values }
+import ./work { OutOfWork, Work }
 
 type Demand =
   // The two have to be equal.
@@ -21,34 +24,33 @@ type Demand =
 // `formulas` has the fields that depend on x, and `fixed` has the other known ones.
 type Derived { fixed: Values, formulas: Map<Text, Formula> = Map(), divisors: List<Formula> = [] }
 
-// Returns the first candidate that `finishes` accepts. Each relation of `schema` lacks some field.
-pub fn first_that(
-  schema: Schema,
-  known: Values,
-  field: Text,
-  finishes: pure fn(Value) -> Bool,
-) -> Value? {
-  claim if result is some(value) { finishes(value) }
-
+// Returns the whole record that the first candidate to finish it gives. Each relation of `schema`
+// lacks some field.
+internal fn first_to_finish(schema: Schema, known: Values, field: Text) -> Values? fails OutOfWork {
   if column_of(schema, field) is some(column) {
-    return column.first_where(value => finishes(value))
+    for value in column {
+      if trial.finish(schema, known, field, value) is some(whole) { return whole }
+    }
+
+    return none
   }
 
   // Formulas can be huge, as each square doubles their degree, so a free x is first just guessed.
-  if is_free(schema, known) and first_number(first_guesses(), finishes) is some(guess) {
-    return guess
+  Work.spend(cost.of_walk(schema, known))
+  if is_free(schema, known) and first_number(schema, known, field, first_guesses()) is some(whole) {
+    return whole
   }
 
   var derived = Derived { fixed: known }
   demand = derived.derive_from(schema, field)
   zeros = derived.divisors.flat_map(divisor => divisor.crossings(Formula.constant(Number(0))))
   found = match demand {
-    :equation(left, right) => first_number(left.crossings(right), finishes)
-    :row(listed) => first_in_column(schema, listed, derived.formulas[listed], finishes)
-    :nothing => first_number([first_count_outside(zeros)], finishes)
+    :equation(left, right) => first_number(schema, known, field, left.crossings(right))
+    :row(listed) => first_in_column(schema, known, field, listed, derived.formulas[listed])
+    :nothing => first_number(schema, known, field, [first_count_outside(zeros)])
   }
 
-  found else first_number(zeros, finishes)
+  found else first_number(schema, known, field, zeros)
 }
 
 // Whether no demand can be made of x: there's no lookup, and each relation is needed to give one of
@@ -61,31 +63,32 @@ fn is_free(schema: Schema, known: Values) -> Bool {
 // There are several, since a divisor such as growth - 1 may rule out the first.
 fn first_guesses() -> List<Number> { [Number(1), Number(2), Number(3), Number(4)] }
 
-fn first_number(numbers: [Number], finishes: pure fn(Value) -> Bool) -> Value? {
-  claim if result is some(value) { finishes(value) }
-
-  numbers.map(number => Value(number)).first_where(value => finishes(value))
-}
-
-fn first_in_column(
-  schema: Schema,
-  field: Str,
-  formula: Formula,
-  finishes: pure fn(Value) -> Bool,
-) -> Value? {
-  claim if result is some(value) { finishes(value) }
-
-  for value in column_of(schema, field) else panic("a row is only demanded of a lookup's field") {
-    number = value.as_number() else panic("a field that has a formula holds numbers")
-    if first_number(formula.crossings(Formula.constant(number)), finishes) is some(found) {
-      return found
-    }
+fn first_number(schema: Schema, known: Values, field: Text, numbers: [Number]) -> Values? {
+  for number in numbers {
+    if trial.finish(schema, known, field, Value(number)) is some(whole) { return whole }
   }
 
   none
 }
 
-fn first_count_outside(excluded: [Number]) -> Number {
+fn first_in_column(
+  schema: Schema,
+  known: Values,
+  field: Text,
+  listed: Str,
+  formula: Formula,
+) -> Values? {
+  for value in column_of(schema, listed) else panic("a row is only demanded of a lookup's field") {
+    number = value.as_number() else panic("a field that has a formula holds numbers")
+    crossings = formula.crossings(Formula.constant(number))
+    if first_number(schema, known, field, crossings) is some(whole) { return whole }
+  }
+
+  none
+}
+
+fn first_count_outside(numbers: [Number]) -> Number {
+  excluded = Set.of(numbers)
   var count = 1
   while excluded.has(Number(count)) { count += 1 }
   Number(count)
@@ -96,6 +99,7 @@ fn column_of(schema: Schema, field: Str) -> List<Value>? {
   for index in schema.fields[field].mentions {
     relation = schema.relations[index]
     if relation.rule is :lookup(lookup) {
+      Work.spend(cost.of_relation(relation))
       return if field == relation.target { lookup.values() } else { lookup.keys() }
     }
   }
@@ -116,7 +120,7 @@ fn Derived.derive_from(edit self, schema: Schema, unknown: Text) -> Demand {
     relation = schema.relations[step.relation]
     if relation.rule is :lookup(_) {
       // Its other field is fixed, or it would have been a demand.
-      @fixed[step.field] = relation.solve(step.field, @fixed) else continue
+      @fixed[step.field] = trial.solve(relation, step.field, @fixed) else continue
     } else {
       formula = @solve(relation, step.field) else continue
       if formula.as_constant() is some(number) {

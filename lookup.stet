@@ -89,3 +89,9 @@ pub fn Lookup.keys(self) -> List<Value> { @value_by_key.keys() }
 
 // Returns each value once.
 pub fn Lookup.values(self) -> List<Value> { @key_by_value.keys() }
+
+pub fn Lookup.sum_over_rows(self, amount_of: fn(Value, Value) -> Int) -> Int {
+  var total = 0
+  for key, value in @value_by_key { total += amount_of(key, value) }
+  total
+}

@@ -13,6 +13,7 @@ import ./refusal
 import ./relation
 import ./schema
 import ./value
+import ./work
 
 pub type Number = number.Number
 pub type Value = value.Value
@@ -30,20 +31,31 @@ pub type Refusal = refusal.Refusal
 pub type Answer = refusal.Answer
 pub type Disagreement = refusal.Disagreement
 pub type NoRow = refusal.NoRow
+pub type WorkLimit = work.WorkLimit
+
+// This many units of work take about a second, or less.
+pub const default_work_limit: Size = 1_500_000_000
 
 pub type Outcome = complete(Record) | incomplete(Incomplete)
 
 // `known` has all that was supplied or could be derived. Any one of `additions` would finish the
-// record, and there are none if no single field can.
+// record. The search reached its work limit before it could tell for the `undecided` fields, and no
+// other field can.
 pub data Incomplete {
   known: Record,
   undetermined: List<Text>,
   obstacles: List<Obstacle>,
   additions: List<Addition>,
+  undecided: List<Text>,
 }
 
 // Derives the fields that weren't supplied, and checks every value that can be reached twice.
-pub fn complete(rules: Schema, supplied: Values) -> Outcome fails Refusal {
+// `work_limit` is only for the search for additions, and `:at_most(0)` skips that.
+pub fn complete(
+  rules: Schema,
+  supplied: Values,
+  work_limit: WorkLimit = :at_most(default_work_limit),
+) -> Outcome fails Refusal {
   claim if succeeds { keeps_all(result.record().values, supplied) }
   claim if succeeds {
     (result is :complete(_)) == every field, _ in rules.fields { result.record().values.has(field) }
@@ -123,11 +135,13 @@ pub fn complete(rules: Schema, supplied: Values) -> Outcome fails Refusal {
   undetermined = rules.field_names().filter(field => not known.values.has(field))
   if undetermined.is_empty() { return :complete(known) }
 
+  found = addition.find_all(rules, supplied, known.values, undetermined, work_limit)
   :incomplete(Incomplete {
     known,
     undetermined,
     obstacles: obstacle.find_all(rules, known.values),
-    additions: addition.find_all(rules, supplied, known.values),
+    additions: found.additions,
+    undecided: found.undecided,
   })
 }
 

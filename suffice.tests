@@ -342,3 +342,34 @@ test "an addition is offered even if only a divisor's zero gets it past a lookup
 
   expect additions(rules, "") == "x=0 y=5 a=1 b=2 name=five"
 }
+
+fn delivery() -> Schema {
+  fees = Relation.lookup("zone", "shipping", [("city", 4), ("north", 9), ("south", 9)])
+  Schema(order().relations + [fees])
+}
+
+test "an ordinary search leaves nothing undecided" {
+  rest = incomplete(delivery(), "quantity=4 total=19")
+  expect rest.additions.map(offer => offer.field) == ["zone"] and rest.undecided.is_empty()
+}
+
+test "at a limit of zero, every undetermined field is undecided" {
+  expect complete(delivery(), given("quantity=4 total=19"), :at_most(0)) is :incomplete(rest)
+    and rest.additions.is_empty()
+    and rest.undetermined == ["subtotal", "price", "shipping", "zone"]
+    and rest.undecided == rest.undetermined
+}
+
+test "at a limit of zero, a record is still completed or refused" {
+  supplied = "quantity=4 total=19 zone=north"
+  expect complete(delivery(), given(supplied), :at_most(0)) is :complete(whole)
+    and whole.number("price") == exact("2.5")
+
+  _ = complete(delivery(), given("{supplied} price=3"), :at_most(0)) catch e {
+    expect "{e}"
+      == "total is 19 (from total), but total = subtotal + shipping gives 21 (from quantity, zone, price)"
+    return
+  }
+
+  panic("a price of 3 was accepted")
+}

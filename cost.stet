@@ -1,0 +1,128 @@
+// What each step of the search costs, in units of work. A price depends only on the sizes of what
+// the step is given. Each was measured so that a unit takes about a nanosecond or less, and
+// test/costly_searches.stet checks them together.
+
+import big { Integer }
+import ./number { Number }
+import ./relation { Relation }
+import ./schema { Schema }
+import ./value { Value, Values }
+
+// Copying it, or finding it in a Map.
+pub fn of_value(value: Value) -> Int {
+  match value {
+    :number(number) => 50 + (bits(number.numerator) + bits(number.denominator)) / 8
+    :text(text) => of_text(text)
+  }
+}
+
+pub fn of_text(text: Str) -> Int { 50 + text.size }
+
+// Going through all the relations with an agenda, from these values. It leaves out the arithmetic.
+pub fn of_walk(schema: Schema, known: Values) -> Int {
+  var units = 0
+  for name, field in schema.fields { units += (1 + field.mentions.size) * of_text(name) }
+  for _, value in known { units += of_value(value) }
+  units
+}
+
+// Copying it, with its constant or its rows.
+pub fn of_relation(relation: Relation) -> Int {
+  relation.fields().sum(name => of_text(name)) + match relation.rule {
+    :sum(constant) | :product(constant) => of_value(:number(constant))
+    :lookup(lookup) => lookup.sum_over_rows((key, value) => of_value(key) + of_value(value))
+  }
+}
+
+// Wording a derivation. A constant is first written to a decimal place for each bit of its bottom.
+pub fn of_printing(relation: Relation) -> Int {
+  match relation.rule {
+    :sum(constant) | :product(constant) => {
+      length = bits(constant.numerator) + 4 * bits(constant.denominator)
+      500 + 2 * multiplying(length, length)
+    }
+    :lookup(_) => 500
+  }
+}
+
+// `relation.solve(field, values)`.
+pub fn of_solving(relation: Relation, field: Str, values: Values) -> Int {
+  match relation.rule {
+    :sum(constant) => of_solving_sum(relation, constant, field, values)
+    :product(constant) => of_solving_product(relation, constant, field, values)
+    :lookup(_) => of_value(
+      values[if field == relation.target { relation.operands[0] } else { relation.target }]
+    )
+  }
+}
+
+// `bottom` is the most bits that the running total's denominator can have, and `whole` is about the
+// most in its whole part.
+fn of_solving_sum(relation: Relation, constant: Number, field: Str, values: Values) -> Int {
+  var bottom = bits(constant.denominator), whole = max(bits(constant.numerator) - bottom, 0)
+  var units = 0, denominators = Set<Integer>()
+  for name in relation.operands + [relation.target] {
+    if name == field { continue }
+
+    term = number_in(values, name)
+    term_bottom = bits(term.denominator)
+    units += 2 * multiplying(whole + bottom, term_bottom)
+      + multiplying(bits(term.numerator), bottom)
+    whole = max(whole, bits(term.numerator) - term_bottom)
+    units += reducing(whole + bottom + term_bottom, bottom + term_bottom)
+
+    // A denominator that's repeated adds nothing, so a long sum of cents stays cheap.
+    if term_bottom > 0 and denominators.add(term.denominator) { bottom += term_bottom }
+  }
+
+  units
+}
+
+// `top` and `bottom` are the most bits that the running product's two parts can have.
+fn of_solving_product(relation: Relation, constant: Number, field: Str, values: Values) -> Int {
+  var top = bits(constant.numerator), bottom = bits(constant.denominator), units = 0
+  for name in relation.operands {
+    if name == field { continue }
+
+    factor = number_in(values, name)
+    units += scaling(top, bottom, factor)
+    top += bits(factor.numerator)
+    bottom += bits(factor.denominator)
+  }
+
+  if field == relation.target { return units }
+
+  units + scaling(bottom, top, number_in(values, relation.target))
+}
+
+fn number_in(values: Values, field: Str) -> read Number {
+  values[field].as_number() else panic("an equation's fields hold numbers")
+}
+
+// How many bits longer this can make a product, so it's 0 for 1.
+fn bits(number: Integer) -> Int {
+  length = number.magnitude.bit_length()
+  if length == 1 { 0 } else { length }
+}
+
+// The rest take lengths in bits, and price big's methods as if they were the schoolbook ones.
+
+fn scaling(top: Int, bottom: Int, factor: Number) -> Int {
+  (factor_top, factor_bottom) = (bits(factor.numerator), bits(factor.denominator))
+  multiplying(top, factor_top)
+    + multiplying(bottom, factor_bottom)
+    + reducing(top + factor_top, bottom + factor_bottom)
+}
+
+fn reducing(top: Int, bottom: Int) -> Int {
+  finding_gcd(top, bottom) + dividing(max(top, bottom), min(top, bottom))
+}
+
+fn finding_gcd(a: Int, b: Int) -> Int {
+  shorter = min(a, b)
+  dividing(max(a, b), shorter) + 4 * shorter + 3 * words(shorter) * words(shorter)
+}
+
+fn dividing(a: Int, b: Int) -> Int { 15 + 2 * words(max(a - b, 0)) * (words(b) + 2) }
+fn multiplying(a: Int, b: Int) -> Int { 10 + (words(a) + 1) * (words(b) + 1) / 2 }
+fn words(length: Int) -> Int { length / 64 + 1 }

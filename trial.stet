@@ -1,0 +1,45 @@
+// Tries a value for a missing field. Unlike `record.derive`, this pays for each relation before it
+// uses it, since one small value can lead to numbers of any length.
+
+import ./agenda { Agenda }
+import ./cost
+import ./meaning { satisfies }
+import ./relation { Relation }
+import ./schema { Schema }
+import ./value { Value, Values }
+import ./work { OutOfWork, Work }
+
+// Returns the whole record, or none if the value doesn't finish it.
+internal fn finish(schema: Schema, known: Values, field: Text, value: Value) -> Values?
+    fails OutOfWork {
+  claim if succeeds and result is some(whole) {
+    (every name, _ in schema.fields { whole.has(name) })
+      and every relation in schema.relations { satisfies(whole, relation) }
+  }
+
+  Work.spend(cost.of_walk(schema, known) + cost.of_value(value))
+  var values = copy known
+  values[field] = value
+  var agenda = Agenda(schema, values)
+  while agenda.next(schema) is some(step) {
+    values[step.field] = solve(schema.relations[step.relation], step.field, values) else continue
+    agenda.mark_known(schema, step.field)
+  }
+
+  if not schema.fields.all((name, _) => values.has(name)) { return none }
+
+  for relation in schema.relations {
+    if solve(relation, relation.target, values) != values[relation.target] { return none }
+  }
+
+  values
+}
+
+internal fn solve(relation: Relation, field: Str, values: Values) -> Value? fails OutOfWork {
+  Work.spend(cost.of_solving(relation, field, values))
+  value = try relation.solve(field, values)
+
+  // How long a lookup's answer is can't be told beforehand.
+  Work.spend(cost.of_value(value))
+  value
+}
