@@ -174,7 +174,11 @@ fn Derived.solve(edit self, relation: Relation, field: Str) -> Formula? {
 }
 
 fn Derived.formula_of(self, field: Str) -> Formula {
-  if @formulas.get(field) is some(formula) { return formula }
+  if @formulas.get(field) is some(formula) {
+    Work.spend(formula.cost_of_copying())
+    return formula
+  }
 
+  Work.spend(cost.of_value(@fixed[field]))
   Formula.constant(@fixed[field].as_number() else panic("an equation's fields hold numbers"))
 }

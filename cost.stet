@@ -11,12 +11,31 @@ import ./value { Value, Values }
 // Copying it, or finding it in a Map.
 pub fn of_value(value: Value) -> Int {
   match value {
-    :number(number) => 50 + (bits(number.numerator) + bits(number.denominator)) / 8
+    :number(number) => 100 + (bits(number.numerator) + bits(number.denominator)) / 8
     :text(text) => of_text(text)
   }
 }
 
-pub fn of_text(text: Str) -> Int { 50 + text.size }
+pub fn of_text(text: Str) -> Int { 100 + text.size }
+
+// Copying it, negating it or adding to it.
+pub fn of_integer(number: Integer) -> Int { 5 + words(bits(number)) }
+
+pub fn of_integers(numbers: [Integer]) -> Int { 20 + numbers.sum(number => of_integer(number)) }
+pub fn of_product(a: Integer, b: Integer) -> Int { multiplying(bits(a), bits(b)) }
+pub fn of_quotient(a: Integer, divisor: Integer) -> Int { dividing(bits(a), bits(divisor)) }
+pub fn of_gcd(a: Integer, b: Integer) -> Int { finding_gcd(bits(a), bits(b)) }
+pub fn of_fraction(top: Integer, bottom: Integer) -> Int { reducing(bits(top), bits(bottom)) }
+
+// Multiplying each of `a` by each of `b`, and adding the products up.
+pub fn of_products(a: [Integer], b: [Integer]) -> Int {
+  (left, right) = (a.map(number => words(bits(number))), b.map(number => words(bits(number))))
+  longest = (left + right).max() else return 0
+  a.size * b.size * (40 + longest) + left.sum() * right.sum() / 2
+}
+
+// That many products of Ints, each modulo a prime.
+pub fn of_residues(count: Int) -> Int { 4 * count }
 
 // Going through all the relations with an agenda, from these values. It leaves out the arithmetic.
 pub fn of_walk(schema: Schema, known: Values) -> Int {
@@ -123,6 +142,6 @@ fn finding_gcd(a: Int, b: Int) -> Int {
   dividing(max(a, b), shorter) + 4 * shorter + 3 * words(shorter) * words(shorter)
 }
 
-fn dividing(a: Int, b: Int) -> Int { 15 + 2 * words(max(a - b, 0)) * (words(b) + 2) }
+fn dividing(a: Int, b: Int) -> Int { 15 + words(max(a - b, 0)) * (words(b) + 6) }
 fn multiplying(a: Int, b: Int) -> Int { 10 + (words(a) + 1) * (words(b) + 1) / 2 }
 fn words(length: Int) -> Int { length / 64 + 1 }

@@ -1,7 +1,9 @@
 // A number that depends on one unknown, x, as a quotient of two polynomials.
 
 import big { Integer }
+import ./cost
 import ./number { Number }
+import ./paid
 import ./polynomial { Polynomial }
 import ./roots { rational_roots }
 
@@ -16,6 +18,10 @@ pub fn Formula.constant(number: Number) -> Formula {
 pub fn Formula.unknown() -> Formula {
   (zero, one) = (Integer.from_int(0), Integer.from_int(1))
   Formula { top: Polynomial([zero, one]), bottom: Polynomial([one]) }
+}
+
+pub fn Formula.cost_of_copying(self) -> Int {
+  cost.of_integers(@top.coefficients) + cost.of_integers(@bottom.coefficients)
 }
 
 // This and `mul` cancel factors before they multiply. Reducing afterward gives the same formula,
@@ -58,7 +64,7 @@ pub fn Formula.as_constant(self) -> Number? {
   if @top.degree() > 0 or @bottom.degree() > 0 { return none }
   if @top.is_zero() { return Number(0) }
 
-  Number.ratio(@top.leading(), @bottom.leading()) else panic("a formula's bottom isn't zero")
+  paid.fraction(@top.leading(), @bottom.leading())
 }
 
 // Returns the values of x that make two different formulas equal.

@@ -1,3 +1,7 @@
+import ./work { Budget, Work }
+
+with Work = Budget { left: :unlimited }
+
 fn whole(n: Int) -> Formula { Formula.constant(Number(n)) }
 fn over(top: Formula, bottom: Formula) -> Formula { top.div(bottom) else panic("it isn't zero") }
 

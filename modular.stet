@@ -2,6 +2,9 @@
 // list of coefficients, with the lowest power first.
 
 import big { Integer }
+import ./cost
+import ./paid
+import ./work { Work }
 
 // The product of two residues fits in an Int.
 const large_prime = 2_147_483_647
@@ -26,7 +29,7 @@ pub fn are_surely_coprime(a: [Integer], b: [Integer]) -> Bool {
 pub fn residues(coefficients: [Integer], prime: Int) -> List<Int> {
   modulus = Integer.from_int(prime)
   var small = coefficients.map(coefficient => {
-    coefficient.div_rem_floor(modulus)?.remainder.to_int()
+    paid.div_rem(coefficient, modulus).remainder.to_int()
       else panic("a remainder is less than the modulus")
   })
 
@@ -42,6 +45,7 @@ fn trim(edit small: List<Int>) {
 fn reduce_by(edit rest: List<Int>, divisor: [Int]) {
   scale = inverse(divisor[divisor.size - 1], large_prime)
   while rest.size >= divisor.size {
+    Work.spend(cost.of_residues(1 + divisor.size))
     shift = rest.size - divisor.size
     factor = large_prime - rest[rest.size - 1] * scale % large_prime
     for i, residue in divisor {
@@ -58,6 +62,7 @@ pub fn inverse(residue: Int, prime: Int) -> Int {
 
   var product = 1, square = residue, exponent = prime - 2
   while exponent > 0 {
+    Work.spend(cost.of_residues(2))
     if exponent % 2 == 1 { product = product * square % prime }
     square = square * square % prime
     exponent /= 2
@@ -67,6 +72,7 @@ pub fn inverse(residue: Int, prime: Int) -> Int {
 }
 
 pub fn value_at(small: [Int], x: Int, prime: Int) -> Int {
+  Work.spend(cost.of_residues(1 + small.size))
   var total = 0
   for residue in reverse small { total = (total * x + residue) % prime }
   total
@@ -80,6 +86,7 @@ pub fn next_prime(after: Int) -> Int {
 
 fn is_prime(number: Int) -> Bool {
   for divisor in 2..=number.isqrt() {
+    Work.spend(cost.of_residues(1))
     if number % divisor == 0 { return false }
   }
 

@@ -2,7 +2,10 @@
 // one would take nearly all the time.
 
 import big { Integer }
+import ./cost
 import ./modular
+import ./paid
+import ./work { Work }
 
 // `coefficients[i]` belongs to x^i. The last is never zero, so the zero polynomial has none.
 pub type Polynomial { pub readonly coefficients: List<Integer> }
@@ -25,19 +28,22 @@ pub fn Polynomial.leading(self) -> read Integer {
 }
 
 pub fn Polynomial.add(self, other: Polynomial) -> Polynomial {
+  Work.spend(cost.of_integers(@coefficients))
   var sums = copy @coefficients
   sums.grow_to(other.coefficients.size, Integer.from_int(0))
-  for i, coefficient in other.coefficients { sums[i] = sums[i].add(coefficient) }
+  for i, coefficient in other.coefficients { sums[i] = paid.add(sums[i], coefficient) }
   Polynomial(sums)
 }
 
 pub fn Polynomial.neg(self) -> Polynomial {
+  Work.spend(cost.of_integers(@coefficients))
   Polynomial(@coefficients.map(coefficient => coefficient.neg()))
 }
 
 pub fn Polynomial.mul(self, other: Polynomial) -> Polynomial {
   if @is_zero() or other.is_zero() { return Polynomial([]) }
 
+  Work.spend(cost.of_products(@coefficients, other.coefficients))
   var sums = List.filled(@degree() + other.degree() + 1, Integer.from_int(0))
   for i, left in @coefficients {
     for j, right in other.coefficients { sums[i + j] = sums[i + j].add(left.mul(right)) }
@@ -47,6 +53,7 @@ pub fn Polynomial.mul(self, other: Polynomial) -> Polynomial {
 }
 
 pub fn Polynomial.derivative(self) -> Polynomial {
+  Work.spend(cost.of_integers(@coefficients))
   Polynomial(List.filled_by(max(@degree(), 0), i => @coefficients[i + 1].mul_int(i + 1)))
 }
 
@@ -54,18 +61,18 @@ pub fn Polynomial.derivative(self) -> Polynomial {
 pub fn Polynomial.div(self, divisor: Polynomial) -> Polynomial? {
   require not divisor.is_zero()
 
+  Work.spend(cost.of_integers(@coefficients))
   if divisor.degree() == 0 and divisor.leading().to_int() == 1 { return self }
 
   var rest = copy @coefficients
   var quotient = List.filled(max(@degree() - divisor.degree() + 1, 0), Integer.from_int(0))
   for i in reverse 0..quotient.size {
-    division = rest[i + divisor.degree()].div_rem_truncated(divisor.leading())
-      else panic("the last coefficient isn't zero")
+    division = paid.div_rem(rest[i + divisor.degree()], divisor.leading())
     if not division.remainder.is_zero() { return none }
 
     quotient[i] = division.quotient
     for j, coefficient in divisor.coefficients {
-      rest[i + j] = rest[i + j].sub(coefficient.mul(quotient[i]))
+      rest[i + j] = paid.sub(rest[i + j], paid.mul(coefficient, quotient[i]))
     }
   }
 
@@ -97,13 +104,13 @@ pub fn Polynomial.gcd(self, other: Polynomial) -> Polynomial {
 
 // Returns the greatest number that divides all of these and `start`.
 fn content(numbers: [Integer], start: Integer = Integer.from_int(0)) -> Integer {
-  var common = start.magnitude
+  var common = start
   for number in numbers {
-    if common.to_u64() == 1 { break }
-    common = common.gcd(number.magnitude)
+    if common.to_int() == 1 { break }
+    common = paid.gcd(common, number)
   }
 
-  common.to_integer()
+  common
 }
 
 // Returns the smallest multiple that's still whole, and whose last coefficient is positive.

@@ -1,4 +1,7 @@
 import ./helpers { polynomial_of }
+import ./work { Budget, Work }
+
+with Work = Budget { left: :unlimited }
 
 fn of(coefficients: [Int]) -> Polynomial { polynomial_of(coefficients) }
 

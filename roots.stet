@@ -7,6 +7,7 @@
 import big { Integer }
 import ./modular
 import ./number { Number }
+import ./paid
 import ./polynomial { Polynomial }
 
 // Returns the fractions at which the polynomial is zero, from the greatest to the least.
@@ -20,16 +21,12 @@ pub fn rational_roots(polynomial: Polynomial) -> List<Number> {
 
   // By the rational root theorem, each root is y / scale for some integer y.
   scale = simple.leading()
-  if simple.degree() == 1 { return [fraction(simple.coefficients[0].neg(), scale)] }
+  if simple.degree() == 1 { return [paid.fraction(simple.coefficients[0].neg(), scale)] }
 
   (prime, residues) = simple_roots_modulo_a_prime(simple)
   var tops = residues.map(residue => lifted_top(simple, prime, residue))
   tops.sort_with((a, b) => a.compare(b) > 0)
-  tops.map(y => fraction(y, scale)).filter(number => is_root(simple, number))
-}
-
-fn fraction(top: Integer, bottom: Integer) -> Number {
-  Number.ratio(top, bottom) else panic("the last coefficient isn't zero")
+  tops.map(y => paid.fraction(y, scale)).filter(number => is_root(simple, number))
 }
 
 fn is_root(polynomial: Polynomial, number: Number) -> Bool {
@@ -68,25 +65,23 @@ fn lifted_top(polynomial: Polynomial, prime: Int, residue: Int) -> Integer {
   var modulus = Integer.from_int(prime), root = Integer.from_int(residue)
   var inverse = Integer.from_int(modular.inverse(slope, prime))
   while modulus.magnitude.bit_length() <= bits + 2 {
-    modulus = modulus.mul(modulus)
-    root = modulo(root.sub(value_modulo(polynomial, root, modulus).mul(inverse)), modulus)
-    error = value_modulo(derivative, root, modulus).mul(inverse).sub_int(1)
-    inverse = modulo(inverse.sub(inverse.mul(error)), modulus)
+    modulus = paid.mul(modulus, modulus)
+    root = modulo(root.sub(paid.mul(value_modulo(polynomial, root, modulus), inverse)), modulus)
+    error = paid.mul(value_modulo(derivative, root, modulus), inverse).sub_int(1)
+    inverse = modulo(inverse.sub(paid.mul(inverse, error)), modulus)
   }
 
-  top = modulo(root.mul(polynomial.leading()), modulus)
+  top = modulo(paid.mul(root, polynomial.leading()), modulus)
   if top.shl(1).compare(modulus) > 0 { top.sub(modulus) } else { top }
 }
 
 fn value_modulo(polynomial: Polynomial, x: Integer, modulus: Integer) -> Integer {
   var total = Integer.from_int(0)
   for coefficient in reverse polynomial.coefficients {
-    total = modulo(total.mul(x).add(coefficient), modulus)
+    total = modulo(paid.add(paid.mul(total, x), coefficient), modulus)
   }
 
   total
 }
 
-fn modulo(number: Integer, modulus: Integer) -> Integer {
-  number.div_rem_floor(modulus)?.remainder else panic("a power of a prime isn't zero")
-}
+fn modulo(number: Integer, modulus: Integer) -> Integer { paid.div_rem(number, modulus).remainder }

@@ -1,4 +1,7 @@
 import ./helpers { exact, polynomial_of }
+import ./work { Budget, Work }
+
+with Work = Budget { left: :unlimited }
 
 fn roots_of(coefficients: Str) -> List<Text> {
   rational_roots(Polynomial(coefficients.words().map(word => exact(word).numerator)))

@@ -25,13 +25,14 @@ fn check_additions(loan: Loan, expected: Str) {
   pairs: List<(Str, Str)> = [("balance0", loan.first), ("payment", loan.payment), (last, loan.last)]
 
   start = Clock.monotonic()
-  outcome = suffice.complete(rules, suffice.read_fields(rules, pairs))
+  outcome = suffice.complete(rules, suffice.read_fields(rules, pairs), :unlimited)
   taken = Clock.monotonic() - start
   Console.print("{loan} took {taken}")
 
   :incomplete(rest) = outcome else fail Mismatch { message: "it was completed with no rate" }
   offered = rest.additions.map(addition => "{addition.field}={addition.example}").join(" ")
   if offered != expected { fail Mismatch { message: "the additions were: {offered}" } }
+  if not rest.undecided.is_empty() { fail Mismatch { message: "some fields are undecided" } }
   if taken > time_limit { fail Mismatch { message: "it took too long" } }
 }
 

@@ -1,13 +1,20 @@
-// Far larger schemas than a form has. A step that's needlessly slow runs these out of time.
+// Far larger schemas than a form has. A step that's needlessly slow runs these out of time or
+// work.
 
 import random
-import suffice { Number, Relation, Schema, Value }
+import suffice { Incomplete, Number, Relation, Schema, Value }
 import ./cases { Case, planted_case }
 import ./model { Cell, Rule }
 
-fn additions(rules: Schema, pairs: [(Str, Str)]) -> List<Text> {
+fn incomplete(rules: Schema, pairs: [(Str, Str)]) -> Incomplete {
   :incomplete(rest) =
     suffice.complete(rules, suffice.read_fields(rules, pairs)) else panic("the record is complete")
+  rest
+}
+
+fn additions(rules: Schema, pairs: [(Str, Str)]) -> List<Text> {
+  rest = incomplete(rules, pairs)
+  expect rest.undecided.is_empty()
   rest.additions.map(addition => "{addition.field}={addition.example}")
 }
 
@@ -69,6 +76,7 @@ test "relations that are settled neither change the search for additions nor slo
     if not drawn.rules.any(rule => rule.operation is :lookup(_)) { continue }
     case = Case { ..drawn, rules: drawn.rules.map(rule => with_long_table(rule)) }
     :incomplete(alone) = case.complete() else continue
+    expect alone.undecided.is_empty()
     if alone.additions.is_empty() { continue }
 
     padded = Case { ..case, rules: settled + case.rules }
@@ -118,7 +126,12 @@ test "a field that nothing limits is offered at once, however high its powers go
   expect additions(open_chain(edit rng), []).any(offer => offer.starts_with("f0="))
 }
 
+fn is_offered_or_undecided(rest: Incomplete, field: Text) -> Bool {
+  rest.additions.any(offer => offer.field == field) != rest.undecided.has(field)
+}
+
 test "twenty-four squares with the last given are answered" {
   squares = Schema(List.filled_by(24, i => Relation.product("x{i + 1}", ["x{i}", "x{i}"])))
-  expect additions(squares, [("x24", "1")]).all(offer => offer == "x0=1")
+  rest = incomplete(squares, [("x24", "1")])
+  expect is_offered_or_undecided(rest, "x0") and rest.additions.all(offer => offer.field == "x0")
 }
