@@ -82,7 +82,8 @@ fn pay_for_check(schema: Schema, known: Values, found: Values) fails OutOfWork {
   for name, value in found { whole[name] = value }
   Work.spend(2 * cost.of_walk(schema, whole))
   for relation in schema.relations {
-    Work.spend(2 * cost.of_solving(relation, relation.target, whole) + cost.of_printing(relation))
+    for _ in 0..2 { cost.pay_for_solving(relation, relation.target, whole) }
+    Work.spend(cost.of_value(whole[relation.target]) + cost.of_printing(relation))
   }
 }
 

@@ -7,6 +7,7 @@ import ./number { Number }
 import ./relation { Relation }
 import ./schema { Schema }
 import ./value { Value, Values }
+import ./work { Work }
 
 // Copying it, or finding it in a Map.
 pub fn of_value(value: Value) -> Int {
@@ -64,54 +65,53 @@ pub fn of_printing(relation: Relation) -> Int {
   }
 }
 
-// `relation.solve(field, values)`.
-pub fn of_solving(relation: Relation, field: Str, values: Values) -> Int {
+// Pays for `relation.solve(field, values)`. It does so a term at a time, since the whole price of a
+// long product may not fit in an Int.
+internal fn pay_for_solving(relation: Relation, field: Str, values: Values) {
   match relation.rule {
-    :sum(constant) => of_solving_sum(relation, constant, field, values)
-    :product(constant) => of_solving_product(relation, constant, field, values)
-    :lookup(_) => of_value(
-      values[if field == relation.target { relation.operands[0] } else { relation.target }]
-    )
+    :sum(constant) => pay_for_sum(relation, constant, field, values)
+    :product(constant) => pay_for_product(relation, constant, field, values)
+    :lookup(_) => {
+      other = if field == relation.target { relation.operands[0] } else { relation.target }
+      Work.spend(of_value(values[other]))
+    }
   }
 }
 
 // `bottom` is the most bits that the running total's denominator can have, and `whole` is about the
 // most in its whole part.
-fn of_solving_sum(relation: Relation, constant: Number, field: Str, values: Values) -> Int {
+fn pay_for_sum(relation: Relation, constant: Number, field: Str, values: Values) {
   var bottom = bits(constant.denominator), whole = max(bits(constant.numerator) - bottom, 0)
-  var units = 0, denominators = Set<Integer>()
+  var denominators = Set<Integer>()
   for name in relation.operands + [relation.target] {
     if name == field { continue }
 
     term = number_in(values, name)
-    term_bottom = bits(term.denominator)
-    units += 2 * multiplying(whole + bottom, term_bottom)
-      + multiplying(bits(term.numerator), bottom)
-    whole = max(whole, bits(term.numerator) - term_bottom)
-    units += reducing(whole + bottom + term_bottom, bottom + term_bottom)
+    (term_top, term_bottom) = (bits(term.numerator), bits(term.denominator))
+    Work.spend(2 * multiplying(whole + bottom, term_bottom) + multiplying(term_top, bottom))
+    whole = max(whole, term_top - term_bottom)
+    Work.spend(reducing(whole + bottom + term_bottom, bottom + term_bottom))
 
     // A denominator that's repeated adds nothing, so a long sum of cents stays cheap.
     if term_bottom > 0 and denominators.add(term.denominator) { bottom += term_bottom }
   }
-
-  units
 }
 
 // `top` and `bottom` are the most bits that the running product's two parts can have.
-fn of_solving_product(relation: Relation, constant: Number, field: Str, values: Values) -> Int {
-  var top = bits(constant.numerator), bottom = bits(constant.denominator), units = 0
+fn pay_for_product(relation: Relation, constant: Number, field: Str, values: Values) {
+  var top = bits(constant.numerator), bottom = bits(constant.denominator)
   for name in relation.operands {
     if name == field { continue }
 
     factor = number_in(values, name)
-    units += scaling(top, bottom, factor)
+    Work.spend(scaling(top, bottom, factor))
     top += bits(factor.numerator)
     bottom += bits(factor.denominator)
   }
 
-  if field == relation.target { return units }
-
-  units + scaling(bottom, top, number_in(values, relation.target))
+  if field != relation.target {
+    Work.spend(scaling(bottom, top, number_in(values, relation.target)))
+  }
 }
 
 fn number_in(values: Values, field: Str) -> read Number {

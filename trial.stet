@@ -36,7 +36,7 @@ internal fn finish(schema: Schema, known: Values, field: Text, value: Value) -> 
 }
 
 internal fn solve(relation: Relation, field: Str, values: Values) -> Value? fails OutOfWork {
-  Work.spend(cost.of_solving(relation, field, values))
+  cost.pay_for_solving(relation, field, values)
   value = try relation.solve(field, values)
 
   // How long a lookup's answer is can't be told beforehand.

@@ -135,3 +135,16 @@ test "twenty-four squares with the last given are answered" {
   rest = incomplete(squares, [("x24", "1")])
   expect is_offered_or_undecided(rest, "x0") and rest.additions.all(offer => offer.field == "x0")
 }
+
+test "a product whose whole price wouldn't fit in an Int is left undecided" {
+  power = Schema([Relation.product("total", List.filled(100_000, "rate"[..]) + ["base"])])
+  rate = "{"7".repeat(5000)}/1{"0".repeat(4999)}"
+  expect incomplete(power, [("rate", rate)]).undecided == ["total", "base"]
+}
+
+test "a sum of very many amounts in cents is well within the default limit" {
+  lines = List.filled_by(20_000, i => ("line{i}", "{i}.{i % 100}"))
+  pairs = lines.map(line => (line.0[..], line.1[..]))
+  invoice = Schema([Relation.sum("total", pairs.map(pair => pair.0) + ["tip"])])
+  expect additions(invoice, pairs) == ["total=1", "tip=1"]
+}
