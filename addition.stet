@@ -4,7 +4,6 @@
 // no row that fits, and a cycle of relations may allow one value or none. So candidates.stet
 // proposes values, and a field is offered only once one of them has really finished the record.
 
-import ./agenda { Agenda }
 import ./candidates
 import ./cost
 import ./meaning { breaks }
@@ -51,9 +50,15 @@ fn search(
   edit additions: List<Addition>,
   edit decided: Set<Text>,
 ) fails OutOfWork {
-  var hopeful = List<Text>()
+  Work.spend(cost.of_walk(schema, known))
+  lacking = schema.relations.map(relation => relation.fields().count(name => not known.has(name)))
+  var hopeful = Set<Text>()
   for field in missing {
-    if could_reach_all(schema, known, field) { hopeful.push(field) } else { decided.add(field) }
+    if could_reach_all(schema, known, lacking, hopeful, field) {
+      hopeful.add(field)
+    } else {
+      decided.add(field)
+    }
   }
 
   if hopeful.is_empty() { return }
@@ -101,18 +106,39 @@ fn unsettled_part(schema: Schema, known: Values) -> Schema fails OutOfWork {
 }
 
 // Rules out most fields cheaply, by supposing that no divisor is zero and no row is missing.
-fn could_reach_all(schema: Schema, known: Values, added: Text) -> Bool fails OutOfWork {
-  Work.spend(cost.of_walk(schema, known))
-  var agenda = Agenda(schema, known)
-  agenda.mark_known(schema, added)
-  while agenda.next(schema) is some(step) {
-    relation = schema.relations[step.relation]
-    is_blocked =
-      relation.rule is :lookup(lookup) and lookup.is_many_to_one and step.field != relation.target
-    if not is_blocked { agenda.mark_known(schema, step.field) }
+// `lacking` has how many unknown fields each relation names, and `hopeful` has fields that are
+// already known to reach all. An Agenda would cost the whole schema for each field.
+fn could_reach_all(
+  schema: Schema,
+  known: Values,
+  lacking: [Int],
+  hopeful: Set<Text>,
+  added: Text,
+) -> Bool fails OutOfWork {
+  var reached = Set.of([added]), filled = Map<Size, Int>(), waiting = Deque<Text>()
+  waiting.push_back(added)
+  while waiting.pop_front() is some(field) {
+    if hopeful.has(field) { return true }
+
+    for index in schema.fields[field].mentions {
+      Work.spend(cost.of_text(field))
+      filled.increment(index)
+      if filled[index] != lacking[index] - 1 { continue }
+
+      relation = schema.relations[index]
+      Work.spend(cost.of_names(relation))
+      last = relation.fields().first_where(name => not known.has(name) and not reached.has(name))
+        else continue
+      if relation.rule is :lookup(lookup) and lookup.is_many_to_one and last != relation.target {
+        continue
+      }
+
+      reached.add(last)
+      waiting.push_back(last)
+    }
   }
 
-  agenda.is_finished()
+  known.size + reached.size == schema.fields.size
 }
 
 fn finishes(schema: Schema, supplied: Values, field: Text, value: Value) -> Bool {

@@ -18,6 +18,7 @@ pub fn of_value(value: Value) -> Int {
 }
 
 pub fn of_text(text: Str) -> Int { 100 + text.size }
+pub fn of_names(relation: Relation) -> Int { relation.fields().sum(name => of_text(name)) }
 
 // Copying it, negating it or adding to it.
 pub fn of_integer(number: Integer) -> Int { 5 + words(bits(number)) }
@@ -48,7 +49,7 @@ pub fn of_walk(schema: Schema, known: Values) -> Int {
 
 // Copying it, with its constant or its rows.
 pub fn of_relation(relation: Relation) -> Int {
-  relation.fields().sum(name => of_text(name)) + match relation.rule {
+  of_names(relation) + match relation.rule {
     :sum(constant) | :product(constant) => of_value(:number(constant))
     :lookup(lookup) => lookup.sum_over_rows((key, value) => of_value(key) + of_value(value))
   }

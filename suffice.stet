@@ -34,7 +34,7 @@ pub type NoRow = refusal.NoRow
 pub type WorkLimit = work.WorkLimit
 
 // This many units of work take about a second, or less.
-pub const default_work_limit: Size = 1_500_000_000
+pub const default_work_limit: Size = 1_000_000_000
 
 pub type Outcome = complete(Record) | incomplete(Incomplete)
 

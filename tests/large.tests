@@ -148,3 +148,19 @@ test "a sum of very many amounts in cents is well within the default limit" {
   invoice = Schema([Relation.sum("total", pairs.map(pair => pair.0) + ["tip"])])
   expect additions(invoice, pairs) == ["total=1", "tip=1"]
 }
+
+fn blank_chain(length: Size) -> Incomplete {
+  sums = List.filled_by(length, i => Relation.sum("x{i + 1}", ["x{i}"], plus: Number(1)))
+  incomplete(Schema(sums), [])
+}
+
+test "every field of a short blank chain is offered" {
+  rest = blank_chain(100)
+  expect rest.additions.size == 101 and rest.undecided.is_empty()
+}
+
+test "some fields of a long blank chain are offered, and the rest are undecided" {
+  rest = blank_chain(5000)
+  expect rest.undetermined.size == 5001 and not rest.additions.is_empty()
+  expect rest.additions.map(offer => offer.field) + rest.undecided == rest.undetermined
+}
