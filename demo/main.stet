@@ -21,13 +21,13 @@ fn describe(outcome: Outcome) -> List<Text> {
     :incomplete(rest) => {
       for obstacle in rest.obstacles { lines.push("{obstacle}") }
       lines.push("Undetermined: {rest.undetermined.join(", ")}")
-      lines.push(
-        if rest.additions.is_empty() {
-          "No single field would finish it."
-        } else {
-          "Add one of: {rest.additions.map(addition => addition.field).join(", ")}"
-        }
-      )
+      offered = rest.additions.map(addition => addition.field)
+      if not offered.is_empty() { lines.push("Add one of: {offered.join(", ")}") }
+      if not rest.undecided.is_empty() {
+        lines.push("Couldn't tell whether these would finish it: {rest.undecided.join(", ")}")
+      } else if offered.is_empty() {
+        lines.push("No single field would finish it.")
+      }
     }
   }
 

@@ -15,4 +15,11 @@ test "an incomplete hire says what to add" {
   expect report([]).last() == "No single field would finish it."
 }
 
+test "a search that was cut short doesn't say that no field would do" {
+  lines = describe(suffice.complete(bike_hire(), Map(), work_limit: :at_most(0)))
+  fields = "end, start, hours, rent, rate, total, fee, bike, station"
+  expect lines
+    == ["Undetermined: {fields}", "Couldn't tell whether these would finish it: {fields}"]
+}
+
 expect report(["start=9", "end=11", "hours=3"]) fails suffice.Refusal.disagreement(_)
