@@ -1,7 +1,7 @@
 // Draws small schemas that are full of cycles, zeros and ties, and hands them to the package.
 
 import random
-import suffice { Number, Outcome, Relation, Schema, Value, Values }
+import suffice { Number, Outcome, Relation, Schema, Value, Values, WorkLimit }
 import ./model { Cell, Known, Ratio, Rule }
 
 pub data Case { rules: List<Rule>, supplied: Known }
@@ -111,9 +111,9 @@ pub fn only(known: Known, fields: [Text]) -> Known {
   Map.of(fields, field => (field, known[field]))
 }
 
-pub fn Case.complete(self) -> Outcome {
+pub fn Case.complete(self, limit: WorkLimit = :at_most(suffice.default_work_limit)) -> Outcome {
   rules = Schema(@rules.map(rule => relation_of(rule))) catch e { panic("it's valid, but {e}") }
-  suffice.complete(rules, values_of(@supplied))
+  suffice.complete(rules, values_of(@supplied), limit)
 }
 
 pub fn relation_of(rule: Rule) -> Relation {

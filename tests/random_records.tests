@@ -142,6 +142,7 @@ fn is_finished(case: Case, field: Text, value: Cell) -> Bool {
 // Returns the fields that are offered, after trying each one's example on the model.
 fn offered(case: Case) -> List<Text> {
   :incomplete(rest) = case.complete() else panic("the model says that a field is missing")
+  expect rest.undecided.is_empty()
   for addition in rest.additions {
     expect is_finished(case, addition.field, cell_of(addition.example))
   }

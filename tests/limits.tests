@@ -1,0 +1,53 @@
+// Compares the answers that one random case gets at different work limits. random_records.tests
+// checks those at the default against the model.
+
+import random
+import suffice { Incomplete, WorkLimit }
+import ./cases { Case, planted_case, random_case }
+
+fn incomplete(case: Case, limit: WorkLimit) -> Incomplete {
+  :incomplete(rest) = case.complete(limit) else panic("it was incomplete at another limit")
+  rest
+}
+
+test "a higher limit only settles more fields, and settles them as no limit does" (seed: u64) {
+  var rng = random.new(seed)
+  for _ in 0..10 {
+    (case, _) = planted_case(edit rng)
+    :incomplete(full) = case.complete(:unlimited) else continue
+    expect full.undecided.is_empty()
+    expect case.complete() is :incomplete(usual) and usual.additions == full.additions
+
+    var lower = incomplete(case, :at_most(0)), limit = 0
+    expect lower.additions.is_empty() and lower.undecided == full.undetermined
+
+    while not lower.undecided.is_empty() {
+      limit += 1 + rng.below(1000 + limit / 2)
+      higher = incomplete(case, :at_most(limit))
+      expect higher.undecided == lower.undecided.filter(field => higher.undecided.has(field))
+      expect higher.additions
+        == full.additions.filter(offer => not higher.undecided.has(offer.field))
+
+      again = incomplete(case, :at_most(limit))
+      expect again.additions == higher.additions and again.undecided == higher.undecided
+      lower = higher
+    }
+  }
+}
+
+// Prints all of the answer that doesn't come from the search.
+fn without_search(case: Case, limit: WorkLimit) -> Text {
+  outcome = case.complete(limit) catch e { return "refused: {e}" }
+  record = "{outcome.record().values} {outcome.record().derivations}"
+  :incomplete(rest) = outcome else return record
+  "{record} {rest.undetermined} {rest.obstacles}"
+}
+
+test "the limit changes nothing but the additions and the undecided fields" (seed: u64) {
+  var rng = random.new(seed)
+  for _ in 0..20 {
+    case = random_case(edit rng)
+    expected = without_search(case, :unlimited)
+    for limit in [0, rng.below(50_000)] { expect without_search(case, :at_most(limit)) == expected }
+  }
+}
