@@ -1,11 +1,10 @@
-// Runs the loans whose times README.md gives, each with its rate left out.
+// Runs long loans, each with its rate or its payment left out.
 
-import suffice { Relation, Schema }
+import suffice { Incomplete, Number, Relation, Schema, WorkLimit }
+import tasks
 
-// This is far more than any of them takes, so that a slow machine passes and a slow method doesn't.
-const time_limit = 60s
-
-data Loan { periods: Size, first: Text, payment: Text, last: Text }
+// `term` is the rate or the payment, with its value.
+data Loan { periods: Size, first: Text, term: (Text, Text), last: Text }
 data Mismatch { message: Text }
 
 fn schema_of(loan: Loan) -> Schema {
@@ -19,38 +18,105 @@ fn schema_of(loan: Loan) -> Schema {
   Schema(relations)
 }
 
-fn check_additions(loan: Loan, expected: Str) {
+fn search(loan: Loan, work_limit: WorkLimit, cpu_limit: Duration) -> Incomplete {
   rules = schema_of(loan)
   last = "balance{loan.periods}"
-  pairs: List<(Str, Str)> = [("balance0", loan.first), ("payment", loan.payment), (last, loan.last)]
+  pairs: List<(Str, Str)> = [
+    ("balance0", loan.first),
+    (loan.term.0, loan.term.1),
+    (last, loan.last),
+  ]
+  supplied = suffice.read_fields(rules, pairs)
 
   start = Clock.monotonic()
-  outcome = suffice.complete(rules, suffice.read_fields(rules, pairs), :unlimited)
-  taken = Clock.monotonic() - start
-  Console.print("{loan} took {taken}")
+  outcome = tasks.isolated(
+    limits: tasks.Limits { cpu: :total(cpu_limit) },
+    () => suffice.complete(rules, supplied, work_limit),
+  )
+  Console.print("{loan} took {Clock.monotonic() - start}")
 
-  :incomplete(rest) = outcome else fail Mismatch { message: "it was completed with no rate" }
-  offered = rest.additions.map(addition => "{addition.field}={addition.example}").join(" ")
-  if offered != expected { fail Mismatch { message: "the additions were: {offered}" } }
-  if not rest.undecided.is_empty() { fail Mismatch { message: "some fields are undecided" } }
-  if taken > time_limit { fail Mismatch { message: "it took too long" } }
+  :incomplete(rest) = outcome else fail Mismatch { message: "it was completed" }
+  rest
 }
 
-fn main() {
+fn search_by_default(loan: Loan) -> Incomplete {
+  search(loan, :at_most(suffice.default_work_limit), 3s)
+}
+
+fn check(holds: Bool, message: Str) {
+  if not holds { fail Mismatch { message } }
+}
+
+fn check_all_additions(loan: Loan, expected: Str) {
+  // This is far more than any of them takes, so that a slow machine passes and a slow method
+  // doesn't.
+  rest = search(loan, :unlimited, 60s)
+  offered = rest.additions.map(addition => "{addition.field}={addition.example}").join(" ")
+  check(offered == expected, "the additions were: {offered}")
+  check(rest.undecided.is_empty(), "some fields are undecided")
+}
+
+fn check_with_no_limit() {
   // The payment was rounded to a cent, so no fraction is the exact rate.
   for periods in [Size(120), 360] {
-    check_additions(Loan { periods, first: "200000", payment: "1199.10", last: "0" }, "")
+    check_all_additions(
+      Loan { periods, first: "200000", term: ("payment", "1199.10"), last: "0" },
+      "",
+    )
   }
 
-  check_additions(
-    Loan { periods: 120, first: "12000", payment: "100", last: "0" },
+  check_all_additions(
+    Loan { periods: 120, first: "12000", term: ("payment", "100"), last: "0" },
     "interest0=0 rate=0 owed0=12000 balance1=11900 owed118=200 balance119=100 interest119=0",
   )
 
   // The last example comes from a rate of -2, which also fits an even number of periods.
-  check_additions(
-    Loan { periods: 120, first: "200000", payment: "1000", last: "200000" },
+  check_all_additions(
+    Loan { periods: 120, first: "200000", term: ("payment", "1000"), last: "200000" },
     "interest0=1000 rate=0.005 owed0=201000 balance1=200000 owed118=201000 balance119=200000 "
       + "interest119=402000",
   )
+}
+
+fn check_long_numbers(periods: Size, exponent: Int, undetermined: Size) {
+  rest = search_by_default(Loan {
+    periods,
+    first: "1e{exponent}",
+    term: ("payment", "1e-{exponent}"),
+    last: "0",
+  })
+
+  check(rest.undetermined.size == undetermined, "{rest.undetermined.size} fields are undetermined")
+  check(rest.additions.is_empty(), "a field was offered")
+}
+
+fn check_interest_only() {
+  rest = search_by_default(Loan {
+    periods: 360,
+    first: "200000",
+    term: ("payment", "1000"),
+    last: "200000",
+  })
+
+  check(
+    rest.additions.any(addition => addition.field == "rate") != rest.undecided.has("rate"),
+    "the rate has to be either offered or undecided",
+  )
+}
+
+fn check_missing_payment() {
+  rest =
+    search_by_default(Loan { periods: 360, first: "200000", term: ("rate", "0.005"), last: "0" })
+  payment = rest.additions.first_where(addition => addition.field == "payment")?.example.as_number()
+    else fail Mismatch { message: "the payment wasn't offered" }
+  rounded = payment.round(2, :half_even)
+  check(Number.read("1199.10") == rounded, "the payment was about {rounded}")
+}
+
+fn main() {
+  check_with_no_limit()
+  check_long_numbers(periods: 30, exponent: 4999, undetermined: 89)
+  check_long_numbers(periods: 360, exponent: 30, undetermined: 1079)
+  check_interest_only()
+  check_missing_payment()
 }

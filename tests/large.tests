@@ -164,3 +164,12 @@ test "some fields of a long blank chain are offered, and the rest are undecided"
   expect rest.undetermined.size == 5001 and not rest.additions.is_empty()
   expect rest.additions.map(offer => offer.field) + rest.undecided == rest.undetermined
 }
+
+test "the default limit is enough to reach the last of 100,000 rows" {
+  stock = Schema([
+    Relation.lookup("item", "price", List.filled_by(100_000, i => ("s{i}", i + 1))),
+    Relation.product("area", ["price", "price"]),
+  ])
+
+  expect additions(stock, [("area", "10000000000")]) == ["price=100000", `item="s99999"`]
+}
