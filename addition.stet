@@ -20,6 +20,8 @@ pub data Addition { field: Text, example: Value }
 // `undecided` has the fields that the search hadn't settled when it reached its limit.
 internal data Findings { additions: List<Addition>, undecided: List<Text> }
 
+type Verdict = can_finish(Value) | cannot_finish
+
 // `known` has all that can be derived from `supplied`, and breaks no relation. `missing` has the
 // fields that it lacks.
 internal fn find_all(
@@ -30,16 +32,30 @@ internal fn find_all(
   limit: WorkLimit,
 ) -> Findings {
   claim every addition in result.additions {
-    missing.has(addition.field) and finishes(schema, supplied, addition.field, addition.example)
+    missing.has(addition.field)
+      and not result.undecided.has(addition.field)
+      and finishes(schema, supplied, addition.field, addition.example)
   }
 
-  var additions = List<Addition>(), decided = Set<Text>()
-  with Work = Budget { left: limit } {
-    // What was decided before the work ran out stays decided.
-    search(schema, supplied, known, missing, edit additions, edit decided) catch OutOfWork(_) {}
+  claim result.undecided == missing.filter(field => result.undecided.has(field))
+  claim if limit == :at_most(0) { result.undecided == missing }
+
+  var verdicts = Map<Text, Verdict>()
+  if limit != :at_most(0) {
+    with Work = Budget { left: limit } {
+      // The verdicts that were reached before the work ran out are kept.
+      search(schema, supplied, known, missing, edit verdicts) catch OutOfWork(_) {}
+    }
   }
 
-  Findings { additions, undecided: missing.filter(field => not decided.has(field)) }
+  var additions = List<Addition>()
+  for field in missing {
+    if verdicts.get(field) is some(:can_finish(example)) {
+      additions.push(Addition { field, example })
+    }
+  }
+
+  Findings { additions, undecided: missing.filter(field => not verdicts.has(field)) }
 }
 
 fn search(
@@ -47,9 +63,13 @@ fn search(
   supplied: Values,
   known: Values,
   missing: [Text],
-  edit additions: List<Addition>,
-  edit decided: Set<Text>,
+  edit verdicts: Map<Text, Verdict>,
 ) fails OutOfWork {
+  proved require verdicts.is_empty()
+  claim every field, verdict in verdicts {
+    if verdict is :can_finish(example) { finishes(schema, supplied, field, example) }
+  }
+
   Work.spend(cost.of_walk(schema, known))
   lacking = schema.relations.map(relation => relation.fields().count(name => not known.has(name)))
   var hopeful = Set<Text>()
@@ -57,7 +77,7 @@ fn search(
     if could_reach_all(schema, known, lacking, hopeful, field) {
       hopeful.add(field)
     } else {
-      decided.add(field)
+      verdicts[field] = :cannot_finish
     }
   }
 
@@ -72,10 +92,10 @@ fn search(
       pay_for_check(schema, known, found)
       example = found[field]
       if not finishes(schema, supplied, field, example) { panic("what's settled stays satisfied") }
-      additions.push(Addition { field, example })
+      verdicts[field] = :can_finish(example)
+    } else {
+      verdicts[field] = :cannot_finish
     }
-
-    decided.add(field)
   }
 }
 

@@ -122,6 +122,16 @@ pub fn complete(
     }
   }
 
+  // The undecided fields are some of the undetermined ones, in their order, and none is offered.
+  claim if succeeds and result is :incomplete(rest) {
+    rest.undecided == rest.undetermined.filter(field => rest.undecided.has(field))
+      and every offer in rest.additions { not rest.undecided.has(offer.field) }
+  }
+
+  claim if succeeds and result is :incomplete(rest) and work_limit == :at_most(0) {
+    rest.undecided == rest.undetermined
+  }
+
   claim if addition.is_enough(rules, supplied) returns true { succeeds and result is :complete(_) }
 
   refusal.check_fields(rules, supplied)
@@ -143,6 +153,30 @@ pub fn complete(
     additions: found.additions,
     undecided: found.undecided,
   })
+}
+
+// The limit changes nothing but the additions and the undecided fields.
+pub proof fn limit_only_affects_search(
+  rules: Schema,
+  supplied: Values,
+  a: WorkLimit,
+  b: WorkLimit,
+) {
+  claim if complete(rules, supplied, a) fails one and complete(rules, supplied, b) fails other {
+    one == other
+  }
+
+  claim if complete(rules, supplied, a) returns one and complete(rules, supplied, b) returns other {
+    are_alike_but_for_search(one, other)
+  }
+}
+
+spec fn are_alike_but_for_search(one: Outcome, other: Outcome) -> Bool {
+  if one is :incomplete(a) and other is :incomplete(b) {
+    identical(a, Incomplete { ..b, additions: a.additions, undecided: a.undecided })
+  } else {
+    identical(one, other)
+  }
 }
 
 // Reads (field, text) pairs, such as a form's, as values of the kinds that their fields hold.
