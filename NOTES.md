@@ -1,10 +1,7 @@
 # Notes
 
 ## Open questions about the spec
-- **Should the search for additions give up after some amount of work?** It never does, so that no
-  addition is left out. So a few bytes in a form can keep a schema such as a loan's busy for minutes
-  (README.md, Speed). A limit would need a third answer, "I couldn't tell", or additions could be a
-  separate call, which those who only check a record needn't make.
+None.
 
 ## Rules that must always hold
 1. A value that I supplied comes back as I gave it.
@@ -14,7 +11,10 @@
    many-to-one lookup run backward. Otherwise, if a relation lacks just one field and names it once,
    I get that field.
 5. A disagreement names the supplied fields behind both answers.
-6. Each addition that I'm offered can finish my record, and none that can is left out.
+6. Each addition that I'm offered can finish my record, and any field that could finish it is either
+   offered or listed as undecided, whatever the work limit.
+7. The work limit changes nothing in my answer but the additions and the undecided fields.
+8. The same call always gives me the same answer.
 
 ## Other rules
 - A lookup is many-to-one as a whole. If any two keys share a value, it never runs backward, even
@@ -39,3 +39,8 @@
 - Undetermined fields and additions are listed in the order in which the relations first name them.
   Sources are listed in the order in which they were supplied, and obstacles in the order of their
   relations.
+- The search first rules out the fields that can't lead to all the others, and then takes the rest in
+  order. It stops at the first step that the limit doesn't cover, so a costly field leaves the later
+  ones undecided, even if they'd be cheap.
+- Each example is checked by deriving the whole record again, and that counts toward the limit. So a
+  record that's slow to derive gets few additions, or none.

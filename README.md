@@ -72,7 +72,7 @@ round, call `round(2, :half_even)` first.
 | Outcome | Has |
 |-|-|
 | `:complete(record)` | `values`, `number(field)`, `text(field)`, the `derivations` in order, and `sources(fields)`, which lists the supplied fields that those rest on |
-| `:incomplete(rest)` | The `known` part of the record, the `undetermined` fields, the `obstacles` (a division by zero, or a many-to-one lookup), and the `additions`, each with an `example` value that would finish the record |
+| `:incomplete(rest)` | The `known` part of the record, the `undetermined` fields, the `obstacles` (a division by zero, or a many-to-one lookup), the `additions`, each with an `example` value that would finish the record, and the fields that the work limit left `undecided` |
 
 | `Refusal` | When |
 |-|-|
@@ -81,31 +81,61 @@ round, call `round(2, :half_even)` first.
 | `:unknown_field`, `:wrong_kind` | A supplied field isn't in the schema, or has text for a number or the reverse. |
 | `:supplied_twice`, `:unreadable_number` | From `read_fields`, which takes up to 5,000 digits unless you set `max_digits`. |
 
+## The work limit
+Finding additions can take far longer than deriving, so that search has a limit for the whole call.
+
+| `complete(rules, supplied, work_limit: …)` | The search |
+|-|-|
+| Left out | Gets `default_work_limit`, which is 1,000,000,000 units of work. It ends within 3 seconds in an optimized build, and usually within one. |
+| `:at_most(units)` | Gets that many units. One takes roughly a nanosecond, or less. |
+| `:at_most(0)` | Is skipped. Use this if you only want to derive fields, or to know whether they agree. |
+| `:unlimited` | Goes on until nothing is undecided. |
+
+Reaching the limit is no refusal. You get the additions that were found, and `undecided` lists the
+fields that weren't settled, in the order of `undetermined`. Any other undetermined field is unable
+to finish the record. So **an empty `additions` only means that no field would do if `undecided` is
+empty too.**
+
+The limit counts work and not time, so the same call gives the same answer on any machine. A higher
+limit never loses an addition, and never makes a settled field undecided. It has no bearing on
+values, derivations, refusals, undetermined fields or obstacles.
+
 ## Speed
-Completing a record takes a few microseconds for each relation. Finding additions takes time for
-each missing field: in a chain of sums where any would do, about 0.05 s in all for 100 of them, and
-3 s for 1,000. A chain of products by 1.5 takes 11 s for 1,000, as its numbers grow long. It may try
-each row of a lookup for each missing field, against the relations that still lack a field. That's
-0.4 s for 100,000 rows and two such relations, but 5 s for 1,000 rows and a chain of 100, if no row
-fits.
+Take a loan whose periods are each `interest = balance * rate`, `owed = balance + interest` and
+`owed = next_balance + payment`.
 
-It's slower where a missing field is multiplied by itself many times. Take a loan with no rate, whose
-periods are each `interest = balance * rate`, `owed = balance + interest` and
-`owed = next_balance + payment`:
+**Deriving is exact and has no limit, so it can be slow.** It takes a few microseconds for each
+relation while the numbers are short, but each product can make them longer. Just 60 periods take
+24 s with a rate of `1e-4999`, which `read_fields` accepts by default. For outside input, set a low
+`max_digits`: with a rate of `1e-20`, 60 periods take 0.01 s, and 360 take 1 s. If that isn't enough
+for your schema, limit the call's CPU time too. A call that's stopped returns nothing, so leave room
+for the search:
 
-| First balance | Payment | Last balance | 120 periods | 360 periods |
-|-|-|-|-|-|
-| 200000 | 1199.10 | 0 | 0.4 s | 6 s, 130 MB |
-| 200000 | 1000 | 200000 | 1.5 s | 23 s, 330 MB |
+```stet
+supplied = suffice.read_fields(loan, pairs, max_digits: 20)
+limits = tasks.Limits { cpu: :total(5s) }
+outcome = tasks.isolated(limits: limits, () => suffice.complete(loan, supplied))
+  catch tasks.StopReport(_) { fail TooCostly {} }
+```
 
-The time grows steeply with the periods and the digits, and has no limit. Just 30 periods take 33 s
-for a first balance of `1e4999` and a payment of `1e-4999`, which `read_fields` accepts by default.
-With such a schema, set a low `max_digits` for outside input, and give the call a limit, as in
-`tasks.isolated(limits: tasks.Limits { cpu: :total(1s) }, () => suffice.complete(loan, supplied))`.
+The search is slow where there are many missing fields or many rows to try, and where a missing field
+is multiplied by itself many times. These loans start at 200000:
+
+| Form | With the default limit | With `:unlimited` |
+|-|-|-|
+| A blank chain of 100 sums | All 101 offered | 0.02 s |
+| A blank chain of 1,000 sums | 382 offered, 619 undecided | 1.3 s |
+| 100,000 rows and one other relation | Nothing undecided | 0.2 s |
+| 1,000 rows that all fail across a chain of 100 | 88 undecided | 6 s |
+| 360 periods at 0.005, down to 0, with no payment | 3 offered, 3 undecided | 1.2 s |
+| 120 payments of 1199.10, down to 0, with no rate | Nothing undecided | 0.2 s |
+| 360 payments of 1199.10, down to 0, with no rate | 7 undecided | 4 s |
+| 120 payments of 1000, interest only, with no rate | 4 offered, 3 undecided | 0.7 s |
+| 360 payments of 1000, interest only, with no rate | 7 undecided | 16 s |
 
 ## What's proved
 These are proved of `complete`, for the calls that return or refuse. Its claims are at the top of
-the function in suffice.stet, and meaning.stet says what a relation means.
+the function in suffice.stet and in the lemma below it, and meaning.stet says what a relation means.
 - Every supplied value is in the record that comes back, unchanged.
 - A record is called complete exactly when it has every field, and otherwise `undetermined` has just
   those that it lacks.
@@ -119,6 +149,9 @@ the function in suffice.stet, and meaning.stet says what a relation means.
   the first relation that's broken. A sum or a product that lacks a field never counts as broken.
 - A disagreement's two answers differ. Each names just the supplied fields that it was derived from,
   and those fields alone leave no other answer. A `:no_row` names its value's sources in the same way.
+- The work limit changes nothing but the additions and the undecided fields.
+- The undecided fields are undetermined ones, in the same order, and none of them is offered. At a
+  limit of zero, every undetermined field is undecided.
 - Adding, subtracting, multiplying and dividing are exact.
 
 These are proved of what comes before `complete`, again for the calls that return or refuse:
@@ -142,11 +175,15 @@ assume it of a lookup's rows.
 
 These are only tested, by examples and against a plain model on random schemas, which have
 fractions, text fields and cycles:
-- that no addition is left out, which takes the formulas, polynomials and roots;
+- that a field that could finish the record is either offered or undecided, which takes the formulas,
+  polynomials and roots;
+- that a higher limit keeps each addition and each settled field, that nothing is undecided with the
+  limit lifted, and that a repeated call gives the same answer;
 - which relation gives a field when several could, and the order of sources, undetermined fields and
   additions;
 - the `relation` text in a derivation, an obstacle or a refusal;
 - that no call panics or runs forever.
 
 These are only tested too: what an `InvalidSchema` or a refusal from `read_fields` says, a record's
-`number` and `text`, `Value(x)`, and reading, printing, converting and rounding numbers.
+`number` and `text`, `Value(x)`, and reading, printing, converting and rounding numbers. So are the
+default limit's 3 seconds, which test/costly_searches.stet tries on nine kinds of costly form.
