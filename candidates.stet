@@ -27,6 +27,8 @@ type Derived { fixed: Values, formulas: Map<Text, Formula> = Map(), divisors: Li
 // Returns the whole record that the first candidate to finish it gives. Each relation of `schema`
 // lacks some field.
 internal fn first_to_finish(schema: Schema, known: Values, field: Text) -> Values? fails OutOfWork {
+  claim if succeeds and result is some(whole) { trial.is_finished(whole, schema, known, field) }
+
   if column_of(schema, field) is some(column) {
     for value in column {
       if trial.finish(schema, known, field, value) is some(whole) { return whole }
@@ -64,6 +66,8 @@ fn is_free(schema: Schema, known: Values) -> Bool {
 fn first_guesses() -> List<Number> { [Number(1), Number(2), Number(3), Number(4)] }
 
 fn first_number(schema: Schema, known: Values, field: Text, numbers: [Number]) -> Values? {
+  claim if succeeds and result is some(whole) { trial.is_finished(whole, schema, known, field) }
+
   for number in numbers {
     if trial.finish(schema, known, field, Value(number)) is some(whole) { return whole }
   }
@@ -78,6 +82,8 @@ fn first_in_column(
   listed: Str,
   formula: Formula,
 ) -> Values? {
+  claim if succeeds and result is some(whole) { trial.is_finished(whole, schema, known, field) }
+
   for value in column_of(schema, listed) else panic("a row is only demanded of a lookup's field") {
     number = value.as_number() else panic("a field that has a formula holds numbers")
     crossings = formula.crossings(Formula.constant(number))

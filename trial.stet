@@ -9,19 +9,28 @@ import ./schema { Schema }
 import ./value { Value, Values }
 import ./work { OutOfWork, Work }
 
+// Whether it has every field and satisfies every relation, and the added field changed no other.
+internal spec fn is_finished(whole: Values, schema: Schema, known: Values, added: Text) -> Bool {
+  (every name, _ in schema.fields { whole.has(name) })
+    and (every relation in schema.relations { satisfies(whole, relation) })
+    and every name, value in known { name == added or whole.get(name) == value }
+}
+
 // Returns the whole record, or none if the value doesn't finish it.
 internal fn finish(schema: Schema, known: Values, field: Text, value: Value) -> Values?
     fails OutOfWork {
-  claim if succeeds and result is some(whole) {
-    (every name, _ in schema.fields { whole.has(name) })
-      and every relation in schema.relations { satisfies(whole, relation) }
-  }
+  claim if succeeds and result is some(whole) { is_finished(whole, schema, known, field) }
 
   Work.spend(cost.of_walk(schema, known) + cost.of_value(value))
   var values = copy known
   values[field] = value
   var agenda = Agenda(schema, values)
   while agenda.next(schema) is some(step) {
+    invariant agenda.follows(schema)
+    invariant every name, held in known {
+      not agenda.is_unknown(name) and (name == field or values.get(name) == held)
+    }
+
     values[step.field] = solve(schema.relations[step.relation], step.field, values) else continue
     agenda.mark_known(schema, step.field)
   }
@@ -29,10 +38,16 @@ internal fn finish(schema: Schema, known: Values, field: Text, value: Value) -> 
   if not schema.fields.all((name, _) => values.has(name)) { return none }
 
   for relation in schema.relations {
-    if solve(relation, relation.target, values) != values[relation.target] { return none }
+    if not holds(relation, values) { return none }
   }
 
   values
+}
+
+fn holds(relation: Relation, values: Values) -> Bool fails OutOfWork {
+  claim if succeeds and result { satisfies(values, relation) }
+
+  solve(relation, relation.target, values) == values[relation.target]
 }
 
 internal fn solve(relation: Relation, field: Str, values: Values) -> Value? fails OutOfWork {
