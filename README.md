@@ -86,7 +86,7 @@ Finding additions can take far longer than deriving, so that search has a limit 
 
 | `complete(rules, supplied, work_limit: …)` | The search |
 |-|-|
-| Left out | Gets `default_work_limit`, which is 1,000,000,000 units of work. It ends within 3 seconds in an optimized build, and usually within one. |
+| Left out | Gets `default_work_limit`, which is 1,000,000,000 units of work. It ends within 3 seconds in an optimized build, and usually within one. `stet run` and `--dev` take about four times as long. |
 | `:at_most(units)` | Gets that many units. One takes roughly a nanosecond, or less. |
 | `:at_most(0)` | Is skipped. Use this if you only want to derive fields, or to know whether they agree. |
 | `:unlimited` | Goes on until nothing is undecided. |
@@ -186,4 +186,4 @@ fractions, text fields and cycles:
 
 These are only tested too: what an `InvalidSchema` or a refusal from `read_fields` says, a record's
 `number` and `text`, `Value(x)`, and reading, printing, converting and rounding numbers. So are the
-default limit's 3 seconds, which test/costly_searches.stet tries on nine kinds of costly form.
+default limit's 3 seconds, which timed/costly_searches.stet tries on nine kinds of costly form.

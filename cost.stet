@@ -1,6 +1,6 @@
 // What each step of the search costs, in units of work. A price depends only on the sizes of what
 // the step is given. Each was measured so that a unit takes about a nanosecond or less, and
-// test/costly_searches.stet checks them together.
+// timed/costly_searches.stet checks them together.
 
 import big { Integer }
 import ./number { Number }
