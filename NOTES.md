@@ -5,23 +5,25 @@ None.
 
 ## Rules that must always hold
 1. A value that I supplied comes back as I gave it.
-2. Nothing is rounded, and nothing overflows.
+2. Nothing is rounded unless I declared it, and nothing overflows.
 3. A record that's called complete has every field, and satisfies every relation.
 4. Nothing is guessed. A field stays undetermined if it would take a division by zero, or a
-   many-to-one lookup run backward. Otherwise, if a relation lacks just one field and names it once,
-   I get that field.
+   many-to-one lookup run backward. A rounded product gives me a factor only when no other allowed
+   value would fit. Otherwise, if a relation lacks just one field and names it once, I get that
+   field.
 5. A disagreement names the supplied fields behind both answers.
 6. Each addition that I'm offered can finish my record, and any field that could finish it is either
    offered or listed as undecided, whatever the work limit.
 7. The work limit changes nothing in my answer but the additions and the undecided fields.
 8. The same call always gives me the same answer.
+9. No record that I get back, whole or partial, holds a value that its field doesn't allow.
 
 ## Other rules
 - A lookup is many-to-one as a whole. If any two keys share a value, it never runs backward, even
   from a value that only one key has.
 - `5 = price * 0` leaves the price undetermined, and isn't a disagreement. No addition is offered,
   since no price would finish it.
-- A field is an addition if some value for it would give a complete record with no disagreement.
+- A field is an addition if some value for it would give a complete record with no refusal.
 - An example is any value that works, sensible or not. A loan's may come from a rate of -2.
 - A relation gives a field only when all its others are known. So a quantity of 0 gives no total
   while the price is unknown, and an area of 0 gives no side.
@@ -44,3 +46,16 @@ None.
   ones undecided, even if they'd be cheap.
 - Each example is checked by deriving the whole record again, and that counts toward the limit. So a
   record that's slow to derive gets few additions, or none.
+- A step counts from zero, and not from the minimum. A declaration with no minimum, maximum or step
+  allows every number.
+- A value that isn't allowed is refused after unknown fields and wrong kinds, and before broken
+  relations. Of several, the refusal is about the first that was supplied, or else the first derived.
+  It names the minimum if that's broken, else the maximum, else the step.
+- Allowed values help to derive only a rounded product's factor, and only that factor's own count. So
+  a field whose minimum is its maximum still has to be supplied, or given by a relation.
+- A rounded product that lacks one factor, whose others multiply to zero, is a division by zero
+  whatever its total is. Otherwise, if no allowed value fits, it's broken, unless another relation
+  gives the factor. No value fits a total that isn't a multiple of the unit.
+- The range in a rounding obstacle stops at the factor's minimum and maximum.
+- Where rounding or allowed values keep the search from telling, a field is left undecided even with
+  the work limit lifted, and the search goes on to the next one.
