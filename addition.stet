@@ -4,9 +4,10 @@
 // no row that fits, and a cycle of relations may allow one value or none. So candidates.stet
 // proposes values, and a field is offered only once one of them has really finished the record.
 
+import ./allowed { breach_of }
 import ./candidates
 import ./cost
-import ./meaning { breaks }
+import ./meaning { are_allowed, breaks }
 import ./record
 import ./refusal
 import ./relation { Relation }
@@ -17,7 +18,7 @@ import ./work { Budget, OutOfWork, Work, WorkLimit }
 // Supplying the field with this example finishes the record. Other values may or may not.
 pub data Addition { field: Text, example: Value }
 
-// `undecided` has the fields that the search hadn't settled when it reached its limit.
+// `undecided` has the fields that the search couldn't settle, or hadn't when it reached its limit.
 internal data Findings { additions: List<Addition>, undecided: List<Text> }
 
 type Verdict = can_finish(Value) | cannot_finish
@@ -88,13 +89,18 @@ fn search(
   settled = Map.of_pairs(open.fields.filter_map((name, _) => (name, try known.get(name))))
 
   for field in hopeful {
-    if candidates.first_to_finish(open, settled, field) is some(found) {
-      pay_for_check(schema, known, found)
-      example = found[field]
-      if not finishes(schema, supplied, field, example) { panic("what's settled stays satisfied") }
-      verdicts[field] = :can_finish(example)
-    } else {
-      verdicts[field] = :cannot_finish
+    match candidates.first_to_finish(open, settled, field) {
+      :finished(found) => {
+        pay_for_check(schema, known, found)
+        example = found[field]
+        if not finishes(schema, supplied, field, example) {
+          panic("what's settled stays satisfied")
+        }
+
+        verdicts[field] = :can_finish(example)
+      }
+      :impossible => verdicts[field] = :cannot_finish
+      :unsure => {}
     }
   }
 }
@@ -110,9 +116,11 @@ fn pay_for_check(schema: Schema, known: Values, found: Values) fails OutOfWork {
     for _ in 0..2 { cost.pay_for_solving(relation, relation.target, whole) }
     Work.spend(cost.of_value(whole[relation.target]) + cost.of_printing(relation))
   }
+
+  for name, declared in schema.allowed { Work.spend(cost.of_allowing(declared, whole[name])) }
 }
 
-// Returns the relations that still have an unknown field.
+// Returns the relations that still have an unknown field, and what the unknown fields allow.
 fn unsettled_part(schema: Schema, known: Values) -> Schema fails OutOfWork {
   var open = List<Relation>()
   for relation in schema.relations {
@@ -122,7 +130,14 @@ fn unsettled_part(schema: Schema, known: Values) -> Schema fails OutOfWork {
     open.push(relation)
   }
 
-  Schema(open) catch e { panic("part of a valid schema is valid, but {e}") }
+  allowed = schema.allowed.filter_map((name, declared) => if known.has(name) {
+    none
+  } else {
+    some(declared)
+  })
+
+  for declared in allowed { Work.spend(2 * cost.of_allowing(declared, Value(0))) }
+  Schema(open, allowed) catch e { panic("part of a valid schema is valid, but {e}") }
 }
 
 // Rules out most fields cheaply, by supposing that no divisor is zero and no row is missing.
@@ -181,11 +196,13 @@ internal fn is_enough(schema: Schema, supplied: Values) -> Bool {
   claim result
     == (refusal.fits(schema, supplied)
       and (every name, _ in schema.fields { reached.has(name) })
+      and are_allowed(reached, schema.allowed)
       and every relation in schema.relations { not breaks(reached, relation) })
 
   if not supplied.all((field, value) => schema.kind_of(field) == value.kind()) { return false }
 
   values = record.derive(schema, supplied).values
   schema.fields.all((name, _) => values.has(name))
+    and values.all((name, value) => breach_of(schema.allowed, name, value) is none)
     and schema.relations.all(relation => relation.violation(values) is none)
 }

@@ -1,8 +1,9 @@
-// Proposes values for a missing field. If any value would finish the record, one of these does.
+// Proposes values for a missing field.
 //
 // The field is called x, and the others are derived as formulas in x. Unless x makes a divisor
 // zero, a real completion takes those same steps. So a value that finishes the record either makes
-// a divisor zero, or meets the first demand that a relation makes of x.
+// a divisor zero, or meets the first demand that a relation makes of x. If there's no
+// demand, one value is as good as another, unless some unknown field doesn't allow them all.
 
 import ./agenda { Agenda }
 import ./cost
@@ -10,7 +11,7 @@ import ./formula { Formula }
 import ./number { Number }
 import ./relation { Relation }
 import ./schema { Schema }
-import ./trial
+import ./trial { Finding }
 import ./value { Value, Values }
 import ./work { OutOfWork, Work }
 
@@ -24,23 +25,25 @@ type Demand =
 // `formulas` has the fields that depend on x, and `fixed` has the other known ones.
 type Derived { fixed: Values, formulas: Map<Text, Formula> = Map(), divisors: List<Formula> = [] }
 
-// Returns the whole record that the first candidate to finish it gives. Each relation of `schema`
+// Finds the whole record that the first candidate to finish it gives. Each relation of `schema`
 // lacks some field.
-internal fn first_to_finish(schema: Schema, known: Values, field: Text) -> Values? fails OutOfWork {
-  claim if succeeds and result is some(whole) { trial.is_finished(whole, schema, known, field) }
+internal fn first_to_finish(schema: Schema, known: Values, field: Text) -> Finding fails OutOfWork {
+  claim if succeeds and result is :finished(whole) {
+    trial.is_finished(whole, schema, known, field)
+  }
 
   if column_of(schema, field) is some(column) {
     for value in column {
-      if trial.finish(schema, known, field, value) is some(whole) { return whole }
+      if trial.finish(schema, known, field, value) is some(whole) { return :finished(whole) }
     }
 
-    return none
+    return :impossible
   }
 
   // Formulas can be huge, as each square doubles their degree, so a free x is first just guessed.
   Work.spend(cost.of_walk(schema, known))
   if is_free(schema, known) and first_number(schema, known, field, first_guesses()) is some(whole) {
-    return whole
+    return :finished(whole)
   }
 
   var derived = Derived { fixed: known }
@@ -52,11 +55,15 @@ internal fn first_to_finish(schema: Schema, known: Values, field: Text) -> Value
     :nothing => first_number(schema, known, field, [first_count_outside(zeros)])
   }
 
-  found else first_number(schema, known, field, zeros)
+  if (found else first_number(schema, known, field, zeros)) is some(whole) {
+    return :finished(whole)
+  }
+
+  if demand is :nothing and not schema.allowed.is_empty() { :unsure } else { :impossible }
 }
 
 // Whether no demand can be made of x: there's no lookup, and each relation is needed to give one of
-// the other unknown fields. Then only a divisor's zero can keep a value from finishing the record.
+// the other unknown fields. Then most values finish the record, if they're allowed.
 fn is_free(schema: Schema, known: Values) -> Bool {
   schema.relations.size == schema.fields.count((name, _) => not known.has(name)) - 1
     and not schema.relations.any(relation => relation.rule is :lookup(_))

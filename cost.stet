@@ -3,6 +3,7 @@
 // timed/costly_searches.stet checks them together.
 
 import big { Integer }
+import ./allowed { Allowed }
 import ./number { Number }
 import ./relation { Relation }
 import ./schema { Schema }
@@ -12,7 +13,7 @@ import ./work { Work }
 // Copying it, or finding it in a Map.
 pub fn of_value(value: Value) -> Int {
   match value {
-    :number(number) => 100 + (bits(number.numerator) + bits(number.denominator)) / 8
+    :number(number) => 100 + length_of(number) / 8
     :text(text) => of_text(text)
   }
 }
@@ -53,6 +54,16 @@ pub fn of_relation(relation: Relation) -> Int {
     :sum(constant) | :product(constant) => of_value(:number(constant))
     :lookup(lookup) => lookup.sum_over_rows((key, value) => of_value(key) + of_value(value))
   }
+}
+
+// Testing a value against it, or copying it.
+pub fn of_allowing(allowed: Allowed, value: Value) -> Int {
+  length = if value is :number(number) { length_of(number) } else { 0 }
+  declared = length_of_allowed(allowed)
+  300
+    + of_text(allowed.field)
+    + 4 * multiplying(length, declared)
+    + dividing(length + declared, declared)
 }
 
 // Wording a derivation. A constant is first written to a decimal place for each bit of its bottom.
@@ -117,6 +128,16 @@ fn pay_for_product(relation: Relation, constant: Number, field: Str, values: Val
 
 fn number_in(values: Values, field: Str) -> read Number {
   values[field].as_number() else panic("an equation's fields hold numbers")
+}
+
+fn length_of(number: Number) -> Int { bits(number.numerator) + bits(number.denominator) }
+
+fn length_of_allowed(allowed: Allowed) -> Int {
+  var length = 0
+  if allowed.minimum is some(minimum) { length += length_of(minimum) }
+  if allowed.maximum is some(maximum) { length += length_of(maximum) }
+  if allowed.step is some(step) { length += length_of(step) }
+  length
 }
 
 // How many bits longer this can make a product, so it's 0 for 1.

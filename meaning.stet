@@ -2,6 +2,7 @@
 
 part proofs/meaning
 
+import ./allowed { AllowedByField, is_allowed }
 import ./number { Number }
 import ./relation { Relation }
 import ./value { Value, Values }
@@ -11,6 +12,18 @@ pub spec data Ratio { top: Int, bottom: Int }
 
 pub spec fn is_exactly(number: Number, ratio: Ratio) -> Bool {
   number.is_ratio(ratio.top, ratio.bottom)
+}
+
+// Both bottoms have to be positive.
+pub spec fn is_at_most(a: Ratio, b: Ratio) -> Bool { a.top * b.bottom <= b.top * a.bottom }
+
+pub spec fn is_multiple(x: Ratio, unit: Number) -> Bool {
+  divisor = x.bottom * unit.top()
+  divisor > 0 and x.top * unit.bottom() % divisor == 0
+}
+
+pub spec fn are_allowed(values: Values, allowed: AllowedByField) -> Bool {
+  every field, value in values { is_allowed(allowed, field, value) }
 }
 
 pub spec fn keeps_all(values: Values, supplied: Values) -> Bool {
@@ -195,4 +208,6 @@ spec fn ratio_in(values: Values, field: Text) -> Ratio {
   }
 }
 
-spec fn ratio_of(number: Number) -> Ratio { Ratio { top: number.top(), bottom: number.bottom() } }
+pub spec fn ratio_of(number: Number) -> Ratio {
+  Ratio { top: number.top(), bottom: number.bottom() }
+}

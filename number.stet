@@ -2,6 +2,7 @@
 
 import big { Integer }
 import decimal
+import ./meaning { is_multiple, ratio_of }
 
 // A fraction is kept in lowest terms, so == compares values.
 pub type Number { pub readonly numerator: Integer, pub readonly denominator: Integer }
@@ -99,6 +100,29 @@ pub fn Number.div(self, divisor: Number) -> Number? {
   }
 
   Number.ratio(@numerator.mul(divisor.denominator), @denominator.mul(divisor.numerator))
+}
+
+// Returns -1, 0 or 1, as this number is less than, equal to or greater than the other.
+internal fn Number.compare(self, other: Number) -> Int {
+  claim (result < 0) == (@top() * other.bottom() < other.top() * @bottom())
+  claim (result > 0) == (@top() * other.bottom() > other.top() * @bottom())
+
+  @numerator.mul(other.denominator).compare(other.numerator.mul(@denominator))
+}
+
+internal fn Number.is_multiple_of(self, unit: Number) -> Bool {
+  claim if unit.top() > 0 { result == is_multiple(ratio_of(self), unit) }
+
+  division = @numerator.mul(unit.denominator).div_rem_floor(@denominator.mul(unit.numerator))
+    else panic("a unit isn't zero")
+  division.remainder.is_zero()
+}
+
+// Returns the nearest multiple of a positive unit, in the direction that `way` says.
+internal fn Number.round_to(self, unit: Number, way: Round) -> Number {
+  count = @numerator.mul(unit.denominator).div_rounded(@denominator.mul(unit.numerator), way)
+    else panic("a unit isn't zero")
+  in_lowest_terms(count.mul(unit.numerator), unit.denominator)
 }
 
 // Returns the nearest number with that many decimal places, in the direction that `rounding` says.

@@ -2,8 +2,10 @@
 
 part proofs/refusal
 
+import ./allowed { Breach, breach_of, is_allowed }
 import ./meaning {
-  agree_at, are_reduced, breaks, forces, is_solution, has_all_fields, lacks_row, satisfies, yields,
+  agree_at, are_allowed, ratio_of, are_reduced, breaks, forces, is_solution, has_all_fields,
+  lacks_row, satisfies, yields,
 }
 import ./record { Record }
 import ./relation { Relation }
@@ -17,6 +19,7 @@ pub type Refusal =
   | unreadable_number(Text, Size)
   | disagreement(Disagreement)
   | no_row(NoRow)
+  | not_allowed(NotAllowed)
 
 // `held` is the field's value, as it was supplied or first derived. `computed` is what the relation
 // gives it from its other fields.
@@ -24,6 +27,8 @@ pub data Disagreement { field: Text, relation: Text, held: Answer, computed: Ans
 
 // A lookup has no row with the value that this field holds.
 pub data NoRow { field: Text, relation: Text, held: Answer }
+
+pub data NotAllowed { field: Text, held: Answer, breach: Breach }
 
 // A value, and the supplied fields behind it.
 pub data Answer { value: Value, sources: List<Text> }
@@ -41,6 +46,38 @@ pub spec fn Refusal.is_about_misfit(self, schema: Schema, supplied: Values) -> B
       schema.kind_of(field) == kind and supplied.get(field) is some(value) and value.kind() != kind
     else => false
   }
+}
+
+// Whether the refusal is about the first supplied value that isn't allowed, and is true of it.
+pub spec fn Refusal.is_about_first_supplied(self, schema: Schema, supplied: Values) -> Bool {
+  :not_allowed(found) = self else return false
+  found.is_true_in(schema)
+    and found.held.sources == [found.field]
+    and any index, entry in supplied.entry_list() {
+      entry.key == found.field
+        and entry.value == found.held.value
+        and every earlier in supplied.entry_list()[..index] {
+          is_allowed(schema.allowed, earlier.key, earlier.value)
+        }
+    }
+}
+
+// The same, for the first derived value.
+pub spec fn Refusal.is_about_first_derived(self, schema: Schema, record: Record) -> Bool {
+  :not_allowed(found) = self else return false
+  found.is_true_in(schema)
+    and found.held.is_for(record, found.field)
+    and any index, step in record.derivations {
+      step.field == found.field and every earlier in record.derivations[..index] {
+        is_allowed(schema.allowed, earlier.field, earlier.value)
+      }
+    }
+}
+
+spec fn NotAllowed.is_true_in(self, schema: Schema) -> Bool {
+  schema.allowed.get(@field) is some(declared)
+    and @held.value is :number(number)
+    and declared.is_first_breach(@breach, ratio_of(number))
 }
 
 // Whether the refusal is about the first relation that the record breaks, and is true of it.
@@ -90,6 +127,33 @@ internal fn check_fields(schema: Schema, supplied: Values) fails Refusal {
   }
 }
 
+// This comes before deriving, which a value that's far out of range could make slow.
+internal fn check_supplied(schema: Schema, supplied: Values) fails Refusal {
+  claim succeeds == are_allowed(supplied, schema.allowed)
+  claim if fails refusal { refusal.is_about_first_supplied(schema, supplied) }
+
+  for field, value in supplied {
+    breach = breach_of(schema.allowed, field, value) else continue
+    fail :not_allowed(NotAllowed { field, held: Answer { value, sources: [field] }, breach })
+  }
+}
+
+internal fn check_derived(schema: Schema, record: Record) fails Refusal {
+  proved require every step in record.derivations { record.values.get(step.field) == step.value }
+  claim succeeds
+    == every step in record.derivations { is_allowed(schema.allowed, step.field, step.value) }
+  claim if fails refusal { refusal.is_about_first_derived(schema, record) }
+
+  for step in record.derivations {
+    breach = breach_of(schema.allowed, step.field, step.value) else continue
+    fail :not_allowed(NotAllowed {
+      field: step.field,
+      held: answer_for(record, step.field),
+      breach,
+    })
+  }
+}
+
 // Fails for the first relation that the record breaks.
 internal fn check_relations(schema: Schema, record: Record) fails Refusal {
   claim if succeeds {
@@ -135,6 +199,7 @@ pub Refusal is Shown {
         "{both.field} is {both.held}, but {both.relation} gives {both.computed}"
       :no_row(missing) =>
         "{missing.field} is {missing.held}, but {missing.relation} has no such row"
+      :not_allowed(found) => "{found.field} is {found.held}, which is {found.breach}"
     }
   }
 }

@@ -26,6 +26,11 @@ pub type InvalidSchema =
   | mixed_kinds(Text)
   | empty_lookup(Text)
   | ambiguous_key(Text, Value)
+  | unknown_field(Text)
+  | holds_text(Text)
+  | declared_twice(Text)
+  | step_not_positive(Text)
+  | nothing_allowed(Text)
 
 pub InvalidSchema is Shown {
   fn text(self) -> Text {
@@ -34,6 +39,11 @@ pub InvalidSchema is Shown {
       :mixed_kinds(field) => "{field} is used both as a number and as text"
       :empty_lookup(field) => "the lookup of {field} has no rows"
       :ambiguous_key(field, key) => "a lookup has two different rows where {field} is {key}"
+      :unknown_field(field) => "{field} has allowed values, but no relation names it"
+      :holds_text(field) => "{field} holds text, so it can't have a minimum, a maximum or a step"
+      :declared_twice(field) => "the allowed values of {field} are declared twice"
+      :step_not_positive(field) => "the step of {field} has to be positive"
+      :nothing_allowed(field) => "{field} allows no value"
     }
   }
 }

@@ -53,4 +53,10 @@ test "a mistake in a schema says which field it's about" {
   expect InvalidSchema.empty_lookup("a").text() == "the lookup of a has no rows"
   expect InvalidSchema.ambiguous_key("a", Value(1)).text()
     == "a lookup has two different rows where a is 1"
+  expect InvalidSchema.unknown_field("a").text() == "a has allowed values, but no relation names it"
+  expect InvalidSchema.holds_text("a").text()
+    == "a holds text, so it can't have a minimum, a maximum or a step"
+  expect InvalidSchema.declared_twice("a").text() == "the allowed values of a are declared twice"
+  expect InvalidSchema.step_not_positive("a").text() == "the step of a has to be positive"
+  expect InvalidSchema.nothing_allowed("a").text() == "a allows no value"
 }

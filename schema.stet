@@ -1,5 +1,6 @@
 // The relations among a record's fields.
 
+import ./allowed { Allowed, AllowedByField }
 import ./meaning { names_in }
 import ./relation { InvalidSchema, Relation }
 import ./value { Kind }
@@ -8,6 +9,7 @@ import ./value { Kind }
 pub type Schema {
   pub readonly relations: List<Relation>,
   internal readonly fields: Map<Text, Field>,
+  internal readonly allowed: AllowedByField,
 }
   claim every relation in @relations { names_all(@fields, relation) }
   claim every name, field in @fields { lists_mentions(field.mentions, name, @relations) }
@@ -15,8 +17,10 @@ pub type Schema {
 // `mentions` has the index of a relation for each time that it names this field.
 internal data Field { kind: Kind, mentions: List<Size> = [] }
 
-pub fn Schema.new(take relations: List<Relation>) -> Schema fails InvalidSchema {
-  claim succeeds == agree_on_kinds(old relations)
+pub fn Schema.new(take relations: List<Relation>, allowed: [Allowed] = []) -> Schema
+    fails InvalidSchema {
+  claim succeeds == (agree_on_kinds(old relations) and are_for_numbers(allowed, old relations))
+  claim if succeeds { holds_just(result.allowed, allowed) }
   claim if succeeds { identical(result.relations, old relations) }
   claim if succeeds { has_just_fields_of(result.fields, result.relations) }
 
@@ -52,7 +56,24 @@ pub fn Schema.new(take relations: List<Relation>) -> Schema fails InvalidSchema 
     }
   }
 
-  Schema { relations, fields }
+  Schema { relations, allowed: by_field(allowed, fields), fields }
+}
+
+fn by_field(allowed: [Allowed], fields: Map<Text, Field>) -> AllowedByField fails InvalidSchema {
+  claim succeeds
+    == (are_distinct(allowed)
+      and every each_one in allowed { fields.get(each_one.field)?.kind == :number })
+  claim if succeeds { holds_just(result, allowed) }
+
+  var declared = AllowedByField()
+  for each_one in allowed {
+    field = fields.get(each_one.field) else fail :unknown_field(each_one.field)
+    if field.kind == :text { fail :holds_text(each_one.field) }
+    if declared.has(each_one.field) { fail :declared_twice(each_one.field) }
+    declared[each_one.field] = each_one
+  }
+
+  declared
 }
 
 pub fn Schema.field_names(self) -> List<Text> { @fields.keys() }
@@ -69,6 +90,28 @@ spec fn agree_on_kinds(relations: [Relation]) -> Bool {
       }
     }
   }
+}
+
+// Whether each declaration is for a different field, in which some relation needs a number.
+spec fn are_for_numbers(allowed: [Allowed], relations: [Relation]) -> Bool {
+  are_distinct(allowed) and every each_one in allowed {
+    any relation in relations {
+      names_in(relation).has(each_one.field) and relation.kind_of(each_one.field) == :number
+    }
+  }
+}
+
+spec fn are_distinct(allowed: [Allowed]) -> Bool {
+  every i, each_one in allowed {
+    every earlier in allowed[..i] { earlier.field != each_one.field }
+  }
+}
+
+spec fn holds_just(declared: AllowedByField, allowed: [Allowed]) -> Bool {
+  (every each_one in allowed { declared.get(each_one.field) == each_one })
+    and every field, _ in declared {
+      any each_one in allowed { each_one.field == field }
+    }
 }
 
 // Whether these are the fields that the relations name, each of the kind that they need.

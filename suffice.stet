@@ -5,7 +5,8 @@ pub module
 
 import big
 import ./addition
-import ./meaning { are_reduced, breaks, forces, has_all_fields, keeps_all, satisfies }
+import ./allowed
+import ./meaning { are_allowed, are_reduced, breaks, forces, has_all_fields, keeps_all, satisfies }
 import ./number
 import ./obstacle
 import ./record
@@ -20,6 +21,7 @@ pub type Value = value.Value
 pub type Values = value.Values
 pub type Kind = value.Kind
 pub type Relation = relation.Relation
+pub type Allowed = allowed.Allowed
 pub type InvalidSchema = relation.InvalidSchema
 pub type Schema = schema.Schema
 pub type Record = record.Record
@@ -31,6 +33,8 @@ pub type Refusal = refusal.Refusal
 pub type Answer = refusal.Answer
 pub type Disagreement = refusal.Disagreement
 pub type NoRow = refusal.NoRow
+pub type NotAllowed = refusal.NotAllowed
+pub type Breach = allowed.Breach
 pub type WorkLimit = work.WorkLimit
 
 // This many units of work take about a second, or less.
@@ -39,8 +43,8 @@ pub const default_work_limit: Size = 1_000_000_000
 pub type Outcome = complete(Record) | incomplete(Incomplete)
 
 // `known` has all that was supplied or could be derived. Any one of `additions` would finish the
-// record. The search reached its work limit before it could tell for the `undecided` fields, and no
-// other field can.
+// record. The search couldn't tell for the `undecided` fields, because of its work limit, rounding
+// or allowed values, and no other field can.
 pub data Incomplete {
   known: Record,
   undetermined: List<Text>,
@@ -57,6 +61,7 @@ pub fn complete(
   work_limit: WorkLimit = :at_most(default_work_limit),
 ) -> Outcome fails Refusal {
   claim if succeeds { keeps_all(result.record().values, supplied) }
+  claim if succeeds { are_allowed(result.record().values, rules.allowed) }
   claim if succeeds {
     (result is :complete(_)) == every field, _ in rules.fields { result.record().values.has(field) }
   }
@@ -72,12 +77,23 @@ pub fn complete(
   // This is all that can be reached, whether or not it's returned.
   spec reached = record.derive(rules, supplied)
 
-  // A record is refused only for a reason, and then for the first relation that it breaks. The
-  // refusal names just the supplied fields that each of its answers was derived from.
+  // A record is refused only for a reason, and then for the first value that isn't allowed, or else
+  // the first relation that it breaks. The refusal names just the supplied fields that each of its
+  // answers was derived from.
   claim succeeds
     == (refusal.fits(rules, supplied)
+      and are_allowed(reached.values, rules.allowed)
       and every rule in rules.relations { not breaks(reached.values, rule) })
-  claim if refusal.fits(rules, supplied) and fails why { why.is_about_first_broken(rules, reached) }
+  claim if refusal.fits(rules, supplied) and fails why {
+    if not are_allowed(supplied, rules.allowed) {
+      why.is_about_first_supplied(rules, supplied)
+    } else if not are_allowed(reached.values, rules.allowed) {
+      why.is_about_first_derived(rules, reached)
+    } else {
+      why.is_about_first_broken(rules, reached)
+    }
+  }
+
   claim if not refusal.fits(rules, supplied) and fails why { why.is_about_misfit(rules, supplied) }
 
   // Nothing is guessed: each value was supplied, or a relation gave it from earlier ones without
@@ -135,7 +151,9 @@ pub fn complete(
   claim if addition.is_enough(rules, supplied) returns true { succeeds and result is :complete(_) }
 
   refusal.check_fields(rules, supplied)
+  refusal.check_supplied(rules, supplied)
   known = record.derive(rules, supplied)
+  refusal.check_derived(rules, known)
   proof known.is_all_forced(rules.relations, supplied)
   refusal.check_relations(rules, known) catch why {
     proof refusal.answers_are_forced(why, rules, known, supplied)

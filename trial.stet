@@ -2,6 +2,7 @@
 // uses it, since one small value can lead to numbers of any length.
 
 import ./agenda { Agenda }
+import ./allowed { breach_of }
 import ./cost
 import ./meaning { satisfies }
 import ./relation { Relation }
@@ -15,6 +16,9 @@ internal spec fn is_finished(whole: Values, schema: Schema, known: Values, added
     and (every relation in schema.relations { satisfies(whole, relation) })
     and every name, value in known { name == added or whole.get(name) == value }
 }
+
+// What a search found out about a field. `:finished` holds the whole record.
+internal type Finding = finished(Values) | impossible | unsure
 
 // Returns the whole record, or none if the value doesn't finish it.
 internal fn finish(schema: Schema, known: Values, field: Text, value: Value) -> Values?
@@ -36,6 +40,11 @@ internal fn finish(schema: Schema, known: Values, field: Text, value: Value) -> 
   }
 
   if not schema.fields.all((name, _) => values.has(name)) { return none }
+
+  for name, declared in schema.allowed {
+    Work.spend(cost.of_allowing(declared, values[name]))
+    if breach_of(schema.allowed, name, values[name]) is not none { return none }
+  }
 
   for relation in schema.relations {
     if not holds(relation, values) { return none }
