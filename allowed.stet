@@ -2,6 +2,7 @@
 
 import ./meaning { Ratio, is_at_most, is_multiple, ratio_of }
 import ./number { Number }
+import ./range { Range }
 import ./relation { InvalidSchema }
 import ./value { Value }
 
@@ -82,6 +83,14 @@ fn Allowed.breach_by(self, number: Number) -> Breach? {
   if @maximum is some(maximum) and number.compare(maximum) > 0 { return :maximum(maximum) }
   if @step is some(step) and not number.is_multiple_of(step) { return :step(step) }
   none
+}
+
+// Moves the ends of a range in, as far as they can go without losing a value that's allowed.
+internal fn Allowed.cut_down(self, range: Range) -> Range {
+  var left = range
+  if @minimum is some(minimum) { left = left.at_least(minimum) }
+  if @maximum is some(maximum) { left = left.at_most(maximum) }
+  if @step is some(step) { left.on_step(step) } else { left }
 }
 
 pub spec fn is_allowed(allowed: AllowedByField, field: Str, value: Value) -> Bool {

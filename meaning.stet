@@ -195,7 +195,7 @@ spec fn plus(a: Ratio, b: Ratio) -> Ratio {
   Ratio { top: a.top * b.bottom + b.top * a.bottom, bottom: a.bottom * b.bottom }
 }
 
-spec fn times(a: Ratio, b: Ratio) -> Ratio {
+pub spec fn times(a: Ratio, b: Ratio) -> Ratio {
   Ratio { top: a.top * b.top, bottom: a.bottom * b.bottom }
 }
 

@@ -113,9 +113,14 @@ internal fn Number.compare(self, other: Number) -> Int {
 internal fn Number.is_multiple_of(self, unit: Number) -> Bool {
   claim if unit.top() > 0 { result == is_multiple(ratio_of(self), unit) }
 
+  @in_units(unit) is not none
+}
+
+// Returns none if the number isn't a whole multiple of the unit.
+internal fn Number.in_units(self, unit: Number) -> Integer? {
   division = @numerator.mul(unit.denominator).div_rem_floor(@denominator.mul(unit.numerator))
     else panic("a unit isn't zero")
-  division.remainder.is_zero()
+  if division.remainder.is_zero() { division.quotient } else { none }
 }
 
 // Returns the nearest multiple of a positive unit, in the direction that `way` says.

@@ -1,0 +1,56 @@
+// How a product is rounded, and which factors would give a rounded total.
+
+import big { Integer }
+import ./allowed { Allowed }
+import ./number { Number }
+import ./range { End, Range }
+
+internal type Rounding { internal readonly unit: Number, internal readonly way: Round }
+  claim @unit.top() > 0
+
+// Returns none unless the unit is positive.
+internal fn Rounding.of(unit: Number, way: Round) -> Rounding? {
+  if unit.numerator.sign() > 0 { Rounding { unit, way } } else { none }
+}
+
+internal fn Rounding.apply(self, exact: Number) -> Number { exact.round_to(@unit, @way) }
+
+// Returns the numbers that round to the total, or none if it isn't a multiple of the unit.
+internal fn Rounding.undo(self, total: Number) -> Range? {
+  count = try total.in_units(@unit)
+  Range { low: @end(count, is_high: false), high: @end(count, is_high: true) }
+}
+
+fn Rounding.end(self, count: Integer, is_high: Bool) -> End {
+  is_outer = count.is_zero() or count.negative != is_high
+  (halves, fits) = reach(@way, is_high, is_outer, count.magnitude.is_odd())
+  top = count.mul_int(2).add_int(if is_high { halves } else { -halves }).mul(@unit.numerator)
+  value = Number.ratio(top, @unit.denominator.mul_int(2)) else panic("a denominator isn't zero")
+  End { value, fits }
+}
+
+// How many half units from a total one end of its range is, and whether that end rounds to it. An
+// outer end is on the side away from zero, so a total of zero has two.
+table reach(way: Round, is_high: Bool, is_outer: Bool, is_odd: Bool) -> (Int, Bool) {
+  :up        | _     | true  | _ => (0, true)
+  :up        | _     | false | _ => (2, false)
+  :down      | _     | true  | _ => (2, false)
+  :down      | _     | false | _ => (0, true)
+  :ceiling   | true  | _     | _ => (0, true)
+  :ceiling   | false | _     | _ => (2, false)
+  :floor     | true  | _     | _ => (2, false)
+  :floor     | false | _     | _ => (0, true)
+  :half_up   | _     | _     | _ => (1, not is_outer)
+  :half_down | _     | _     | _ => (1, is_outer)
+  :half_even | _     | _     | _ => (1, not is_odd)
+}
+
+// Returns the smallest range that has each allowed factor whose product with `rest` rounds to the
+// total, or none if there's no such factor.
+internal fn Rounding.factors(self, total: Number, rest: Number, allowed: read Allowed?) -> Range? {
+  require not rest.is_zero()
+
+  var range = (try @undo(total)).div(rest)
+  if allowed is some(declared) { range = declared.cut_down(range) }
+  if range.is_empty() { none } else { range }
+}
