@@ -113,7 +113,10 @@ fn pay_for_check(schema: Schema, known: Values, found: Values) fails OutOfWork {
   for name, value in found { whole[name] = value }
   Work.spend(2 * cost.of_walk(schema, whole))
   for relation in schema.relations {
-    for _ in 0..2 { cost.pay_for_solving(relation, relation.target, whole) }
+    for _ in 0..2 {
+      cost.pay_for_solving(relation, relation.target, whole, schema.allowed)
+    }
+
     Work.spend(cost.of_value(whole[relation.target]) + cost.of_printing(relation))
   }
 
@@ -140,9 +143,10 @@ fn unsettled_part(schema: Schema, known: Values) -> Schema fails OutOfWork {
   Schema(open, allowed) catch e { panic("part of a valid schema is valid, but {e}") }
 }
 
-// Rules out most fields cheaply, by supposing that no divisor is zero and no row is missing.
-// `lacking` has how many unknown fields each relation names, and `hopeful` has fields that are
-// already known to reach all. An Agenda would cost the whole schema for each field.
+// Rules out most fields cheaply, by supposing that no divisor is zero, no row is missing and
+// rounding hides nothing. `lacking` has how many unknown fields each relation names, and `hopeful`
+// has fields that are already known to reach all. An Agenda would cost the whole schema for each
+// field.
 fn could_reach_all(
   schema: Schema,
   known: Values,
@@ -197,12 +201,12 @@ internal fn is_enough(schema: Schema, supplied: Values) -> Bool {
     == (refusal.fits(schema, supplied)
       and (every name, _ in schema.fields { reached.has(name) })
       and are_allowed(reached, schema.allowed)
-      and every relation in schema.relations { not breaks(reached, relation) })
+      and every relation in schema.relations { not breaks(reached, relation, schema.allowed) })
 
   if not supplied.all((field, value) => schema.kind_of(field) == value.kind()) { return false }
 
   values = record.derive(schema, supplied).values
   schema.fields.all((name, _) => values.has(name))
     and values.all((name, value) => breach_of(schema.allowed, name, value) is none)
-    and schema.relations.all(relation => relation.violation(values) is none)
+    and schema.relations.all(relation => relation.violation(values, schema.allowed) is none)
 }

@@ -3,7 +3,8 @@
 // The field is called x, and the others are derived as formulas in x. Unless x makes a divisor
 // zero, a real completion takes those same steps. So a value that finishes the record either makes
 // a divisor zero, or meets the first demand that a relation makes of x. If there's no
-// demand, one value is as good as another, unless some unknown field doesn't allow them all.
+// demand, one value is as good as another, unless it meets rounding or allowed values, which
+// formulas leave out.
 
 import ./agenda { Agenda }
 import ./cost
@@ -59,7 +60,12 @@ internal fn first_to_finish(schema: Schema, known: Values, field: Text) -> Findi
     return :finished(whole)
   }
 
-  if demand is :nothing and not schema.allowed.is_empty() { :unsure } else { :impossible }
+  if demand is :nothing and is_uneven(schema) { :unsure } else { :impossible }
+}
+
+// Whether anything that the formulas leave out could treat one value differently from another.
+fn is_uneven(schema: Schema) -> Bool {
+  not schema.allowed.is_empty() or schema.relations.any(relation => relation.rule is :rounded(_, _))
 }
 
 // Whether no demand can be made of x: there's no lookup, and each relation is needed to give one of
@@ -133,7 +139,9 @@ fn Derived.derive_from(edit self, schema: Schema, unknown: Text) -> Demand {
     relation = schema.relations[step.relation]
     if relation.rule is :lookup(_) {
       // Its other field is fixed, or it would have been a demand.
-      @fixed[step.field] = trial.solve(relation, step.field, @fixed) else continue
+      @fixed[step.field] = trial.solve(relation, step.field, @fixed, schema.allowed) else continue
+    } else if relation.rule is :rounded(_, _) {
+      continue
     } else {
       formula = @solve(relation, step.field) else continue
       if formula.as_constant() is some(number) {
@@ -152,7 +160,7 @@ fn Derived.derive_from(edit self, schema: Schema, unknown: Text) -> Demand {
 
 fn Derived.first_equation(edit self, schema: Schema) -> Demand {
   for relation in schema.relations {
-    if relation.rule is :lookup(_) { continue }
+    if relation.rule is :lookup(_) | :rounded(_, _) { continue }
     if not relation.fields().all(field => @fixed.has(field) or @formulas.has(field)) { continue }
 
     held = @formula_of(relation.target)
@@ -182,7 +190,7 @@ fn Derived.solve(edit self, relation: Relation, field: Str) -> Formula? {
       @divisors.push(rest)
       quotient
     }
-    :lookup(_) => panic("a lookup has no formula")
+    :rounded(_, _) | :lookup(_) => panic("only sums and exact products have formulas")
   }
 }
 

@@ -3,7 +3,7 @@
 // timed/costly_searches.stet checks them together.
 
 import big { Integer }
-import ./allowed { Allowed }
+import ./allowed { Allowed, AllowedByField }
 import ./number { Number }
 import ./relation { Relation }
 import ./schema { Schema }
@@ -52,6 +52,7 @@ pub fn of_walk(schema: Schema, known: Values) -> Int {
 pub fn of_relation(relation: Relation) -> Int {
   of_names(relation) + match relation.rule {
     :sum(constant) | :product(constant) => of_value(:number(constant))
+    :rounded(constant, rounding) => of_value(:number(constant)) + of_value(:number(rounding.unit))
     :lookup(lookup) => lookup.sum_over_rows((key, value) => of_value(key) + of_value(value))
   }
 }
@@ -69,20 +70,38 @@ pub fn of_allowing(allowed: Allowed, value: Value) -> Int {
 // Wording a derivation. A constant is first written to a decimal place for each bit of its bottom.
 pub fn of_printing(relation: Relation) -> Int {
   match relation.rule {
-    :sum(constant) | :product(constant) => {
-      length = bits(constant.numerator) + 4 * bits(constant.denominator)
-      500 + 2 * multiplying(length, length)
-    }
+    :sum(constant) | :product(constant) => printing(constant)
+    :rounded(constant, rounding) => printing(constant) + printing(rounding.unit)
     :lookup(_) => 500
   }
 }
 
-// Pays for `relation.solve(field, values)`. It does so a term at a time, since the whole price of a
-// long product may not fit in an Int.
-internal fn pay_for_solving(relation: Relation, field: Str, values: Values) {
+fn printing(constant: Number) -> Int {
+  length = bits(constant.numerator) + 4 * bits(constant.denominator)
+  500 + 2 * multiplying(length, length)
+}
+
+// Pays for `relation.solve(field, values, allowed)`. It does so a term at a time, since the whole
+// price of a long product may not fit in an Int.
+internal fn pay_for_solving(
+  relation: Relation,
+  field: Str,
+  values: Values,
+  allowed: AllowedByField,
+) {
   match relation.rule {
     :sum(constant) => pay_for_sum(relation, constant, field, values)
     :product(constant) => pay_for_product(relation, constant, field, values)
+    :rounded(constant, rounding) => {
+      pay_for_product(relation, constant, field, values)
+      pay_for_rounding(
+        relation,
+        length_of(constant) + length_of(rounding.unit),
+        field,
+        values,
+        allowed,
+      )
+    }
     :lookup(_) => {
       other = if field == relation.target { relation.operands[0] } else { relation.target }
       Work.spend(of_value(values[other]))
@@ -124,6 +143,24 @@ fn pay_for_product(relation: Relation, constant: Number, field: Str, values: Val
   if field != relation.target {
     Work.spend(scaling(bottom, top, number_in(values, relation.target)))
   }
+}
+
+// The price is that of finding a range of factors, even going forward, so that it covers either.
+// `fixed` is the length of the constant and the unit.
+fn pay_for_rounding(
+  relation: Relation,
+  fixed: Int,
+  field: Str,
+  values: Values,
+  allowed: AllowedByField,
+) {
+  var length = fixed
+  for name in relation.fields() {
+    if name != field { length += length_of(number_in(values, name)) }
+    if allowed.get(name) is some(declared) { length += length_of_allowed(declared) }
+  }
+
+  Work.spend(8 * (reducing(length, length) + 4 * multiplying(length, length)))
 }
 
 fn number_in(values: Values, field: Str) -> read Number {

@@ -5,6 +5,8 @@ part proofs/meaning
 import ./allowed { AllowedByField, is_allowed }
 import ./number { Number }
 import ./relation { Relation }
+import ./rounding { Gap }
+import ./schema { Schema }
 import ./value { Value, Values }
 
 // A fraction that's never reduced.
@@ -14,12 +16,34 @@ pub spec fn is_exactly(number: Number, ratio: Ratio) -> Bool {
   number.is_ratio(ratio.top, ratio.bottom)
 }
 
+pub spec fn are_same(a: Ratio, b: Ratio) -> Bool { a.top * b.bottom == b.top * a.bottom }
+
 // Both bottoms have to be positive.
 pub spec fn is_at_most(a: Ratio, b: Ratio) -> Bool { a.top * b.bottom <= b.top * a.bottom }
 
 pub spec fn is_multiple(x: Ratio, unit: Number) -> Bool {
   divisor = x.bottom * unit.top()
   divisor > 0 and x.top * unit.bottom() % divisor == 0
+}
+
+pub spec fn units_in(total: Number, unit: Number) -> Int {
+  divisor = total.bottom() * unit.top()
+  if divisor > 0 { total.top() * unit.bottom() / divisor } else { 0 }
+}
+
+// Whether top / bottom rounds to this whole number. The bottom has to be positive.
+pub spec fn is_rounded(whole: Int, top: Int, bottom: Int, way: Round) -> Bool {
+  gain = whole * bottom - top
+  outward = if top < 0 { -gain } else { gain }
+  match way {
+    :up => 0 <= outward < bottom
+    :down => -bottom < outward <= 0
+    :ceiling => 0 <= gain < bottom
+    :floor => -bottom < gain <= 0
+    :half_up => -bottom < 2 * outward <= bottom
+    :half_down => -bottom <= 2 * outward < bottom
+    :half_even => -bottom < 2 * gain < bottom or (-bottom <= 2 * gain <= bottom and whole % 2 == 0)
+  }
 }
 
 pub spec fn are_allowed(values: Values, allowed: AllowedByField) -> Bool {
@@ -57,14 +81,46 @@ pub spec fn yields(relation: Relation, values: Values, target: Value) -> Bool {
       target is :number(total) and is_exactly(total, exact_sum(constant, relation.operands, values))
     :product(constant) => target is :number(total)
       and is_exactly(total, exact_product(constant, relation.operands, values))
+    :rounded(constant, rounding) => target is :number(total)
+      and rounding.gives(total, exact_product(constant, relation.operands, values))
     :lookup(lookup) => values.get(relation.operands[0]) is some(key) and lookup.has_row(key, target)
   }
 }
 
-// A sum or a product can only be broken once all its fields are known.
-pub spec fn breaks(values: Values, relation: Relation) -> Bool {
+// A sum or an exact product can only be broken once all its fields are known.
+pub spec fn breaks(values: Values, relation: Relation, allowed: AllowedByField) -> Bool {
   (has_all_fields(values, relation) and not satisfies(values, relation))
     or lacks_any_row(relation, values)
+    or any field in relation.operands { lacks_any_fit(relation, field, values, allowed) }
+}
+
+// Whether a rounded product lacks just this factor, and no allowed value of it would give the
+// total.
+pub spec fn lacks_any_fit(
+  relation: Relation,
+  field: Text,
+  values: Values,
+  allowed: AllowedByField,
+) -> Bool {
+  lacks_only(relation, field, values)
+    and gap_at(relation, field, values, allowed) is some(gap)
+    and gap.has_no_fit()
+}
+
+// Returns none unless the relation is a rounded product whose total and other factors are known,
+// and those factors don't multiply to zero.
+internal spec fn gap_at(
+  relation: Relation,
+  field: Str,
+  values: Values,
+  allowed: AllowedByField,
+) -> Gap? {
+  :rounded(constant, rounding) = relation.rule else return none
+  :number(total) = try values.get(relation.target) else return none
+  rest = exact_product(constant, relation.operands.filter(operand => operand != field), values)
+  if field == relation.target or rest.top == 0 or rest.bottom == 0 { return none }
+
+  Gap { rounding, total, rest, allowed: allowed.get(field) }
 }
 
 pub spec fn lacks_any_row(relation: Relation, values: Values) -> Bool {
@@ -84,13 +140,21 @@ pub spec fn lacks_row(relation: Relation, field: Str, values: Values) -> Bool {
   }
 }
 
-// These are the two ways in which the spec lets a relation leave its last field undetermined.
-pub spec fn is_blocked(relation: Relation, field: Str, values: Values) -> Bool {
-  would_divide_by_zero(relation, field, values) or would_reverse_many_to_one(relation, field)
+// These are the ways in which the spec lets a relation leave its last field undetermined.
+pub spec fn is_blocked(
+  relation: Relation,
+  field: Str,
+  values: Values,
+  allowed: AllowedByField,
+) -> Bool {
+  would_divide_by_zero(relation, field, values)
+    or would_reverse_many_to_one(relation, field)
+    or (gap_at(relation, field, values, allowed) is some(gap)
+      and (gap.has_no_fit() or gap.has_several_fits()))
 }
 
 pub spec fn would_divide_by_zero(relation: Relation, field: Str, values: Values) -> Bool {
-  :product(constant) = relation.rule else return false
+  :product(constant) | :rounded(constant, _) = relation.rule else return false
   field != relation.target
     and (constant.top() == 0
       or any other in relation.operands { other != field and is_zero_in(values, other) })
@@ -101,11 +165,30 @@ pub spec fn would_reverse_many_to_one(relation: Relation, field: Str) -> Bool {
 }
 
 // Whether the relation holds, and may be used to give this field from its others.
-pub spec fn determines(relation: Relation, field: Text, values: Values) -> Bool {
+pub spec fn determines(
+  relation: Relation,
+  field: Text,
+  values: Values,
+  allowed: AllowedByField,
+) -> Bool {
   has_all_fields(values, relation)
     and satisfies(values, relation)
     and names_in(relation).count_of(field) == 1
-    and not is_blocked(relation, field, values)
+    and not is_blocked(relation, field, values, allowed)
+    and values.get(field) is some(value)
+    and may_take(relation, field, value, allowed)
+}
+
+// A rounded product only gives a factor that's allowed. Any other relation gives what it gives.
+pub spec fn may_take(
+  relation: Relation,
+  field: Str,
+  value: Value,
+  allowed: AllowedByField,
+) -> Bool {
+  relation.rule is not :rounded(_, _)
+    or field == relation.target
+    or is_allowed(allowed, field, value)
 }
 
 // Whether giving the field this value would make the relation hold.
@@ -121,18 +204,21 @@ pub spec fn solves(relation: Relation, field: Str, value: Value, values: Values)
     :product(constant) => target is :number(total)
       and value is :number(factor)
       and is_exactly(total, times(exact_product(constant, others, values), ratio_of(factor)))
+    :rounded(constant, rounding) => target is :number(total)
+      and value is :number(factor)
+      and rounding.gives(total, times(exact_product(constant, others, values), ratio_of(factor)))
     :lookup(lookup) => lookup.has_row(value, target)
   }
 }
 
-pub spec fn gives_no_more(relation: Relation, values: Values) -> Bool {
-  unknown_count(relation, values) != 1 or is_stuck(relation, values)
+pub spec fn gives_no_more(relation: Relation, values: Values, allowed: AllowedByField) -> Bool {
+  unknown_count(relation, values) != 1 or is_stuck(relation, values, allowed)
 }
 
 // Whether the relation can't give any field that's unknown.
-pub spec fn is_stuck(relation: Relation, values: Values) -> Bool {
+pub spec fn is_stuck(relation: Relation, values: Values, allowed: AllowedByField) -> Bool {
   lacks_any_row(relation, values) or every field in names_in(relation) {
-    values.has(field) or is_blocked(relation, field, values)
+    values.has(field) or is_blocked(relation, field, values, allowed)
   }
 }
 
@@ -141,24 +227,24 @@ spec fn is_zero_in(values: Values, field: Text) -> Bool {
 }
 
 // Whether the supplied values of `sources` leave the field no value but this one, in any record
-// that satisfies the relations. It says nothing of how the package derives.
+// that satisfies the relations with allowed values. It says nothing of how the package derives.
 pub spec fn forces(
-  relations: [Relation],
+  schema: Schema,
   supplied: Values,
   sources: [Text],
   field: Text,
   value: Value,
 ) -> Bool {
   every truth: Values {
-    if is_solution(truth, relations)
+    if is_solution(truth, schema)
         and every source in sources { agree_at(supplied, truth, source) } {
       truth.get(field) is some(actual) and value.is_same_as(actual)
     }
   }
 }
 
-pub spec fn is_solution(values: Values, relations: [Relation]) -> Bool {
-  every relation in relations {
+pub spec fn is_solution(values: Values, schema: Schema) -> Bool {
+  are_allowed(values, schema.allowed) and every relation in schema.relations {
     has_all_fields(values, relation) and satisfies(values, relation)
   }
 }

@@ -3,6 +3,7 @@
 part proofs/record
 
 import ./agenda { Agenda }
+import ./allowed { AllowedByField }
 import ./meaning {
   agree_at, are_reduced, determines, forces, gives_no_more, is_solution, is_stuck, keeps_all,
   lacks_only, names_in, unknown_count,
@@ -23,14 +24,14 @@ pub Derivation is Shown {
 }
 
 // Whether each value was either supplied or derived by one of the relations.
-pub spec fn Record.is_derived_from(self, relations: [Relation], supplied: Values) -> Bool {
-  accounts_for(@values, @derivations, relations, supplied)
+pub spec fn Record.is_derived_from(self, schema: Schema, supplied: Values) -> Bool {
+  accounts_for(@values, @derivations, schema, supplied)
 }
 
 spec fn accounts_for(
   values: Values,
   derivations: [Derivation],
-  relations: [Relation],
+  schema: Schema,
   supplied: Values,
 ) -> Bool {
   keeps_all(values, supplied)
@@ -38,7 +39,7 @@ spec fn accounts_for(
       values.has(field) == is_reached(field, derivations, supplied)
     })
     and are_in_order(derivations, supplied)
-    and every derivation in derivations { derivation.is_justified(relations, values) }
+    and every derivation in derivations { derivation.is_justified(schema, values) }
 }
 
 spec fn is_reached(field: Text, derivations: [Derivation], supplied: Values) -> Bool {
@@ -54,19 +55,27 @@ spec fn are_in_order(derivations: [Derivation], supplied: Values) -> Bool {
     and every input in last.inputs { is_reached(input, earlier, supplied) }
 }
 
-spec fn Derivation.is_justified(self, relations: [Relation], values: Values) -> Bool {
-  values.get(@field) == @value and any relation in relations { @follows_by(relation, values) }
+spec fn Derivation.is_justified(self, schema: Schema, values: Values) -> Bool {
+  values.get(@field) == @value
+    and any relation in schema.relations { @follows_by(relation, values, schema.allowed) }
 }
 
-spec fn Derivation.follows_by(self, relation: Relation, values: Values) -> Bool {
-  determines(relation, @field, values)
+spec fn Derivation.follows_by(
+  self,
+  relation: Relation,
+  values: Values,
+  allowed: AllowedByField,
+) -> Bool {
+  determines(relation, @field, values, allowed)
     and @inputs == names_in(relation).filter(name => name != @field)
 }
 
 // Derives all that it can, one relation at a time.
 internal fn derive(schema: Schema, supplied: Values) -> Record {
-  claim result.is_derived_from(schema.relations, supplied)
-  claim every relation in schema.relations { gives_no_more(relation, result.values) }
+  claim result.is_derived_from(schema, supplied)
+  claim every relation in schema.relations {
+    gives_no_more(relation, result.values, schema.allowed)
+  }
 
   var values = copy supplied, derivations = List<Derivation>()
   var agenda = Agenda(schema, supplied)
@@ -77,13 +86,15 @@ internal fn derive(schema: Schema, supplied: Values) -> Record {
     }
 
     invariant every index, each_one in schema.relations {
-      agenda.count_in(each_one) != 1 or agenda.is_waiting(index) or is_stuck(each_one, values)
+      agenda.count_in(each_one) != 1
+        or agenda.is_waiting(index)
+        or is_stuck(each_one, values, schema.allowed)
     }
 
     relation = schema.relations[step.relation]
     prove lacks_only(relation, step.field, values)
-    value = relation.solve(step.field, values) else {
-      proof meaning.stuck_at_its_last_field(relation, step.field, values)
+    value = relation.solve(step.field, values, schema.allowed) else {
+      proof meaning.stuck_at_its_last_field(relation, step.field, values, schema.allowed)
       continue
     }
 
@@ -93,14 +104,14 @@ internal fn derive(schema: Schema, supplied: Values) -> Record {
     values[step.field] = value
     agenda.mark_known(schema, step.field)
     prove every each_one in schema.relations {
-      if is_stuck(each_one, before) { is_stuck(each_one, values) }
+      if is_stuck(each_one, before, schema.allowed) { is_stuck(each_one, values, schema.allowed) }
     } by {
-      meaning.stays_stuck(each_one, before, values)
+      meaning.stays_stuck(each_one, before, values, schema.allowed)
     }
 
     inputs = relation.fields().filter(name => name != step.field)
     derivation = Derivation { field: step.field, value, relation: "{relation}", inputs }
-    proof one_more_step(schema.relations, supplied, derivations, derivation, index, before, values)
+    proof one_more_step(schema, supplied, derivations, derivation, index, before, values)
     derivations.push(derivation)
   }
 

@@ -2,10 +2,10 @@
 
 part proofs/refusal
 
-import ./allowed { Breach, breach_of, is_allowed }
+import ./allowed { AllowedByField, Breach, breach_of, is_allowed }
 import ./meaning {
-  agree_at, are_allowed, ratio_of, are_reduced, breaks, forces, is_solution, has_all_fields,
-  lacks_row, satisfies, yields,
+  lacks_any_fit, names_in, agree_at, are_allowed, ratio_of, are_reduced, breaks, forces,
+  is_solution, has_all_fields, lacks_row, satisfies, yields,
 }
 import ./record { Record }
 import ./relation { Relation }
@@ -20,6 +20,7 @@ pub type Refusal =
   | disagreement(Disagreement)
   | no_row(NoRow)
   | not_allowed(NotAllowed)
+  | no_fit(NoFit)
 
 // `held` is the field's value, as it was supplied or first derived. `computed` is what the relation
 // gives it from its other fields.
@@ -29,6 +30,10 @@ pub data Disagreement { field: Text, relation: Text, held: Answer, computed: Ans
 pub data NoRow { field: Text, relation: Text, held: Answer }
 
 pub data NotAllowed { field: Text, held: Answer, breach: Breach }
+
+// No allowed value of this factor would give a rounded product's total. `sources` has the supplied
+// fields behind the total and the other factors.
+pub data NoFit { field: Text, relation: Text, total: Value, sources: List<Text> }
 
 // A value, and the supplied fields behind it.
 pub data Answer { value: Value, sources: List<Text> }
@@ -83,13 +88,19 @@ spec fn NotAllowed.is_true_in(self, schema: Schema) -> Bool {
 // Whether the refusal is about the first relation that the record breaks, and is true of it.
 pub spec fn Refusal.is_about_first_broken(self, schema: Schema, record: Record) -> Bool {
   any index, relation in schema.relations {
-    @is_true_of(relation, record)
-      and every earlier in schema.relations[..index] { not breaks(record.values, earlier) }
+    @is_true_of(relation, record, schema.allowed) and every earlier in schema.relations[..index] {
+      not breaks(record.values, earlier, schema.allowed)
+    }
   }
 }
 
-spec fn Refusal.is_true_of(self, relation: Relation, record: Record) -> Bool {
-  breaks(record.values, relation) and match self {
+spec fn Refusal.is_true_of(
+  self,
+  relation: Relation,
+  record: Record,
+  allowed: AllowedByField,
+) -> Bool {
+  breaks(record.values, relation, allowed) and match self {
     :disagreement(both) => both.field == relation.target
       and has_all_fields(record.values, relation)
       and both.held.is_for(record, both.field)
@@ -98,15 +109,21 @@ spec fn Refusal.is_true_of(self, relation: Relation, record: Record) -> Bool {
       and record.are_sources(both.computed.sources, relation.operands)
     :no_row(missing) => lacks_row(relation, missing.field, record.values)
       and missing.held.is_for(record, missing.field)
+    :no_fit(missing) => lacks_any_fit(relation, missing.field, record.values, allowed)
+      and record.values.get(relation.target) == missing.total
+      and record.are_sources(
+        missing.sources,
+        names_in(relation).filter(name => name != missing.field),
+      )
     else => false
   }
 }
 
 // Whether the answer names only supplied fields, and those alone leave the field no other value.
-pub spec fn Answer.is_forced(self, field: Text, relations: [Relation], supplied: Values) -> Bool {
+pub spec fn Answer.is_forced(self, field: Text, schema: Schema, supplied: Values) -> Bool {
   (every source in @sources { supplied.has(source) })
-    and if are_reduced(relations) {
-      forces(relations, supplied, @sources, field, @value)
+    and if are_reduced(schema.relations) {
+      forces(schema, supplied, @sources, field, @value)
     } else {
       true
     }
@@ -162,11 +179,12 @@ internal fn check_relations(schema: Schema, record: Record) fails Refusal {
     }
   }
 
-  claim fails == any relation in schema.relations { breaks(record.values, relation) }
+  claim fails
+    == any relation in schema.relations { breaks(record.values, relation, schema.allowed) }
   claim if fails refusal { refusal.is_about_first_broken(schema, record) }
 
   for relation in schema.relations {
-    violation = relation.violation(record.values) else continue
+    violation = relation.violation(record.values, schema.allowed) else continue
     match violation {
       :differs(computed) => fail :disagreement(Disagreement {
         field: relation.target,
@@ -176,6 +194,12 @@ internal fn check_relations(schema: Schema, record: Record) fails Refusal {
       })
       :no_row(field) =>
         fail :no_row(NoRow { field, relation: "{relation}", held: answer_for(record, field) })
+      :no_fit(field) => fail :no_fit(NoFit {
+        field,
+        relation: "{relation}",
+        total: record.values[relation.target],
+        sources: record.sources(relation.fields().filter(name => name != field)),
+      })
     }
   }
 }
@@ -200,6 +224,10 @@ pub Refusal is Shown {
       :no_row(missing) =>
         "{missing.field} is {missing.held}, but {missing.relation} has no such row"
       :not_allowed(found) => "{found.field} is {found.held}, which is {found.breach}"
+      :no_fit(missing) => {
+        total = Answer { value: missing.total, sources: missing.sources }
+        "no {missing.field} fits {missing.relation} with a total of {total}"
+      }
     }
   }
 }

@@ -1,11 +1,14 @@
 // A relation among fields, and how it gives one of them from the others.
 
+import ./allowed { AllowedByField }
 import ./lookup { Lookup }
 import ./meaning {
-  breaks, exact_product, exact_sum, has_all_fields, is_exactly, is_blocked, lacks_any_row,
-  lacks_row, satisfies, solves, yields,
+  gap_at, lacks_any_fit, may_take, would_divide_by_zero, breaks, exact_product, exact_sum,
+  has_all_fields, is_exactly, is_blocked, lacks_any_row, lacks_row, satisfies, solves, yields,
 }
 import ./number { Number }
+import ./range { Range }
+import ./rounding { Rounding }
 import ./value { Kind, ToValue, Value, Values }
 
 // The rule gives the target from the operands.
@@ -19,13 +22,14 @@ pub type Relation {
 
 // A sum holds its constant term, and a product its constant factor. A lookup's only operand is its
 // key.
-internal type Rule = sum(Number) | product(Number) | lookup(Lookup)
+internal type Rule = sum(Number) | product(Number) | rounded(Number, Rounding) | lookup(Lookup)
 
 pub type InvalidSchema =
   | repeated_field(Text)
   | mixed_kinds(Text)
   | empty_lookup(Text)
   | ambiguous_key(Text, Value)
+  | unit_not_positive(Text)
   | unknown_field(Text)
   | holds_text(Text)
   | declared_twice(Text)
@@ -39,6 +43,7 @@ pub InvalidSchema is Shown {
       :mixed_kinds(field) => "{field} is used both as a number and as text"
       :empty_lookup(field) => "the lookup of {field} has no rows"
       :ambiguous_key(field, key) => "a lookup has two different rows where {field} is {key}"
+      :unit_not_positive(field) => "{field} has to be rounded to a positive unit"
       :unknown_field(field) => "{field} has allowed values, but no relation names it"
       :holds_text(field) => "{field} holds text, so it can't have a minimum, a maximum or a step"
       :declared_twice(field) => "the allowed values of {field} are declared twice"
@@ -78,6 +83,29 @@ pub fn Relation.product(total: Str, factors: [Str], times: Number = Number(1)) -
   if factors.has(total) { fail :repeated_field(total) }
 
   Relation { target: total, operands: factors.map(factor => Text(factor)), rule: :product(times) }
+}
+
+// Declares that the total is that same product, rounded once to a multiple of the unit. It gives a
+// factor only if just one of that field's allowed values would fit.
+pub fn Relation.rounded_product(
+  total: Str,
+  factors: [Str],
+  unit: Number,
+  way: Round,
+  times: Number = Number(1),
+) -> Relation fails InvalidSchema {
+  claim succeeds == (not factors.has(total) and unit.top() > 0)
+  claim if succeeds {
+    result.names(total, factors)
+      and result.rule is :rounded(constant, rounding)
+      and constant == times
+      and rounding.unit == unit
+      and rounding.way == way
+  }
+
+  exact = Relation.product(total, factors, times)
+  rounding = Rounding.of(unit, way) else fail :unit_not_positive(total)
+  Relation { ..exact, rule: :rounded(times, rounding) }
 }
 
 // Declares that the two fields hold one of these (key, value) rows. It also runs backward, unless
@@ -135,25 +163,27 @@ pub fn Relation.fields(self) -> List<Text> { [@target] + @operands }
 // Returns the kind of value that the relation needs in one of its fields.
 internal fn Relation.kind_of(self, field: Str) -> Kind {
   match @rule {
-    :sum(_) | :product(_) => :number
+    :sum(_) | :product(_) | :rounded(_, _) => :number
     :lookup(lookup) => if field == @target { lookup.value_kind } else { lookup.key_kind }
   }
 }
 
 // Returns the value that the relation gives to one of its fields, or none if it doesn't determine
 // it.
-internal fn Relation.solve(self, field: Str, values: Values) -> Value? {
+internal fn Relation.solve(self, field: Str, values: Values, allowed: AllowedByField) -> Value? {
   require field == @target or @operands.has(field) and @is_known(@target, values)
   require @operands.all(operand => operand == field or @is_known(operand, values))
 
-  claim if result is some(value) { solves(self, field, value, values) }
+  claim if result is some(value) {
+    solves(self, field, value, values) and may_take(self, field, value, allowed)
+  }
 
   claim if result is none {
-    is_blocked(self, field, values) or lacks_any_row(self, values)
+    is_blocked(self, field, values, allowed) or lacks_any_row(self, values)
   }
 
   // Nothing is guessed.
-  claim if is_blocked(self, field, values) { result is none }
+  claim if is_blocked(self, field, values, allowed) { result is none }
   claim if field != @target and @rule is :lookup(lookup) and lookup.shares_a_value() {
     result is none
   }
@@ -188,12 +218,34 @@ internal fn Relation.solve(self, field: Str, values: Values) -> Value? {
       )
       :number(factor)
     }
+    :rounded(constant, rounding) => {
+      if field == @target {
+        return :number(rounding.apply(product_of(constant, others, values)))
+      }
+
+      :within(range) = @fit(field, values, allowed) else return none
+      :number(try range.only_value())
+    }
     :lookup(lookup) => if field == @target {
       lookup.forward(values[@operands[0]])
     } else {
       lookup.backward(values[@target])
     }
   }
+}
+
+// Which allowed values of a rounded product's factor would give its total.
+internal type Fit = division_by_zero | nothing | within(Range)
+
+// The relation has to be a rounded product, and its other fields have to be known.
+internal fn Relation.fit(self, factor: Str, values: Values, allowed: AllowedByField) -> Fit {
+  :rounded(constant, rounding) = @rule else panic("only a rounded product has a range of factors")
+  rest = product_of(constant, @operands.filter(operand => operand != factor), values)
+  if rest.is_zero() { return :division_by_zero }
+
+  range =
+    rounding.factors(number_in(values, @target), rest, allowed.get(factor)) else return :nothing
+  :within(range)
 }
 
 fn Relation.is_known(self, field: Str, values: Values) -> Bool {
@@ -243,14 +295,18 @@ fn product_of(constant: Number, fields: [Text], values: Values) -> Number {
 }
 
 // `differs` holds the value that the operands give the target. `no_row` holds a field whose value
-// the lookup doesn't have.
-internal type Violation = differs(Value) | no_row(Text)
+// the lookup doesn't have, and `no_fit` a factor for which no value would do.
+internal type Violation = differs(Value) | no_row(Text) | no_fit(Text)
 
 // Says how the values break the relation. Returns none if they don't, or if it's too soon to tell.
-internal fn Relation.violation(self, values: Values) -> Violation? {
+internal fn Relation.violation(self, values: Values, allowed: AllowedByField) -> Violation? {
   claim if result is none and has_all_fields(values, self) { satisfies(values, self) }
-  claim (result is not none) == breaks(values, self)
+  claim (result is not none) == breaks(values, self, allowed)
   claim if result is some(:no_row(field)) { lacks_row(self, field, values) }
+  claim if result is some(:no_fit(field)) {
+    field != @target and lacks_any_fit(self, field, values, allowed)
+  }
+
   claim if result is some(:differs(computed)) {
     has_all_fields(values, self)
       and yields(self, values, computed)
@@ -258,13 +314,18 @@ internal fn Relation.violation(self, values: Values) -> Violation? {
   }
 
   if @operands.all(field => values.has(field)) {
-    computed = @solve(@target, values) else return :no_row(@operands[0])
+    computed = @solve(@target, values, allowed) else return :no_row(@operands[0])
     return if computed.differs_from(try values.get(@target)) { :differs(computed) } else { none }
   }
 
   // A lookup needs no key to rule out a value that it never gives.
   if @rule is :lookup(lookup) and not lookup.has_value(try values.get(@target)) {
     return :no_row(@target)
+  }
+
+  if @rule is :rounded(_, _) {
+    [factor] = @fields().filter(field => not values.has(field)) else return none
+    if @fit(factor, values, allowed) is :nothing { return :no_fit(factor) }
   }
 
   none
@@ -277,15 +338,19 @@ fn number_in(values: Values, field: Str) -> read Number {
 pub Relation is Shown {
   fn text(self) -> Text {
     match @rule {
-      :sum(constant) => @equation(" + ", constant, neutral: Number(0))
-      :product(constant) => @equation(" * ", constant, neutral: Number(1))
+      :sum(constant) => "{@target} = {@terms(" + ", constant, neutral: Number(0))}"
+      :product(constant) => "{@target} = {@terms(" * ", constant, neutral: Number(1))}"
+      :rounded(constant, rounding) => {
+        exact = @terms(" * ", constant, neutral: Number(1))
+        "{@target} = round({exact}, {rounding.unit}, {rounding.way})"
+      }
       :lookup(_) => "{@target} = lookup({@operands[0]})"
     }
   }
 }
 
-fn Relation.equation(self, operator: Str, constant: Number, neutral: Number) -> Text {
+fn Relation.terms(self, operator: Str, constant: Number, neutral: Number) -> Text {
   var terms = copy @operands
   if constant != neutral or terms.is_empty() { terms.push("{constant}") }
-  "{@target} = {terms.join(operator)}"
+  terms.join(operator)
 }

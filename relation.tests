@@ -2,9 +2,9 @@ import ./helpers { exact, given }
 
 test "a sum gives any one of its fields from the others" {
   bill = Relation.sum("total", ["food", "tip"], plus: exact("0.5"))
-  expect bill.solve("total", given("food=20 tip=3")) == Value(exact("23.5"))
-  expect bill.solve("food", given("total=23.5 tip=3")) == Value(20)
-  expect bill.solve("tip", given("total=18.5 food=20")) == Value(-2)
+  expect bill.solve("total", given("food=20 tip=3"), Map()) == Value(exact("23.5"))
+  expect bill.solve("food", given("total=23.5 tip=3"), Map()) == Value(20)
+  expect bill.solve("tip", given("total=18.5 food=20"), Map()) == Value(-2)
 }
 
 test "a sum can't name a field twice" {
@@ -21,14 +21,23 @@ test "a sum prints as an equation" {
 
 test "a product gives any one of its fields from the others" {
   tax = Relation.product("tax", ["net", "percent"], times: exact("0.01"))
-  expect tax.solve("tax", given("net=50 percent=19")) == Value(exact("9.5"))
-  expect tax.solve("net", given("tax=1 percent=3")) == Value(exact("100/3"))
-  expect tax.solve("percent", given("tax=0 net=50")) == Value(0)
-  expect tax.solve("percent", given("tax=0 net=0")) is none
+  expect tax.solve("tax", given("net=50 percent=19"), Map()) == Value(exact("9.5"))
+  expect tax.solve("net", given("tax=1 percent=3"), Map()) == Value(exact("100/3"))
+  expect tax.solve("percent", given("tax=0 net=50"), Map()) == Value(0)
+  expect tax.solve("percent", given("tax=0 net=0"), Map()) is none
   expect "{tax}" == "tax = net * percent * 0.01"
 }
 
 expect Relation.product("a", ["b", "a"]) fails :repeated_field("a")
+
+test "a rounded product needs a positive unit, and prints it with the way" {
+  expect Relation.rounded_product("a", ["b"], Number(each(0, -1)), :up) fails :unit_not_positive(
+    "a"
+  )
+  expect Relation.rounded_product("a", ["b", "a"], Number(1), :up) fails :repeated_field("a")
+  gross = Relation.rounded_product("gross", ["net"], exact("0.05"), :half_even, times: exact("1.2"))
+  expect "{gross}" == "gross = round(net * 1.2, 0.05, half_even)"
+}
 
 test "a lookup needs rows, with one value for each key and one kind in each column" {
   expect Relation.lookup("a", "b", List<(Int, Int)>()) fails :empty_lookup("b")
@@ -44,7 +53,7 @@ test "a lookup needs rows, with one value for each key and one kind in each colu
 
 test "a row that's repeated doesn't make a lookup many-to-one" {
   sizes = Relation.lookup("size", "liters", [("small", 1), ("small", 1), ("large", 2)])
-  expect sizes.solve("size", given("liters=1")) == Value("small")
+  expect sizes.solve("size", given("liters=1"), Map()) == Value("small")
 }
 
 test "a mistake in a schema says which field it's about" {
@@ -53,6 +62,7 @@ test "a mistake in a schema says which field it's about" {
   expect InvalidSchema.empty_lookup("a").text() == "the lookup of a has no rows"
   expect InvalidSchema.ambiguous_key("a", Value(1)).text()
     == "a lookup has two different rows where a is 1"
+  expect InvalidSchema.unit_not_positive("a").text() == "a has to be rounded to a positive unit"
   expect InvalidSchema.unknown_field("a").text() == "a has allowed values, but no relation names it"
   expect InvalidSchema.holds_text("a").text()
     == "a holds text, so it can't have a minimum, a maximum or a step"

@@ -2,11 +2,60 @@
 
 import big { Integer }
 import ./allowed { Allowed }
+import ./meaning { Ratio, is_multiple, ratio_of, times }
 import ./number { Number }
 import ./range { End, Range }
 
 internal type Rounding { internal readonly unit: Number, internal readonly way: Round }
   claim @unit.top() > 0
+
+// Whether the exact value, rounded once, is the total.
+internal spec fn Rounding.gives(self, total: Number, exact: Ratio) -> Bool {
+  exact.bottom > 0
+    and is_multiple(ratio_of(total), @unit)
+    and meaning.is_rounded(
+      meaning.units_in(total, @unit),
+      exact.top * @unit.bottom(),
+      exact.bottom * @unit.top(),
+      @way,
+    )
+}
+
+// A rounded product that has all but one factor. `rest` is the product of the others.
+internal spec data Gap { rounding: Rounding, total: Number, rest: Ratio, allowed: Allowed? }
+
+internal spec fn Gap.is_filled_by(self, x: Ratio) -> Bool {
+  x.bottom > 0
+    and @rounding.gives(@total, times(@rest, x))
+    and if @allowed is some(declared) { declared.allows(x) } else { true }
+}
+
+internal spec fn Gap.has_no_fit(self) -> Bool {
+  every x: Ratio { not @is_filled_by(x) }
+}
+
+internal spec fn Gap.has_several_fits(self) -> Bool {
+  any x: Ratio {
+    any y: Ratio {
+      @is_filled_by(x) and @is_filled_by(y) and not meaning.are_same(x, y)
+    }
+  }
+}
+
+// Whether all that fits is in the range, and all that's in it fits unless it's off the step. With a
+// step, both ends fit.
+internal spec fn Gap.is_spanned_by(self, range: Range) -> Bool {
+  step = @allowed?.step
+  (every x: Ratio {
+    @is_filled_by(x)
+      == (x.bottom > 0
+        and range.has(x)
+        and if step is some(size) { is_multiple(x, size) } else { true })
+  })
+    and (step is none or range.low.fits and range.high.fits)
+    and @is_filled_by(ratio_of(range.low.value)) == range.low.fits
+    and @is_filled_by(ratio_of(range.high.value)) == range.high.fits
+}
 
 // Returns none unless the unit is positive.
 internal fn Rounding.of(unit: Number, way: Round) -> Rounding? {

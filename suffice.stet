@@ -9,6 +9,7 @@ import ./allowed
 import ./meaning { are_allowed, are_reduced, breaks, forces, has_all_fields, keeps_all, satisfies }
 import ./number
 import ./obstacle
+import ./range
 import ./record
 import ./refusal
 import ./relation
@@ -29,12 +30,15 @@ pub type Derivation = record.Derivation
 pub type Addition = addition.Addition
 pub type Obstacle = obstacle.Obstacle
 pub type Cause = obstacle.Cause
+pub type Range = range.Range
+pub type End = range.End
 pub type Refusal = refusal.Refusal
 pub type Answer = refusal.Answer
 pub type Disagreement = refusal.Disagreement
 pub type NoRow = refusal.NoRow
 pub type NotAllowed = refusal.NotAllowed
 pub type Breach = allowed.Breach
+pub type NoFit = refusal.NoFit
 pub type WorkLimit = work.WorkLimit
 
 // This many units of work take about a second, or less.
@@ -83,7 +87,7 @@ pub fn complete(
   claim succeeds
     == (refusal.fits(rules, supplied)
       and are_allowed(reached.values, rules.allowed)
-      and every rule in rules.relations { not breaks(reached.values, rule) })
+      and every rule in rules.relations { not breaks(reached.values, rule, rules.allowed) })
   claim if refusal.fits(rules, supplied) and fails why {
     if not are_allowed(supplied, rules.allowed) {
       why.is_about_first_supplied(rules, supplied)
@@ -97,31 +101,30 @@ pub fn complete(
   claim if not refusal.fits(rules, supplied) and fails why { why.is_about_misfit(rules, supplied) }
 
   // Nothing is guessed: each value was supplied, or a relation gave it from earlier ones without
-  // dividing by zero or running a many-to-one lookup backward.
-  claim if refusal.fits(rules, supplied) { reached.is_derived_from(rules.relations, supplied) }
+  // dividing by zero, running a many-to-one lookup backward or choosing among factors that fit.
+  claim if refusal.fits(rules, supplied) { reached.is_derived_from(rules, supplied) }
   claim if succeeds { identical(result.record(), reached) }
 
-  // Whatever the true record is, if it satisfies the relations, it has each value that's returned.
+  // Whatever the true record is, if it satisfies the relations with allowed values, it has each
+  // value that's returned.
   claim if succeeds and are_reduced(rules.relations) {
     every field, value in result.record().values {
-      forces(rules.relations, supplied, supplied.keys(), field, value)
+      forces(rules, supplied, supplied.keys(), field, value)
     }
   }
 
   // No supplied field that's needed for an answer goes unnamed, and the two answers really differ.
   claim if fails :disagreement(both) {
-    both.held.is_forced(both.field, rules.relations, supplied)
-      and both.computed.is_forced(both.field, rules.relations, supplied)
+    both.held.is_forced(both.field, rules, supplied)
+      and both.computed.is_forced(both.field, rules, supplied)
       and not both.computed.value.is_same_as(both.held.value)
   }
 
-  claim if fails :no_row(missing) {
-    missing.held.is_forced(missing.field, rules.relations, supplied)
-  }
+  claim if fails :no_row(missing) { missing.held.is_forced(missing.field, rules, supplied) }
 
   // All that one relation at a time can give is given, and each relation that can't says why.
   claim if succeeds and result is :incomplete(rest) {
-    obstacle.are_all(rest.obstacles, rules.relations, rest.known.values)
+    obstacle.are_all(rest.obstacles, rules, rest.known.values)
   }
 
   claim if succeeds and result is :incomplete(rest) {
@@ -154,7 +157,7 @@ pub fn complete(
   refusal.check_supplied(rules, supplied)
   known = record.derive(rules, supplied)
   refusal.check_derived(rules, known)
-  proof known.is_all_forced(rules.relations, supplied)
+  proof known.is_all_forced(rules, supplied)
   refusal.check_relations(rules, known) catch why {
     proof refusal.answers_are_forced(why, rules, known, supplied)
     fail why

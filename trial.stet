@@ -2,7 +2,7 @@
 // uses it, since one small value can lead to numbers of any length.
 
 import ./agenda { Agenda }
-import ./allowed { breach_of }
+import ./allowed { AllowedByField, breach_of }
 import ./cost
 import ./meaning { satisfies }
 import ./relation { Relation }
@@ -35,7 +35,8 @@ internal fn finish(schema: Schema, known: Values, field: Text, value: Value) -> 
       not agenda.is_unknown(name) and (name == field or values.get(name) == held)
     }
 
-    values[step.field] = solve(schema.relations[step.relation], step.field, values) else continue
+    values[step.field] =
+      solve(schema.relations[step.relation], step.field, values, schema.allowed) else continue
     agenda.mark_known(schema, step.field)
   }
 
@@ -47,21 +48,22 @@ internal fn finish(schema: Schema, known: Values, field: Text, value: Value) -> 
   }
 
   for relation in schema.relations {
-    if not holds(relation, values) { return none }
+    if not holds(relation, values, schema.allowed) { return none }
   }
 
   values
 }
 
-fn holds(relation: Relation, values: Values) -> Bool fails OutOfWork {
+fn holds(relation: Relation, values: Values, allowed: AllowedByField) -> Bool fails OutOfWork {
   claim if succeeds and result { satisfies(values, relation) }
 
-  solve(relation, relation.target, values) == values[relation.target]
+  solve(relation, relation.target, values, allowed) == values[relation.target]
 }
 
-internal fn solve(relation: Relation, field: Str, values: Values) -> Value? fails OutOfWork {
-  cost.pay_for_solving(relation, field, values)
-  value = try relation.solve(field, values)
+internal fn solve(relation: Relation, field: Str, values: Values, allowed: AllowedByField) -> Value?
+    fails OutOfWork {
+  cost.pay_for_solving(relation, field, values, allowed)
+  value = try relation.solve(field, values, allowed)
 
   // How long a lookup's answer is can't be told beforehand.
   Work.spend(cost.of_value(value))

@@ -15,15 +15,25 @@ pub proof fn product_ignores_reducing(total: Number, exact: Ratio, factor: Numbe
   claim is_exactly(next, times(exact, ratio_of(factor)))
 }
 
-pub proof fn stuck_at_its_last_field(relation: Relation, field: Text, values: Values) {
+pub proof fn stuck_at_its_last_field(
+  relation: Relation,
+  field: Text,
+  values: Values,
+  allowed: AllowedByField,
+) {
   require lacks_only(relation, field, values)
-  require is_blocked(relation, field, values) or lacks_any_row(relation, values)
-  claim is_stuck(relation, values)
+  require is_blocked(relation, field, values, allowed) or lacks_any_row(relation, values)
+  claim is_stuck(relation, values, allowed)
 }
 
-pub proof fn stays_stuck(relation: Relation, before: Values, after: Values) {
-  require is_stuck(relation, before), keeps_all(after, before)
-  claim is_stuck(relation, after)
+pub proof fn stays_stuck(
+  relation: Relation,
+  before: Values,
+  after: Values,
+  allowed: AllowedByField,
+) {
+  require is_stuck(relation, before, allowed), keeps_all(after, before)
+  claim is_stuck(relation, after, allowed)
 }
 
 // These show that a value that a relation gives makes it hold, whatever is derived later.
@@ -86,15 +96,23 @@ proof fn any_field_can_go_last(constant: Number, fields: [Text], field: Text, va
   }
 }
 
-pub proof fn solving_determines(relation: Relation, field: Text, before: Values, after: Values) {
-  require lacks_only(relation, field, before), not is_blocked(relation, field, before)
+pub proof fn solving_determines(
+  relation: Relation,
+  field: Text,
+  before: Values,
+  after: Values,
+  allowed: AllowedByField,
+) {
+  require lacks_only(relation, field, before), not is_blocked(relation, field, before, allowed)
   require keeps_all(after, before),
-    after.get(field) is some(value) and solves(relation, field, value, before)
-  claim determines(relation, field, after)
+    after.get(field) is some(value)
+      and solves(relation, field, value, before)
+      and may_take(relation, field, value, allowed)
+  claim determines(relation, field, after, allowed)
 
   prove every name in names_in(relation) { name == field or before.has(name) }
   prove has_all_fields(after, relation)
-  prove not is_blocked(relation, field, after)
+  prove not is_blocked(relation, field, after, allowed)
 
   if relation.rule is :sum(constant) | :product(constant) {
     if field == relation.target {
@@ -111,9 +129,15 @@ pub proof fn solving_determines(relation: Relation, field: Text, before: Values,
   }
 }
 
-pub proof fn stays_determined(relation: Relation, field: Text, before: Values, after: Values) {
-  require determines(relation, field, before), keeps_all(after, before)
-  claim determines(relation, field, after)
+pub proof fn stays_determined(
+  relation: Relation,
+  field: Text,
+  before: Values,
+  after: Values,
+  allowed: AllowedByField,
+) {
+  require determines(relation, field, before, allowed), keeps_all(after, before)
+  claim determines(relation, field, after, allowed)
 
   prove every name in relation.operands { before.get(name) == after.get(name) }
 
@@ -123,8 +147,6 @@ pub proof fn stays_determined(relation: Relation, field: Text, before: Values, a
 }
 
 // The rest shows that a relation that isn't blocked has only one solution.
-
-spec fn are_same(a: Ratio, b: Ratio) -> Bool { a.top * b.bottom == b.top * a.bottom }
 
 proof fn same_terms_give_the_same(a: Ratio, b: Ratio, c: Ratio, d: Ratio) {
   require are_same(a, b), are_same(c, d)
@@ -175,9 +197,13 @@ pub proof fn has_one_solution(
   x: Value,
   b: Values,
   y: Value,
+  allowed: AllowedByField,
 ) {
-  require is_reduced(relation), names_in(relation).has(field), not is_blocked(relation, field, a)
+  require is_reduced(relation),
+    names_in(relation).has(field),
+    not is_blocked(relation, field, a, allowed)
   require solves(relation, field, x, a), solves(relation, field, y, b)
+  require may_take(relation, field, x, allowed), may_take(relation, field, y, allowed)
   require every name in names_in(relation) { name == field or agree_at(a, b, name) }
   claim x.is_same_as(y)
 
@@ -230,7 +256,7 @@ proof fn has_one_factor(relation: Relation, field: Text, a: Values, x: Value, b:
   require relation.rule is :product(_), field != relation.target, agree_at(a, b, relation.target)
   require solves(relation, field, x, a),
     solves(relation, field, y, b),
-    not is_blocked(relation, field, a)
+    not would_divide_by_zero(relation, field, a)
   require every name in relation.operands { name == field or agree_at(a, b, name) }
   claim x.is_same_as(y)
 

@@ -3,7 +3,7 @@
 part of record
 
 proof fn one_more_step(
-  relations: [Relation],
+  schema: Schema,
   supplied: Values,
   earlier: [Derivation],
   step: Derivation,
@@ -11,38 +11,36 @@ proof fn one_more_step(
   before: Values,
   after: Values,
 ) {
-  spec relation = relations[index]
+  spec relation = schema.relations[index]
 
-  require 0 <= index < relations.size, accounts_for(before, earlier, relations, supplied)
+  require 0 <= index < schema.relations.size, accounts_for(before, earlier, schema, supplied)
   require lacks_only(relation, step.field, before),
-    not meaning.is_blocked(relation, step.field, before)
-  require meaning.solves(relation, step.field, step.value, before)
+    not meaning.is_blocked(relation, step.field, before, schema.allowed)
+  require meaning.solves(relation, step.field, step.value, before),
+    meaning.may_take(relation, step.field, step.value, schema.allowed)
   require step.inputs == names_in(relation).filter(name => name != step.field)
   require after.get(step.field) == step.value
   require every other: Text { other == step.field or after.get(other) == before.get(other) }
 
-  claim accounts_for(after, earlier + [step], relations, supplied)
+  claim accounts_for(after, earlier + [step], schema, supplied)
 
-  meaning.solving_determines(relation, step.field, before, after)
-  prove every derivation in earlier { derivation.is_justified(relations, after) } by {
-    stays_justified(derivation, relations, before, after)
+  meaning.solving_determines(relation, step.field, before, after, schema.allowed)
+  prove every derivation in earlier { derivation.is_justified(schema, after) } by {
+    stays_justified(derivation, schema, before, after)
   }
 
   prove every input in step.inputs { before.has(input) }
   prove are_in_order(earlier + [step], supplied)
 }
 
-proof fn stays_justified(
-  derivation: Derivation,
-  relations: [Relation],
-  before: Values,
-  after: Values,
-) {
-  require derivation.is_justified(relations, before), keeps_all(after, before)
-  claim derivation.is_justified(relations, after)
+proof fn stays_justified(derivation: Derivation, schema: Schema, before: Values, after: Values) {
+  require derivation.is_justified(schema, before), keeps_all(after, before)
+  claim derivation.is_justified(schema, after)
 
-  if relations.first_where(relation => derivation.follows_by(relation, before)) is some(relation) {
-    meaning.stays_determined(relation, derivation.field, before, after)
+  if schema.relations.first_where(
+    relation => derivation.follows_by(relation, before, schema.allowed)
+  ) is some(relation) {
+    meaning.stays_determined(relation, derivation.field, before, after, schema.allowed)
   }
 }
 
@@ -89,14 +87,14 @@ proof fn sources_are_supplied(
 }
 
 proof fn sources_fix_the_value(
-  relations: [Relation],
+  schema: Schema,
   values: Values,
   derivations: [Derivation],
   truth: Values,
   field: Text,
 ) {
-  require are_reduced(relations), is_solution(truth, relations)
-  require every derivation in derivations { derivation.is_justified(relations, values) }
+  require are_reduced(schema.relations), is_solution(truth, schema)
+  require every derivation in derivations { derivation.is_justified(schema, values) }
   require every source: Text {
     if rests_on(derivations, field, source) { agree_at(values, truth, source) }
   }
@@ -110,44 +108,49 @@ proof fn sources_fix_the_value(
 
   earlier = derivations[..derivations.size - 1]
   if last.field != field {
-    sources_fix_the_value(relations, values, earlier, truth, field)
+    sources_fix_the_value(schema, values, earlier, truth, field)
     return
   }
 
   prove every input in last.inputs { agree_at(values, truth, input) } by {
-    sources_fix_the_value(relations, values, earlier, truth, input)
+    sources_fix_the_value(schema, values, earlier, truth, input)
   }
 
-  inputs_fix_the_value(relations, values, last, truth)
+  inputs_fix_the_value(schema, values, last, truth)
 }
 
-proof fn inputs_fix_the_value(
-  relations: [Relation],
-  values: Values,
-  step: Derivation,
-  truth: Values,
-) {
-  require are_reduced(relations),
-    is_solution(truth, relations),
-    step.is_justified(relations, values)
+proof fn inputs_fix_the_value(schema: Schema, values: Values, step: Derivation, truth: Values) {
+  require are_reduced(schema.relations),
+    is_solution(truth, schema),
+    step.is_justified(schema, values)
   require every input in step.inputs { agree_at(values, truth, input) }
   claim agree_at(values, truth, step.field)
 
-  relation = relations.first_where(each_one => step.follows_by(each_one, values)) else return
+  relation = schema.relations.first_where(
+    each_one => step.follows_by(each_one, values, schema.allowed)
+  ) else return
   meaning.satisfying_solves(relation, step.field, values)
   meaning.satisfying_solves(relation, step.field, truth)
   prove every name in names_in(relation) { name == step.field or step.inputs.has(name) }
-  meaning.has_one_solution(relation, step.field, values, step.value, truth, truth[step.field])
+  meaning.has_one_solution(
+    relation,
+    step.field,
+    values,
+    step.value,
+    truth,
+    truth[step.field],
+    schema.allowed,
+  )
 }
 
 pub proof fn Record.names_only_supplied(
   self,
-  relations: [Relation],
+  schema: Schema,
   supplied: Values,
   listed: [Text],
   fields: [Text],
 ) {
-  require @is_derived_from(relations, supplied), @are_sources(listed, fields)
+  require @is_derived_from(schema, supplied), @are_sources(listed, fields)
   require every field in fields { @values.has(field) }
   claim every source in listed { supplied.has(source) }
 
@@ -160,15 +163,15 @@ pub proof fn Record.names_only_supplied(
 
 pub proof fn Record.agrees_with_any_solution(
   self,
-  relations: [Relation],
+  schema: Schema,
   supplied: Values,
   listed: [Text],
   field: Text,
   truth: Values,
 ) {
-  require @is_derived_from(relations, supplied),
-    are_reduced(relations),
-    is_solution(truth, relations)
+  require @is_derived_from(schema, supplied),
+    are_reduced(schema.relations),
+    is_solution(truth, schema)
   require @values.has(field), @has_sources_in(listed, field, supplied)
   require every source in listed { agree_at(supplied, truth, source) }
   claim agree_at(@values, truth, field)
@@ -179,7 +182,7 @@ pub proof fn Record.agrees_with_any_solution(
     sources_are_supplied(@derivations, supplied, field, source)
   }
 
-  sources_fix_the_value(relations, @values, @derivations, truth, field)
+  sources_fix_the_value(schema, @values, @derivations, truth, field)
 }
 
 pub spec fn Record.has_sources_in(self, listed: [Text], field: Text, supplied: Values) -> Bool {
@@ -188,38 +191,31 @@ pub spec fn Record.has_sources_in(self, listed: [Text], field: Text, supplied: V
   }
 }
 
-pub proof fn Record.is_forced(
-  self,
-  relations: [Relation],
-  supplied: Values,
-  listed: [Text],
-  field: Text,
-) {
-  require @is_derived_from(relations, supplied), are_reduced(relations)
+pub proof fn Record.is_forced(self, schema: Schema, supplied: Values, listed: [Text], field: Text) {
+  require @is_derived_from(schema, supplied), are_reduced(schema.relations)
   require @values.has(field), @has_sources_in(listed, field, supplied)
-  claim forces(relations, supplied, listed, field, @values[field])
+  claim forces(schema, supplied, listed, field, @values[field])
 
   prove every truth: Values {
-    if is_solution(truth, relations)
-        and every source in listed { agree_at(supplied, truth, source) } {
+    if is_solution(truth, schema) and every source in listed { agree_at(supplied, truth, source) } {
       agree_at(@values, truth, field)
     }
   } by {
-    @agrees_with_any_solution(relations, supplied, listed, field, truth)
+    @agrees_with_any_solution(schema, supplied, listed, field, truth)
   }
 }
 
-pub proof fn Record.is_all_forced(self, relations: [Relation], supplied: Values) {
-  require @is_derived_from(relations, supplied)
-  claim if are_reduced(relations) {
-    every field, value in @values { forces(relations, supplied, supplied.keys(), field, value) }
+pub proof fn Record.is_all_forced(self, schema: Schema, supplied: Values) {
+  require @is_derived_from(schema, supplied)
+  claim if are_reduced(schema.relations) {
+    every field, value in @values { forces(schema, supplied, supplied.keys(), field, value) }
   }
 
-  if not are_reduced(relations) { return }
+  if not are_reduced(schema.relations) { return }
 
   prove every field, value in @values {
-    forces(relations, supplied, supplied.keys(), field, value)
+    forces(schema, supplied, supplied.keys(), field, value)
   } by {
-    @is_forced(relations, supplied, supplied.keys(), field)
+    @is_forced(schema, supplied, supplied.keys(), field)
   }
 }
