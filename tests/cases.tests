@@ -1,10 +1,10 @@
 // Draws small schemas that are full of cycles, zeros and ties, and hands them to the package.
 
 import random
-import suffice { Number, Outcome, Relation, Schema, Value, Values, WorkLimit }
-import ./model { Cell, Known, Ratio, Rule }
+import suffice { Allowed, Number, Outcome, Relation, Schema, Value, Values, WorkLimit }
+import ./model { Cell, Declared, Known, Limits, Ratio, Rule }
 
-pub data Case { rules: List<Rule>, supplied: Known }
+pub data Case { rules: List<Rule>, supplied: Known, declared: Declared = Map() }
 
 const number_fields: List<Text> = ["a", "b", "c", "d", "e"]
 pub const text_fields: List<Text> = ["s", "t"]
@@ -94,12 +94,86 @@ fn fitted(rule: Rule, truth: Known) -> Rule? {
       if rest.top.is_zero() and total.top.is_zero() { return rule }
       Rule { ..rule, operation: :product(try model.over(total, rest)) }
     }
+    :rounded(_, _, _) => panic("a product is only rounded once it's fitted")
     :lookup(rows) => {
       key = truth[rule.operands[0]]
       others = rows.filter(row => not model.is_same(row.0, key))
       Rule { ..rule, operation: :lookup(others + [(key, truth[rule.target])]) }
     }
   }
+}
+
+// Like `planted_case`, but most products are rounded, and many fields allow only some values. The
+// numbers are all small, since the model tries each multiple of a step.
+pub fn planted_rounded_case(edit rng: random.Rng) -> (Case, Known) {
+  var truth = random_record(edit rng), rules = List<Rule>()
+  for field in number_fields { truth[field] = :number(small_ratio(edit rng)) }
+  for _ in 0..=rng.below(4) {
+    rule = fitted(random_rule(edit rng), truth) else continue
+    rules.push(if rng.below(4) == 0 { rule } else { rounded(edit rng, rule, truth) })
+  }
+
+  var declared = Declared()
+  for field in fields_of(rules) {
+    if truth[field] is :number(x) and rng.below(4) > 0 {
+      declared[field] = limits_around(edit rng, x)
+    }
+  }
+
+  (Case { rules, supplied: random_part(edit rng, rules, truth), declared }, truth)
+}
+
+// One of these often has a supplied value that's wrong.
+pub fn random_rounded_case(edit rng: random.Rng) -> Case {
+  var case = planted_rounded_case(edit rng).0
+  for field in case.supplied.keys() {
+    if number_fields.has(field) and rng.below(2) == 0 {
+      case.supplied[field] = :number(small_ratio(edit rng))
+    }
+  }
+
+  case
+}
+
+fn small_ratio(edit rng: random.Rng) -> Ratio {
+  model.fraction(rng.below(11) - 4, if rng.below(2) == 0 { 1 } else { 1 + rng.below(3) })
+}
+
+// Returns a positive number of which x is a multiple.
+fn unit_of(edit rng: random.Rng, x: Ratio) -> Ratio {
+  Ratio { top: model.whole(1).top, bottom: x.bottom.mul_int(1 + rng.below(3) / 2) }
+}
+
+// Rounds a product that's true of the record, and moves its constant a little if it stays true.
+fn rounded(edit rng: random.Rng, rule: Rule, truth: Known) -> Rule {
+  :product(fitting) = rule.operation else return rule
+  is_free = model.product_of(model.whole(1), rule.operands, truth).top.is_zero()
+  constant = if is_free or fitting.top.is_zero() and rng.below(4) > 0 {
+    small_ratio(edit rng)
+  } else {
+    fitting
+  }
+
+  (unit, way) = (unit_of(edit rng, model.ratio_in(truth, rule.target)), Round.all[rng.below(7)])
+  moved = model.times(constant, model.fraction(6 + rng.below(5), 8))
+  [moved, constant, fitting]
+      .map(each_one => Rule { ..rule, operation: :rounded(each_one, unit, way) })
+      .first_where(each_one => not model.is_broken(each_one, truth))
+    else panic("the last is exact")
+}
+
+fn limits_around(edit rng: random.Rng, x: Ratio) -> Limits {
+  var limits = Limits {}
+  if rng.below(2) == 0 {
+    limits.minimum = model.minus(x, model.fraction(rng.below(5), 2))
+  }
+
+  if rng.below(2) == 0 {
+    limits.maximum = model.plus(x, model.fraction(rng.below(5), 2))
+  }
+
+  if rng.below(2) == 0 { limits.step = unit_of(edit rng, x) }
+  limits
 }
 
 // Returns the fields in the order in which they're first named.
@@ -112,8 +186,23 @@ pub fn only(known: Known, fields: [Text]) -> Known {
 }
 
 pub fn Case.complete(self, limit: WorkLimit = :at_most(suffice.default_work_limit)) -> Outcome {
-  rules = Schema(@rules.map(rule => relation_of(rule))) catch e { panic("it's valid, but {e}") }
+  rules = Schema(
+    @rules.map(rule => relation_of(rule)),
+    @declared.map((field, limits) => allowed_of(field, limits)),
+  ) catch e {
+    panic("it's valid, but {e}")
+  }
+
   suffice.complete(rules, values_of(@supplied), limit)
+}
+
+fn allowed_of(field: Text, limits: Limits) -> Allowed {
+  Allowed(
+    field,
+    minimum: limits.minimum.map(x => number_of(x)),
+    maximum: limits.maximum.map(x => number_of(x)),
+    step: limits.step.map(x => number_of(x)),
+  )
 }
 
 pub fn relation_of(rule: Rule) -> Relation {
@@ -121,6 +210,13 @@ pub fn relation_of(rule: Rule) -> Relation {
   match rule.operation {
     :sum(constant) => Relation.sum(rule.target, operands, plus: number_of(constant))
     :product(constant) => Relation.product(rule.target, operands, times: number_of(constant))
+    :rounded(constant, unit, way) => Relation.rounded_product(
+      rule.target,
+      operands,
+      number_of(unit),
+      way,
+      times: number_of(constant),
+    )
     :lookup(rows) =>
       Relation.lookup(operands[0], rule.target, rows.map(row => (value_of(row.0), value_of(row.1))))
   }
@@ -137,7 +233,7 @@ pub fn value_of(cell: Cell) -> Value {
   }
 }
 
-fn number_of(ratio: Ratio) -> Number {
+pub fn number_of(ratio: Ratio) -> Number {
   Number.ratio(ratio.top, ratio.bottom) else panic("the model divided by zero")
 }
 

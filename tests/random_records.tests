@@ -1,9 +1,13 @@
 // Compares the package with the model, on random schemas.
 
 import random
-import suffice { Answer, Derivation, Disagreement, NoRow, Obstacle, Refusal }
-import ./cases { Case, cell_of, fields_of, only, planted_case, random_case, value_of, values_of }
-import ./model { Cell, Rule, Trace }
+import suffice {
+  Answer, Derivation, Disagreement, End, NoFit, NoRow, NotAllowed, Cause, Obstacle, Range, Refusal,
+}
+import ./cases {
+  Case, cell_of, fields_of, number_of, only, planted_case, random_case, value_of, values_of,
+}
+import ./model { Cell, Known, Rule, Sample, Trace }
 
 test "the package derives and refuses just what the model does" (seed: u64) {
   var rng = random.new(seed)
@@ -50,6 +54,11 @@ fn answer_for(done: Trace, field: Text) -> Answer {
 
 fn refusal_by(rule: Rule, done: Trace) -> Refusal {
   relation = printed(rule)
+  if rule.operation is :rounded(_, _, _) and model.only_missing(rule, done.known) is some(field) {
+    sources = done.sources_of(rule.fields().filter(name => name != field))
+    return :no_fit(NoFit { field, relation, total: value_of(done.known[rule.target]), sources })
+  }
+
   if not rule.operands.all(field => done.known.has(field)) {
     return :no_row(NoRow { field: rule.target, relation, held: answer_for(done, rule.target) })
   }
@@ -136,7 +145,7 @@ test "a derived value follows from its inputs, and from its sources" (seed: u64)
 fn is_finished(case: Case, field: Text, value: Cell) -> Bool {
   var extended = copy case.supplied
   extended[field] = value
-  model.close(case.rules, extended)?.size == fields_of(case.rules).size
+  model.close(case.rules, extended, case.declared)?.size == fields_of(case.rules).size
 }
 
 // Returns the fields that are offered, after trying each one's example on the model.
@@ -194,6 +203,106 @@ test "a field is offered if its true value would finish the record" (seed: u64) 
     additions = offered(case)
     for field in fields_of(case.rules) {
       expect additions.has(field) or not is_finished(case, field, truth[field])
+    }
+  }
+}
+
+// The rest have rounded products and allowed values.
+
+fn expected_refusal(case: Case, done: Trace) -> Refusal? {
+  for field in case.supplied.keys() + done.steps.map(step => step.field) {
+    breach = model.breach(case.declared, field, done.known[field]) else continue
+    return :not_allowed(NotAllowed {
+      field,
+      held: answer_for(done, field),
+      breach: match breach {
+        :minimum(x) => :minimum(number_of(x))
+        :maximum(x) => :maximum(number_of(x))
+        :step(x) => :step(number_of(x))
+      },
+    })
+  }
+
+  refusal_by(
+    try case.rules.first_where(rule => model.is_broken(rule, done.known, case.declared)),
+    done,
+  )
+}
+
+fn expected_cause(case: Case, rule: Rule, field: Text, known: Known) -> Cause {
+  if rule.operation is :lookup(_) { return :many_to_one }
+  if rule.operation is :product(_) { return :division_by_zero }
+
+  fitting = model.fits(rule, field, known, case.declared) else return :division_by_zero
+  (first, last) = (fitting[0], fitting[fitting.size - 1])
+  :rounding(Range {
+    low: End { value: number_of(first.from), fits: not model.is_less(first.from, first.to) },
+    high: End { value: number_of(last.to), fits: not model.is_less(last.from, last.to) },
+  })
+}
+
+test "with rounding and allowed values, the refusal, values and obstacles are the model's" (
+  seed: u64,
+) {
+  var rng = random.new(seed)
+  for _ in 0..50 {
+    case = cases.random_rounded_case(edit rng)
+    done = model.trace(case.rules, case.supplied, case.declared)
+    outcome = case.complete(:at_most(0)) catch e {
+      expect expected_refusal(case, done) == e
+      expect model.close(case.rules, case.supplied, case.declared) is none
+      continue
+    }
+
+    expect expected_refusal(case, done) is none
+    expect outcome.record().values == values_of(done.known)
+    expect outcome.record().derivations.map(step => (step.field, step.relation))
+      == done.steps.map(step => (step.field, printed(case.rules[step.rule])))
+
+    :incomplete(rest) = outcome else continue
+    expect rest.obstacles == case.rules.filter_map(rule => {
+      field = try model.only_missing(rule, done.known)
+      Obstacle {
+        field,
+        relation: printed(rule),
+        cause: expected_cause(case, rule, field, done.known),
+      }
+    })
+  }
+}
+
+// Checks each example, and that no field that's ruled out is finished by a small value or a hint.
+fn check_search(case: Case, hints: Known) {
+  :incomplete(rest) = case.complete(:unlimited) else return
+  for addition in rest.additions {
+    expect is_finished(case, addition.field, cell_of(addition.example))
+  }
+
+  for field in rest.undetermined {
+    if rest.undecided.has(field) or rest.additions.any(offer => offer.field == field) { continue }
+    expect not small_values(field).any(value => is_finished(case, field, value))
+    expect not (hints.get(field) is some(value) and is_finished(case, field, value))
+  }
+}
+
+test "part of a rounded record gives its own values, and no field that finishes it is ruled out" (
+  seed: u64,
+) {
+  var rng = random.new(seed)
+  for _ in 0..20 {
+    (case, truth) = cases.planted_rounded_case(edit rng)
+    known = case.complete(:at_most(0)).record().values
+    expect known == values_of(only(truth, known.keys()))
+    check_search(case, truth)
+  }
+}
+
+test "no small value finishes a rounded record for a field that's ruled out" (seed: u64) {
+  var rng = random.new(seed)
+  for _ in 0..20 {
+    case = cases.random_rounded_case(edit rng)
+    if model.close(case.rules, case.supplied, case.declared) is not none {
+      check_search(case, Map())
     }
   }
 }
