@@ -30,6 +30,17 @@ pub fn of_quotient(a: Integer, divisor: Integer) -> Int { dividing(bits(a), bits
 pub fn of_gcd(a: Integer, b: Integer) -> Int { finding_gcd(bits(a), bits(b)) }
 pub fn of_fraction(top: Integer, bottom: Integer) -> Int { reducing(bits(top), bits(bottom)) }
 
+// Adding two fractions, multiplying them, or rounding one to the other.
+pub fn of_arithmetic(a: Number, b: Number) -> Int {
+  length = length_of(a) + length_of(b)
+  2 * of_comparing(a, b) + reducing(length, length / 2)
+}
+
+// This includes copying them.
+pub fn of_comparing(a: Number, b: Number) -> Int {
+  60 + (length_of(a) + length_of(b)) / 8 + multiplying(length_of(a), length_of(b))
+}
+
 // Multiplying each of `a` by each of `b`, and adding the products up.
 pub fn of_products(a: [Integer], b: [Integer]) -> Int {
   (left, right) = (a.map(number => words(bits(number))), b.map(number => words(bits(number))))

@@ -35,3 +35,23 @@ internal fn fraction(top: Integer, bottom: Integer) -> Number {
   Work.spend(cost.of_fraction(top, bottom))
   Number.ratio(top, bottom) else panic("the search never divides by zero")
 }
+
+internal fn sum(a: Number, b: Number) -> Number {
+  Work.spend(cost.of_arithmetic(a, b))
+  a.add(b)
+}
+
+internal fn product(a: Number, b: Number) -> Number {
+  Work.spend(cost.of_arithmetic(a, b))
+  a.mul(b)
+}
+
+internal fn round_to(number: Number, unit: Number, way: Round) -> Number {
+  Work.spend(cost.of_arithmetic(number, unit))
+  number.round_to(unit, way)
+}
+
+internal fn compare(a: Number, b: Number) -> Int {
+  Work.spend(cost.of_comparing(a, b))
+  a.compare(b)
+}
