@@ -178,7 +178,7 @@ fn number_in(values: Values, field: Str) -> read Number {
   values[field].as_number() else panic("an equation's fields hold numbers")
 }
 
-fn length_of(number: Number) -> Int { bits(number.numerator) + bits(number.denominator) }
+pub fn length_of(number: Number) -> Int { bits(number.numerator) + bits(number.denominator) }
 
 fn length_of_allowed(allowed: Allowed) -> Int {
   var length = 0

@@ -90,6 +90,16 @@ pub fn Lookup.keys(self) -> List<Value> { @value_by_key.keys() }
 // Returns each value once.
 pub fn Lookup.values(self) -> List<Value> { @key_by_value.keys() }
 
+pub fn Lookup.rows_where<E>(self, is_kept: fn(Value, Value) -> Bool fails E) -> List<(Value, Value)>
+    fails E {
+  var rows = List<(Value, Value)>()
+  for key, value in @value_by_key {
+    if is_kept(key, value) { rows.push((key, value)) }
+  }
+
+  rows
+}
+
 pub fn Lookup.sum_over_rows(self, amount_of: fn(Value, Value) -> Int) -> Int {
   var total = 0
   for key, value in @value_by_key { total += amount_of(key, value) }

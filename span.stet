@@ -30,6 +30,8 @@ internal fn Span.between(low: Bound, high: Bound) -> Span? {
   if high.is_below(low) { none } else { Span { low, high } }
 }
 
+internal fn Span.cost_of_copying(self) -> Int { 100 + (@low.length() + @high.length()) / 8 }
+
 internal fn Span.has(self, number: Number) -> Bool {
   not Bound.at(number).is_below(@low) and not @high.is_below(:at(number))
 }
@@ -113,6 +115,11 @@ fn Bound.is_below(self, other: Bound) -> Bool {
   if self is :at(a) and other is :at(b) { return paid.compare(a, b) < 0 }
 
   self != other and (self is :minus_infinity or other is :infinity)
+}
+
+// About how many bits it takes.
+internal fn Bound.length(self) -> Int {
+  if self is :at(number) { cost.length_of(number) } else { 0 }
 }
 
 fn Bound.sign(self) -> Int {
