@@ -4,9 +4,10 @@
 // zero, a real completion takes those same steps. So a value that finishes the record either makes
 // a divisor zero, or meets the first demand that a relation makes of x. If there's no
 // demand, one value is as good as another, unless it meets rounding or allowed values, which
-// formulas leave out.
+// formulas leave out. Then bisection.stet takes over.
 
 import ./agenda { Agenda }
+import ./bisection
 import ./cost
 import ./formula { Formula }
 import ./number { Number }
@@ -60,7 +61,11 @@ internal fn first_to_finish(schema: Schema, known: Values, field: Text) -> Findi
     return :finished(whole)
   }
 
-  if demand is :nothing and is_uneven(schema) { :unsure } else { :impossible }
+  if demand is :nothing and is_uneven(schema) {
+    bisection.search(schema, known, field)
+  } else {
+    :impossible
+  }
 }
 
 // Whether anything that the formulas leave out could treat one value differently from another.

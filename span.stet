@@ -1,6 +1,7 @@
 // Interval arithmetic for the search. The span of a result has every value that the result could
 // take, and may have more.
 
+import big { Integer }
 import ./allowed { Allowed }
 import ./cost
 import ./number { Number }
@@ -49,7 +50,7 @@ internal fn Span.add(self, other: Span) -> Span {
 }
 
 internal fn Span.sub(self, other: Span) -> Span { @add(other.neg()) }
-fn Span.neg(self) -> Span { Span { low: @high.neg(), high: @low.neg() } }
+internal fn Span.neg(self) -> Span { Span { low: @high.neg(), high: @low.neg() } }
 
 internal fn Span.mul(self, other: Span) -> Span {
   if other.low == other.high {
@@ -78,6 +79,58 @@ internal fn Span.div(self, divisor: Span) -> Span {
 }
 
 internal fn Span.has_zero(self) -> Bool { @low.sign() <= 0 <= @high.sign() }
+
+internal fn Span.is_zero(self) -> Bool { @low.sign() == 0 and @high.sign() == 0 }
+
+// Leaves out any that's infinite.
+internal fn Span.ends(self) -> List<Number> {
+  [@low, @high].filter_map(bound => if bound is :at(number) { some(number) } else { none })
+}
+
+// Moves each end in by one step.
+internal fn Span.without_ends(self, step: Number) -> Span? {
+  Span.between(@low.add(:at(step)), @high.add(Bound.at(step).neg()))
+}
+
+// Returns a number to split the span at, which is strictly inside it unless it's a point. It's a
+// simple one, since a cycle may be solved by just one fraction, which halving would never land on.
+internal fn Span.middle(self) -> Number {
+  if @low.sign() < 0 and @high.sign() > 0 { return Number(0) }
+  if @low.sign() < 0 { return paid.product(@neg().middle(), Number(-1)) }
+
+  :at(low) = @low else panic("it isn't negative")
+  :at(high) =
+    @high else return paid.sum(paid.round_to(paid.sum(low, low), Number(1), :floor), Number(1))
+  width = paid.sum(high, paid.product(low, Number(-1)))
+  quarter = paid.fraction(width.numerator, width.denominator.shl(2))
+  simplest_from(paid.sum(low, quarter), paid.sum(high, paid.product(quarter, Number(-1))))
+}
+
+// Returns a fraction from `from` to `to` with the smallest denominator, by following their
+// continued fractions for as long as those agree. Neither may be negative.
+fn simplest_from(from: Number, to: Number) -> Number {
+  (zero, one) = (Integer.from_int(0), Integer.from_int(1))
+  var low = (from.numerator, from.denominator), high = (to.numerator, to.denominator)
+  var earlier = (zero, one), latest = (one, zero)
+  loop {
+    (below, above) = (paid.div_rem(low.0, low.1), paid.div_rem(high.0, high.1))
+    is_last = below.remainder.is_zero() or below.quotient != above.quotient
+    term = if is_last and not below.remainder.is_zero() {
+      below.quotient.add_int(1)
+    } else {
+      below.quotient
+    }
+
+    next =
+      (paid.add(paid.mul(term, latest.0), earlier.0), paid.add(paid.mul(term, latest.1), earlier.1))
+    if is_last { return paid.fraction(next.0, next.1) }
+
+    earlier = replace(edit latest, next)
+    flipped = (high.1, above.remainder)
+    high = (low.1, below.remainder)
+    low = flipped
+  }
+}
 
 // Moves each end in to a multiple of the step. Returns none if there's no multiple between them.
 internal fn Span.on_step(self, step: Number) -> Span? {

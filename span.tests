@@ -57,3 +57,12 @@ test "rounding a span and undoing that loses no number" {
     expect span.rounded(rounding).unrounded(rounding).has(x)
   }
 }
+
+test "a span is split at a simple number that's inside it" {
+  expect span_of("3.33..3.336").middle() == exact("10/3")
+  expect span_of("-3.336..-3.33").middle() == exact("-10/3")
+  expect span_of("7/9..7/9").middle() == exact("7/9")
+
+  span = span_of(spans[each(0..spans.size)])
+  expect span.has(span.middle()) and span.ends().has(span.middle()) == (span.low == span.high)
+}

@@ -584,3 +584,60 @@ test "a rounded square runs forward only" {
   expect completed(square, "side=1.5").number("area") == Number(2)
   expect incomplete(square, "area=0.5").obstacles.is_empty()
 }
+
+// Like `additions`, and nothing may be undecided.
+fn all_additions(rules: Schema, supplied: Str) -> Text {
+  expect incomplete(rules, supplied).undecided == []
+  additions(rules, supplied)
+}
+
+test "an addition is found through a cycle that has a rounded product" {
+  expect all_additions(invoice(), "quantity=3 rate=0.0825 gross=64.92")
+    == "net=59.97 price=19.99 tax=4.95"
+  expect all_additions(invoice(), "quantity=3 rate=0.0825 gross=64.93") == ""
+}
+
+test "an addition is found within a range that rounding leaves, however far out it is" {
+  expect all_additions(invoice(), "price=19.99 quantity=3 tax=4.95") == "rate=9/109"
+  expect all_additions(invoice(), "quantity=3 rate=1e-30 tax=4.95").words().count() == 3
+}
+
+test "a field is ruled out if rounding would always hide another" {
+  expect all_additions(invoice(), "price=19.99 quantity=3") == "rate=1"
+  expect all_additions(invoice(), "quantity=3 rate=0.0825") == "net=3 price=1"
+  expect all_additions(markup([]), "") == "net=1"
+}
+
+test "an example keeps every field within what it allows" {
+  expect all_additions(hire(), "start=17") == "end=20 hours=1"
+  expect all_additions(hire(), "start=23.5") == "end=24 hours=0.5"
+  expect all_additions(hire(), "start=23.75") == ""
+}
+
+test "an addition is found past a lookup of a rounded total" {
+  fees = Relation.lookup("boxes", "fee", [(40, 9), (70, 9), (90, 12)])
+  rules = Schema(packing(none).relations + [fees], [Allowed("items", step: Number(1))])
+  expect all_additions(rules, "fee=9") == "items=840"
+}
+
+test "an addition is found where only one fraction closes a cycle" {
+  rules = Schema([
+    Relation.product("discount", ["list"], times: exact("0.1")),
+    Relation.sum("list", ["net", "discount"]),
+    Relation.rounded_product("tax", ["net"], exact("0.01"), :half_up, times: exact("0.0825")),
+    Relation.sum("gross", ["net", "tax"]),
+  ])
+
+  expect all_additions(rules, "gross=64.92") == "discount=1999/300 list=1999/30"
+}
+
+test "a field is left undecided if the search can't tell, even with no limit" {
+  whole = ["a", "b"].map(field => Allowed(field, minimum: Number(2), step: Number(1)))
+  factors = Schema([Relation.product("area", ["a", "b"])], whole)
+  expect all_additions(factors, "area=91") == "a=7 b=7"
+  expect all_additions(factors, "area=97") == ""
+
+  // This is 1,000,000,007 times 998,244,353.
+  expect complete(factors, given("area=998244359987710471"), :unlimited) is :incomplete(rest)
+    and rest.undecided == ["a", "b"]
+}
