@@ -5,6 +5,7 @@
 // dropped, none can. That may never happen, so the search gives up after a fixed number of spans.
 
 import ./agenda { Agenda }
+import ./allowed { Allowed }
 import ./cost
 import ./narrowing { Spans }
 import ./number { Number }
@@ -106,9 +107,9 @@ fn could_give(schema: Schema, relation: Relation, field: Text, spans: Spans) -> 
     :product(constant) => not divisor_of(relation, constant, field, spans).is_zero()
     :rounded(constant, rounding) => {
       divisor = divisor_of(relation, constant, field, spans)
-      is_exact = rounding.way == :up and spans.of(relation.target).has_zero()
+      total = spans.of(relation.target)
       not divisor.is_zero()
-        and (is_exact or could_stand_alone(schema, field, spans.of(field), divisor, rounding))
+        and could_fit_alone(schema.allowed.get(field), spans.of(field), divisor, total, rounding)
     }
   }
 }
@@ -122,21 +123,26 @@ fn divisor_of(relation: Relation, constant: Number, field: Text, spans: Spans) -
   divisor
 }
 
-// The products that round to one total are a unit wide or more, unless it's a zero that was rounded
-// up. So a factor only fits alone if it's the lowest or the highest that's allowed, or else if a
-// step moves the product by at least half a unit.
-fn could_stand_alone(
-  schema: Schema,
-  field: Text,
+// The products that round to one total are at least a unit wide, unless it's a zero that was
+// rounded up. So otherwise a factor only fits alone if it's the lowest or the highest that's
+// allowed, or if a step moves the product by at least half a unit.
+fn could_fit_alone(
+  allowed: read Allowed?,
   factor: Span,
   divisor: Span,
+  total: Span,
   rounding: Rounding,
 ) -> Bool {
-  allowed = schema.allowed.get(field) else return false
-  if Span.allowed_by(allowed).ends().any(end => factor.has(end)) { return true }
+  if rounding.way == :up and total.has_zero() { return true }
 
-  step = allowed.step else return false
+  declared = allowed else return false
+  for end in Span.allowed_by(declared).ends() {
+    if factor.has(end) and divisor.mul(Span.point(end)).rounded(rounding).meets(total) {
+      return true
+    }
+  }
+
+  step = declared.step else return false
   two_steps = divisor.mul(Span.point(paid.sum(step, step)))
-  two_steps.overlap(Span { low: :at(rounding.unit) }) is not none
-    or two_steps.neg().overlap(Span { low: :at(rounding.unit) }) is not none
+  two_steps.hull(two_steps.neg()).meets(Span { low: :at(rounding.unit) })
 }

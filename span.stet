@@ -41,6 +41,8 @@ internal fn Span.overlap(self, other: Span) -> Span? {
   Span.between(higher(@low, other.low), lower(@high, other.high))
 }
 
+internal fn Span.meets(self, other: Span) -> Bool { @overlap(other) is not none }
+
 internal fn Span.hull(self, other: Span) -> Span {
   Span { low: lower(@low, other.low), high: higher(@high, other.high) }
 }

@@ -1,3 +1,4 @@
+import random
 import ./helpers { exact, given }
 
 fn shift() -> Schema {
@@ -605,6 +606,7 @@ test "an addition is found within a range that rounding leaves, however far out 
 test "a field is ruled out if rounding would always hide another" {
   expect all_additions(invoice(), "price=19.99 quantity=3") == "rate=1"
   expect all_additions(invoice(), "quantity=3 rate=0.0825") == "net=3 price=1"
+  expect all_additions(invoice(), "quantity=3 tax=4.95") == "rate=1"
   expect all_additions(markup([]), "") == "net=1"
 }
 
@@ -640,4 +642,39 @@ test "a field is left undecided if the search can't tell, even with no limit" {
   // This is 1,000,000,007 times 998,244,353.
   expect complete(factors, given("area=998244359987710471"), :unlimited) is :incomplete(rest)
     and rest.undecided == ["a", "b"]
+}
+
+// Supplies each of the 64 subsets of a complete invoice's fields.
+fn check_every_part(whole: Values) {
+  rules = invoice()
+  for subset in 0..64 {
+    var supplied = Values()
+    for i, field in whole.keys() {
+      if (subset >> i) % 2 == 1 { supplied[field] = whole[field] }
+    }
+
+    outcome = complete(rules, supplied)
+    expect outcome.record().values.all((field, value) => whole[field] == value)
+
+    :incomplete(rest) = outcome else continue
+    for field in rest.undetermined {
+      example = rest.additions.first_where(offer => offer.field == field)?.example
+      tried = addition.with_value(supplied, field, example else whole[field])
+      expect (complete(rules, tried, :at_most(0)) is :complete(_)) == (example is not none)
+    }
+  }
+}
+
+test "any part of an invoice at the edges of the usual is offered each field that would finish it" {
+  (price, quantity, rate) = (each("0.01", "10000"), each(1, 1000), each("0.01", "0.3"))
+  check_every_part(completed(invoice(), "price={price} quantity={quantity} rate={rate}").values)
+}
+
+test "any part of a drawn invoice is offered each field that would finish it" (seed: u64) {
+  var rng = random.new(seed)
+  cents = 1 + (rng.below(1_000_000) >> (rng.below(2) * rng.below(20)))
+  quantity = 1 + (rng.below(1000) >> (rng.below(2) * rng.below(10)))
+  parts = [100, 10_000, 700_000_000][rng.below(3)]
+  rate = "{parts / 100 + rng.below(parts / 100 * 29 + 1)}/{parts}"
+  check_every_part(completed(invoice(), "price={cents}/100 quantity={quantity} rate={rate}").values)
 }

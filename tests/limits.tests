@@ -35,6 +35,27 @@ test "a higher limit only settles more fields, and settles them as no limit does
   }
 }
 
+// Here a field may stay undecided at every limit, so this stops once the answer is the unlimited
+// one.
+test "with rounding and allowed values too, a higher limit only settles more fields" (seed: u64) {
+  var rng = random.new(seed)
+  for _ in 0..10 {
+    (case, _) = cases.planted_rounded_case(edit rng)
+    :incomplete(full) = case.complete(:unlimited) else continue
+    expect without_search(case, :at_most(0)) == without_search(case, :unlimited)
+
+    var lower = incomplete(case, :at_most(0)), limit = 0
+    while lower.undecided != full.undecided {
+      limit += 1 + rng.below(1000 + 3 * limit)
+      higher = incomplete(case, :at_most(limit))
+      expect higher.undecided == lower.undecided.filter(field => higher.undecided.has(field))
+      expect higher.additions
+        == full.additions.filter(offer => not higher.undecided.has(offer.field))
+      lower = higher
+    }
+  }
+}
+
 // Prints all of the answer that doesn't come from the search.
 fn without_search(case: Case, limit: WorkLimit) -> Text {
   outcome = case.complete(limit) catch e { return "refused: {e}" }
