@@ -2,7 +2,7 @@
 // default limit, every one has to be answered within 3 s. An argument sets the seed.
 
 import random
-import suffice { Number, Relation, Schema, Value }
+import suffice { Allowed, Number, Relation, Schema, Value, Values }
 import tasks
 
 data Form { relations: List<Relation>, supplied: List<(Text, Number)> = [] }
@@ -10,8 +10,11 @@ data TooSlow { forms: List<Text> }
 
 type Kind = loan | powers | chain | rows | wide | divisors | quotients | islands | long_names
 
+// `limits` gives each missing field allowed values.
+type Features = plain | rounding | limits | both
+
 // `count` is how many times a part repeats, and `digits` is how long its numbers are.
-data Plan { kind: Kind, count: Size, digits: Size }
+data Plan { kind: Kind, count: Size, digits: Size, features: Features }
 
 table most_parts(kind: Kind) -> Size {
   :powers                     => 60
@@ -43,17 +46,27 @@ fn chain(edit rng: random.Rng, count: Size, digits: Size, x: Str = "x") -> List<
   }
 }
 
+fn product(unit: Number?, total: Str, factors: [Str]) -> Relation {
+  Relation.rounded_product(
+    total,
+    factors,
+    unit else return Relation.product(total, factors),
+    :half_even,
+  )
+}
+
 fn repeated<E>(count: Size, piece: fn(Int) -> List<Relation> fails E) -> List<Relation> fails E {
   List.filled_by(count, i => i).flat_map(i => piece(i))
 }
 
 fn draw(edit rng: random.Rng, plan: Plan) -> Form {
-  Plan { kind, count, digits } = plan
+  Plan { kind, count, digits, features } = plan
   (a, b) = (number(edit rng, digits), number(edit rng, digits))
+  unit = if features is :rounding | :both { a.div(Number(1000)) } else { none }
   match kind {
     :loan => Form {
       relations: repeated(count, i => [
-        Relation.product("interest{i}", ["balance{i}", "rate"]),
+        product(unit, "interest{i}", ["balance{i}", "rate"]),
         Relation.sum("owed{i}", ["balance{i}", "interest{i}"]),
         Relation.sum("owed{i}", ["balance{i + 1}", "payment"]),
       ]),
@@ -65,7 +78,7 @@ fn draw(edit rng: random.Rng, plan: Plan) -> Form {
     }
     :powers => Form {
       relations: chain(edit rng, 1, digits)
-        + List.filled_by(count, i => Relation.product("x{i + 2}", ["x{i + 1}", "x{i + 1}"])),
+        + List.filled_by(count, i => product(unit, "x{i + 2}", ["x{i + 1}", "x{i + 1}"])),
       supplied: if rng.below(2) == 0 { [("x{count + 1}", a)] } else { [] },
     }
     :chain => Form { relations: chain(edit rng, count, digits) }
@@ -85,7 +98,7 @@ fn draw(edit rng: random.Rng, plan: Plan) -> Form {
           if rng.below(2) == 0 {
             Relation.sum("all", operands)
           } else {
-            Relation.product("all", operands)
+            product(unit, "all", operands)
           },
         ],
         supplied: parts.map(
@@ -96,13 +109,13 @@ fn draw(edit rng: random.Rng, plan: Plan) -> Form {
     :divisors => Form {
       relations: repeated(count, i => [
         Relation.sum("x", ["gap{i}"], plus: Number(i)),
-        Relation.product("whole", ["gap{i}", "share{i}"]),
+        product(unit, "whole", ["gap{i}", "share{i}"]),
       ]),
       supplied: [("whole", a)],
     }
     :quotients => Form {
       relations: repeated(count, i => [
-        Relation.product("whole", ["x{i}", "share{i}"]),
+        product(unit, "whole", ["x{i}", "share{i}"]),
         Relation.sum("x{i + 1}", ["x{i}", "share{i}"]),
       ]),
       supplied: [("whole", a), ("x{count}", b)],
@@ -112,10 +125,25 @@ fn draw(edit rng: random.Rng, plan: Plan) -> Form {
   }
 }
 
+// The minimum is one that the first guesses don't meet.
+fn limits_for(
+  edit rng: random.Rng,
+  relations: List<Relation>,
+  supplied: Values,
+  digits: Size,
+) -> List<Allowed> {
+  rules = Schema(relations)
+  :incomplete(rest) =
+    suffice.complete(rules, supplied, :at_most(0)) else panic("a field is missing")
+  minimum = Number(5).add(number(edit rng, digits))
+  step = if rng.below(2) == 0 { Number(1).div(whole(edit rng, digits)) } else { none }
+  rest.undetermined
+    .filter(field => rules.kind_of(field) == :number)
+    .map(field => Allowed(field, minimum: minimum, step: step))
+}
+
 // It's CPU time that's limited, so that a busy machine doesn't fail.
-fn is_answered_in_time(form: Form) -> Bool {
-  rules = Schema(form.relations)
-  supplied = Map.of(form.supplied, pair => (pair.0, Value(pair.1)))
+fn is_answered_in_time(rules: Schema, supplied: Values) -> Bool {
   tasks.isolated(
     limits: tasks.Limits { cpu: :total(3s) },
     () => suffice.complete(rules, supplied) is :incomplete(_),
@@ -127,13 +155,30 @@ fn is_answered_in_time(form: Form) -> Bool {
 fn main() {
   seed = if Env.args() is [word] { word.to_u64() else panic("a seed is a number") } else { 1 }
   var rng = random.new(seed), slow = List<Text>()
-  for kind in Kind.all {
-    for digits in [Size(1), 2, 40, 5000] {
-      plan = Plan { kind, count: 2 + (rng.below(most_parts(kind)) >> rng.below(4)), digits }
-      form = draw(edit rng, plan)
-      start = Clock.monotonic()
-      if not is_answered_in_time(form) { slow.push("{plan}") }
-      Console.print("{plan} took {Clock.monotonic() - start}")
+  for is_plain in [true, false] {
+    for kind in Kind.all {
+      for digits in [Size(1), 2, 40, 5000] {
+        features = if is_plain { Features.plain } else { Features.all[1 + rng.below(3)] }
+        plan = Plan {
+          kind,
+          count: 2 + (rng.below(most_parts(kind)) >> rng.below(4)),
+          digits,
+          features,
+        }
+
+        form = draw(edit rng, plan)
+        supplied = Map.of(form.supplied, pair => (pair.0, Value(pair.1)))
+        allowed = if features is :limits | :both {
+          limits_for(edit rng, form.relations, supplied, digits)
+        } else {
+          []
+        }
+
+        rules = Schema(form.relations, allowed)
+        start = Clock.monotonic()
+        if not is_answered_in_time(rules, supplied) { slow.push("{plan}") }
+        Console.print("{plan} took {Clock.monotonic() - start}")
+      }
     }
   }
 

@@ -3,14 +3,20 @@
 import suffice { Incomplete, Number, Relation, Schema, WorkLimit }
 import tasks
 
-// `term` is the rate or the payment, with its value.
-data Loan { periods: Size, first: Text, term: (Text, Text), last: Text }
+// `term` is the rate or the payment, with its value. Interest is rounded to `unit`, if there's one.
+data Loan { periods: Size, first: Text, term: (Text, Text), last: Text, unit: Number? = none }
 data Mismatch { message: Text }
 
 fn schema_of(loan: Loan) -> Schema {
   var relations = List<Relation>()
   for i in 0..loan.periods {
-    relations.push(Relation.product("interest{i}", ["balance{i}", "rate"]))
+    relations.push(
+      if loan.unit is some(unit) {
+        Relation.rounded_product("interest{i}", ["balance{i}", "rate"], unit, :half_up)
+      } else {
+        Relation.product("interest{i}", ["balance{i}", "rate"])
+      }
+    )
     relations.push(Relation.sum("owed{i}", ["balance{i}", "interest{i}"]))
     relations.push(Relation.sum("owed{i}", ["balance{i + 1}", "payment"]))
   }
@@ -33,7 +39,9 @@ fn search(loan: Loan, work_limit: WorkLimit, cpu_limit: Duration) -> Incomplete 
     limits: tasks.Limits { cpu: :total(cpu_limit) },
     () => suffice.complete(rules, supplied, work_limit),
   )
-  Console.print("{loan} took {Clock.monotonic() - start}")
+  Console.print(
+    "{loan.periods} periods from {loan.first} with {loan.term} took {Clock.monotonic() - start}"
+  )
 
   :incomplete(rest) = outcome else fail Mismatch { message: "it was completed" }
   rest
@@ -113,10 +121,38 @@ fn check_missing_payment() {
   check(Number.read("1199.10") == rounded, "the payment was about {rounded}")
 }
 
+fn check_rounded_interest() {
+  rate: (Text, Text) = ("rate", "0.005")
+  payment: (Text, Text) = ("payment", "1199.10")
+  loan = Loan { periods: 360, first: "200000", term: rate, last: "1.04", unit: Number.read("0.01") }
+  rules = schema_of(loan)
+  outcome = suffice.complete(rules, suffice.read_fields(rules, [
+    ("balance0", "200000"),
+    ("rate", rate.1),
+    ("payment", payment.1),
+  ]))
+  check(
+    outcome is :complete(whole) and whole.number("balance360") == Number.read("1.04"),
+    "the last balance isn't 1.04",
+  )
+
+  for (term, missing) in [(rate, "payment"), (payment, "rate")] {
+    rest = search_by_default(Loan { ..loan, term })
+    check(
+      rest.additions.any(addition => addition.field == missing) != rest.undecided.has(missing),
+      "the {missing} has to be either offered or undecided",
+    )
+  }
+
+  check_all_additions(loan, "balance1=199800.9 payment=1199.1 balance359=1194.17 owed359=1200.14")
+  check_all_additions(Loan { ..loan, term: payment }, "rate=0.005")
+}
+
 fn main() {
   check_with_no_limit()
   check_long_numbers(periods: 30, exponent: 4999, undetermined: 89)
   check_long_numbers(periods: 360, exponent: 30, undetermined: 1079)
   check_interest_only()
   check_missing_payment()
+  check_rounded_interest()
 }
