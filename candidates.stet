@@ -44,8 +44,12 @@ internal fn first_to_finish(schema: Schema, known: Values, field: Text) -> Findi
 
   // Formulas can be huge, as each square doubles their degree, so a free x is first just guessed.
   Work.spend(cost.of_walk(schema, known))
-  if is_free(schema, known) and first_number(schema, known, field, first_guesses()) is some(whole) {
-    return :finished(whole)
+  if is_free(schema, known) {
+    if first_number(schema, known, field, first_guesses()) is some(whole) {
+      return :finished(whole)
+    }
+
+    if is_uneven(schema) { return bisection.search(schema, known, field) }
   }
 
   var derived = Derived { fixed: known }

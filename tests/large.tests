@@ -2,7 +2,7 @@
 // work.
 
 import random
-import suffice { Incomplete, Number, Relation, Schema, Value }
+import suffice { Allowed, Incomplete, Number, Relation, Schema, Value }
 import ./cases { Case, planted_case }
 import ./model { Cell, Rule }
 
@@ -89,6 +89,13 @@ test "a blank form is answered at once, though its rate is squared again and aga
   squares = List.filled_by(16, i => Relation.product("g{i + 1}", ["g{i}", "g{i}"]))
   growth = Schema([Relation.sum("g0", ["rate"], plus: Number(1))] + squares)
   expect additions(growth, []) == ["g0=1", "rate=1"]
+}
+
+test "so is one whose rate doesn't allow the first guesses" {
+  squares = List.filled_by(12, i => Relation.product("g{i + 1}", ["g{i}", "g{i}"]))
+  rate = Allowed("rate", minimum: Number(5), maximum: Number(9))
+  growth = Schema([Relation.sum("g0", ["rate"], plus: Number(1))] + squares, [rate])
+  expect additions(growth, []) == ["g0=7", "rate=6"]
 }
 
 // Returns f0 and the fields that follow from it, one by one. Nothing limits f0, except that it may
