@@ -62,7 +62,7 @@ spec fn Allowed.is_low_enough(self, x: Ratio) -> Bool {
   if @maximum is some(maximum) { is_at_most(x, ratio_of(maximum)) } else { true }
 }
 
-spec fn Allowed.is_on_step(self, x: Ratio) -> Bool {
+internal spec fn Allowed.is_on_step(self, x: Ratio) -> Bool {
   if @step is some(step) { is_multiple(x, step) } else { true }
 }
 
@@ -86,11 +86,17 @@ fn Allowed.breach_by(self, number: Number) -> Breach? {
 }
 
 // Moves the ends of a range in, as far as they can go without losing a value that's allowed.
-internal fn Allowed.cut_down(self, range: Range) -> Range {
-  var left = range
-  if @minimum is some(minimum) { left = left.at_least(minimum) }
-  if @maximum is some(maximum) { left = left.at_most(maximum) }
-  if @step is some(step) { left.on_step(step) } else { left }
+internal fn Allowed.cut_down(self, edit range: Range) {
+  claim if @step is some(step) { range.ends_on(step) }
+  claim every x: Ratio {
+    if x.bottom > 0 {
+      (range.has(x) and @is_on_step(x)) == ((old range).has(x) and @allows(x))
+    }
+  }
+
+  if @minimum is some(minimum) { range.start_at(minimum) }
+  if @maximum is some(maximum) { range.stop_at(maximum) }
+  if @step is some(step) { range = range.on_step(step) }
 }
 
 pub spec fn is_allowed(allowed: AllowedByField, field: Str, value: Value) -> Bool {

@@ -1,6 +1,6 @@
 // What a relation means. Claims are written in these terms, and none of this is ever run.
 
-part proofs/meaning
+part proofs/meaning, proofs/order
 
 import ./allowed { AllowedByField, is_allowed }
 import ./number { Number }
@@ -26,9 +26,9 @@ pub spec fn is_multiple(x: Ratio, unit: Number) -> Bool {
   divisor > 0 and x.top * unit.bottom() % divisor == 0
 }
 
-pub spec fn units_in(total: Number, unit: Number) -> Int {
-  divisor = total.bottom() * unit.top()
-  if divisor > 0 { total.top() * unit.bottom() / divisor } else { 0 }
+pub spec fn units_in(x: Ratio, unit: Number) -> Int {
+  divisor = x.bottom * unit.top()
+  if divisor > 0 { x.top * unit.bottom() / divisor } else { 0 }
 }
 
 // Whether top / bottom rounds to this whole number. The bottom has to be positive.

@@ -2,7 +2,7 @@
 
 import big { Integer }
 import decimal
-import ./meaning { is_multiple, ratio_of }
+import ./meaning { is_multiple, is_rounded, is_share, ratio_of, units_in }
 
 // A fraction is kept in lowest terms, so == compares values.
 pub type Number { pub readonly numerator: Integer, pub readonly denominator: Integer }
@@ -110,6 +110,7 @@ internal fn Number.compare(self, other: Number) -> Int {
   @numerator.mul(other.denominator).compare(other.numerator.mul(@denominator))
 }
 
+// The unit has to be positive, here and in the next four.
 internal fn Number.is_multiple_of(self, unit: Number) -> Bool {
   claim if unit.top() > 0 { result == is_multiple(ratio_of(self), unit) }
 
@@ -118,16 +119,55 @@ internal fn Number.is_multiple_of(self, unit: Number) -> Bool {
 
 // Returns none if the number isn't a whole multiple of the unit.
 internal fn Number.in_units(self, unit: Number) -> Integer? {
+  claim if unit.top() > 0 { (result is not none) == is_multiple(ratio_of(self), unit) }
+  claim if unit.top() > 0 and result is some(count) {
+    count.value() == units_in(ratio_of(self), unit)
+  }
+
   division = @numerator.mul(unit.denominator).div_rem_floor(@denominator.mul(unit.numerator))
     else panic("a unit isn't zero")
+  prove if unit.top() > 0 {
+    (division.remainder.value() == 0) == is_multiple(ratio_of(self), unit)
+  } by {
+    scaling_keeps_order(
+      division.quotient.value(),
+      units_in(ratio_of(self), unit),
+      @bottom() * unit.top(),
+    )
+  }
+
+  prove if unit.top() > 0 and division.remainder.value() == 0 {
+    division.quotient.value() == units_in(ratio_of(self), unit)
+  } by {
+    meaning.counts_units(ratio_of(self), division.quotient.value(), unit)
+  }
+
   if division.remainder.is_zero() { division.quotient } else { none }
 }
 
-// Returns the nearest multiple of a positive unit, in the direction that `way` says.
-internal fn Number.round_to(self, unit: Number, way: Round) -> Number {
-  count = @numerator.mul(unit.denominator).div_rounded(@denominator.mul(unit.numerator), way)
+// Returns the nearest whole number of units, in the direction that `way` says.
+internal fn Number.rounded_units(self, unit: Number, way: Round) -> Integer {
+  claim if unit.top() > 0 {
+    is_rounded(result.value(), @top() * unit.bottom(), @bottom() * unit.top(), way)
+  }
+
+  @numerator.mul(unit.denominator).div_rounded(@denominator.mul(unit.numerator), way)
     else panic("a unit isn't zero")
+}
+
+internal fn Number.of_units(count: Integer, unit: Number) -> Number {
+  claim is_share(ratio_of(result), count.value(), 1, unit)
+  claim if unit.top() > 0 {
+    is_multiple(ratio_of(result), unit) and units_in(ratio_of(result), unit) == count.value()
+  } by {
+    meaning.counts_units(ratio_of(result), count.value(), unit)
+  }
+
   in_lowest_terms(count.mul(unit.numerator), unit.denominator)
+}
+
+internal fn Number.round_to(self, unit: Number, way: Round) -> Number {
+  Number.of_units(@rounded_units(unit, way), unit)
 }
 
 // Returns the nearest number with that many decimal places, in the direction that `rounding` says.

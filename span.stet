@@ -72,13 +72,13 @@ internal fn Span.div(self, divisor: Span) -> Span {
   if divisor.has_zero() and @has_zero() { return Span {} }
 
   (low, high) = (divisor.low.sign(), divisor.high.sign())
-  if low >= 0 and high > 0 {
-    return @mul(Span { low: divisor.high.inverse(), high: divisor.low.inverse() })
-  }
-
-  if low < 0 and high <= 0 { return @neg().div(divisor.neg()) }
+  if low >= 0 and high > 0 { return @mul(divisor.inverse()) }
+  if low < 0 and high <= 0 { return @mul(divisor.neg().inverse().neg()) }
   Span {}
 }
+
+// The span mustn't have a negative number.
+fn Span.inverse(self) -> Span { Span { low: @high.inverse(), high: @low.inverse() } }
 
 internal fn Span.has_zero(self) -> Bool { @low.sign() <= 0 <= @high.sign() }
 
@@ -98,8 +98,14 @@ internal fn Span.without_ends(self, step: Number) -> Span? {
 // simple one, since a cycle may be solved by just one fraction, which halving would never land on.
 internal fn Span.middle(self) -> Number {
   if @low.sign() < 0 and @high.sign() > 0 { return Number(0) }
-  if @low.sign() < 0 { return paid.product(@neg().middle(), Number(-1)) }
+  if @low.sign() >= 0 {
+    @positive_middle()
+  } else {
+    paid.product(@neg().positive_middle(), Number(-1))
+  }
+}
 
+fn Span.positive_middle(self) -> Number {
   :at(low) = @low else panic("it isn't negative")
   :at(high) =
     @high else return paid.sum(paid.round_to(paid.sum(low, low), Number(1), :floor), Number(1))
@@ -205,7 +211,6 @@ fn Bound.mul(self, other: Bound) -> Bound {
   }
 }
 
-// The bound mustn't be negative.
 fn Bound.inverse(self) -> Bound {
   :at(number) = self else return :at(Number(0))
   if number.is_zero() {
