@@ -269,6 +269,7 @@ pub spec fn exact_sum(constant: Number, fields: [Text], values: Values) -> Ratio
 }
 
 pub spec fn exact_product(constant: Number, fields: [Text], values: Values) -> Ratio {
+  claim result.bottom >= 0
   claim result.bottom == 0 or every field in fields { values.get(field) is some(:number(_)) }
   claim (result.top == 0)
     == (constant.top() == 0 or any field in fields { ratio_in(values, field).top == 0 })

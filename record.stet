@@ -3,10 +3,10 @@
 part proofs/record
 
 import ./agenda { Agenda }
-import ./allowed { AllowedByField }
+import ./allowed { AllowedByField, is_allowed }
 import ./meaning {
-  agree_at, are_reduced, determines, forces, gives_no_more, is_solution, is_stuck, keeps_all,
-  lacks_only, names_in, unknown_count,
+  agree_at, are_allowed, are_reduced, determines, forces, gives_no_more, is_solution, is_stuck,
+  keeps_all, lacks_only, names_in, unknown_count,
 }
 import ./number { Number }
 import ./relation { Relation }

@@ -1,14 +1,14 @@
 // A relation among fields, and how it gives one of them from the others.
 
-import ./allowed { AllowedByField }
+import ./allowed { AllowedByField, is_allowed }
 import ./lookup { Lookup }
 import ./meaning {
-  gap_at, lacks_any_fit, may_take, would_divide_by_zero, breaks, exact_product, exact_sum,
+  gap_at, lacks_any_fit, ratio_of, may_take, would_divide_by_zero, breaks, exact_product, exact_sum,
   has_all_fields, is_exactly, is_blocked, lacks_any_row, lacks_row, satisfies, solves, yields,
 }
 import ./number { Number }
 import ./range { Range }
-import ./rounding { Rounding }
+import ./rounding { Gap, Rounding }
 import ./value { Kind, ToValue, Value, Values }
 
 // The rule gives the target from the operands.
@@ -210,6 +210,8 @@ internal fn Relation.solve(self, field: Str, values: Values, allowed: AllowedByF
 
       total = number_in(values, @target)
       factor = try total.div(rest)
+      prove exact_product(constant, others, values).top != 0
+      prove not would_divide_by_zero(self, field, values)
       proof meaning.quotient_undoes_product(
         total,
         rest,
@@ -218,13 +220,11 @@ internal fn Relation.solve(self, field: Str, values: Values, allowed: AllowedByF
       )
       :number(factor)
     }
-    :rounded(constant, rounding) => {
-      if field == @target {
-        return :number(rounding.apply(product_of(constant, others, values)))
-      }
-
-      :within(range) = @fit(field, values, allowed) else return none
-      :number(try range.only_value())
+    :rounded(constant, rounding) => if field == @target {
+      prove others == @operands
+      :number(rounded_product_of(constant, rounding, others, values))
+    } else {
+      :number(try @only_fit(field, values, allowed))
     }
     :lookup(lookup) => if field == @target {
       lookup.forward(values[@operands[0]])
@@ -239,13 +239,42 @@ internal type Fit = division_by_zero | nothing | within(Range)
 
 // The relation has to be a rounded product, and its other fields have to be known.
 internal fn Relation.fit(self, factor: Str, values: Values, allowed: AllowedByField) -> Fit {
+  spec gap = gap_at(self, factor, values, allowed)
+
+  require factor != @target
+  claim match result {
+    :division_by_zero => would_divide_by_zero(self, factor, values) and gap is none
+    :nothing => gap is some(found) and found.has_no_fit()
+    :within(range) => gap is some(found)
+      and found.comes_to(range)
+      and not would_divide_by_zero(self, factor, values)
+  }
+
   :rounded(constant, rounding) = @rule else panic("only a rounded product has a range of factors")
-  rest = product_of(constant, @operands.filter(operand => operand != factor), values)
+  others = @operands.filter(operand => operand != factor)
+  rest = product_of(constant, others, values)
   if rest.is_zero() { return :division_by_zero }
 
-  range =
-    rounding.factors(number_in(values, @target), rest, allowed.get(factor)) else return :nothing
+  total = number_in(values, @target)
+  spec reduced = Gap { rounding, total, rest: ratio_of(rest), allowed: allowed.get(factor) }
+  spec exact = Gap { ..reduced, rest: exact_product(constant, others, values) }
+  prove gap == exact
+  proof exact.has_same_fits(reduced)
+  range = rounding.factors(total, rest, allowed.get(factor)) else return :nothing
+  proof exact.comes_to_the_same(reduced, range)
   :within(range)
+}
+
+fn Relation.only_fit(self, factor: Str, values: Values, allowed: AllowedByField) -> Number? {
+  require factor != @target, @rule is :rounded(_, _)
+  claim (result is none) == is_blocked(self, factor, values, allowed)
+  claim if result is some(number) {
+    solves(self, factor, :number(number), values) and is_allowed(allowed, factor, :number(number))
+  }
+
+  :within(range) = @fit(factor, values, allowed) else return none
+  proof meaning.fitting_solves(self, factor, range.low.value, values, allowed)
+  range.only_value()
 }
 
 fn Relation.is_known(self, field: Str, values: Values) -> Bool {
@@ -294,6 +323,20 @@ fn product_of(constant: Number, fields: [Text], values: Values) -> Number {
   total
 }
 
+fn rounded_product_of(
+  constant: Number,
+  rounding: Rounding,
+  fields: [Text],
+  values: Values,
+) -> Number {
+  claim rounding.gives(result, exact_product(constant, fields, values))
+
+  exact = product_of(constant, fields, values)
+  total = rounding.apply(exact)
+  proof rounding.ignores_reducing(total, ratio_of(exact), exact_product(constant, fields, values))
+  total
+}
+
 // `differs` holds the value that the operands give the target. `no_row` holds a field whose value
 // the lookup doesn't have, and `no_fit` a factor for which no value would do.
 internal type Violation = differs(Value) | no_row(Text) | no_fit(Text)
@@ -315,6 +358,7 @@ internal fn Relation.violation(self, values: Values, allowed: AllowedByField) ->
 
   if @operands.all(field => values.has(field)) {
     computed = @solve(@target, values, allowed) else return :no_row(@operands[0])
+    proof meaning.yields_just_one(self, values, computed)
     return if computed.differs_from(try values.get(@target)) { :differs(computed) } else { none }
   }
 
@@ -324,7 +368,9 @@ internal fn Relation.violation(self, values: Values, allowed: AllowedByField) ->
   }
 
   if @rule is :rounded(_, _) {
-    [factor] = @fields().filter(field => not values.has(field)) else return none
+    unknown = @fields().filter(field => not values.has(field))
+    prove unknown.size == meaning.unknown_count(self, values)
+    [factor] = unknown else return none
     if @fit(factor, values, allowed) is :nothing { return :no_fit(factor) }
   }
 

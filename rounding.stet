@@ -13,6 +13,10 @@ internal type Rounding { internal readonly unit: Number, internal readonly way: 
 
 // Whether the exact value, rounded once, is the total.
 internal spec fn Rounding.gives(self, total: Number, exact: Ratio) -> Bool {
+  opaque
+
+  claim if result { exact.bottom > 0 }
+
   exact.bottom > 0
     and is_multiple(ratio_of(total), @unit)
     and is_rounded(
@@ -27,16 +31,19 @@ internal spec fn Rounding.gives(self, total: Number, exact: Ratio) -> Bool {
 internal spec data Gap { rounding: Rounding, total: Number, rest: Ratio, allowed: Allowed? }
 
 internal spec fn Gap.is_filled_by(self, x: Ratio) -> Bool {
+  opaque
   x.bottom > 0
     and @rounding.gives(@total, times(@rest, x))
     and if @allowed is some(declared) { declared.allows(x) } else { true }
 }
 
 internal spec fn Gap.has_no_fit(self) -> Bool {
+  opaque
   every x: Ratio { not @is_filled_by(x) }
 }
 
 internal spec fn Gap.has_several_fits(self) -> Bool {
+  opaque
   any x: Ratio {
     any y: Ratio { @is_filled_by(x) and @is_filled_by(y) and not are_same(x, y) }
   }
@@ -45,6 +52,7 @@ internal spec fn Gap.has_several_fits(self) -> Bool {
 // Whether all that fits is in the range, and all that's in it fits unless it's off the step. With a
 // step, both ends fit.
 internal spec fn Gap.is_spanned_by(self, range: Range) -> Bool {
+  opaque
   @has_fits_in(range)
     and @is_filled_by(ratio_of(range.low.value)) == range.low.fits
     and @is_filled_by(ratio_of(range.high.value)) == range.high.fits
@@ -65,7 +73,7 @@ internal spec fn Gap.comes_to(self, range: Range) -> Bool {
   @is_spanned_by(range)
     and not @has_no_fit()
     and @has_several_fits() == range.is_wide()
-    and (range.is_wide() or range.is_point())
+    and (range.is_wide() or range.is_point() and @is_filled_by(ratio_of(range.low.value)))
 }
 
 // Returns none unless the unit is positive.
@@ -74,7 +82,18 @@ internal fn Rounding.of(unit: Number, way: Round) -> Rounding? {
 }
 
 internal fn Rounding.apply(self, exact: Number) -> Number {
+  spec moved = result.top() * exact.bottom() - exact.top() * result.bottom()
+
   claim @gives(result, ratio_of(exact))
+
+  // Whatever the way, nobody gains or loses a whole unit.
+  claim moved.abs() * @unit.bottom() < @unit.top() * result.bottom() * exact.bottom() by {
+    count = units_in(ratio_of(result), @unit)
+    gain = count * (exact.bottom() * @unit.top()) - exact.top() * @unit.bottom()
+    meaning.counts_units(ratio_of(result), count, @unit)
+    prove moved * @unit.bottom() == gain * result.bottom()
+    scaling_keeps_order(gain.abs(), exact.bottom() * @unit.top(), result.bottom())
+  }
 
   exact.round_to(@unit, @way)
 }

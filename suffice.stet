@@ -86,6 +86,7 @@ pub fn complete(
   // answers was derived from.
   claim succeeds
     == (refusal.fits(rules, supplied)
+      and are_allowed(supplied, rules.allowed)
       and are_allowed(reached.values, rules.allowed)
       and every rule in rules.relations { not breaks(reached.values, rule, rules.allowed) })
   claim if refusal.fits(rules, supplied) and fails why {
@@ -102,7 +103,10 @@ pub fn complete(
 
   // Nothing is guessed: each value was supplied, or a relation gave it from earlier ones without
   // dividing by zero, running a many-to-one lookup backward or choosing among factors that fit.
-  claim if refusal.fits(rules, supplied) { reached.is_derived_from(rules, supplied) }
+  claim if refusal.fits(rules, supplied) and are_allowed(supplied, rules.allowed) {
+    reached.is_derived_from(rules, supplied)
+  }
+
   claim if succeeds { identical(result.record(), reached) }
 
   // Whatever the true record is, if it satisfies the relations with allowed values, it has each
@@ -156,6 +160,7 @@ pub fn complete(
   refusal.check_fields(rules, supplied)
   refusal.check_supplied(rules, supplied)
   known = record.derive(rules, supplied)
+  proof known.is_all_allowed(rules, supplied)
   refusal.check_derived(rules, known)
   proof known.is_all_forced(rules, supplied)
   refusal.check_relations(rules, known) catch why {

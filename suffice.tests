@@ -437,6 +437,18 @@ test "a declaration needs a positive step, and has to allow some value" {
   expect Allowed("a", minimum: low, maximum: high, step: high) succeeds
 }
 
+test "a declaration is invalid just when no multiple of its step is between its ends" {
+  (low, high, step) = (each(-7..=7), each(-7..=7), each(1, 3, 5))
+  is_valid = {
+    _ = Allowed("a", exact("{low}/4"), exact("{high}/4"), exact("{step}/4"))
+    true
+  } catch _ {
+    false
+  }
+
+  expect is_valid == List.filled_by(15, i => i - 7).any(x => low <= x <= high and x % step == 0)
+}
+
 test "allowed values derive nothing by themselves" {
   fixed = Schema(shift().relations, [Allowed("rest", minimum: Number(1), maximum: Number(1))])
   expect incomplete(fixed, "start=9 end=17").undetermined == ["worked", "rest"]

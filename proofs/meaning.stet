@@ -34,6 +34,65 @@ pub proof fn stays_stuck(
 ) {
   require is_stuck(relation, before, allowed), keeps_all(after, before)
   claim is_stuck(relation, after, allowed)
+
+  prove every field in names_in(relation) {
+    if is_blocked(relation, field, before, allowed) { is_blocked(relation, field, after, allowed) }
+  } by {
+    stays_blocked(relation, field, before, after, allowed)
+  }
+}
+
+proof fn stays_blocked(
+  relation: Relation,
+  field: Text,
+  before: Values,
+  after: Values,
+  allowed: AllowedByField,
+) {
+  require is_blocked(relation, field, before, allowed), keeps_all(after, before)
+  claim is_blocked(relation, field, after, allowed)
+
+  if gap_at(relation, field, before, allowed) is not none
+      and relation.rule is :rounded(constant, _) {
+    reads_only_its_fields(
+      constant,
+      relation.operands.filter(operand => operand != field),
+      before,
+      after,
+    )
+  }
+}
+
+// Whether a relation is blocked at a field depends only on its other fields.
+proof fn is_blocked_alike(
+  relation: Relation,
+  field: Text,
+  a: Values,
+  b: Values,
+  allowed: AllowedByField,
+) {
+  require every name in names_in(relation) { name == field or a.get(name) == b.get(name) }
+  claim is_blocked(relation, field, a, allowed) == is_blocked(relation, field, b, allowed)
+
+  if relation.rule is :rounded(constant, _) {
+    reads_only_its_fields(constant, relation.operands.filter(operand => operand != field), a, b)
+    prove gap_at(relation, field, a, allowed) == gap_at(relation, field, b, allowed)
+  }
+}
+
+pub proof fn fitting_solves(
+  relation: Relation,
+  field: Str,
+  factor: Number,
+  values: Values,
+  allowed: AllowedByField,
+) {
+  require gap_at(relation, field, values, allowed) is not none
+  claim if gap_at(relation, field, values, allowed) is some(gap) {
+    gap.is_filled_by(ratio_of(factor))
+      == (solves(relation, field, :number(factor), values)
+        and is_allowed(allowed, field, :number(factor)))
+  }
 }
 
 // These show that a value that a relation gives makes it hold, whatever is derived later.
@@ -112,9 +171,10 @@ pub proof fn solving_determines(
 
   prove every name in names_in(relation) { name == field or before.has(name) }
   prove has_all_fields(after, relation)
-  prove not is_blocked(relation, field, after, allowed)
 
-  if relation.rule is :sum(constant) | :product(constant) {
+  is_blocked_alike(relation, field, before, after, allowed)
+
+  if relation.rule is :sum(constant) | :product(constant) | :rounded(constant, _) {
     if field == relation.target {
       reads_only_its_fields(constant, relation.operands, before, after)
     } else {
@@ -141,7 +201,9 @@ pub proof fn stays_determined(
 
   prove every name in relation.operands { before.get(name) == after.get(name) }
 
-  if relation.rule is :sum(constant) | :product(constant) {
+  is_blocked_alike(relation, field, before, after, allowed)
+
+  if relation.rule is :sum(constant) | :product(constant) | :rounded(constant, _) {
     reads_only_its_fields(constant, relation.operands, before, after)
   }
 }
@@ -213,6 +275,8 @@ pub proof fn has_one_solution(
     has_one_total(relation, a, x, b, y)
   } else if relation.rule is :sum(_) {
     has_one_part(relation, field, a, x, b, y)
+  } else if relation.rule is :rounded(_, _) {
+    has_one_fit(relation, field, a, x, b, y, allowed)
   } else {
     has_one_factor(relation, field, a, x, b, y)
   }
@@ -228,7 +292,64 @@ proof fn has_one_total(relation: Relation, a: Values, x: Value, b: Values, y: Va
     same_fields_give_the_same(constant, fields, a, b)
   } else if relation.rule is :product(constant) {
     same_fields_give_the_same(constant, fields, a, b)
+  } else if relation.rule is :rounded(constant, rounding) and x is :number(m) and y is :number(n) {
+    same_fields_give_the_same(constant, fields, a, b)
+    rounding.ignores_reducing(
+      n,
+      exact_product(constant, fields, a),
+      exact_product(constant, fields, b),
+    )
+    rounding.has_one_total(m, n, exact_product(constant, fields, a))
   }
+}
+
+pub proof fn yields_just_one(relation: Relation, values: Values, computed: Value) {
+  require yields(relation, values, computed)
+  claim if relation.rule is :rounded(_, _) and values.get(relation.target) is some(held) {
+    yields(relation, values, held) == computed.is_same_as(held)
+  }
+
+  :rounded(constant, rounding) = relation.rule else return
+  if computed is :number(m) and values.get(relation.target) is some(:number(n)) {
+    rounding.has_one_total(m, n, exact_product(constant, relation.operands, values))
+  }
+}
+
+proof fn has_one_fit(
+  relation: Relation,
+  field: Text,
+  a: Values,
+  x: Value,
+  b: Values,
+  y: Value,
+  allowed: AllowedByField,
+) {
+  require relation.rule is :rounded(_, _), field != relation.target, agree_at(a, b, relation.target)
+  require solves(relation, field, x, a), solves(relation, field, y, b)
+  require is_allowed(allowed, field, x),
+    is_allowed(allowed, field, y),
+    not is_blocked(relation, field, a, allowed)
+  require every name in relation.operands { name == field or agree_at(a, b, name) }
+  claim x.is_same_as(y)
+
+  :rounded(constant, _) = relation.rule else return
+  :number(m) = x else return
+  :number(n) = y else return
+  others = relation.operands.filter(operand => operand != field)
+  (rest_a, rest_b) = (exact_product(constant, others, a), exact_product(constant, others, b))
+  same_fields_give_the_same(constant, others, a, b)
+  prove times(rest_a, ratio_of(m)).bottom > 0 and times(rest_b, ratio_of(n)).bottom > 0
+  prove rest_a.bottom > 0 and rest_b.bottom > 0
+  prove rest_a.top != 0
+  prove rest_b.top != 0
+  prove gap_at(relation, field, a, allowed) is not none
+    and gap_at(relation, field, b, allowed) is not none
+  in_a = gap_at(relation, field, a, allowed) else return
+  in_b = gap_at(relation, field, b, allowed) else return
+  fitting_solves(relation, field, m, a, allowed)
+  fitting_solves(relation, field, n, b, allowed)
+  in_a.fills_alike(in_b, ratio_of(n))
+  if not are_same(ratio_of(m), ratio_of(n)) { in_a.has_both(ratio_of(m), ratio_of(n)) }
 }
 
 proof fn has_one_part(relation: Relation, field: Text, a: Values, x: Value, b: Values, y: Value) {
@@ -281,7 +402,8 @@ pub proof fn satisfying_solves(relation: Relation, field: Text, values: Values) 
     names_in(relation).count_of(field) == 1
   claim values.get(field) is some(value) and solves(relation, field, value, values)
 
-  if field != relation.target and relation.rule is :sum(constant) | :product(constant) {
+  if field != relation.target
+      and relation.rule is :sum(constant) | :product(constant) | :rounded(constant, _) {
     any_field_can_go_last(constant, relation.operands, field, values)
   }
 }

@@ -219,3 +219,11 @@ pub proof fn Record.is_all_forced(self, schema: Schema, supplied: Values) {
     @is_forced(schema, supplied, supplied.keys(), field)
   }
 }
+
+pub proof fn Record.is_all_allowed(self, schema: Schema, supplied: Values) {
+  require @is_derived_from(schema, supplied)
+  claim every step in @derivations { @values.get(step.field) == step.value }
+  claim are_allowed(@values, schema.allowed)
+    == (are_allowed(supplied, schema.allowed)
+      and every step in @derivations { is_allowed(schema.allowed, step.field, step.value) })
+}

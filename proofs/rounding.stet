@@ -122,7 +122,7 @@ proof fn Gap.is_wide(self, range: Range) {
   @has_both(middle, meaning.mediant(middle, high))
 }
 
-proof fn Gap.has_both(self, x: Ratio, y: Ratio) {
+internal proof fn Gap.has_both(self, x: Ratio, y: Ratio) {
   require @is_filled_by(x), @is_filled_by(y), not are_same(x, y)
   claim @has_several_fits() and not @has_no_fit()
 }
