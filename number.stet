@@ -136,12 +136,6 @@ internal fn Number.in_units(self, unit: Number) -> Integer? {
     )
   }
 
-  prove if unit.top() > 0 and division.remainder.value() == 0 {
-    division.quotient.value() == units_in(ratio_of(self), unit)
-  } by {
-    meaning.counts_units(ratio_of(self), division.quotient.value(), unit)
-  }
-
   if division.remainder.is_zero() { division.quotient } else { none }
 }
 

@@ -86,8 +86,6 @@ internal fn Range.start_at(edit self, minimum: Number) {
     if x.bottom > 0 {
       @has(x) == ((old self).has(x) and is_at_most(ratio_of(minimum), x))
     }
-  } by {
-    meaning.order_of_three(ratio_of(minimum), ratio_of((old self).low.value), x)
   }
 
   if minimum.compare(@low.value) > 0 { @low = End { value: minimum, fits: true } }
@@ -98,8 +96,6 @@ internal fn Range.stop_at(edit self, maximum: Number) {
     if x.bottom > 0 {
       @has(x) == ((old self).has(x) and is_at_most(x, ratio_of(maximum)))
     }
-  } by {
-    meaning.order_of_three(ratio_of(maximum), ratio_of((old self).high.value), x)
   }
 
   if maximum.compare(@high.value) < 0 { @high = End { value: maximum, fits: true } }

@@ -273,7 +273,6 @@ fn Relation.only_fit(self, factor: Str, values: Values, allowed: AllowedByField)
   }
 
   :within(range) = @fit(factor, values, allowed) else return none
-  proof meaning.fitting_solves(self, factor, range.low.value, values, allowed)
   range.only_value()
 }
 

@@ -167,9 +167,6 @@ internal fn Rounding.factors(self, total: Number, rest: Number, allowed: read Al
   claim if result is some(range) { gap.comes_to(range) } else { gap.has_no_fit() }
 
   var range = (try @undo(total)).div(rest)
-  prove every x: Ratio {
-    if x.bottom > 0 { range.has(x) == @gives(total, times(gap.rest, x)) }
-  }
 
   if allowed is some(declared) { declared.cut_down(edit range) }
   proof gap.is_settled_by(range)

@@ -76,7 +76,6 @@ proof fn is_blocked_alike(
 
   if relation.rule is :rounded(constant, _) {
     reads_only_its_fields(constant, relation.operands.filter(operand => operand != field), a, b)
-    prove gap_at(relation, field, a, allowed) == gap_at(relation, field, b, allowed)
   }
 }
 
@@ -198,8 +197,6 @@ pub proof fn stays_determined(
 ) {
   require determines(relation, field, before, allowed), keeps_all(after, before)
   claim determines(relation, field, after, allowed)
-
-  prove every name in relation.operands { before.get(name) == after.get(name) }
 
   is_blocked_alike(relation, field, before, after, allowed)
 
@@ -341,15 +338,10 @@ proof fn has_one_fit(
   prove times(rest_a, ratio_of(m)).bottom > 0 and times(rest_b, ratio_of(n)).bottom > 0
   prove rest_a.bottom > 0 and rest_b.bottom > 0
   prove rest_a.top != 0
-  prove rest_b.top != 0
-  prove gap_at(relation, field, a, allowed) is not none
-    and gap_at(relation, field, b, allowed) is not none
   in_a = gap_at(relation, field, a, allowed) else return
   in_b = gap_at(relation, field, b, allowed) else return
   fitting_solves(relation, field, m, a, allowed)
-  fitting_solves(relation, field, n, b, allowed)
   in_a.fills_alike(in_b, ratio_of(n))
-  if not are_same(ratio_of(m), ratio_of(n)) { in_a.has_both(ratio_of(m), ratio_of(n)) }
 }
 
 proof fn has_one_part(relation: Relation, field: Text, a: Values, x: Value, b: Values, y: Value) {

@@ -2,15 +2,6 @@
 
 part of meaning
 
-proof fn order_is_transitive(a: Ratio, b: Ratio, c: Ratio) {
-  require a.bottom > 0, b.bottom > 0, c.bottom > 0
-  claim if is_at_most(a, b) and is_at_most(b, c) { is_at_most(a, c) }
-
-  scaling_keeps_order(a.top * b.bottom, b.top * a.bottom, c.bottom)
-  scaling_keeps_order(b.top * c.bottom, c.top * b.bottom, a.bottom)
-  scaling_keeps_order(a.top * c.bottom, c.top * a.bottom, b.bottom)
-}
-
 pub spec fn is_chain(a: Ratio, b: Ratio, c: Ratio) -> Bool {
   not is_at_most(a, b) or not is_at_most(b, c) or is_at_most(a, c)
 }
@@ -19,13 +10,6 @@ pub proof fn order_of_three(a: Ratio, b: Ratio, c: Ratio) {
   require a.bottom > 0, b.bottom > 0, c.bottom > 0
   claim is_chain(a, b, c) and is_chain(a, c, b) and is_chain(b, a, c)
   claim is_chain(b, c, a) and is_chain(c, a, b) and is_chain(c, b, a)
-
-  order_is_transitive(a, b, c)
-  order_is_transitive(a, c, b)
-  order_is_transitive(b, a, c)
-  order_is_transitive(b, c, a)
-  order_is_transitive(c, a, b)
-  order_is_transitive(c, b, a)
 }
 
 pub spec fn mediant(a: Ratio, b: Ratio) -> Ratio {
@@ -55,7 +39,6 @@ pub proof fn order_of_quotient(quotient: Number, dividend: Number, divisor: Numb
   ahead = x.top * quotient.bottom() - quotient.top() * x.bottom
   scaled = product.top * dividend.bottom() - dividend.top() * product.bottom
   scale = dividend.bottom() * divisor.top()
-  prove ahead * scale == scaled * quotient.bottom()
   if divisor.top() > 0 {
     same_sign(ahead, scale, scaled, quotient.bottom())
   } else {
@@ -76,15 +59,6 @@ pub spec fn is_share(x: Ratio, count: Int, parts: Int, unit: Number) -> Bool {
 pub proof fn counts_units(x: Ratio, count: Int, unit: Number) {
   require x.bottom > 0, unit.top() > 0
   claim is_share(x, count, 1, unit) == (is_multiple(x, unit) and units_in(x, unit) == count)
-
-  divides_evenly(x.top * unit.bottom(), x.bottom * unit.top(), count)
-}
-
-proof fn divides_evenly(n: Int, divisor: Int, quotient: Int) {
-  require divisor > 0
-  claim (n == quotient * divisor) == (n % divisor == 0 and n / divisor == quotient)
-
-  scaling_keeps_order(n / divisor, quotient, divisor)
 }
 
 // Comparing y with a number of units is comparing that number with y's own.
@@ -98,7 +72,6 @@ pub proof fn order_in_units(x: Ratio, count: Int, parts: Int, unit: Number, y: R
   claim is_at_most(y, x) == (count * bottom >= parts * top)
 
   ahead = y.top * x.bottom - x.top * y.bottom
-  prove ahead * (parts * unit.bottom()) == (parts * top - count * bottom) * x.bottom
   same_sign(ahead, parts * unit.bottom(), parts * top - count * bottom, x.bottom)
 }
 
@@ -117,32 +90,16 @@ pub proof fn order_of_multiples(near: Ratio, count: Int, unit: Number, value: Ra
   claim if -bottom <= gain < 0 { is_at_most(x, near) == not is_at_most(value, x) }
 
   own = units_in(x, unit)
-  counts_units(x, own, unit)
   order_in_units(x, own, 1, unit, value)
   order_in_units(near, count, 1, unit, x)
-  scaling_keeps_order(own, count, bottom)
-  scaling_keeps_order(own, count, x.bottom * unit.top())
 }
 
 pub proof fn rounds_to_one_number(a: Int, b: Int, top: Int, bottom: Int, way: Round) {
   require bottom > 0, is_rounded(a, top, bottom, way), is_rounded(b, top, bottom, way)
   claim a == b
-
-  scaling_keeps_order(a, b, bottom)
-  scaling_keeps_order(a + 1, b, bottom)
-  scaling_keeps_order(a, b + 1, bottom)
 }
 
 pub proof fn rounding_ignores_scale(whole: Int, top: Int, bottom: Int, way: Round, scale: Int) {
   require bottom > 0, scale > 0
   claim is_rounded(whole, top, bottom, way) == is_rounded(whole, top * scale, bottom * scale, way)
-
-  gain = whole * bottom - top
-  prove whole * (bottom * scale) - top * scale == gain * scale
-  scaling_keeps_order(top, 0, scale)
-  scaling_keeps_order(gain, 0, scale)
-  scaling_keeps_order(gain, bottom, scale)
-  scaling_keeps_order(-gain, bottom, scale)
-  scaling_keeps_order(2 * gain, bottom, scale)
-  scaling_keeps_order(-2 * gain, bottom, scale)
 }

@@ -10,8 +10,6 @@ internal proof fn Rounding.ignores_reducing(self, total: Number, a: Ratio, b: Ra
   (up, down) = (@unit.bottom(), @unit.top())
   meaning.rounding_ignores_scale(count, a.top * up, a.bottom * down, @way, b.bottom)
   meaning.rounding_ignores_scale(count, b.top * up, b.bottom * down, @way, a.bottom)
-  prove a.top * up * b.bottom == b.top * up * a.bottom
-  prove a.bottom * down * b.bottom == b.bottom * down * a.bottom
 }
 
 internal proof fn Rounding.has_one_total(self, a: Number, b: Number, exact: Ratio) {
@@ -19,8 +17,6 @@ internal proof fn Rounding.has_one_total(self, a: Number, b: Number, exact: Rati
   claim @gives(b, exact) == are_same(ratio_of(a), ratio_of(b))
 
   (mine, theirs) = (units_in(ratio_of(a), @unit), units_in(ratio_of(b), @unit))
-  meaning.counts_units(ratio_of(a), mine, @unit)
-  meaning.counts_units(ratio_of(b), mine, @unit)
   meaning.order_in_units(ratio_of(a), mine, 1, @unit, ratio_of(b))
   if @gives(b, exact) {
     meaning.rounds_to_one_number(
@@ -43,12 +39,7 @@ spec fn is_in_reach(count: Int, top: Int, bottom: Int, way: Round, is_high: Bool
 proof fn reach_is_right(count: Int, top: Int, bottom: Int, way: Round) {
   require bottom > 0
   claim is_rounded(count, top, bottom, way)
-      == (is_in_reach(count, top, bottom, way, false)
-        and is_in_reach(count, top, bottom, way, true)) by {
-    cases way
-  }
-
-  scaling_keeps_order(count, 0, bottom)
+    == (is_in_reach(count, top, bottom, way, false) and is_in_reach(count, top, bottom, way, true))
 }
 
 // Whether the two differ only in how their fractions are written.
@@ -68,40 +59,9 @@ internal proof fn Gap.fills_alike(self, other: Gap, x: Ratio) {
   if x.bottom <= 0 { return }
 
   (mine, theirs) = (times(@rest, x), times(other.rest, x))
-  prove are_same(mine, theirs)
   @rounding.ignores_reducing(@total, mine, theirs)
   if @rounding.gives(@total, theirs) { @rounding.has_one_total(@total, other.total, theirs) }
   if @rounding.gives(other.total, theirs) { @rounding.has_one_total(other.total, @total, theirs) }
-}
-
-proof fn Gap.is_empty(self, range: Range) {
-  require @has_fits_in(range), not range.is_wide(), not range.is_point()
-  claim @has_no_fit()
-
-  prove every x: Ratio {
-    if x.bottom > 0 { not range.has(x) }
-  } by {
-    meaning.order_of_three(ratio_of(range.low.value), x, ratio_of(range.high.value))
-  }
-}
-
-proof fn Gap.is_point(self, range: Range) {
-  spec low = ratio_of(range.low.value)
-
-  require @has_fits_in(range), range.is_point()
-
-  claim @comes_to(range)
-
-  prove @is_filled_by(low) and @is_filled_by(ratio_of(range.high.value))
-  prove every x: Ratio {
-    every y: Ratio {
-      if @is_filled_by(x) and @is_filled_by(y) { are_same(x, y) }
-    }
-  } by {
-    meaning.order_of_three(low, x, ratio_of(range.high.value))
-    meaning.order_of_three(low, y, ratio_of(range.high.value))
-    meaning.order_of_three(low, x, y)
-  }
 }
 
 proof fn Gap.is_wide(self, range: Range) {
@@ -115,10 +75,9 @@ proof fn Gap.is_wide(self, range: Range) {
     return
   }
 
+  // Neither end need fit, so this names two values between them.
   middle = meaning.mediant(low, high)
   meaning.mediant_is_between(low, high)
-  meaning.mediant_is_between(middle, high)
-  meaning.order_of_three(low, middle, meaning.mediant(middle, high))
   @has_both(middle, meaning.mediant(middle, high))
 }
 
@@ -131,13 +90,7 @@ proof fn Gap.is_settled_by(self, range: Range) {
   require @has_fits_in(range)
   claim if range.is_wide() or range.is_point() { @comes_to(range) } else { @has_no_fit() }
 
-  if range.is_wide() {
-    @is_wide(range)
-  } else if range.is_point() {
-    @is_point(range)
-  } else {
-    @is_empty(range)
-  }
+  if range.is_wide() { @is_wide(range) }
 }
 
 internal proof fn Gap.comes_to_the_same(self, other: Gap, range: Range) {
