@@ -149,6 +149,8 @@ internal fn check_supplied(schema: Schema, supplied: Values) fails Refusal {
   claim succeeds == are_allowed(supplied, schema.allowed)
   claim if fails refusal { refusal.is_about_first_supplied(schema, supplied) }
 
+  if schema.allowed.is_empty() { return }
+
   for field, value in supplied {
     breach = breach_of(schema.allowed, field, value) else continue
     fail :not_allowed(NotAllowed { field, held: Answer { value, sources: [field] }, breach })
@@ -160,6 +162,8 @@ internal fn check_derived(schema: Schema, record: Record) fails Refusal {
   claim succeeds
     == every step in record.derivations { is_allowed(schema.allowed, step.field, step.value) }
   claim if fails refusal { refusal.is_about_first_derived(schema, record) }
+
+  if schema.allowed.is_empty() { return }
 
   for step in record.derivations {
     breach = breach_of(schema.allowed, step.field, step.value) else continue

@@ -158,7 +158,15 @@ spec fn is_table(rows: [(Value, Value)]) -> Bool {
 }
 
 // Returns the target, and then the operands.
-pub fn Relation.fields(self) -> List<Text> { [@target] + @operands }
+pub fn Relation.fields(self) -> List<Text> {
+  claim result == meaning.names_in(self)
+
+  var names = List<Text>()
+  names.reserve(1 + @operands.size)
+  names.push(@target)
+  names.extend(@operands)
+  names
+}
 
 // Returns the kind of value that the relation needs in one of its fields.
 internal fn Relation.kind_of(self, field: Str) -> Kind {
@@ -383,10 +391,10 @@ fn number_in(values: Values, field: Str) -> read Number {
 pub Relation is Shown {
   fn text(self) -> Text {
     match @rule {
-      :sum(constant) => "{@target} = {@terms(" + ", constant, neutral: Number(0))}"
-      :product(constant) => "{@target} = {@terms(" * ", constant, neutral: Number(1))}"
+      :sum(constant) => "{@target} = {@terms(constant, neutral: Number(0)).join(" + ")}"
+      :product(constant) => "{@target} = {@terms(constant, neutral: Number(1)).join(" * ")}"
       :rounded(constant, rounding) => {
-        exact = @terms(" * ", constant, neutral: Number(1))
+        exact = @terms(constant, neutral: Number(1)).join(" * ")
         "{@target} = round({exact}, {rounding.unit}, {rounding.way})"
       }
       :lookup(_) => "{@target} = lookup({@operands[0]})"
@@ -394,8 +402,8 @@ pub Relation is Shown {
   }
 }
 
-fn Relation.terms(self, operator: Str, constant: Number, neutral: Number) -> Text {
+fn Relation.terms(self, constant: Number, neutral: Number) -> List<Text> {
   var terms = copy @operands
   if constant != neutral or terms.is_empty() { terms.push("{constant}") }
-  terms.join(operator)
+  terms
 }
