@@ -51,7 +51,7 @@ None.
 - A value that isn't allowed is refused after unknown fields and wrong kinds, and before broken
   relations. Of several, the refusal is about the first that was supplied, or else the first derived.
   It names the minimum if that's broken, else the maximum, else the step.
-- Allowed values help to derive only a rounded product's factor, and only that factor's own count. So
+- Allowed values help to derive only a rounded product's factor, and only that factor's own are used. So
   a field whose minimum is its maximum still has to be supplied, or given by a relation.
 - A rounded product that lacks one factor, whose others multiply to zero, is a division by zero
   whatever its total is. Otherwise, if no allowed value fits, it's broken, unless another relation

@@ -1,8 +1,9 @@
 # suffice
 Completes a record from whichever related fields were supplied, such as two of start, end and
 duration, and checks any extras for agreement. You declare sums, products and lookups among the
-fields. It derives what it can in exact fractions, one relation at a time, and returns the whole
-record with its derivations, or else the single additions that would finish it.
+fields, and may say which products are rounded and which values a field allows. It derives what it
+can in exact fractions, one relation at a time, and returns the whole record with its derivations,
+or else the single additions that would finish it.
 
 Add it to a Stet program with `stet add PATH/TO/THIS/FOLDER local/suffice`.
 
@@ -43,9 +44,81 @@ A schema's fields are those that its relations name. Each holds either numbers o
 |-|-|
 | `Relation.sum("end", ["start", "hours"])` | end = start + hours. It takes any number of parts, and a constant as `plus: Number(-1)`. For a difference, name the larger field first. |
 | `Relation.product("minutes", ["hours"], times: Number(60))` | minutes = hours * 60. It takes any number of factors, and `times` is optional. |
+| `Relation.rounded_product("tax", ["net", "rate"], cent, :half_up)` | tax = net * rate, rounded once to a multiple of a positive unit. The ways are `:up`, `:down`, `:ceiling`, `:floor`, `:half_up`, `:half_down` and `:half_even`. It takes `times` too. |
 | `Relation.lookup("zone", "shipping", rows)` | The two fields hold one of the (key, value) rows. It also runs backward, unless some two keys share a value. |
 
-These and `Schema(…)` fail with an `InvalidSchema` if the declaration makes no sense.
+These, `Allowed(…)` and `Schema(…)` fail with an `InvalidSchema` if the declaration makes no sense.
+
+## Rounding and allowed values
+```stet
+import local/suffice { Allowed, Number, Relation, Schema }
+
+fn main() {
+  (zero, one) = (Number(0), Number(1))
+  cent = Number.read("0.01") else panic("0.01 is a number")
+  invoice = Schema(
+    [
+      Relation.product("net", ["price", "quantity"]),
+      Relation.rounded_product("tax", ["net", "rate"], cent, :half_up),
+      Relation.sum("gross", ["net", "tax"]),
+    ],
+    allowed: [
+      Allowed("price", minimum: zero, step: cent),
+      Allowed("quantity", minimum: one, step: one),
+      Allowed("net", minimum: zero, step: cent),
+      Allowed("rate", minimum: zero, maximum: one),
+      Allowed("tax", minimum: zero, step: cent),
+      Allowed("gross", minimum: zero, step: cent),
+    ],
+  )
+
+  forms: List<List<(Str, Str)>> = [
+    [("price", "19.99"), ("quantity", "3"), ("rate", "0.0825")],
+    [("quantity", "3"), ("rate", "0.0825"), ("gross", "64.92")],
+    [("quantity", "3"), ("rate", "0.0825"), ("tax", "4.95")],
+    [("price", "3"), ("net", "10")],
+  ]
+
+  for form in forms {
+    outcome = suffice.complete(invoice, suffice.read_fields(invoice, form)) catch refusal {
+      Console.print("refused: {refusal}")
+      continue
+    }
+
+    for step in outcome.record().derivations { Console.print("{step}") }
+    if outcome is :incomplete(rest) {
+      for obstacle in rest.obstacles { Console.print("{obstacle}") }
+      offers = rest.additions.map(addition => "{addition.field}={addition.example}")
+      Console.print("add one, such as {offers.join(" or ")}")
+    }
+  }
+}
+```
+```
+net is 59.97, by net = price * quantity
+tax is 4.95, by tax = round(net * rate, 0.01, half_up)
+gross is 64.92, by gross = net + tax
+add one, such as net=59.97 or price=19.99 or tax=4.95
+tax = round(net * rate, 0.01, half_up) can't give net, as several values fit: at least 59.94 and at most 60.06
+add one, such as net=60 or price=20 or gross=64.89
+refused: quantity is 10/3 (from price, net), which is off its step of 1
+```
+`Allowed` gives a number field any of a `minimum`, a `maximum` and a `step`. Both ends are inclusive,
+and a value has to be a whole multiple of the step. A supplied or derived value that isn't allowed is
+refused, even in an incomplete record, and is never adjusted.
+
+A rounded product holds only if its total is exactly the rounded value. If it lacks just one factor,
+and the others don't multiply to zero, it goes by how many of that factor's allowed values would give
+the total:
+
+| Values that fit | The factor |
+|-|-|
+| One | Is derived. |
+| Several | Stays undetermined. The obstacle's cause is `:rounding(range)`, whose `low` and `high` each have a `value`, and say whether it `fits`. With a step, they're the lowest and highest that fit. |
+| None | Is refused as `:no_fit`. |
+
+If another relation gives the factor, that value is checked instead. Allowed values help to derive
+nothing else.
 
 ## Values
 `read_fields` reads text such as `2.50`, `1e3` or `10/3`. Leave out a field that's blank. If your
@@ -72,12 +145,14 @@ round, call `round(2, :half_even)` first.
 | Outcome | Has |
 |-|-|
 | `:complete(record)` | `values`, `number(field)`, `text(field)`, the `derivations` in order, and `sources(fields)`, which lists the supplied fields that those rest on |
-| `:incomplete(rest)` | The `known` part of the record, the `undetermined` fields, the `obstacles` (a division by zero, or a many-to-one lookup), the `additions`, each with an `example` value that would finish the record, and the fields that the work limit left `undecided` |
+| `:incomplete(rest)` | The `known` part of the record, the `undetermined` fields, the `obstacles` (a division by zero, a many-to-one lookup, or rounding), the `additions`, each with an `example` value that would finish the record, and the fields that the search left `undecided` |
 
 | `Refusal` | When |
 |-|-|
 | `:disagreement` | A field is reached twice with different values. It has both, each with its `sources`. |
 | `:no_row` | A lookup doesn't have a field's value. It has the value and its `sources`. |
+| `:no_fit` | No allowed value of a factor would give a rounded product's total. It has the factor, the `total`, and the `sources` of the total and the other factors. |
+| `:not_allowed` | A field doesn't allow its value. It has the value, its `sources`, and the `breach`, which is the minimum, else the maximum, else the step. |
 | `:unknown_field`, `:wrong_kind` | A supplied field isn't in the schema, or has text for a number or the reverse. |
 | `:supplied_twice`, `:unreadable_number` | From `read_fields`, which takes up to 5,000 digits unless you set `max_digits`. |
 
@@ -89,7 +164,7 @@ Finding additions can take far longer than deriving, so that search has a limit 
 | Left out | Gets `default_work_limit`, which is 1,000,000,000 units of work. It ends within 3 seconds in an optimized build, and usually within one. `stet run` and `--dev` take about four times as long. |
 | `:at_most(units)` | Gets that many units. One takes roughly a nanosecond, or less. |
 | `:at_most(0)` | Is skipped. Use this if you only want to derive fields, or to know whether they agree. |
-| `:unlimited` | Goes on until nothing is undecided. |
+| `:unlimited` | Goes on to its end. Nothing is then undecided, unless rounding or allowed values keep it from telling. |
 
 Reaching the limit is no refusal. You get the additions that were found, and `undecided` lists the
 fields that weren't settled, in the order of `undetermined`. Any other undetermined field is unable
@@ -99,6 +174,18 @@ empty too.**
 The limit counts work and not time, so the same call gives the same answer on any machine. A higher
 limit never loses an addition, and never makes a settled field undecided. It has no bearing on
 values, derivations, refusals, undetermined fields or obstacles.
+
+### Undecided with no limit
+This can only happen if a rounded product still lacks a field, or an undetermined field has allowed
+values. Unless a lookup or a cycle of exact relations leaves just a list of values to try, the search
+then narrows down the range that the field could be in, tries a few values there, and splits it in
+two. If 256 ranges have neither finished the record nor ruled the field out, it leaves the field
+undecided and goes on to the next. That's enough for forms like the invoice, but may not be where:
+- the values that work are few and far apart, as for the whole factors of a large number;
+- just one fraction works, and it's too long to reach by halving a range;
+- values come ever closer to working, though none does;
+- a value works only if it leaves a rounded product exactly one factor. Given the invoice's price and
+  tax alone, a rate above 0.5 might, and the rate is now and then undecided.
 
 ## Speed
 Take a loan whose periods are each `interest = balance * rate`, `owed = balance + interest` and
@@ -132,34 +219,49 @@ is multiplied by itself many times. These loans start at 200000:
 | 360 payments of 1199.10, down to 0, with no rate | 7 undecided | 4 s |
 | 120 payments of 1000, interest only, with no rate | 4 offered, 3 undecided | 0.7 s |
 | 360 payments of 1000, interest only, with no rate | 7 undecided | 16 s |
+| 360 periods at 0.005 with interest rounded to cents, down to 1.04, with no payment | 6 undecided | 2.5 s |
+| 360 payments of 1199.10 with interest rounded to cents, down to 1.04, with no rate | 6 undecided | 1.2 s |
 
 ## What's proved
 These are proved of `complete`, for the calls that return or refuse. Its claims are at the top of
-the function in suffice.stet and in the lemma below it, and meaning.stet says what a relation means.
+the function in suffice.stet and in the lemma below it, and meaning.stet, rounding.stet and
+allowed.stet say what the declarations mean.
 - Every supplied value is in the record that comes back, unchanged.
+- No record that comes back, whole or partial, has a value that its field doesn't allow.
 - A record is called complete exactly when it has every field, and otherwise `undetermined` has just
   those that it lacks.
 - Nothing is guessed. Each value was supplied, or has a derivation from earlier ones by a relation
-  that holds, with no division by zero and no many-to-one lookup run backward. Any record that has
-  the supplied values and satisfies the relations has the derived values too.
+  that holds, with no division by zero and no many-to-one lookup run backward. A rounded product
+  gives a factor only if no other allowed value would fit. Any record that has the supplied values,
+  and satisfies the relations with allowed values, has the derived values too.
+- A rounded product's total is the exact product rounded once, in the declared way, which moves it by
+  less than a unit. Sums and other products aren't rounded.
 - A relation that lacks just one field, named once, either gives it or is listed as an obstacle, with
-  that field and its true cause.
-- A record is refused exactly when a supplied field is unknown or of the wrong kind, or else when
-  what was supplied and derived breaks a relation. The refusal names such a field, or else is about
-  the first relation that's broken. A sum or a product that lacks a field never counts as broken.
+  that field and its true cause. If that's rounding, several values fit, and they're just those in
+  its range that are on the step. Each end fits exactly if it says so, and with a step both do.
+- A record is refused exactly when a supplied field is unknown or of the wrong kind, or a supplied
+  or derived value isn't allowed, or those values break a relation. The refusal names such a field,
+  or else the first value that isn't allowed and what it breaks, or else is about the first relation
+  that's broken. A sum or an exact product that lacks a field never counts as broken. A rounded
+  product does only if it lacks one factor, the others don't multiply to zero, and no value fits.
 - A disagreement's two answers differ. Each names just the supplied fields that it was derived from,
-  and those fields alone leave no other answer. A `:no_row` names its value's sources in the same way.
+  and those fields alone leave no other answer in a record whose values are allowed. A `:no_row`
+  names its value's sources in the same way. A `:not_allowed` and a `:no_fit` name just the supplied
+  fields that their values were derived from.
 - The work limit changes nothing but the additions and the undecided fields.
 - The undecided fields are undetermined ones, in the same order, and none of them is offered. At a
   limit of zero, every undetermined field is undecided.
 - Adding, subtracting, multiplying and dividing are exact.
 
 These are proved of what comes before `complete`, again for the calls that return or refuse:
-- A relation has just the fields, and the constant or rows, that it was declared with. It's refused
-  exactly when it repeats a field that it mustn't, or its rows are missing, mix kinds or give a key
-  two values. Each row is taken as `Value(x)` gives it.
-- A schema has just its relations and their fields, each of the kind that they need. It's refused
-  exactly when two relations need different kinds in one field.
+- A relation has just the fields, and the constant, rounding or rows, that it was declared with.
+  It's refused exactly when it repeats a field that it mustn't, its unit isn't positive, or its rows
+  are missing, mix kinds or give a key two values. Each row is taken as `Value(x)` gives it.
+- An `Allowed` has just what it was declared with, and any step is positive. When it's refused is only
+  tested.
+- A schema has just its relations, its allowed values and the relations' fields, each of the kind
+  that they need. It's refused exactly when two relations need different kinds in one field, or
+  allowed values are declared twice for a field, or for one that's unknown or holds text.
 - `read_fields` returns just the pairs that it was given, with text unchanged and numbers as
   `Number.read` reads them. It refuses exactly when a field is unknown, repeated or unreadable.
 
@@ -174,16 +276,19 @@ relies on that to find a number's row, and the two statements above about there 
 assume it of a lookup's rows.
 
 These are only tested, by examples and against a plain model on random schemas, which have
-fractions, text fields and cycles:
+fractions, text fields, cycles, rounding and allowed values:
 - that a field that could finish the record is either offered or undecided, which takes the formulas,
-  polynomials and roots;
-- that a higher limit keeps each addition and each settled field, that nothing is undecided with the
-  limit lifted, and that a repeated call gives the same answer;
+  polynomials, roots and ranges;
+- that any part of an invoice like the one above is offered each field that the invoice's own value
+  would finish, for prices up to 10000, quantities up to 1000 and rates from 0.01 to 0.3;
+- that a higher limit keeps each addition and each settled field, that only rounding or allowed
+  values leave one undecided with the limit lifted, and that a repeated call gives the same answer;
 - which relation gives a field when several could, and the order of sources, undetermined fields and
   additions;
 - the `relation` text in a derivation, an obstacle or a refusal;
 - that no call panics or runs forever.
 
 These are only tested too: what an `InvalidSchema` or a refusal from `read_fields` says, a record's
-`number` and `text`, `Value(x)`, and reading, printing, converting and rounding numbers. So are the
-default limit's 3 seconds, which timed/costly_searches.stet tries on nine kinds of costly form.
+`number` and `text`, `Value(x)`, `Number.round`, and reading, printing and converting numbers. So are
+the default limit's 3 seconds, which timed/costly_searches.stet tries on nine kinds of costly form,
+with and without rounding and allowed values.
