@@ -2,9 +2,9 @@
 //
 // The field is called x, and the others are derived as formulas in x. Unless x makes a divisor
 // zero, a real completion takes those same steps. So a value that finishes the record either makes
-// a divisor zero, or meets the first demand that a relation makes of x. If there's no
-// demand, one value is as good as another, unless it meets rounding or allowed values, which
-// formulas leave out. Then bisection.stet takes over.
+// a divisor zero, or meets the first demand that a relation makes of x. If there's no demand, one
+// value is as good as another, unless it meets rounding or allowed values, which formulas leave
+// out. Then bisection.stet takes over.
 
 import ./agenda { Agenda }
 import ./bisection

@@ -46,7 +46,11 @@ internal fn Spans.new(schema: Schema, known: Values) -> Spans fails OutOfWork {
   Spans { by_field, is_stale, most_bits: 4 * longest + spare_bits }
 }
 
-internal fn Spans.of(self, field: Str) -> read Span { @by_field[field] }
+internal fn Spans.of(self, field: Str) -> read Span {
+  require @by_field.has(field)
+
+  @by_field[field]
+}
 
 // Returns the spans that follow if the field is within this one, or none if it can't be. `order`
 // has the index of each relation, and it's swept forward and backward by turns.
@@ -58,6 +62,8 @@ internal fn Spans.supposing(
   field: Str,
   span: Span,
 ) -> Spans? fails OutOfWork {
+  require @by_field.has(field)
+
   for name, each_one in @by_field { Work.spend(cost.of_text(name) + each_one.cost_of_copying()) }
   var spans = copy self
   {
