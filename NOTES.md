@@ -1,7 +1,15 @@
 # Notes
 
 ## Open questions about the spec
-None.
+The ticket for defaults says that a field falls back on its default when the caller leaves it out. It
+doesn't say what happens if the other fields say otherwise. These are the answers for now.
+- **Should a default give way to a value that can be derived?** It does, by rule 4. An order with a
+  price of 2.5 and a subtotal of 10 has a quantity of 4, whatever its default.
+- **Should a default that doesn't fit get the record refused?** It's passed over instead, since no
+  supplied field would be behind the other answer (rule 5). With a shipping of 9, a default zone whose
+  shipping is 4 isn't taken, and the zone stays undetermined (rule 4).
+- **Which default gives way, if not all can be taken?** The one that was declared later. An order
+  with a price of 2.5 and a total of 19 takes its quantity of 1, and derives a shipping of 16.5.
 
 ## Rules that must always hold
 1. A value that I supplied comes back as I gave it.
@@ -17,6 +25,11 @@ None.
 7. The work limit changes nothing in my answer but the additions and the undecided fields.
 8. The same call always gives me the same answer.
 9. No record that I get back, whole or partial, holds a value that its field doesn't allow.
+10. A default never replaces a value that I supplied.
+11. Each value in my record is just one of these, and I can tell which: supplied, derived, or the
+    default that I declared.
+12. A schema with no defaults is declared as it was before there were any, gives the same answers,
+    and is no slower.
 
 ## Other rules
 - A lookup is many-to-one as a whole. If any two keys share a value, it never runs backward, even
@@ -59,3 +72,8 @@ None.
 - The range in a rounding obstacle stops at the factor's minimum and maximum.
 - Where rounding or allowed values keep the search from telling, a field is left undecided even with
   the work limit lifted, and the search goes on to the next one.
+- A default that fits is taken even if a division by zero, a many-to-one lookup or rounding keeps a
+  relation from giving its field. So a price of 0 and a subtotal of 0 take the default quantity.
+- A default of 0 for a factor is taken even if the product isn't 0, as `5 = price * 0` isn't refused.
+- Fields that took a default, or were derived from one, come after the undetermined ones among the
+  additions and the undecided fields, in the order in which the relations first name them.
