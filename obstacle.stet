@@ -71,6 +71,16 @@ fn cause_in(relation: Relation, field: Str, known: Values, allowed: AllowedByFie
   }
 }
 
+pub Cause is Shown {
+  fn text(self) -> Text {
+    match self {
+      :division_by_zero => "division_by_zero"
+      :many_to_one => "many_to_one"
+      :rounding(_) => "rounding"
+    }
+  }
+}
+
 pub Obstacle is Shown {
   fn text(self) -> Text {
     match @cause {

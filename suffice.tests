@@ -545,6 +545,16 @@ test "a rounded product doesn't divide by zero, whatever its total" {
   ]
 }
 
+fn causes(rules: Schema, supplied: Str) -> List<Text> {
+  incomplete(rules, supplied).obstacles.map(found => "{found.cause}")
+}
+
+test "an obstacle's cause prints as its name" {
+  expect causes(Schema([order().relations[0]]), "subtotal=0 quantity=0") == ["division_by_zero"]
+  expect causes(Schema([delivery().relations[2]]), "shipping=9") == ["many_to_one"]
+  expect causes(invoice(), "quantity=3 rate=0.0825 tax=4.95") == ["rounding"]
+}
+
 test "another relation can give a factor that rounding hides, and then it's checked" {
   supplied = "quantity=3 rate=0.0825 tax=4.95"
   expect completed(invoice(), "{supplied} gross=64.92").number("price") == exact("19.99")
