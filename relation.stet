@@ -1,6 +1,6 @@
 // A relation among fields, and how it gives one of them from the others.
 
-import ./allowed { AllowedByField, is_allowed }
+import ./allowed { AllowedByField, Breach, is_allowed }
 import ./lookup { Lookup }
 import ./meaning {
   gap_at, lacks_any_fit, ratio_of, may_take, would_divide_by_zero, breaks, exact_product, exact_sum,
@@ -35,6 +35,11 @@ pub type InvalidSchema =
   | declared_twice(Text)
   | step_not_positive(Text)
   | nothing_allowed(Text)
+  | default_for_unknown_field(Text)
+  | default_declared_twice(Text)
+  | default_of_wrong_kind(Text, Kind)
+  | default_not_allowed(Text, Breach)
+  | default_in_no_row(Text)
 
 pub InvalidSchema is Shown {
   fn text(self) -> Text {
@@ -49,6 +54,12 @@ pub InvalidSchema is Shown {
       :declared_twice(field) => "the allowed values of {field} are declared twice"
       :step_not_positive(field) => "the step of {field} has to be positive"
       :nothing_allowed(field) => "{field} allows no value"
+      :default_for_unknown_field(field) => "{field} has a default, but no relation names it"
+      :default_declared_twice(field) => "the default of {field} is declared twice"
+      :default_of_wrong_kind(field, :number) => "the default of {field} has to be a number"
+      :default_of_wrong_kind(field, :text) => "the default of {field} has to be text"
+      :default_not_allowed(field, breach) => "the default of {field} is {breach}"
+      :default_in_no_row(field) => "a lookup has no row with the default of {field}"
     }
   }
 }
@@ -174,6 +185,12 @@ internal fn Relation.kind_of(self, field: Str) -> Kind {
     :sum(_) | :product(_) | :rounded(_, _) => :number
     :lookup(lookup) => if field == @target { lookup.value_kind } else { lookup.key_kind }
   }
+}
+
+// Whether it's a lookup, and no row has this value for one of its fields.
+internal fn Relation.lacks_row_with(self, field: Str, value: Value) -> Bool {
+  :lookup(lookup) = @rule else return false
+  if field == @target { not lookup.has_value(value) } else { lookup.forward(value) is none }
 }
 
 // Returns the value that the relation gives to one of its fields, or none if it doesn't determine

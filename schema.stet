@@ -1,15 +1,16 @@
 // The relations among a record's fields.
 
-import ./allowed { Allowed, AllowedByField }
+import ./allowed { Allowed, AllowedByField, breach_of }
 import ./meaning { names_in }
 import ./relation { InvalidSchema, Relation }
-import ./value { Kind }
+import ./value { Kind, ToValue, Value, Values }
 
 // The fields are those that the relations name, in the order in which they're first named.
 pub type Schema {
   pub readonly relations: List<Relation>,
   internal readonly fields: Map<Text, Field>,
   internal readonly allowed: AllowedByField,
+  internal readonly defaults: Values,
 }
   claim every relation in @relations { names_all(@fields, relation) }
   claim every name, field in @fields { lists_mentions(field.mentions, name, @relations) }
@@ -17,8 +18,19 @@ pub type Schema {
 // `mentions` has the index of a relation for each time that it names this field.
 internal data Field { kind: Kind, mentions: List<Size> = [] }
 
-pub fn Schema.new(take relations: List<Relation>, allowed: [Allowed] = []) -> Schema
-    fails InvalidSchema {
+// The value that a field falls back on.
+pub data Default { field: Text, value: Value }
+
+pub fn Default.new(field: Str, value: any ToValue) -> Default {
+  Default { field, value: Value(value) }
+}
+
+// Where two defaults can't both be taken, the earlier one is.
+pub fn Schema.new(
+  take relations: List<Relation>,
+  allowed: [Allowed] = [],
+  defaults: [Default] = [],
+) -> Schema fails InvalidSchema {
   claim succeeds == (agree_on_kinds(old relations) and are_for_numbers(allowed, old relations))
   claim if succeeds { holds_just(result.allowed, allowed) }
   claim if succeeds { identical(result.relations, old relations) }
@@ -56,7 +68,29 @@ pub fn Schema.new(take relations: List<Relation>, allowed: [Allowed] = []) -> Sc
     }
   }
 
-  Schema { relations, allowed: by_field(allowed, fields), fields }
+  var schema = Schema { relations, allowed: by_field(allowed, fields), fields, defaults: Values() }
+  schema.defaults = schema.checked(defaults)
+  schema
+}
+
+fn Schema.checked(self, defaults: [Default]) -> Values fails InvalidSchema {
+  var declared = Values()
+  for Default { field, value } in defaults {
+    kind = @kind_of(field) else fail :default_for_unknown_field(field)
+    if declared.has(field) { fail :default_declared_twice(field) }
+    if value.kind() != kind { fail :default_of_wrong_kind(field, kind) }
+    if breach_of(@allowed, field, value) is some(breach) {
+      fail :default_not_allowed(field, breach)
+    }
+
+    if @fields[field].mentions.any(index => @relations[index].lacks_row_with(field, value)) {
+      fail :default_in_no_row(field)
+    }
+
+    declared[field] = value
+  }
+
+  declared
 }
 
 fn by_field(allowed: [Allowed], fields: Map<Text, Field>) -> AllowedByField fails InvalidSchema {

@@ -23,6 +23,7 @@ pub type Values = value.Values
 pub type Kind = value.Kind
 pub type Relation = relation.Relation
 pub type Allowed = allowed.Allowed
+pub type Default = schema.Default
 pub type InvalidSchema = relation.InvalidSchema
 pub type Schema = schema.Schema
 pub type Record = record.Record

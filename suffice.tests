@@ -700,3 +700,49 @@ test "any part of a drawn invoice is offered each field that would finish it" (s
   rate = "{parts / 100 + rng.below(parts / 100 * 29 + 1)}/{parts}"
   check_every_part(completed(invoice(), "price={cents}/100 quantity={quantity} rate={rate}").values)
 }
+
+// Declares defaults that are written as `given` reads them.
+fn with_defaults(rules: Schema, defaults: Str) -> Schema {
+  Schema(
+    rules.relations,
+    rules.allowed.values(),
+    given(defaults).map((field, value) => Default(field, value)),
+  )
+}
+
+test "a default is declared once, for a field of the schema, and is of its kind" {
+  twice = [Default("quantity", 1), Default("shipping", 0), Default("quantity", 1)]
+  expect Schema(order().relations, defaults: twice) fails :default_declared_twice("quantity")
+  expect with_defaults(order(), "quantity=1 discount=0") fails :default_for_unknown_field(
+    "discount"
+  )
+  expect with_defaults(order(), "price=free") fails :default_of_wrong_kind("price", :number)
+  expect with_defaults(delivery(), "zone=4") fails :default_of_wrong_kind("zone", :text)
+}
+
+test "a default has to be allowed" {
+  expect with_defaults(invoice(), "quantity=0") fails :default_not_allowed("quantity", :minimum(_))
+  expect with_defaults(invoice(), "price=0.005") fails :default_not_allowed("price", :step(_))
+  expect with_defaults(invoice(), "quantity=1 price=0.01 rate=1") succeeds
+}
+
+test "a default has to be in a row of each lookup that names its field" {
+  expect with_defaults(delivery(), "quantity=1 zone=west") fails :default_in_no_row("zone")
+  expect with_defaults(delivery(), "shipping=0") fails :default_in_no_row("shipping")
+
+  timed = Schema(delivery().relations + [Relation.lookup("zone", "days", [("north", 2)])])
+  expect with_defaults(timed, "zone=city") fails :default_in_no_row("zone")
+  expect with_defaults(timed, "zone=north shipping=4") succeeds
+}
+
+test "an invalid default says which, and why" {
+  expect InvalidSchema.default_for_unknown_field("a").text()
+    == "a has a default, but no relation names it"
+  expect InvalidSchema.default_declared_twice("a").text() == "the default of a is declared twice"
+  expect InvalidSchema.default_of_wrong_kind("a", :number).text()
+    == "the default of a has to be a number"
+  expect InvalidSchema.default_of_wrong_kind("a", :text).text() == "the default of a has to be text"
+  expect InvalidSchema.default_not_allowed("a", :step(Number(1))).text()
+    == "the default of a is off its step of 1"
+  expect InvalidSchema.default_in_no_row("a").text() == "a lookup has no row with the default of a"
+}
