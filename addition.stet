@@ -4,9 +4,9 @@
 // no row that fits, and a cycle of relations may allow one value or none. So candidates.stet
 // proposes values, and a field is offered only once one of them has really finished the record.
 
-import ./allowed { breach_of }
 import ./candidates
 import ./cost
+import ./fallback
 import ./meaning { are_allowed, breaks }
 import ./record
 import ./refusal
@@ -205,8 +205,9 @@ internal fn is_enough(schema: Schema, supplied: Values) -> Bool {
 
   if not supplied.all((field, value) => schema.kind_of(field) == value.kind()) { return false }
 
-  values = record.derive(schema, supplied).values
-  schema.fields.all((name, _) => values.has(name))
-    and values.all((name, value) => breach_of(schema.allowed, name, value) is none)
-    and schema.relations.all(relation => relation.violation(values, schema.allowed) is none)
+  derived = record.derive(schema, supplied)
+  if not refusal.accepts(schema, derived.values) { return false }
+
+  filled = fallback.fill(schema, derived)
+  schema.fields.all((name, _) => filled.values.has(name))
 }

@@ -174,6 +174,21 @@ pub fn Agenda.mark_known(edit self, schema: Schema, field: Text) {
   }
 }
 
+// Undoes the latest calls of `mark_known`, which were for these fields. No relation may be waiting.
+pub fn Agenda.forget(edit self, schema: Schema, fields: [Text]) {
+  for field in fields {
+    @unknown.add(field)
+    for relation in schema.fields[field].mentions { @unknown_counts[relation] += 1 }
+  }
+}
+
+// Returns the relations that name one of these fields, and lack at most one. No other can be broken
+// by their values.
+pub fn Agenda.checkable(self, schema: Schema, fields: [Text]) -> Set<Size> {
+  naming = fields.flat_map(field => schema.fields[field].mentions)
+  Set.of(naming.filter(relation => @unknown_counts[relation] <= 1))
+}
+
 pub fn Agenda.is_finished(self) -> Bool { @unknown.is_empty() }
 
 proof fn count_with_one_more(names: [Text], fewer: Set<Text>, more: Set<Text>, added: Text) {

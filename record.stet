@@ -13,8 +13,13 @@ import ./relation { Relation }
 import ./schema { Schema }
 import ./value { Value, Values }
 
-// Each derivation comes after those of its inputs. A field that has none was supplied.
-pub type Record { pub readonly values: Values, pub readonly derivations: List<Derivation> }
+// Each derivation comes after those of its inputs. `defaulted` has the fields that took their
+// defaults, in the order in which those were declared. A field that's in neither was supplied.
+pub type Record {
+  pub readonly values: Values,
+  pub readonly derivations: List<Derivation>,
+  pub readonly defaulted: List<Text>,
+}
 
 // `relation` is how the relation prints, and `inputs` are its other fields.
 pub data Derivation { field: Text, value: Value, relation: Text, inputs: List<Text> }
@@ -115,7 +120,23 @@ internal fn derive(schema: Schema, supplied: Values) -> Record {
     derivations.push(derivation)
   }
 
-  Record { values, derivations }
+  Record { values, derivations, defaulted: [] }
+}
+
+// Gives these fields their defaults, and goes on deriving.
+internal fn Record.with_defaults(take self, schema: Schema, taken: Values) -> Record {
+  later = derive(schema, joined(@values, taken))
+  Record {
+    values: take later.values,
+    derivations: take @derivations + later.derivations,
+    defaulted: taken.keys(),
+  }
+}
+
+internal fn joined(first: Values, second: Values) -> Values {
+  var both = copy first
+  for field, value in second { both[field] = value }
+  both
 }
 
 // Returns none if the field is undetermined, isn't in the schema or holds text.
@@ -165,5 +186,6 @@ pub fn Record.sources(self, fields: [Text]) -> List<Text> {
     }
   }
 
+  for field in @defaulted { needed.swap_remove(field) }
   @values.keys().filter(field => needed.has(field))
 }

@@ -208,6 +208,12 @@ internal fn check_relations(schema: Schema, record: Record) fails Refusal {
   }
 }
 
+// Whether the values are allowed and break no relation. This spends no time on wording a refusal.
+internal fn accepts(schema: Schema, values: Values) -> Bool {
+  values.all((name, value) => breach_of(schema.allowed, name, value) is none)
+    and schema.relations.all(relation => relation.violation(values, schema.allowed) is none)
+}
+
 fn answer_for(record: Record, field: Text) -> Answer {
   claim result.is_for(record, field)
 

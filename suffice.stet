@@ -6,6 +6,7 @@ pub module
 import big
 import ./addition
 import ./allowed
+import ./fallback
 import ./meaning { are_allowed, are_reduced, breaks, forces, has_all_fields, keeps_all, satisfies }
 import ./number
 import ./obstacle
@@ -58,7 +59,8 @@ pub data Incomplete {
   undecided: List<Text>,
 }
 
-// Derives the fields that weren't supplied, and checks every value that can be reached twice.
+// Derives the fields that weren't supplied, and checks every value that can be reached twice. A
+// field that can't be derived takes its default, if that fits.
 // `work_limit` is only for the search for additions, and `:at_most(0)` skips that.
 pub fn complete(
   rules: Schema,
@@ -160,15 +162,16 @@ pub fn complete(
 
   refusal.check_fields(rules, supplied)
   refusal.check_supplied(rules, supplied)
-  known = record.derive(rules, supplied)
-  proof known.is_all_allowed(rules, supplied)
-  refusal.check_derived(rules, known)
-  proof known.is_all_forced(rules, supplied)
-  refusal.check_relations(rules, known) catch why {
-    proof refusal.answers_are_forced(why, rules, known, supplied)
+  derived = record.derive(rules, supplied)
+  proof derived.is_all_allowed(rules, supplied)
+  refusal.check_derived(rules, derived)
+  proof derived.is_all_forced(rules, supplied)
+  refusal.check_relations(rules, derived) catch why {
+    proof refusal.answers_are_forced(why, rules, derived, supplied)
     fail why
   }
 
+  known = fallback.fill(rules, derived)
   undetermined = rules.field_names().filter(field => not known.values.has(field))
   if undetermined.is_empty() { return :complete(known) }
 

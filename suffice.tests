@@ -746,3 +746,99 @@ test "an invalid default says which, and why" {
     == "the default of a is off its step of 1"
   expect InvalidSchema.default_in_no_row("a").text() == "a lookup has no row with the default of a"
 }
+
+fn usual_order() -> Schema { with_defaults(order(), "quantity=1 shipping=0") }
+fn usual_delivery() -> Schema { with_defaults(delivery(), "quantity=1 zone=city") }
+fn usual_invoice() -> Schema { with_defaults(invoice(), "rate=0.0825") }
+
+test "a field that's left out takes its default, and is neither derived nor a source" {
+  whole = completed(usual_order(), "price=2.5")
+  expect whole.values == given("price=2.5 quantity=1 shipping=0 subtotal=2.5 total=2.5")
+  expect whole.derivations.map(step => step.field) == ["subtotal", "total"]
+  expect whole.sources(["total"]) == ["price"] and whole.sources(["quantity"]) == []
+}
+
+test "the fields that took their defaults are in the order of the declarations" {
+  expect completed(usual_order(), "price=2.5").defaulted == ["quantity", "shipping"]
+  expect completed(with_defaults(order(), "shipping=0 quantity=1"), "price=2.5").defaulted
+    == ["shipping", "quantity"]
+}
+
+test "a supplied field never takes its default, even if it's zero or equals it" {
+  none_sold = completed(usual_order(), "price=2.5 quantity=0")
+  expect none_sold.number("total") == Number(0) and none_sold.defaulted == ["shipping"]
+
+  shipped = completed(usual_order(), "price=2.5 quantity=1 shipping=9")
+  expect shipped.number("total") == exact("11.5") and shipped.defaulted == []
+  expect refusal_of(usual_order(), "price=2.5 quantity=1 shipping=9 total=12").text()
+    == "total is 12 (from total), but total = subtotal + shipping gives 11.5 (from price, quantity, shipping)"
+}
+
+test "a relation runs backward from a default" {
+  expect completed(usual_order(), "total=19 quantity=4").values
+    == given("total=19 quantity=4 shipping=0 subtotal=19 price=4.75")
+}
+
+test "a blank form has its defaults, and is offered what would finish it with them" {
+  rest = incomplete(usual_order(), "")
+  expect rest.known.values == given("quantity=1 shipping=0")
+  expect rest.undetermined == ["subtotal", "price", "total"]
+  expect all_additions(usual_order(), "") == "subtotal=1 price=1 total=1"
+  expect complete(usual_order(), given(""), :at_most(0)) is :incomplete(unsearched)
+    and unsearched.known == rest.known
+    and unsearched.undecided == rest.undetermined
+}
+
+test "a default can be text" {
+  whole = completed(usual_delivery(), "price=2.5 quantity=4")
+  expect whole.values == given("price=2.5 quantity=4 subtotal=10 zone=city shipping=4 total=14")
+  expect whole.defaulted == ["zone"]
+  expect completed(usual_delivery(), "price=2.5 quantity=4 zone=north").number("total")
+    == Number(19)
+}
+
+test "an invoice falls back on the usual rate" {
+  whole = completed(usual_invoice(), "price=19.99 quantity=3")
+  expect whole.values == given("price=19.99 quantity=3 rate=0.0825 net=59.97 tax=4.95 gross=64.92")
+  expect whole.defaulted == ["rate"]
+  expect completed(usual_invoice(), "price=19.99 quantity=3 rate=0").number("gross")
+    == exact("59.97")
+}
+
+test "a field that the supplied ones give is derived, whatever its default" {
+  quantity = each(1, 4)
+  whole = completed(usual_order(), "price=3 subtotal={3 * quantity}")
+  expect whole.number("quantity") == Number(quantity) and whole.defaulted == ["shipping"]
+  expect whole.sources(["quantity"]) == ["price", "subtotal"]
+}
+
+test "so is one that an earlier default gives" {
+  supplied = "price=2.5 total=19"
+  whole = completed(usual_order(), supplied)
+  expect whole.defaulted == ["quantity"] and whole.number("shipping") == exact("16.5")
+
+  other = completed(with_defaults(order(), "shipping=0 quantity=1"), supplied)
+  expect other.defaulted == ["shipping"] and other.number("quantity") == exact("7.6")
+}
+
+test "a default that fits is taken where a relation can't give its field" {
+  expect completed(usual_order(), "price=0 subtotal=0").defaulted == ["quantity", "shipping"]
+  expect completed(usual_delivery(), "price=1 quantity=1 shipping=4").defaulted == ["zone"]
+  expect completed(usual_invoice(), "price=19.99 quantity=3 tax=4.95").defaulted == ["rate"]
+}
+
+test "a default that would get the record refused is passed over" {
+  expect incomplete(usual_order(), "price=0 subtotal=5").undetermined == ["quantity"]
+  expect all_additions(usual_delivery(), "price=1 shipping=9") == "zone=north"
+  expect all_additions(usual_invoice(), "price=20 quantity=3 tax=3") == "rate=0.05"
+}
+
+test "a default that's passed over leaves nothing behind, and a later one may give its field" {
+  rules = with_defaults(
+    Schema(order().relations, [Allowed("shipping", minimum: Number(0))]),
+    "quantity=1 shipping=0",
+  )
+  whole = completed(rules, "price=2.5 total=2")
+  expect whole.values == given("price=2.5 total=2 shipping=0 subtotal=2 quantity=0.8")
+  expect whole.defaulted == ["shipping"]
+}
