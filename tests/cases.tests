@@ -1,10 +1,15 @@
 // Draws small schemas that are full of cycles, zeros and ties, and hands them to the package.
 
 import random
-import suffice { Allowed, Number, Outcome, Relation, Schema, Value, Values, WorkLimit }
+import suffice { Allowed, Default, Number, Outcome, Relation, Schema, Value, Values, WorkLimit }
 import ./model { Cell, Declared, Known, Limits, Ratio, Rule }
 
-pub data Case { rules: List<Rule>, supplied: Known, declared: Declared = Map() }
+pub data Case {
+  rules: List<Rule>,
+  supplied: Known,
+  declared: Declared = Map(),
+  defaults: Known = Map(),
+}
 
 const number_fields: List<Text> = ["a", "b", "c", "d", "e"]
 pub const text_fields: List<Text> = ["s", "t"]
@@ -135,6 +140,36 @@ pub fn random_rounded_case(edit rng: random.Rng) -> Case {
   case
 }
 
+// Returns a case of any kind with some defaults, and a record that may satisfy its relations. A
+// default is often that record's own value, and often zero.
+pub fn case_with_defaults(edit rng: random.Rng) -> (Case, Known) {
+  (plain, truth) = match rng.below(6) {
+    0 => (random_case(edit rng), random_record(edit rng))
+    1 => (random_rounded_case(edit rng), planted_rounded_case(edit rng).1)
+    2..=3 => planted_case(edit rng)
+    else => planted_rounded_case(edit rng)
+  }
+
+  var fields = fields_of(plain.rules).filter(_ => rng.below(2) == 0), defaults = Known()
+  rng.shuffle(edit fields)
+  for field in fields {
+    cell = if rng.below(3) == 0 {
+      truth[field]
+    } else if text_fields.has(field) {
+      random_cell(edit rng, field)
+    } else {
+      Cell.number(if rng.below(2) == 0 { model.whole(0) } else { small_ratio(edit rng) })
+    }
+
+    alone = Map.of_pairs([(field, cell)])
+    has_rows =
+      not plain.rules.any(rule => rule.operation is :lookup(_) and model.is_broken(rule, alone))
+    if has_rows and model.breach(plain.declared, field, cell) is none { defaults[field] = cell }
+  }
+
+  (Case { ..plain, defaults }, truth)
+}
+
 fn small_ratio(edit rng: random.Rng) -> Ratio {
   model.fraction(rng.below(11) - 4, if rng.below(2) == 0 { 1 } else { 1 + rng.below(3) })
 }
@@ -189,6 +224,7 @@ pub fn Case.complete(self, limit: WorkLimit = :at_most(suffice.default_work_limi
   rules = Schema(
     @rules.map(rule => relation_of(rule)),
     @declared.map((field, limits) => allowed_of(field, limits)),
+    @defaults.map((field, cell) => Default(field, value_of(cell))),
   ) catch e {
     panic("it's valid, but {e}")
   }

@@ -114,6 +114,23 @@ pub fn close(rules: [Rule], supplied: Known, declared: Declared = Map()) -> Know
   if rules.any(rule => is_broken(rule, known, declared)) { none } else { known }
 }
 
+pub data Filled { known: Known, defaulted: List<Text> }
+
+// Like `close`, and then takes each default in turn, unless its field is known or it doesn't fit.
+pub fn fill(rules: [Rule], supplied: Known, declared: Declared, defaults: Known) -> Filled? {
+  var filled = Filled { known: try close(rules, supplied, declared), defaulted: [] }
+  for field, cell in defaults {
+    if filled.known.has(field) { continue }
+
+    var tried = copy filled.known
+    tried[field] = cell
+    filled.known = close(rules, tried, declared) else continue
+    filled.defaulted.push(field)
+  }
+
+  filled
+}
+
 // `rule` is an index in the rules.
 pub data Step { field: Text, rule: Size }
 

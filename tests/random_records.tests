@@ -306,3 +306,44 @@ test "no small value finishes a rounded record for a field that's ruled out" (se
     }
   }
 }
+
+// The rest have defaults too.
+
+test "the values and the defaults that are taken are the model's" (seed: u64) {
+  var rng = random.new(seed)
+  for _ in 0..50 {
+    (case, _) = cases.case_with_defaults(edit rng)
+    expected = model.fill(case.rules, case.supplied, case.declared, case.defaults) else continue
+    record = case.complete(:at_most(0)).record()
+    expect record.values == values_of(expected.known) and record.defaulted == expected.defaulted
+
+    // Each field has one origin, and rests on just the supplied fields that its inputs do.
+    var sources = Map.of(case.supplied.keys(), field => (field, List.filled(1, field)))
+    for field in record.defaulted { expect sources.put(field, []) is none }
+    for step in record.derivations {
+      behind = step.inputs.flat_map(input => sources[input])
+      expect sources.put(step.field, case.supplied.keys().filter(field => behind.has(field)))
+        is none
+    }
+
+    expect sources == Map.of(record.values.keys(), field => (field, record.sources([field])))
+  }
+}
+
+test "defaults change no refusal, and no derivation that's made without them" (seed: u64) {
+  var rng = random.new(seed)
+  for _ in 0..50 {
+    (case, _) = cases.case_with_defaults(edit rng)
+    plain = Case { ..case, defaults: Map() }.complete(:at_most(0)) catch expected {
+      _ = case.complete(:at_most(0)) catch e {
+        expect e == expected
+        continue
+      }
+
+      panic("it was accepted, though {expected}")
+    }
+
+    steps = plain.record().derivations
+    expect case.complete(:at_most(0)).record().derivations.first_items(steps.size) == steps
+  }
+}
