@@ -8,7 +8,8 @@ import ./candidates
 import ./cost
 import ./fallback
 import ./meaning { are_allowed, breaks }
-import ./record
+import ./override { Leeway }
+import ./record { Record }
 import ./refusal
 import ./relation { Relation }
 import ./schema { Schema }
@@ -21,14 +22,15 @@ pub data Addition { field: Text, example: Value }
 // `undecided` has the fields that the search couldn't settle, or hadn't when it reached its limit.
 internal data Findings { additions: List<Addition>, undecided: List<Text> }
 
-type Verdict = can_finish(Value) | cannot_finish
+// `:not_unless_overriding` leaves a field undecided: it can't finish the record with its defaults.
+type Verdict = can_finish(Value) | cannot_finish | not_unless_overriding
 
-// `known` has all that can be derived from `supplied`, and breaks no relation. `missing` has the
-// fields that it lacks.
+// `known` has all that follows from `supplied` and the defaults, and breaks no relation. `missing`
+// has the fields that it lacks.
 internal fn find_all(
   schema: Schema,
   supplied: Values,
-  known: Values,
+  known: Record,
   missing: [Text],
   limit: WorkLimit,
 ) -> Findings {
@@ -41,34 +43,81 @@ internal fn find_all(
   claim result.undecided == missing.filter(field => result.undecided.has(field))
   claim if limit == :at_most(0) { result.undecided == missing }
 
+  leeway = Leeway(schema, known, missing)
+  fields = missing + leeway.known
   var verdicts = Map<Text, Verdict>()
   if limit != :at_most(0) {
     with Work = Budget { left: limit } {
       // The verdicts that were reached before the work ran out are kept.
-      search(schema, supplied, known, missing, edit verdicts) catch OutOfWork(_) {}
+      {
+        if leeway.defaulted.is_empty() {
+          search(schema, supplied, known.values, missing, :cannot_finish, edit verdicts)
+        } else {
+          search(schema, supplied, known.values, missing, :not_unless_overriding, edit verdicts)
+          search_overriding(schema, supplied, known, leeway, fields, edit verdicts)
+        }
+      } catch OutOfWork(_) {}
     }
   }
 
   var additions = List<Addition>()
-  for field in missing {
+  for field in fields {
     if verdicts.get(field) is some(:can_finish(example)) {
       additions.push(Addition { field, example })
     }
   }
 
-  Findings { additions, undecided: missing.filter(field => not verdicts.has(field)) }
+  undecided = fields.filter(field => verdicts.get(field) is none | some(:not_unless_overriding))
+  Findings { additions, undecided }
 }
 
+// Rules out the fields that can override no default. The others are tried again without each
+// default that they might override, and stay undecided if that fails.
+fn search_overriding(
+  schema: Schema,
+  supplied: Values,
+  known: Record,
+  leeway: Leeway,
+  fields: [Text],
+  edit verdicts: Map<Text, Verdict>,
+) fails OutOfWork {
+  left = fields.filter(field => not is_offered(verdicts, field))
+  rivals = leeway.rivals(schema, left)
+  hopeful = Set.of(rivals.values().flat_map(some_fields => some_fields))
+  for field in left {
+    needs_to_override = known.values.has(field) or verdicts.has(field)
+    if needs_to_override and not hopeful.has(field) { verdicts[field] = :cannot_finish }
+  }
+
+  for overridden, overriding in rivals {
+    if overriding.is_empty() { continue }
+
+    Work.spend(cost.of_walk(schema, known.values))
+    kept = known.without([overridden])
+    missing = overriding.filter(field => not kept.has(field) and not is_offered(verdicts, field))
+    search(schema, supplied, kept, missing, :not_unless_overriding, edit verdicts)
+  }
+}
+
+fn is_offered(verdicts: Map<Text, Verdict>, field: Str) -> Bool {
+  verdicts.get(field) is some(:can_finish(_))
+}
+
+// Tries to finish the record with each of `missing`, keeping the `known` values. A field that can't
+// gets the verdict `failure`.
 fn search(
   schema: Schema,
   supplied: Values,
   known: Values,
   missing: [Text],
+  failure: Verdict,
   edit verdicts: Map<Text, Verdict>,
 ) fails OutOfWork {
-  proved require verdicts.is_empty()
+  proved require failure is not :can_finish(_)
   claim every field, verdict in verdicts {
-    if verdict is :can_finish(example) { finishes(schema, supplied, field, example) }
+    if verdict is :can_finish(example) and (old verdicts).get(field) != verdict {
+      finishes(schema, supplied, field, example)
+    }
   }
 
   Work.spend(cost.of_walk(schema, known))
@@ -78,7 +127,7 @@ fn search(
     if could_reach_all(schema, known, lacking, hopeful, field) {
       hopeful.add(field)
     } else {
-      verdicts[field] = :cannot_finish
+      verdicts[field] = failure
     }
   }
 
@@ -91,15 +140,20 @@ fn search(
   for field in hopeful {
     match candidates.first_to_finish(open, settled, field) {
       :finished(found) => {
-        pay_for_check(schema, known, found)
         example = found[field]
-        if not finishes(schema, supplied, field, example) {
-          panic("what's settled stays satisfied")
+        pay_for_check(schema, known, found)
+        if not schema.defaults.is_empty() {
+          pay_for_defaults(schema, with_value(supplied, field, example), known, found)
         }
 
-        verdicts[field] = :can_finish(example)
+        // A default that `known` leaves out may be taken all the same, and spoil the example.
+        if finishes(schema, supplied, field, example) {
+          verdicts[field] = :can_finish(example)
+        } else if failure == :cannot_finish {
+          panic("what's settled stays satisfied")
+        }
       }
-      :impossible => verdicts[field] = :cannot_finish
+      :impossible => verdicts[field] = failure
       :unsure => {}
     }
   }
@@ -121,6 +175,22 @@ fn pay_for_check(schema: Schema, known: Values, found: Values) fails OutOfWork {
   }
 
   for name, declared in schema.allowed { Work.spend(cost.of_allowing(declared, whole[name])) }
+}
+
+// `finishes` also tries defaults, which can lead to values that the search never saw. So this tries
+// them first, and pays for each step three times: now, then, and when the record is derived.
+fn pay_for_defaults(schema: Schema, supplied: Values, known: Values, found: Values)
+    fails OutOfWork {
+  for _ in 0..2 { pay_for_check(schema, known, found) }
+  Work.spend(cost.of_walk(schema, schema.defaults))
+
+  _ = fallback.choose(schema, record.derive(schema, supplied).values, (relation, field, values) => {
+    Work.spend(cost.of_printing(relation))
+    for _ in 0..3 {
+      Work.spend(cost.of_names(relation) + cost.of_reaching(schema, field))
+      cost.pay_for_solving(relation, field, values, schema.allowed)
+    }
+  })
 }
 
 // Returns the relations that still have an unknown field, and what the unknown fields allow.

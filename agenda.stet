@@ -189,6 +189,7 @@ pub fn Agenda.checkable(self, schema: Schema, fields: [Text]) -> Set<Size> {
   Set.of(naming.filter(relation => @unknown_counts[relation] <= 1))
 }
 
+pub fn Agenda.knows(self, field: Str) -> Bool { not @unknown.has(field) }
 pub fn Agenda.is_finished(self) -> Bool { @unknown.is_empty() }
 
 proof fn count_with_one_more(names: [Text], fewer: Set<Text>, more: Set<Text>, added: Text) {

@@ -59,6 +59,11 @@ pub fn of_walk(schema: Schema, known: Values) -> Int {
   units
 }
 
+// Marking a field as known in an agenda, and forgetting it again.
+pub fn of_reaching(schema: Schema, field: Str) -> Int {
+  (2 + schema.fields[field].mentions.size) * of_text(field)
+}
+
 // Copying it, with its constant or its rows.
 pub fn of_relation(relation: Relation) -> Int {
   of_names(relation) + match relation.rule {

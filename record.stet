@@ -139,6 +139,16 @@ internal fn joined(first: Values, second: Values) -> Values {
   both
 }
 
+// Returns the values that don't rest on any of these fields.
+internal fn Record.without(self, fields: [Text]) -> Values {
+  var dropped = Set.of(fields)
+  for step in @derivations {
+    if step.inputs.any(input => dropped.has(input)) { dropped.add(step.field) }
+  }
+
+  @values.filter((field, _) => not dropped.has(field))
+}
+
 // Returns none if the field is undetermined, isn't in the schema or holds text.
 pub fn Record.number(self, field: Str) -> read Number? { @values.get(field)?.as_number() }
 

@@ -48,9 +48,10 @@ pub const default_work_limit: Size = 1_000_000_000
 
 pub type Outcome = complete(Record) | incomplete(Incomplete)
 
-// `known` has all that was supplied or could be derived. Any one of `additions` would finish the
-// record. The search couldn't tell for the `undecided` fields, because of its work limit, rounding
-// or allowed values, and no other field can.
+// `known` has all that was supplied, took its default or could be derived. Any one of `additions`
+// would finish the record. The search couldn't tell for the `undecided` fields, because of its work
+// limit, rounding, allowed values or defaults, and no other field can. Either list may have a known
+// field that rests on a default, since supplying it would override that.
 pub data Incomplete {
   known: Record,
   undetermined: List<Text>,
@@ -175,7 +176,7 @@ pub fn complete(
   undetermined = rules.field_names().filter(field => not known.values.has(field))
   if undetermined.is_empty() { return :complete(known) }
 
-  found = addition.find_all(rules, supplied, known.values, undetermined, work_limit)
+  found = addition.find_all(rules, supplied, known, undetermined, work_limit)
   :incomplete(Incomplete {
     known,
     undetermined,

@@ -842,3 +842,28 @@ test "a default that's passed over leaves nothing behind, and a later one may gi
   expect whole.values == given("price=2.5 total=2 shipping=0 subtotal=2 quantity=0.8")
   expect whole.defaulted == ["shipping"]
 }
+
+test "a field that took its default is offered if another value would finish the record" {
+  rules = with_defaults(order(), "quantity=0 shipping=0")
+  expect incomplete(rules, "subtotal=5").undetermined == ["price"]
+  expect all_additions(rules, "subtotal=5") == "price=1 quantity=1"
+  expect all_additions(usual_invoice(), "quantity=3 tax=4.95")
+    == "net=60 price=20 gross=64.89 rate=1"
+}
+
+test "at a limit of zero, it's undecided" {
+  expect complete(usual_invoice(), given("quantity=3 tax=4.95"), :at_most(0)) is :incomplete(rest)
+    and rest.undecided == ["net", "price", "gross", "rate"]
+}
+
+test "a field that was derived from a default can override it too" {
+  packs = Relation.product("quantity", ["packs"], times: Number(6))
+  rules = with_defaults(Schema(order().relations + [packs]), "packs=0 shipping=0")
+  expect all_additions(rules, "subtotal=0") == "price=1 quantity=1 packs=1"
+}
+
+test "defaults leave nothing undecided on an ordinary form" {
+  expect all_additions(usual_invoice(), "") == ""
+  expect all_additions(usual_invoice(), "quantity=3") == "net=3 price=1"
+  expect all_additions(usual_order(), "quantity=0 total=0") == "price=1"
+}

@@ -4,6 +4,7 @@
 import random
 import suffice { Incomplete, WorkLimit }
 import ./cases { Case, planted_case, random_case }
+import ./model
 
 fn incomplete(case: Case, limit: WorkLimit) -> Incomplete {
   :incomplete(rest) = case.complete(limit) else panic("it was incomplete at another limit")
@@ -37,21 +38,34 @@ test "a higher limit only settles more fields, and settles them as no limit does
 
 // Here a field may stay undecided at every limit, so this stops once the answer is the unlimited
 // one.
+fn check_rising_limits(edit rng: random.Rng, case: Case) {
+  :incomplete(full) = case.complete(:unlimited) else return
+  expect without_search(case, :at_most(0)) == without_search(case, :unlimited)
+
+  var lower = incomplete(case, :at_most(0)), limit = 0
+  while lower.undecided != full.undecided {
+    limit += 1 + rng.below(1000 + 3 * limit)
+    higher = incomplete(case, :at_most(limit))
+    expect higher.undecided == lower.undecided.filter(field => higher.undecided.has(field))
+    expect higher.additions == full.additions.filter(offer => not higher.undecided.has(offer.field))
+    lower = higher
+  }
+}
+
 test "with rounding and allowed values too, a higher limit only settles more fields" (seed: u64) {
   var rng = random.new(seed)
   for _ in 0..10 {
     (case, _) = cases.planted_rounded_case(edit rng)
-    :incomplete(full) = case.complete(:unlimited) else continue
-    expect without_search(case, :at_most(0)) == without_search(case, :unlimited)
+    check_rising_limits(edit rng, case)
+  }
+}
 
-    var lower = incomplete(case, :at_most(0)), limit = 0
-    while lower.undecided != full.undecided {
-      limit += 1 + rng.below(1000 + 3 * limit)
-      higher = incomplete(case, :at_most(limit))
-      expect higher.undecided == lower.undecided.filter(field => higher.undecided.has(field))
-      expect higher.additions
-        == full.additions.filter(offer => not higher.undecided.has(offer.field))
-      lower = higher
+test "with defaults too, a higher limit only settles more fields" (seed: u64) {
+  var rng = random.new(seed)
+  for _ in 0..20 {
+    (case, _) = cases.case_with_defaults(edit rng)
+    if model.close(case.rules, case.supplied, case.declared) is not none {
+      check_rising_limits(edit rng, case)
     }
   }
 }
@@ -59,7 +73,7 @@ test "with rounding and allowed values too, a higher limit only settles more fie
 // Prints all of the answer that doesn't come from the search.
 fn without_search(case: Case, limit: WorkLimit) -> Text {
   outcome = case.complete(limit) catch e { return "refused: {e}" }
-  record = "{outcome.record().values} {outcome.record().derivations}"
+  record = "{outcome.record().values} {outcome.record().derivations} {outcome.record().defaulted}"
   :incomplete(rest) = outcome else return record
   "{record} {rest.undetermined} {rest.obstacles}"
 }

@@ -3,6 +3,7 @@
 import random
 import suffice {
   Answer, Derivation, Disagreement, End, NoFit, NoRow, NotAllowed, Cause, Obstacle, Range, Refusal,
+  WorkLimit,
 }
 import ./cases {
   Case, cell_of, fields_of, number_of, only, planted_case, random_case, value_of, values_of,
@@ -145,7 +146,8 @@ test "a derived value follows from its inputs, and from its sources" (seed: u64)
 fn is_finished(case: Case, field: Text, value: Cell) -> Bool {
   var extended = copy case.supplied
   extended[field] = value
-  model.close(case.rules, extended, case.declared)?.size == fields_of(case.rules).size
+  model.fill(case.rules, extended, case.declared, case.defaults)?.known.size
+    == fields_of(case.rules).size
 }
 
 // Returns the fields that are offered, after trying each one's example on the model.
@@ -272,13 +274,14 @@ test "with rounding and allowed values, the refusal, values and obstacles are th
 }
 
 // Checks each example, and that no field that's ruled out is finished by a small value or a hint.
-fn check_search(case: Case, hints: Known) {
-  :incomplete(rest) = case.complete(:unlimited) else return
+fn check_search(case: Case, hints: Known, limit: WorkLimit = :unlimited) {
+  :incomplete(rest) = case.complete(limit) else return
   for addition in rest.additions {
     expect is_finished(case, addition.field, cell_of(addition.example))
   }
 
-  for field in rest.undetermined {
+  firm = model.close(case.rules, case.supplied, case.declared) else panic("it wasn't refused")
+  for field in fields_of(case.rules).filter(field => not firm.has(field)) {
     if rest.undecided.has(field) or rest.additions.any(offer => offer.field == field) { continue }
     expect not small_values(field).any(value => is_finished(case, field, value))
     expect not (hints.get(field) is some(value) and is_finished(case, field, value))
@@ -345,5 +348,18 @@ test "defaults change no refusal, and no derivation that's made without them" (s
 
     steps = plain.record().derivations
     expect case.complete(:at_most(0)).record().derivations.first_items(steps.size) == steps
+  }
+}
+
+test "a field that finishes the record, known or not, is offered or undecided at any limit" (
+  seed: u64,
+) {
+  var rng = random.new(seed)
+  for _ in 0..30 {
+    (case, truth) = cases.case_with_defaults(edit rng)
+    if model.close(case.rules, case.supplied, case.declared) is none { continue }
+
+    check_search(case, truth)
+    check_search(case, truth, :at_most(rng.below(2) * rng.below(100_000)))
   }
 }
