@@ -2,7 +2,7 @@
 // work.
 
 import random
-import suffice { Allowed, Incomplete, Number, Relation, Schema, Value }
+import suffice { Allowed, Default, Incomplete, Number, Relation, Schema, Value }
 import ./cases { Case, planted_case }
 import ./model { Cell, Rule }
 
@@ -179,4 +179,29 @@ test "the default limit is enough to reach the last of 100,000 rows" {
   ])
 
   expect additions(stock, [("area", "10000000000")]) == ["price=100000", `item="s99999"`]
+}
+
+test "very many defaults are each taken or passed over" {
+  lines = List.filled_by(20_000, i => Relation.product("net{i}", ["quantity{i}"], times: Number(5)))
+  limits = List.filled_by(20_000, i => Allowed("net{i}", maximum: Number(5)))
+  defaults = List.filled_by(20_000, i => Default("quantity{i}", 1 + i % 2))
+  total = Relation.sum("total", lines.map(line => line.target[..]))
+  rest = incomplete(Schema(lines + [total], limits, defaults), [])
+  expect rest.known.defaulted == List.filled_by(10_000, i => "quantity{2 * i}")
+}
+
+// Once it has a base, the default rate of 2 would be squared sixty times before it's passed over.
+test "the search pays for the defaults that an example would have tried" {
+  squares = List.filled_by(60, i => Relation.product("g{i + 1}", ["g{i}", "g{i}"]))
+  rules = Schema(
+    squares + [
+      Relation.product("g0", ["base", "rate"]),
+      Relation.sum("capped", ["rate"]),
+      Relation.sum("rate", ["base", "margin"]),
+    ],
+    [Allowed("capped", maximum: Number(1))],
+    [Default("rate", 2), Default("margin", 0)],
+  )
+
+  expect incomplete(rules, []).undecided.has("base")
 }

@@ -2,7 +2,7 @@
 // default limit, every one has to be answered within 3 s. An argument sets the seed.
 
 import random
-import suffice { Allowed, Number, Relation, Schema, Value, Values }
+import suffice { Allowed, Default, Number, Relation, Schema, Value, Values }
 import tasks
 
 data Form { relations: List<Relation>, supplied: List<(Text, Number)> = [] }
@@ -152,6 +152,12 @@ fn is_answered_in_time(rules: Schema, supplied: Values) -> Bool {
   }
 }
 
+fn time(name: Str, rules: Schema, supplied: Values, edit slow: List<Text>) {
+  start = Clock.monotonic()
+  if not is_answered_in_time(rules, supplied) { slow.push(name) }
+  Console.print("{name} took {Clock.monotonic() - start}")
+}
+
 fn main() {
   seed = if Env.args() is [word] { word.to_u64() else panic("a seed is a number") } else { 1 }
   var rng = random.new(seed), slow = List<Text>()
@@ -174,10 +180,12 @@ fn main() {
           []
         }
 
-        rules = Schema(form.relations, allowed)
-        start = Clock.monotonic()
-        if not is_answered_in_time(rules, supplied) { slow.push("{plan}") }
-        Console.print("{plan} took {Clock.monotonic() - start}")
+        time("{plan}", Schema(form.relations, allowed), supplied, edit slow)
+        if supplied.is_empty() { continue }
+
+        // The same values are then defaults, which an addition may override.
+        defaults = supplied.map((field, value) => Default(field, value))
+        time("{plan} by default", Schema(form.relations, allowed, defaults), Values(), edit slow)
       }
     }
   }
