@@ -209,24 +209,26 @@ pub fn fits(rule: Rule, field: Text, known: Known, declared: Declared) -> List<S
   })
 }
 
-// With a step, returns each multiple from the first mark to the last. Otherwise returns each mark
-// and limit, and a value between each two.
+// With a step, returns each multiple from the first mark or limit to the last, but skips the middle
+// of a long run that has none of those in it. Otherwise returns each mark and limit, and a value
+// between each two.
 fn samples(marks: [Ratio], limits: Limits) -> List<Sample> {
   var points = copy marks, found = List<Sample>()
+  if limits.minimum is some(least) { points.push(least) }
+  if limits.maximum is some(most) { points.push(most) }
   points.sort_with((a, b) => is_less(a, b))
   if limits.step is some(step) {
     var x = floor_to(points[0], step)
     while not is_less(points[points.size - 1], x) {
       found.push(Sample { value: x, from: x, to: x })
-      x = floor_to(plus(x, step), step)
+      next = points.first_where(point => not is_less(point, x)) else panic("the last isn't less")
+      is_far = is_less(plus(x, times(whole(1000), step)), next)
+      x = floor_to(if is_far { minus(next, step) } else { plus(x, step) }, step)
     }
 
     return found
   }
 
-  if limits.minimum is some(least) { points.push(least) }
-  if limits.maximum is some(most) { points.push(most) }
-  points.sort_with((a, b) => is_less(a, b))
   for i, x in points {
     if i > 0 {
       if not is_less(points[i - 1], x) { continue }
