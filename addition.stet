@@ -44,7 +44,7 @@ internal fn find_all(
   claim if limit == :at_most(0) { result.undecided == missing }
 
   leeway = Leeway(schema, known, missing)
-  fields = missing + leeway.known
+  var fields = missing + leeway.known
   var verdicts = Map<Text, Verdict>()
   if limit != :at_most(0) {
     with Work = Budget { left: limit } {
@@ -67,8 +67,8 @@ internal fn find_all(
     }
   }
 
-  undecided = fields.filter(field => verdicts.get(field) is none | some(:not_unless_overriding))
-  Findings { additions, undecided }
+  fields.retain(field => verdicts.get(field) is none | some(:not_unless_overriding))
+  Findings { additions, undecided: fields }
 }
 
 // Rules out the fields that can override no default. The others are tried again without each

@@ -68,22 +68,30 @@ pub fn Schema.new(
     }
   }
 
-  var schema = Schema { relations, allowed: by_field(allowed, fields), fields, defaults: Values() }
-  schema.defaults = schema.checked(defaults)
-  schema
+  limits = by_field(allowed, fields)
+  values = if defaults.is_empty() {
+    Values()
+  } else {
+    values_of(defaults, relations, fields, limits)
+  }
+
+  Schema { relations, fields, allowed: limits, defaults: values }
 }
 
-fn Schema.checked(self, defaults: [Default]) -> Values fails InvalidSchema {
+fn values_of(
+  defaults: [Default],
+  relations: [Relation],
+  fields: Map<Text, Field>,
+  allowed: AllowedByField,
+) -> Values fails InvalidSchema {
   var declared = Values()
   for Default { field, value } in defaults {
-    kind = @kind_of(field) else fail :default_for_unknown_field(field)
+    kind = fields.get(field)?.kind else fail :default_for_unknown_field(field)
     if declared.has(field) { fail :default_declared_twice(field) }
     if value.kind() != kind { fail :default_of_wrong_kind(field, kind) }
-    if breach_of(@allowed, field, value) is some(breach) {
-      fail :default_not_allowed(field, breach)
-    }
+    if breach_of(allowed, field, value) is some(breach) { fail :default_not_allowed(field, breach) }
 
-    if @fields[field].mentions.any(index => @relations[index].lacks_row_with(field, value)) {
+    if fields[field].mentions.any(index => relations[index].lacks_row_with(field, value)) {
       fail :default_in_no_row(field)
     }
 
