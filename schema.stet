@@ -1,7 +1,7 @@
 // The relations among a record's fields.
 
-import ./allowed { Allowed, AllowedByField, breach_of }
-import ./meaning { names_in }
+import ./allowed { Allowed, AllowedByField, breach_of, is_allowed }
+import ./meaning { names_in, ratio_of }
 import ./relation { InvalidSchema, Relation }
 import ./value { Kind, ToValue, Value, Values }
 
@@ -31,7 +31,12 @@ pub fn Schema.new(
   allowed: [Allowed] = [],
   defaults: [Default] = [],
 ) -> Schema fails InvalidSchema {
-  claim succeeds == (agree_on_kinds(old relations) and are_for_numbers(allowed, old relations))
+  claim succeeds
+    == (agree_on_kinds(old relations)
+      and are_for_numbers(allowed, old relations)
+      and name_each_once(defaults)
+      and every each_one in defaults { each_one.suits(old relations, allowed) })
+  claim if succeeds { lists_just(result.defaults, defaults) }
   claim if succeeds { holds_just(result.allowed, allowed) }
   claim if succeeds { identical(result.relations, old relations) }
   claim if succeeds { has_just_fields_of(result.fields, result.relations) }
@@ -84,6 +89,16 @@ fn values_of(
   fields: Map<Text, Field>,
   allowed: AllowedByField,
 ) -> Values fails InvalidSchema {
+  proved require every name, field in fields { lists_mentions(field.mentions, name, relations) }
+  claim succeeds
+    == (name_each_once(defaults) and every each_one in defaults {
+      fields.get(each_one.field)?.kind == each_one.value.kind()
+        and is_allowed(allowed, each_one.field, each_one.value)
+        and every relation in relations { each_one.has_row_in(relation) }
+    })
+
+  claim if succeeds { lists_just(result, defaults) }
+
   var declared = Values()
   for Default { field, value } in defaults {
     kind = fields.get(field)?.kind else fail :default_for_unknown_field(field)
@@ -154,6 +169,35 @@ spec fn holds_just(declared: AllowedByField, allowed: [Allowed]) -> Bool {
     and every field, _ in declared {
       any each_one in allowed { each_one.field == field }
     }
+}
+
+spec fn name_each_once(defaults: [Default]) -> Bool {
+  every i, each_one in defaults {
+    every earlier in defaults[..i] { earlier.field != each_one.field }
+  }
+}
+
+// Whether some relation names the field, and each relation and declaration lets it hold the value.
+spec fn Default.suits(self, relations: [Relation], allowed: [Allowed]) -> Bool {
+  (any relation in relations {
+    names_in(relation).has(@field) and relation.kind_of(@field) == @value.kind()
+  })
+    and (every relation in relations { @has_row_in(relation) })
+    and every limits in allowed {
+      if limits.field == @field and @value is :number(number) { limits.allows(ratio_of(number)) }
+    }
+}
+
+// This is true of any relation but a lookup that names the field.
+spec fn Default.has_row_in(self, relation: Relation) -> Bool {
+  :lookup(lookup) = relation.rule else return true
+  (@field != relation.target or lookup.has_row_with_value(@value))
+    and (@field != relation.operands[0] or lookup.has_row_with_key(@value))
+}
+
+spec fn lists_just(values: Values, defaults: [Default]) -> Bool {
+  values.keys() == defaults.map(each_one => each_one.field)
+    and every each_one in defaults { values.get(each_one.field) == each_one.value }
 }
 
 // Whether these are the fields that the relations name, each of the kind that they need.
