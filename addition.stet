@@ -7,7 +7,6 @@
 import ./candidates
 import ./cost
 import ./fallback
-import ./meaning { are_allowed, breaks }
 import ./override { Leeway }
 import ./record { Record }
 import ./refusal
@@ -25,6 +24,11 @@ internal data Findings { additions: List<Addition>, undecided: List<Text> }
 // `:not_unless_overriding` leaves a field undecided: it can't finish the record with its defaults.
 type Verdict = can_finish(Value) | cannot_finish | not_unless_overriding
 
+// A field that has a value can only be worth supplying if it would override a default.
+pub spec fn may_be_added(field: Text, known: Record, missing: [Text]) -> Bool {
+  missing.has(field) or (known.values.has(field) and not known.defaulted.is_empty())
+}
+
 // `known` has all that follows from `supplied` and the defaults, and breaks no relation. `missing`
 // has the fields that it lacks.
 internal fn find_all(
@@ -34,17 +38,22 @@ internal fn find_all(
   missing: [Text],
   limit: WorkLimit,
 ) -> Findings {
+  proved require every field in missing { not known.values.has(field) }
   claim every addition in result.additions {
-    missing.has(addition.field)
+    may_be_added(addition.field, known, missing)
       and not result.undecided.has(addition.field)
       and finishes(schema, supplied, addition.field, addition.example)
   }
 
-  claim result.undecided == missing.filter(field => result.undecided.has(field))
-  claim if limit == :at_most(0) { result.undecided == missing }
+  claim every field in result.undecided { may_be_added(field, known, missing) }
+  claim result.undecided.filter(field => missing.has(field))
+    == missing.filter(field => result.undecided.has(field))
+  claim if limit == :at_most(0) {
+    every field in missing { result.undecided.has(field) }
+  }
 
   leeway = Leeway(schema, known, missing)
-  var fields = missing + leeway.known
+  fields = missing + leeway.known
   var verdicts = Map<Text, Verdict>()
   if limit != :at_most(0) {
     with Work = Budget { left: limit } {
@@ -59,6 +68,39 @@ internal fn find_all(
       } catch OutOfWork(_) {}
     }
   }
+
+  prove every field, verdict in verdicts {
+    if verdict is :can_finish(example) { finishes(schema, supplied, field, example) }
+  }
+
+  prove every field in fields { may_be_added(field, known, missing) }
+  found = findings_for(fields, verdicts)
+  proof keeps_order(found.undecided, missing, leeway.known)
+  found
+}
+
+proof fn keeps_order(chosen: [Text], first: [Text], second: [Text]) {
+  require chosen == (first + second).filter(field => chosen.has(field))
+  require every field in second { not first.has(field) }
+  claim chosen.filter(field => first.has(field)) == first.filter(field => chosen.has(field))
+
+  (early, late) =
+    (first.filter(field => chosen.has(field)), second.filter(field => chosen.has(field)))
+  prove chosen == early + late
+  prove early.filter(field => first.has(field)) == early
+  prove late.filter(field => first.has(field)) == []
+}
+
+fn findings_for(take fields: List<Text>, verdicts: Map<Text, Verdict>) -> Findings {
+  claim every addition in result.additions {
+    (old fields).has(addition.field)
+      and not result.undecided.has(addition.field)
+      and verdicts.get(addition.field) is some(:can_finish(example))
+      and identical(example, addition.example)
+  }
+
+  claim result.undecided == (old fields).filter(field => result.undecided.has(field))
+  claim if verdicts.is_empty() { result.undecided == old fields }
 
   var additions = List<Addition>()
   for field in fields {
@@ -81,6 +123,12 @@ fn search_overriding(
   fields: [Text],
   edit verdicts: Map<Text, Verdict>,
 ) fails OutOfWork {
+  claim every field, verdict in verdicts {
+    if verdict is :can_finish(example) and (old verdicts).get(field) != verdict {
+      finishes(schema, supplied, field, example)
+    }
+  }
+
   left = fields.filter(field => not is_offered(verdicts, field))
   rivals = leeway.rivals(schema, left)
   hopeful = Set.of(rivals.values().flat_map(some_fields => some_fields))
@@ -265,13 +313,12 @@ internal fn with_value(supplied: Values, field: Text, value: Value) -> Values {
 
 // Whether `complete` would return a whole record. This doesn't spend time on wording a refusal.
 internal fn is_enough(schema: Schema, supplied: Values) -> Bool {
-  spec reached = record.derive(schema, supplied).values
+  spec reached = record.derive(schema, supplied)
 
   claim result
     == (refusal.fits(schema, supplied)
-      and (every name, _ in schema.fields { reached.has(name) })
-      and are_allowed(reached, schema.allowed)
-      and every relation in schema.relations { not breaks(reached, relation, schema.allowed) })
+      and refusal.are_acceptable(reached.values, schema)
+      and every name, _ in schema.fields { fallback.fill(schema, reached).values.has(name) })
 
   if not supplied.all((field, value) => schema.kind_of(field) == value.kind()) { return false }
 

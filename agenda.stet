@@ -88,6 +88,7 @@ pub fn Agenda.new(schema: Schema, known: Values) -> Agenda {
 // Returns the relation that has been ready for longest, so that derivations are short.
 pub fn Agenda.next(edit self, schema: Schema) -> Step? {
   claim every name: Text { @is_unknown(name) == (old self).is_unknown(name) }
+  claim if result is some(step) { @is_unknown(step.field) }
   claim if (old self).follows(schema) { @follows(schema) }
   claim if (old self).follows(schema) and result is some(step) {
     step.relation < schema.relations.size
@@ -176,6 +177,10 @@ pub fn Agenda.mark_known(edit self, schema: Schema, field: Text) {
 
 // Undoes the latest calls of `mark_known`, which were for these fields. No relation may be waiting.
 pub fn Agenda.forget(edit self, schema: Schema, fields: [Text]) {
+  claim every name: Text {
+    @is_unknown(name) == ((old self).is_unknown(name) or fields.has(name))
+  }
+
   for field in fields {
     @unknown.add(field)
     for relation in schema.fields[field].mentions { @unknown_counts[relation] += 1 }

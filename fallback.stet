@@ -6,6 +6,7 @@
 
 import ./agenda { Agenda }
 import ./allowed { breach_of }
+import ./meaning { gives_no_more }
 import ./record { Record }
 import ./refusal
 import ./relation { Relation }
@@ -14,6 +15,22 @@ import ./value { Values }
 
 // Adds the defaults that the record takes, and all that follows from them.
 internal fn fill(schema: Schema, take known: Record) -> Record {
+  proved require known.defaulted.is_empty()
+  claim result.falls_back_from(old known, schema)
+  claim if refusal.are_acceptable(old known.values, schema) {
+    refusal.are_acceptable(result.values, schema)
+  }
+
+  claim every relation in schema.relations {
+    if gives_no_more(relation, old known.values, schema.allowed) {
+      gives_no_more(relation, result.values, schema.allowed)
+    }
+  }
+
+  claim every supplied: Values {
+    if (old known).is_derived_from(schema, supplied) { result.is_derived_from(schema, supplied) }
+  }
+
   if schema.defaults.is_empty() { return known }
 
   taken = choose(schema, known.values, (_, _, _) => {})
@@ -31,14 +48,28 @@ internal fn choose<E>(
   known: Values,
   before_solving: fn(Relation, Str, Values) fails E,
 ) -> Values fails E {
-  var values = copy known, agenda = Agenda(schema, known), taken = Values()
+  claim if succeeds {
+    result.keys() == schema.defaults.keys().filter(field => result.has(field))
+      and every field, value in result {
+        not known.has(field) and schema.defaults.get(field) == value
+      }
+  }
+
+  var values = copy known, agenda = Agenda(schema, known), taken = Set<Text>()
   for field, value in schema.defaults {
+    invariant every name, _ in known { values.has(name) and not agenda.is_unknown(name) }
+    invariant every name in taken { not known.has(name) }
+
     if values.has(field) { continue }
 
     var added: List<Text> = [field]
     values[field] = value
     agenda.mark_known(schema, field)
     while agenda.next(schema) is some(step) {
+      invariant every name, _ in known {
+        values.has(name) and not agenda.is_unknown(name) and not added.has(name)
+      }
+
       relation = schema.relations[step.relation]
       before_solving(relation, step.field, values)
       values[step.field] = relation.solve(step.field, values, schema.allowed) else continue
@@ -56,12 +87,12 @@ internal fn choose<E>(
       })
 
     if fits {
-      taken[field] = value
+      taken.add(field)
     } else {
       agenda.forget(schema, added)
       for name in added { values.swap_remove(name) }
     }
   }
 
-  taken
+  schema.defaults.filter((field, _) => taken.has(field))
 }

@@ -19,6 +19,8 @@ internal data Leeway { firm: Values = Values(), defaulted: List<Text> = [], know
 
 // This is needed even at a limit of zero, so it isn't paid for. It walks the schema a few times.
 internal fn Leeway.new(schema: Schema, record: Record, missing: [Text]) -> Leeway {
+  claim every field in result.known { record.values.has(field) and not record.defaulted.is_empty() }
+
   if record.defaulted.is_empty() { return Leeway {} }
 
   firm = record.without(record.defaulted)

@@ -28,36 +28,48 @@ pub Derivation is Shown {
   fn text(self) -> Text { "{@field} is {@value}, by {@relation}" }
 }
 
-// Whether each value was either supplied or derived by one of the relations.
+// Whether each value was supplied, or is listed as a default, or else was derived by one of the
+// relations.
 pub spec fn Record.is_derived_from(self, schema: Schema, supplied: Values) -> Bool {
-  accounts_for(@values, @derivations, schema, supplied)
+  keeps_all(@values, supplied) and accounts_for(@values, @derivations, schema, @given(supplied))
 }
+
+// Whether it keeps all of the earlier record, and lists in order the defaults that it took for
+// others.
+pub spec fn Record.falls_back_from(self, earlier: Record, schema: Schema) -> Bool {
+  keeps_all(@values, earlier.values)
+    and @defaulted == schema.defaults.keys().filter(field => @defaulted.has(field))
+    and (every field in @defaulted {
+      not earlier.values.has(field) and @values.get(field) == schema.defaults.get(field)
+    })
+    and (not @defaulted.is_empty() or identical(self, earlier))
+}
+
+// The fields that were supplied, or took their defaults.
+pub spec fn Record.given(self, supplied: Values) -> [Text] { supplied.keys() + @defaulted }
 
 spec fn accounts_for(
   values: Values,
   derivations: [Derivation],
   schema: Schema,
-  supplied: Values,
+  given: [Text],
 ) -> Bool {
-  keeps_all(values, supplied)
-    and (every field: Text {
-      values.has(field) == is_reached(field, derivations, supplied)
-    })
-    and are_in_order(derivations, supplied)
+  (every field: Text { values.has(field) == is_reached(field, derivations, given) })
+    and are_in_order(derivations, given)
     and every derivation in derivations { derivation.is_justified(schema, values) }
 }
 
-spec fn is_reached(field: Text, derivations: [Derivation], supplied: Values) -> Bool {
-  supplied.has(field) or any derivation in derivations { derivation.field == field }
+spec fn is_reached(field: Text, derivations: [Derivation], given: [Text]) -> Bool {
+  given.has(field) or any derivation in derivations { derivation.field == field }
 }
 
 // Each derivation gives a new field, from fields that were reached before it.
-spec fn are_in_order(derivations: [Derivation], supplied: Values) -> Bool {
+spec fn are_in_order(derivations: [Derivation], given: [Text]) -> Bool {
   last = derivations.last() else return true
   earlier = derivations[..derivations.size - 1]
-  are_in_order(earlier, supplied)
-    and not is_reached(last.field, earlier, supplied)
-    and every input in last.inputs { is_reached(input, earlier, supplied) }
+  are_in_order(earlier, given)
+    and not is_reached(last.field, earlier, given)
+    and every input in last.inputs { is_reached(input, earlier, given) }
 }
 
 spec fn Derivation.is_justified(self, schema: Schema, values: Values) -> Bool {
@@ -77,7 +89,7 @@ spec fn Derivation.follows_by(
 
 // Derives all that it can, one relation at a time.
 internal fn derive(schema: Schema, supplied: Values) -> Record {
-  claim result.is_derived_from(schema, supplied)
+  claim result.is_derived_from(schema, supplied) and result.defaulted.is_empty()
   claim every relation in schema.relations {
     gives_no_more(relation, result.values, schema.allowed)
   }
@@ -116,7 +128,7 @@ internal fn derive(schema: Schema, supplied: Values) -> Record {
 
     inputs = relation.fields().filter(name => name != step.field)
     derivation = Derivation { field: step.field, value, relation: "{relation}", inputs }
-    proof one_more_step(schema, supplied, derivations, derivation, index, before, values)
+    proof one_more_step(schema, supplied.keys(), derivations, derivation, index, before, values)
     derivations.push(derivation)
   }
 
@@ -125,15 +137,40 @@ internal fn derive(schema: Schema, supplied: Values) -> Record {
 
 // Gives these fields their defaults, and goes on deriving.
 internal fn Record.with_defaults(take self, schema: Schema, taken: Values) -> Record {
-  later = derive(schema, joined(@values, taken))
-  Record {
+  proved require @defaulted.is_empty(), every field, _ in taken { not @values.has(field) }
+  claim result.defaulted == taken.keys()
+  claim keeps_all(result.values, old @values) and keeps_all(result.values, taken)
+  claim every relation in schema.relations {
+    gives_no_more(relation, result.values, schema.allowed)
+  }
+
+  claim every supplied: Values {
+    if (old self).is_derived_from(schema, supplied) { result.is_derived_from(schema, supplied) }
+  }
+
+  start = joined(@values, taken)
+  later = derive(schema, start)
+  spec (first, second) = (self, later)
+  both = Record {
     values: take later.values,
-    derivations: take @derivations + later.derivations,
+    derivations: take @derivations + take later.derivations,
     defaulted: taken.keys(),
   }
+
+  prove every supplied: Values {
+    if first.is_derived_from(schema, supplied) { both.is_derived_from(schema, supplied) }
+  } by {
+    derives_in_two_stages(schema, supplied, first, start, second, both.given(supplied))
+  }
+
+  both
 }
 
-internal fn joined(first: Values, second: Values) -> Values {
+fn joined(first: Values, second: Values) -> Values {
+  claim every field: Text {
+    result.get(field) == if second.has(field) { second.get(field) } else { first.get(field) }
+  }
+
   var both = copy first
   for field, value in second { both[field] = value }
   both
@@ -159,7 +196,9 @@ pub fn Record.text(self, field: Str) -> Str? { @values.get(field)?.as_text() }
 pub spec fn Record.are_sources(self, listed: [Text], fields: [Text]) -> Bool {
   every source: Text {
     listed.has(source)
-      == (@values.has(source) and any field in fields { rests_on(@derivations, field, source) })
+      == (@values.has(source)
+        and not @defaulted.has(source)
+        and any field in fields { rests_on(@derivations, field, source) })
   }
 }
 
@@ -196,6 +235,6 @@ pub fn Record.sources(self, fields: [Text]) -> List<Text> {
     }
   }
 
-  for field in @defaulted { needed.swap_remove(field) }
-  @values.keys().filter(field => needed.has(field))
+  defaulted = Set.of(@defaulted)
+  @values.keys().filter(field => needed.has(field) and not defaulted.has(field))
 }

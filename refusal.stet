@@ -208,8 +208,15 @@ internal fn check_relations(schema: Schema, record: Record) fails Refusal {
   }
 }
 
-// Whether the values are allowed and break no relation. This spends no time on wording a refusal.
+pub spec fn are_acceptable(values: Values, schema: Schema) -> Bool {
+  are_allowed(values, schema.allowed)
+    and every relation in schema.relations { not breaks(values, relation, schema.allowed) }
+}
+
+// Unlike the checks above, this spends no time on wording a refusal.
 internal fn accepts(schema: Schema, values: Values) -> Bool {
+  claim result == are_acceptable(values, schema)
+
   values.all((name, value) => breach_of(schema.allowed, name, value) is none)
     and schema.relations.all(relation => relation.violation(values, schema.allowed) is none)
 }

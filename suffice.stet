@@ -82,7 +82,7 @@ pub fn complete(
     }
   }
 
-  // This is all that can be reached, whether or not it's returned.
+  // This is all that can be reached with no default, whether or not it's returned.
   spec reached = record.derive(rules, supplied)
 
   // A record is refused only for a reason, and then for the first value that isn't allowed, or else
@@ -108,16 +108,30 @@ pub fn complete(
   // Nothing is guessed: each value was supplied, or a relation gave it from earlier ones without
   // dividing by zero, running a many-to-one lookup backward or choosing among factors that fit.
   claim if refusal.fits(rules, supplied) and are_allowed(supplied, rules.allowed) {
-    reached.is_derived_from(rules, supplied)
+    reached.is_derived_from(rules, supplied) and reached.defaulted.is_empty()
   }
 
-  claim if succeeds { identical(result.record(), reached) }
+  // A default replaces none of that. Each value is supplied, or a listed default, or else derived.
+  claim if succeeds { identical(result.record(), fallback.fill(rules, reached)) }
+  claim if succeeds { result.record().falls_back_from(reached, rules) }
+  claim if succeeds { result.record().is_derived_from(rules, supplied) }
+
+  claim if succeeds {
+    (every field in result.record().defaulted { not supplied.has(field) })
+      and every step in result.record().derivations {
+        not supplied.has(step.field) and not result.record().defaulted.has(step.field)
+      }
+  }
 
   // Whatever the true record is, if it satisfies the relations with allowed values, it has each
-  // value that's returned.
+  // value that's reached. If it has the defaults that were taken too, it has each that's returned.
+  claim if succeeds and are_reduced(rules.relations) {
+    every field, value in reached.values { forces(rules, supplied, supplied.keys(), field, value) }
+  }
+
   claim if succeeds and are_reduced(rules.relations) {
     every field, value in result.record().values {
-      forces(rules, supplied, supplied.keys(), field, value)
+      forces(rules, result.record().values, result.record().given(supplied), field, value)
     }
   }
 
@@ -141,22 +155,26 @@ pub fn complete(
     }
   }
 
-  // Each addition is an undetermined field, and a call that adds its example gets a whole record.
+  // Each addition is an undetermined field, unless a default was taken, and a call that adds its
+  // example gets a whole record.
   claim if succeeds and result is :incomplete(rest) {
     every offer in rest.additions {
-      rest.undetermined.has(offer.field)
+      addition.may_be_added(offer.field, rest.known, rest.undetermined)
         and addition.is_enough(rules, addition.with_value(supplied, offer.field, offer.example))
     }
   }
 
-  // The undecided fields are some of the undetermined ones, in their order, and none is offered.
+  // The same goes for the undecided fields. The undetermined ones keep their order, and none is
+  // offered.
   claim if succeeds and result is :incomplete(rest) {
-    rest.undecided == rest.undetermined.filter(field => rest.undecided.has(field))
+    (every field in rest.undecided { addition.may_be_added(field, rest.known, rest.undetermined) })
+      and rest.undecided.filter(field => rest.undetermined.has(field))
+        == rest.undetermined.filter(field => rest.undecided.has(field))
       and every offer in rest.additions { not rest.undecided.has(offer.field) }
   }
 
   claim if succeeds and result is :incomplete(rest) and work_limit == :at_most(0) {
-    rest.undecided == rest.undetermined
+    every field in rest.undetermined { rest.undecided.has(field) }
   }
 
   claim if addition.is_enough(rules, supplied) returns true { succeeds and result is :complete(_) }
@@ -173,6 +191,8 @@ pub fn complete(
   }
 
   known = fallback.fill(rules, derived)
+  proof known.is_forced_by_given(rules, supplied)
+  proof known.derives_no_default(rules, supplied)
   undetermined = rules.field_names().filter(field => not known.values.has(field))
   if undetermined.is_empty() { return :complete(known) }
 

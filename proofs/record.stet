@@ -4,7 +4,7 @@ part of record
 
 proof fn one_more_step(
   schema: Schema,
-  supplied: Values,
+  given: [Text],
   earlier: [Derivation],
   step: Derivation,
   index: Int,
@@ -13,7 +13,7 @@ proof fn one_more_step(
 ) {
   spec relation = schema.relations[index]
 
-  require 0 <= index < schema.relations.size, accounts_for(before, earlier, schema, supplied)
+  require 0 <= index < schema.relations.size, accounts_for(before, earlier, schema, given)
   require lacks_only(relation, step.field, before),
     not meaning.is_blocked(relation, step.field, before, schema.allowed)
   require meaning.solves(relation, step.field, step.value, before),
@@ -22,7 +22,7 @@ proof fn one_more_step(
   require after.get(step.field) == step.value
   require every other: Text { other == step.field or after.get(other) == before.get(other) }
 
-  claim accounts_for(after, earlier + [step], schema, supplied)
+  claim accounts_for(after, earlier + [step], schema, given)
 
   meaning.solving_determines(relation, step.field, before, after, schema.allowed)
   prove every derivation in earlier { derivation.is_justified(schema, after) } by {
@@ -30,7 +30,7 @@ proof fn one_more_step(
   }
 
   prove every input in step.inputs { before.has(input) }
-  prove are_in_order(earlier + [step], supplied)
+  prove are_in_order(earlier + [step], given)
 }
 
 proof fn stays_justified(derivation: Derivation, schema: Schema, before: Values, after: Values) {
@@ -41,6 +41,73 @@ proof fn stays_justified(derivation: Derivation, schema: Schema, before: Values,
     relation => derivation.follows_by(relation, before, schema.allowed)
   ) is some(relation) {
     meaning.stays_determined(relation, derivation.field, before, after, schema.allowed)
+  }
+}
+
+// Deriving, adding some values and deriving again accounts for a record just as one go would.
+proof fn derives_in_two_stages(
+  schema: Schema,
+  supplied: Values,
+  first: Record,
+  start: Values,
+  second: Record,
+  given: [Text],
+) {
+  require first.is_derived_from(schema, supplied), second.is_derived_from(schema, start)
+  require keeps_all(start, first.values), first.defaulted.is_empty(), second.defaulted.is_empty()
+  require every field: Text {
+    given.has(field) == (supplied.has(field) or (start.has(field) and not first.values.has(field)))
+  }
+
+  claim accounts_for(second.values, first.derivations + second.derivations, schema, given)
+
+  prove every step in first.derivations { step.is_justified(schema, second.values) } by {
+    stays_justified(step, schema, first.values, second.values)
+  }
+
+  stay_in_order(first.derivations, first.given(supplied), given)
+  follow_in_order(first.derivations, second.derivations, second.given(start), given)
+}
+
+pub proof fn Record.derives_no_default(self, schema: Schema, supplied: Values) {
+  require @is_derived_from(schema, supplied)
+  claim every step in @derivations {
+    not supplied.has(step.field) and not @defaulted.has(step.field)
+  }
+
+  derives_nothing_given(@derivations, @given(supplied))
+}
+
+proof fn derives_nothing_given(derivations: [Derivation], given: [Text]) {
+  require are_in_order(derivations, given)
+  claim every step in derivations { not given.has(step.field) }
+
+  if derivations.size > 0 {
+    derives_nothing_given(derivations[..derivations.size - 1], given)
+  }
+}
+
+proof fn stay_in_order(derivations: [Derivation], supplied: [Text], given: [Text]) {
+  require are_in_order(derivations, supplied), every field in supplied { given.has(field) }
+  require every step in derivations { supplied.has(step.field) or not given.has(step.field) }
+  claim are_in_order(derivations, given)
+
+  if derivations.size > 0 {
+    stay_in_order(derivations[..derivations.size - 1], supplied, given)
+  }
+}
+
+proof fn follow_in_order(first: [Derivation], second: [Derivation], start: [Text], given: [Text]) {
+  require are_in_order(first, given), are_in_order(second, start)
+  require every field: Text { start.has(field) == is_reached(field, first, given) }
+  claim are_in_order(first + second, given)
+
+  last = second.last() else return
+  earlier = second[..second.size - 1]
+  follow_in_order(first, earlier, start, given)
+  prove first + second == (first + earlier) + [last]
+  prove every field: Text {
+    is_reached(field, first + earlier, given) == is_reached(field, earlier, start)
   }
 }
 
@@ -67,22 +134,17 @@ proof fn one_step_back(
   claim any_rests_on(earlier, after, source) == any_rests_on(derivations, before, source)
 }
 
-proof fn sources_are_supplied(
-  derivations: [Derivation],
-  supplied: Values,
-  field: Text,
-  source: Text,
-) {
-  require are_in_order(derivations, supplied), is_reached(field, derivations, supplied)
+proof fn sources_are_given(derivations: [Derivation], given: [Text], field: Text, source: Text) {
+  require are_in_order(derivations, given), is_reached(field, derivations, given)
   require rests_on(derivations, field, source)
-  claim supplied.has(source)
+  claim given.has(source)
 
   last = derivations.last() else return
   earlier = derivations[..derivations.size - 1]
   if last.field != field {
-    sources_are_supplied(earlier, supplied, field, source)
+    sources_are_given(earlier, given, field, source)
   } else if last.inputs.first_where(input => rests_on(earlier, input, source)) is some(input) {
-    sources_are_supplied(earlier, supplied, input, source)
+    sources_are_given(earlier, given, input, source)
   }
 }
 
@@ -156,7 +218,7 @@ pub proof fn Record.names_only_supplied(
 
   prove every source in listed { supplied.has(source) } by {
     if fields.first_where(field => rests_on(@derivations, field, source)) is some(field) {
-      sources_are_supplied(@derivations, supplied, field, source)
+      sources_are_given(@derivations, @given(supplied), field, source)
     }
   }
 }
@@ -170,6 +232,7 @@ pub proof fn Record.agrees_with_any_solution(
   truth: Values,
 ) {
   require @is_derived_from(schema, supplied),
+    @defaulted.is_empty(),
     are_reduced(schema.relations),
     is_solution(truth, schema)
   require @values.has(field), @has_sources_in(listed, field, supplied)
@@ -179,7 +242,7 @@ pub proof fn Record.agrees_with_any_solution(
   prove every source: Text {
     if rests_on(@derivations, field, source) { agree_at(@values, truth, source) }
   } by {
-    sources_are_supplied(@derivations, supplied, field, source)
+    sources_are_given(@derivations, @given(supplied), field, source)
   }
 
   sources_fix_the_value(schema, @values, @derivations, truth, field)
@@ -192,7 +255,7 @@ pub spec fn Record.has_sources_in(self, listed: [Text], field: Text, supplied: V
 }
 
 pub proof fn Record.is_forced(self, schema: Schema, supplied: Values, listed: [Text], field: Text) {
-  require @is_derived_from(schema, supplied), are_reduced(schema.relations)
+  require @is_derived_from(schema, supplied), @defaulted.is_empty(), are_reduced(schema.relations)
   require @values.has(field), @has_sources_in(listed, field, supplied)
   claim forces(schema, supplied, listed, field, @values[field])
 
@@ -206,7 +269,7 @@ pub proof fn Record.is_forced(self, schema: Schema, supplied: Values, listed: [T
 }
 
 pub proof fn Record.is_all_forced(self, schema: Schema, supplied: Values) {
-  require @is_derived_from(schema, supplied)
+  require @is_derived_from(schema, supplied), @defaulted.is_empty()
   claim if are_reduced(schema.relations) {
     every field, value in @values { forces(schema, supplied, supplied.keys(), field, value) }
   }
@@ -220,8 +283,43 @@ pub proof fn Record.is_all_forced(self, schema: Schema, supplied: Values) {
   }
 }
 
-pub proof fn Record.is_all_allowed(self, schema: Schema, supplied: Values) {
+pub proof fn Record.is_forced_by_given(self, schema: Schema, supplied: Values) {
   require @is_derived_from(schema, supplied)
+  claim if are_reduced(schema.relations) {
+    every field, value in @values { forces(schema, @values, @given(supplied), field, value) }
+  }
+
+  if not are_reduced(schema.relations) { return }
+
+  prove every field, value in @values {
+    forces(schema, @values, @given(supplied), field, value)
+  } by {
+    @given_fix_the_value(schema, supplied, field)
+  }
+}
+
+proof fn Record.given_fix_the_value(self, schema: Schema, supplied: Values, field: Text) {
+  require @is_derived_from(schema, supplied), are_reduced(schema.relations), @values.has(field)
+  claim forces(schema, @values, @given(supplied), field, @values[field])
+
+  prove every source: Text {
+    if rests_on(@derivations, field, source) { @given(supplied).has(source) }
+  } by {
+    sources_are_given(@derivations, @given(supplied), field, source)
+  }
+
+  prove every truth: Values {
+    if is_solution(truth, schema)
+        and every source in @given(supplied) { agree_at(@values, truth, source) } {
+      agree_at(@values, truth, field)
+    }
+  } by {
+    sources_fix_the_value(schema, @values, @derivations, truth, field)
+  }
+}
+
+pub proof fn Record.is_all_allowed(self, schema: Schema, supplied: Values) {
+  require @is_derived_from(schema, supplied), @defaulted.is_empty()
   claim every step in @derivations { @values.get(step.field) == step.value }
   claim are_allowed(@values, schema.allowed)
     == (are_allowed(supplied, schema.allowed)

@@ -4,6 +4,7 @@ part of refusal
 
 pub proof fn answers_are_forced(why: Refusal, schema: Schema, record: Record, supplied: Values) {
   require record.is_derived_from(schema, supplied), why.is_about_first_broken(schema, record)
+  require record.defaulted.is_empty()
   claim if why is :no_row(missing) { missing.held.is_forced(missing.field, schema, supplied) }
 
   claim if why is :disagreement(both) {
@@ -30,6 +31,7 @@ proof fn held_is_forced(
   supplied: Values,
 ) {
   require record.is_derived_from(schema, supplied), held.is_for(record, field)
+  require record.defaulted.is_empty()
   claim held.is_forced(field, schema, supplied)
 
   if are_reduced(schema.relations) { record.is_forced(schema, supplied, held.sources, field) }
@@ -46,7 +48,7 @@ proof fn computed_is_forced(
 
   require 0 <= index < schema.relations.size, record.is_derived_from(schema, supplied)
   require has_all_fields(record.values, relation), yields(relation, record.values, computed.value)
-  require record.are_sources(computed.sources, relation.operands)
+  require record.are_sources(computed.sources, relation.operands), record.defaulted.is_empty()
 
   claim computed.is_forced(relation.target, schema, supplied)
 
