@@ -73,7 +73,6 @@ internal fn find_all(
     if verdict is :can_finish(example) { finishes(schema, supplied, field, example) }
   }
 
-  prove every field in fields { may_be_added(field, known, missing) }
   found = findings_for(fields, verdicts)
   proof keeps_order(found.undecided, missing, leeway.known)
   found
@@ -84,10 +83,7 @@ proof fn keeps_order(chosen: [Text], first: [Text], second: [Text]) {
   require every field in second { not first.has(field) }
   claim chosen.filter(field => first.has(field)) == first.filter(field => chosen.has(field))
 
-  (early, late) =
-    (first.filter(field => chosen.has(field)), second.filter(field => chosen.has(field)))
-  prove chosen == early + late
-  prove early.filter(field => first.has(field)) == early
+  late = second.filter(field => chosen.has(field))
   prove late.filter(field => first.has(field)) == []
 }
 

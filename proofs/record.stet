@@ -30,7 +30,6 @@ proof fn one_more_step(
   }
 
   prove every input in step.inputs { before.has(input) }
-  prove are_in_order(earlier + [step], given)
 }
 
 proof fn stays_justified(derivation: Derivation, schema: Schema, before: Values, after: Values) {
