@@ -281,6 +281,9 @@ fn check_search(case: Case, hints: Known, limit: WorkLimit = :unlimited) {
   }
 
   firm = model.close(case.rules, case.supplied, case.declared) else panic("it wasn't refused")
+  listed = rest.undecided + rest.additions.map(offer => offer.field)
+  expect not listed.any(field => firm.has(field))
+
   for field in fields_of(case.rules).filter(field => not firm.has(field)) {
     if rest.undecided.has(field) or rest.additions.any(offer => offer.field == field) { continue }
     expect not small_values(field).any(value => is_finished(case, field, value))
