@@ -41,7 +41,8 @@ doesn't say what happens if the other fields say otherwise. These are the answer
 - A relation gives a field only when all its others are known. So a quantity of 0 gives no total
   while the price is unknown, and an area of 0 gives no side.
 - A field that could be derived in several ways comes from the relation that was ready first. Of
-  those that became ready together, that's the one that was declared first.
+  those that became ready together, that's the one that was declared first. For this, the defaults
+  that are taken all become known together, after all that the supplied fields give.
 - If several relations are broken, the refusal is about the one that was declared first. A
   disagreement is about that relation's own total, or its lookup's value.
 - A record that breaks a relation is refused even if it's also incomplete.
@@ -65,13 +66,13 @@ doesn't say what happens if the other fields say otherwise. These are the answer
   relations. Of several, the refusal is about the first that was supplied, or else the first derived.
   It names the minimum if that's broken, else the maximum, else the step.
 - Allowed values help to derive only a rounded product's factor, and only that factor's own are used. So
-  a field whose minimum is its maximum still has to be supplied, or given by a relation.
+  a field whose minimum is its maximum still has to be supplied, or given by a relation or a default.
 - A rounded product that lacks one factor, whose others multiply to zero, is a division by zero
   whatever its total is. Otherwise, if no allowed value fits, it's broken, unless another relation
   gives the factor. No value fits a total that isn't a multiple of the unit.
 - The range in a rounding obstacle stops at the factor's minimum and maximum.
-- Where rounding or allowed values keep the search from telling, a field is left undecided even with
-  the work limit lifted, and the search goes on to the next one.
+- Where rounding, allowed values or defaults keep the search from telling, a field is left undecided
+  even with the work limit lifted, and the search goes on to the next one.
 - A default that fits is taken even if a division by zero, a many-to-one lookup or rounding keeps a
   relation from giving its field. So a price of 0 and a subtotal of 0 take the default quantity.
 - A default of 0 for a factor is taken even if the product isn't 0, as `5 = price * 0` isn't refused.

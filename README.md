@@ -1,9 +1,9 @@
 # suffice
 Completes a record from whichever related fields were supplied, such as two of start, end and
 duration, and checks any extras for agreement. You declare sums, products and lookups among the
-fields, and may say which products are rounded and which values a field allows. It derives what it
-can in exact fractions, one relation at a time, and returns the whole record with its derivations,
-or else the single additions that would finish it.
+fields, and may say which products are rounded, which values a field allows and what its default is.
+It derives what it can in exact fractions, one relation at a time, and returns the whole record with
+its derivations, or else the single additions that would finish it.
 
 Add it to a Stet program with `stet add PATH/TO/THIS/FOLDER local/suffice`.
 
@@ -120,6 +120,47 @@ the total:
 If another relation gives the factor, that value is checked instead. Allowed values help to derive
 nothing else.
 
+## Defaults
+```stet
+import local/suffice { Default, Relation, Schema }
+
+fn main() {
+  order = Schema(
+    [
+      Relation.product("subtotal", ["price", "quantity"]),
+      Relation.sum("total", ["subtotal", "shipping"]),
+    ],
+    defaults: [Default("quantity", 1), Default("shipping", 0)],
+  )
+
+  forms: List<List<(Str, Str)>> = [[("price", "2.5")], [("price", "2.5"), ("subtotal", "10")]]
+  for form in forms {
+    outcome = suffice.complete(order, suffice.read_fields(order, form))
+    Console.print("by default: {outcome.record().defaulted.join(", ")}")
+    for step in outcome.record().derivations { Console.print("{step}") }
+  }
+}
+```
+```
+by default: quantity, shipping
+subtotal is 2.5, by subtotal = price * quantity
+total is 2.5, by total = subtotal + shipping
+by default: shipping
+quantity is 4, by subtotal = price * quantity
+total is 10, by total = subtotal + shipping
+```
+`Default` takes anything that `Value(x)` does. A field may have one, which has to be of its kind, be
+allowed, and be in a row of each lookup that names the field.
+
+A default is a last resort. All that the supplied fields give is derived and checked first. Then each
+default is taken in the order in which they were declared, unless its field can be derived by then,
+or it would get the record refused. So defaults never cause a refusal, and **an earlier default wins
+over a later one:** a price of 2.5 and a total of 19 take the quantity of 1, and give a shipping of
+16.5.
+
+A field that took its default, or was derived from one, can still be an addition or be undecided. If
+a default quantity of 0 hides the price, then supplying a quantity would finish the record.
+
 ## Values
 `read_fields` reads text such as `2.50`, `1e3` or `10/3`. Leave out a field that's blank. If your
 values aren't text, pass `complete` a Map of `Value(x)`, where x is an Int, a Decimal, a `Number` or
@@ -144,8 +185,8 @@ round, call `round(2, :half_even)` first.
 ## What `complete` gives
 | Outcome | Has |
 |-|-|
-| `:complete(record)` | `values`, `number(field)`, `text(field)`, the `derivations` in order, and `sources(fields)`, which lists the supplied fields that those rest on |
-| `:incomplete(rest)` | The `known` part of the record, the `undetermined` fields, the `obstacles` (a division by zero, a many-to-one lookup, or rounding), the `additions`, each with an `example` value that would finish the record, and the fields that the search left `undecided` |
+| `:complete(record)` | `values`, `number(field)`, `text(field)`, the `derivations` in order, the `defaulted` fields in the order of their defaults, and `sources(fields)`, which lists the supplied fields that those rest on |
+| `:incomplete(rest)` | The `known` part of the record, the `undetermined` fields, the `obstacles` (each with a `cause` that prints as `division_by_zero`, `many_to_one` or `rounding`), the `additions`, each with an `example` value that would finish the record, and the fields that the search left `undecided` |
 
 | `Refusal` | When |
 |-|-|
@@ -164,19 +205,19 @@ Finding additions can take far longer than deriving, so that search has a limit 
 | Left out | Gets `default_work_limit`, which is 1,000,000,000 units of work. It ends within 3 seconds in an optimized build, and usually within one. `stet run` and `--dev` take about four times as long. |
 | `:at_most(units)` | Gets that many units. One takes roughly a nanosecond, or less. |
 | `:at_most(0)` | Is skipped. Use this if you only want to derive fields, or to know whether they agree. |
-| `:unlimited` | Goes on to its end. Nothing is then undecided, unless rounding or allowed values keep it from telling. |
+| `:unlimited` | Goes on to its end. Nothing is then undecided, unless rounding, allowed values or defaults keep it from telling. |
 
 Reaching the limit is no refusal. You get the additions that were found, and `undecided` lists the
-fields that weren't settled, in the order of `undetermined`. Any other undetermined field is unable
-to finish the record. So **an empty `additions` only means that no field would do if `undecided` is
-empty too.**
+fields that weren't settled, in the order of `undetermined`, and then any that rest on a default. No
+other field can finish the record. So **an empty `additions` only means that no field would do if
+`undecided` is empty too.**
 
 The limit counts work and not time, so the same call gives the same answer on any machine. A higher
 limit never loses an addition, and never makes a settled field undecided. It has no bearing on
 values, derivations, refusals, undetermined fields or obstacles.
 
 ### Undecided with no limit
-This can only happen if a rounded product still lacks a field, or an undetermined field has allowed
+This can happen if a rounded product still lacks a field, or an undetermined field has allowed
 values. Unless a lookup or a cycle of exact relations leaves just a list of values to try, the search
 then narrows down the range that the field could be in, tries a few values there, and splits it in
 two. If 256 ranges have neither finished the record nor ruled the field out, it leaves the field
@@ -186,6 +227,9 @@ undecided and goes on to the next. That's enough for forms like the invoice, but
 - values come ever closer to working, though none does;
 - a value works only if it leaves a rounded product exactly one factor. Given the invoice's price and
   tax alone, a rate above 0.5 might, and the rate is now and then undecided.
+
+Otherwise it only happens if the record took a default. A field that might finish the record by
+overriding some defaults is tried without each of them in turn, and is left undecided if that fails.
 
 ## Speed
 Take a loan whose periods are each `interest = balance * rate`, `owed = balance + interest` and
@@ -204,6 +248,10 @@ limits = tasks.Limits { cpu: :total(5s) }
 outcome = tasks.isolated(limits: limits, () => suffice.complete(loan, supplied))
   catch tasks.StopReport(_) { fail TooCostly {} }
 ```
+
+Taking defaults is part of deriving, and takes a few microseconds for each. But all that follows from
+a default is derived before it's passed over, so 2,000 that each fail at the end of one long chain
+take 1 s.
 
 The search is slow where there are many missing fields or many rows to try, and where a missing field
 is multiplied by itself many times. These loans start at 200000:
@@ -227,30 +275,38 @@ These are proved of `complete`, for the calls that return or refuse. Its claims 
 the function in suffice.stet and in the lemma below it, and meaning.stet, rounding.stet and
 allowed.stet say what the declarations mean.
 - Every supplied value is in the record that comes back, unchanged.
-- No record that comes back, whole or partial, has a value that its field doesn't allow.
+- No record that comes back, whole or partial, has a value that its field doesn't allow. For what
+  follows from a default, that's checked on every call.
+- Each value is just one of these: supplied, derived, or listed in `defaulted`. A listed field holds
+  its declared default, and the list is in the order of the declarations. A default replaces nothing
+  that the supplied fields give, and has no part in a refusal. That a default is taken whenever it
+  should be is only tested.
 - A record is called complete exactly when it has every field, and otherwise `undetermined` has just
   those that it lacks.
-- Nothing is guessed. Each value was supplied, or has a derivation from earlier ones by a relation
-  that holds, with no division by zero and no many-to-one lookup run backward. A rounded product
-  gives a factor only if no other allowed value would fit. Any record that has the supplied values,
-  and satisfies the relations with allowed values, has the derived values too.
+- Nothing is guessed. Each derived value comes from earlier ones by a relation that holds, with no
+  division by zero and no many-to-one lookup run backward. A rounded product gives a factor only if no
+  other allowed value would fit. Any record that has the supplied values and the defaults that were
+  taken, and satisfies the relations with allowed values, has the derived values too.
+- A value's `sources` are just the supplied fields that it was derived from, and never a default.
 - A rounded product's total is the exact product rounded once, in the declared way, which moves it by
   less than a unit. Sums and other products aren't rounded.
 - A relation that lacks just one field, named once, either gives it or is listed as an obstacle, with
   that field and its true cause. If that's rounding, several values fit, and they're just those in
   its range that are on the step. Each end fits exactly if it says so, and with a step both do.
-- A record is refused exactly when a supplied field is unknown or of the wrong kind, or a supplied
-  or derived value isn't allowed, or those values break a relation. The refusal names such a field,
-  or else the first value that isn't allowed and what it breaks, or else is about the first relation
-  that's broken. A sum or an exact product that lacks a field never counts as broken. A rounded
-  product does only if it lacks one factor, the others don't multiply to zero, and no value fits.
+- A record is refused exactly when a supplied field is unknown or of the wrong kind, or a value that's
+  supplied or derived with no default isn't allowed, or those values break a relation. The refusal
+  names such a field, or else the first value that isn't allowed and what it breaks, or else is about
+  the first relation that's broken. A sum or an exact product that lacks a field never counts as
+  broken. A rounded product does only if it lacks one factor, the others don't multiply to zero, and
+  no value fits.
 - A disagreement's two answers differ. Each names just the supplied fields that it was derived from,
   and those fields alone leave no other answer in a record whose values are allowed. A `:no_row`
   names its value's sources in the same way. A `:not_allowed` and a `:no_fit` name just the supplied
   fields that their values were derived from.
 - The work limit changes nothing but the additions and the undecided fields.
-- The undecided fields are undetermined ones, in the same order, and none of them is offered. At a
-  limit of zero, every undetermined field is undecided.
+- The undecided fields are undetermined ones, in the same order, and may include known ones only if a
+  default was taken. None of them is offered. At a limit of zero, every undetermined field is
+  undecided.
 - Adding, subtracting, multiplying and dividing are exact.
 
 These are proved of what comes before `complete`, again for the calls that return or refuse:
@@ -259,16 +315,19 @@ These are proved of what comes before `complete`, again for the calls that retur
   are missing, mix kinds or give a key two values. Each row is taken as `Value(x)` gives it.
 - An `Allowed` has just what it was declared with, and any step is positive. When it's refused is only
   tested.
-- A schema has just its relations, its allowed values and the relations' fields, each of the kind
-  that they need. It's refused exactly when two relations need different kinds in one field, or
-  allowed values are declared twice for a field, or for one that's unknown or holds text.
+- A schema has just its relations, its allowed values, its defaults and the relations' fields, each
+  of the kind that they need. It's refused exactly when two relations need different kinds in one
+  field; or allowed values are declared twice for a field, or for one that's unknown or holds text; or
+  a default is for an unknown field, declared twice, of the wrong kind, not allowed, or in no row of a
+  lookup that names its field.
 - `read_fields` returns just the pairs that it was given, with text unchanged and numbers as
   `Number.read` reads them. It refuses exactly when a field is unknown, repeated or unreadable.
 
 These are checked on every call, by checks that are proved:
 - A complete record satisfies every relation, and an incomplete one satisfies those whose fields it
   has.
-- Each addition is an undetermined field, and adding its example gives a complete record.
+- Each addition is an undetermined field, or a known one if a default was taken, and adding its
+  example gives a complete record.
 - Reducing a fraction loses nothing, and two answers that are said to differ do so in value.
 
 The proofs stop at `big`'s gcd, so that a fraction is always in lowest terms is only tested. A lookup
@@ -276,19 +335,22 @@ relies on that to find a number's row, and the two statements above about there 
 assume it of a lookup's rows.
 
 These are only tested, by examples and against a plain model on random schemas, which have
-fractions, text fields, cycles, rounding and allowed values:
+fractions, text fields, cycles, rounding, allowed values and defaults:
+- that a default is taken just when its field can't be derived by its turn, and it fits;
 - that a field that could finish the record is either offered or undecided, which takes the formulas,
-  polynomials, roots and ranges;
+  polynomials, roots and ranges, and that a known field is only listed if it rests on a default;
 - that any part of an invoice like the one above is offered each field that the invoice's own value
   would finish, for prices up to 10000, quantities up to 1000 and rates from 0.01 to 0.3;
-- that a higher limit keeps each addition and each settled field, that only rounding or allowed
-  values leave one undecided with the limit lifted, and that a repeated call gives the same answer;
+- that a higher limit keeps each addition and each settled field, that only rounding, allowed values
+  or defaults leave one undecided with the limit lifted, and that a repeated call gives the same
+  answer;
 - which relation gives a field when several could, and the order of sources, undetermined fields and
   additions;
 - the `relation` text in a derivation, an obstacle or a refusal;
 - that no call panics or runs forever.
 
 These are only tested too: what an `InvalidSchema` or a refusal from `read_fields` says, a record's
-`number` and `text`, `Value(x)`, `Number.round`, and reading, printing and converting numbers. So are
-the default limit's 3 seconds, which timed/costly_searches.stet tries on nine kinds of costly form,
-with and without rounding and allowed values.
+`number` and `text`, `Value(x)`, `Default(…)`, `Number.round`, how a cause prints, and reading,
+printing and converting numbers. So are the default limit's 3 seconds, which
+timed/costly_searches.stet tries on nine kinds of costly form, with and without rounding, allowed
+values and defaults.
