@@ -271,86 +271,101 @@ is multiplied by itself many times. These loans start at 200000:
 | 360 payments of 1199.10 with interest rounded to cents, down to 1.04, with no rate | 6 undecided | 1.2 s |
 
 ## What's proved
-These are proved of `complete`, for the calls that return or refuse. Its claims are at the top of
-the function in suffice.stet and in the lemma below it, and meaning.stet, rounding.stet and
-allowed.stet say what the declarations mean.
-- Every supplied value is in the record that comes back, unchanged.
-- No record that comes back, whole or partial, has a value that its field doesn't allow. For what
-  follows from a default, that's checked on every call.
-- Each value is just one of these: supplied, derived, or listed in `defaulted`. A listed field holds
-  its declared default, and the list is in the order of the declarations. A default replaces nothing
-  that the supplied fields give, and has no part in a refusal. That a default is taken whenever it
-  should be is only tested.
-- A record is called complete exactly when it has every field, and otherwise `undetermined` has just
-  those that it lacks.
+The proofs cover calls that return or refuse. That no call panics or runs forever is only tested.
+The main claims are at the top of `complete` in suffice.stet, and in the lemma below it. meaning.stet,
+rounding.stet and allowed.stet say what the declarations mean.
+
+### Proved
+The record:
+- Every supplied value comes back unchanged.
+- Each value is just one of these: supplied, derived, or listed in `defaulted`.
+- A record is called complete exactly when it has every field. Otherwise `undetermined` has just the
+  fields that it lacks.
 - Nothing is guessed. Each derived value comes from earlier ones by a relation that holds, with no
   division by zero and no many-to-one lookup run backward. A rounded product gives a factor only if no
-  other allowed value would fit. Any record that has the supplied values and the defaults that were
-  taken, and satisfies the relations with allowed values, has the derived values too.
+  other allowed value would fit.
+- Given the supplied values and the defaults that were taken, no other value for a derived field
+  could satisfy the relations and the allowed values.
 - A value's `sources` are just the supplied fields that it was derived from, and never a default.
-- A rounded product's total is the exact product rounded once, in the declared way, which moves it by
-  less than a unit. Sums and other products aren't rounded.
+- Adding, subtracting, multiplying and dividing are exact. Only a rounded product is rounded, once and
+  in the declared way, which moves it by less than a unit.
 - A relation that lacks just one field, named once, either gives it or is listed as an obstacle, with
-  that field and its true cause. If that's rounding, several values fit, and they're just those in
-  its range that are on the step. Each end fits exactly if it says so, and with a step both do.
-- A record is refused exactly when a supplied field is unknown or of the wrong kind, or a value that's
-  supplied or derived with no default isn't allowed, or those values break a relation. The refusal
-  names such a field, or else the first value that isn't allowed and what it breaks, or else is about
-  the first relation that's broken. A sum or an exact product that lacks a field never counts as
-  broken. A rounded product does only if it lacks one factor, the others don't multiply to zero, and
-  no value fits.
-- A disagreement's two answers differ. Each names just the supplied fields that it was derived from,
-  and those fields alone leave no other answer in a record whose values are allowed. A `:no_row`
-  names its value's sources in the same way. A `:not_allowed` and a `:no_fit` name just the supplied
-  fields that their values were derived from.
-- The work limit changes nothing but the additions and the undecided fields.
-- The undecided fields are undetermined ones, in the same order, and may include known ones only if a
-  default was taken. None of them is offered. At a limit of zero, every undetermined field is
-  undecided.
-- Adding, subtracting, multiplying and dividing are exact.
+  that field and its true cause.
+- A rounding obstacle means that several values fit. They're just those in its range that are on any
+  step. Each end says truly whether it fits, and with a step both do.
 
-These are proved of what comes before `complete`, again for the calls that return or refuse:
+Defaults:
+- A field in `defaulted` holds its declared default, and the list is in the order of the declarations.
+- A default never replaces a supplied value, or one that can be derived from the supplied values, one
+  relation at a time.
+
+Refusals, in which defaults have no part:
+- A record is refused exactly when one of these is so, and the refusal is about the first that is:
+  1. A supplied field is unknown or of the wrong kind. The refusal names such a field.
+  2. A supplied or derived value isn't allowed. It names the first such value, and what that breaks.
+  3. Those values break a relation. It's about the first such relation.
+- A relation that lacks a field is broken in just two cases. One is a lookup that has no row with the
+  value that's known. The other is a rounded product that lacks one factor, where the others don't
+  multiply to zero and no allowed value fits.
+- Each value in one of these refusals comes with just the supplied fields that it was derived from.
+- A disagreement's two answers differ. The fields named for each are enough, with the relations and
+  the allowed values, to leave no other answer. The same goes for the value in a `:no_row`.
+
+So **an incomplete record may be one that can never be finished.** A price of 0 with a subtotal of 5
+isn't refused while the quantity is missing, and a default price of 0 is taken even with that subtotal.
+
+The search:
+- The work limit changes nothing but the additions and the undecided fields.
+- No field is both offered and undecided. At a limit of zero, every undetermined field is undecided.
+- Only undetermined fields are offered or undecided, unless a default was taken. Those that are
+  undecided keep their order.
+
+Declarations and input:
 - A relation has just the fields, and the constant, rounding or rows, that it was declared with.
   It's refused exactly when it repeats a field that it mustn't, its unit isn't positive, or its rows
-  are missing, mix kinds or give a key two values. Each row is taken as `Value(x)` gives it.
-- An `Allowed` has just what it was declared with, and any step is positive. When it's refused is only
-  tested.
+  are missing, mix kinds or give a key two values.
+- An `Allowed` has just what it was declared with, and any step is positive.
 - A schema has just its relations, its allowed values, its defaults and the relations' fields, each
-  of the kind that they need. It's refused exactly when two relations need different kinds in one
-  field; or allowed values are declared twice for a field, or for one that's unknown or holds text; or
-  a default is for an unknown field, declared twice, of the wrong kind, not allowed, or in no row of a
-  lookup that names its field.
+  of the kind that they need. It's refused exactly when:
+  - two relations need different kinds in one field;
+  - allowed values are declared twice for a field, or for one that's unknown or holds text; or
+  - a default is for an unknown field, is declared twice, is of the wrong kind, isn't allowed, or is in
+    no row of a lookup that names its field.
 - `read_fields` returns just the pairs that it was given, with text unchanged and numbers as
   `Number.read` reads them. It refuses exactly when a field is unknown, repeated or unreadable.
 
-These are checked on every call, by checks that are proved:
+### Checked on every call
+The package tests these itself before it answers, by checks that are proved:
+- No record, whole or partial, has a value that its field doesn't allow.
 - A complete record satisfies every relation, and an incomplete one satisfies those whose fields it
   has.
-- Each addition is an undetermined field, or a known one if a default was taken, and adding its
-  example gives a complete record.
+- Supplying an addition's example gives a complete record.
 - Reducing a fraction loses nothing, and two answers that are said to differ do so in value.
 
-The proofs stop at `big`'s gcd, so that a fraction is always in lowest terms is only tested. A lookup
-relies on that to find a number's row, and the two statements above about there being no other value
-assume it of a lookup's rows.
+### Only tested
+These are tested by examples and against a plain model on random schemas, which have fractions, text
+fields, cycles, rounding, allowed values and defaults:
+- **Which defaults are taken:** each one that fits, unless its field can be derived by its turn.
+- **That the search misses nothing:** a field that could finish the record is either offered or
+  undecided.
+- That a known field is only offered or undecided if it rests on a default.
+- That a higher limit keeps each addition and each settled field, and that only rounding, allowed
+  values or defaults leave a field undecided with the limit lifted.
+- That a repeated call gives the same answer.
+- Which relation gives a field when several could, and the order of sources, undetermined fields and
+  additions.
+- The `relation` text in a derivation, an obstacle or a refusal.
 
-These are only tested, by examples and against a plain model on random schemas, which have
-fractions, text fields, cycles, rounding, allowed values and defaults:
-- that a default is taken just when its field can't be derived by its turn, and it fits;
-- that a field that could finish the record is either offered or undecided, which takes the formulas,
-  polynomials, roots and ranges, and that a known field is only listed if it rests on a default;
-- that any part of an invoice like the one above is offered each field that the invoice's own value
-  would finish, for prices up to 10000, quantities up to 1000 and rates from 0.01 to 0.3;
-- that a higher limit keeps each addition and each settled field, that only rounding, allowed values
-  or defaults leave one undecided with the limit lifted, and that a repeated call gives the same
-  answer;
-- which relation gives a field when several could, and the order of sources, undetermined fields and
-  additions;
-- the `relation` text in a derivation, an obstacle or a refusal;
-- that no call panics or runs forever.
-
-These are only tested too: what an `InvalidSchema` or a refusal from `read_fields` says, a record's
-`number` and `text`, `Value(x)`, `Default(…)`, `Number.round`, how a cause prints, and reading,
-printing and converting numbers. So are the default limit's 3 seconds, which
-timed/costly_searches.stet tries on nine kinds of costly form, with and without rounding, allowed
-values and defaults.
+These are only tested too:
+- That any part of an invoice like the one above, with no defaults, is offered each field whose true
+  value would finish it. The test draws prices up to 10000, quantities up to 1000 and rates from 0.01
+  to 0.3.
+- That a fraction is always in lowest terms, since `big`'s gcd isn't proved. A lookup relies on that to
+  find a number's row. So, where there's a lookup, do the proofs that no other value or answer is
+  possible.
+- Reading, printing and converting numbers, `Number.round`, `Value(x)` (which also makes a lookup's
+  rows), `Default(…)`, and a record's `number` and `text`.
+- When an `Allowed` is refused, what an `InvalidSchema` or a refusal from `read_fields` says, and how a
+  cause prints.
+- The default limit's 3 seconds. timed/costly_searches.stet tries nine kinds of costly form, with and
+  without rounding, allowed values and defaults.
