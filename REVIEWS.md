@@ -14,7 +14,7 @@ p99999, and leave out d.
 | A tree: `lookup("n{i}", "n{i / 2}", rows)` for i from 2 to 32767, and `lookup("d", "n{i}", rows)` for i from 16384 to 32767, where the rows are `[(0, 0), (1, 0)]`. Then total = p0 + … + p99999 + n1. | 0.3 s | **30 s** | 0.3 s |
 | A chain: b1 = d + 1, b2 = b1 + 1 and so on to b1000. Then total = p0 * … * p99999 * b1000 * q, with a total of 7 supplied too. | 0.1 s | **3.5 to 4.4 s** | 0.2 s |
 
-I timed `complete` alone, after `stet build`, three times each. It rightly offers the rate, but should
+I timed `complete` alone, after `stet build`, at least twice. It rightly offers the rate, but should
 answer within 3 s, with more fields undecided if need be. A tree of half that size with 20,000 parts
 takes 2.6 s.
 
@@ -39,7 +39,7 @@ invoice" are README.md's.
    `read_fields` accepts by default, took 14 s to refuse.
 
 ### What I tried
-- 780,000 random calls against a model of my own, with up to nine relations, cycles, zeros, lookups,
+- 795,000 random calls against a model of my own, with up to nine relations, cycles, zeros, lookups,
   rounding, allowed values and defaults. Values, defaults taken and whether a record was refused all
   agreed. Every example finished its record, and none of my trial values finished it for a field
   that was ruled out.
