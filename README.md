@@ -307,7 +307,7 @@ Refusals, in which defaults have no part:
 - A relation that lacks a field is broken in just two cases. One is a lookup that has no row with the
   value that's known. The other is a rounded product that lacks one factor, where the others don't
   multiply to zero and no allowed value fits.
-- Each value in one of these refusals comes with just the supplied fields that it was derived from.
+- A refusal's `sources` are just the supplied fields behind the values that it's about.
 - A disagreement's two answers differ. The fields named for each are enough, with the relations and
   the allowed values, to leave no other answer. The same goes for the value in a `:no_row`.
 
