@@ -1,5 +1,58 @@
 # Reviews
 
+## 2027-01-08, of 727bfc4 (a second look)
+The code is the same as in the review below, so its bug is still open. I found one more, which is
+minor and about time too. I found no wrong answer and no panic.
+
+### Bug: listing each value's sources takes minutes on a very large record
+Declare `net{i} = price{i} * quantity{i}` for each line, and a total that's the sum of the nets.
+Supply each price as 20 and each quantity as 3. Then call `record.sources([field])` for each field,
+as a program that shows where each value came from would.
+
+| Lines | `complete` | `sources` of each field | The same lists, by one pass of my own over `derivations` |
+|-|-|-|-|
+| 1,000 | 0.002 s | 0.1 s | 0.001 s |
+| 10,000 | 0.02 s | **13 s** | 0.006 s |
+| 30,000 | 0.08 s | **128 s** | 0.04 s |
+
+Those are after `stet build`. The lists are right, but should take about a second at most, since all
+but the total's have just one or two names. README.md doesn't say that `sources` can be slow. A form
+of ordinary size isn't affected.
+
+### For the owner to decide
+README.md names both of these, so I don't count them as bugs.
+1. **With two defaults, an ordinary form can be offered nothing, though one field would finish it.**
+   Give README.md's invoice a default rate of 0.0825, and then a default quantity of 1. Supply a price
+   of 100 and a gross of 120. Even with `:unlimited`, nothing is offered, and net, quantity, tax and
+   rate are undecided. Yet adding a rate of 0.2 completes it, as one item.
+2. **A loan with daily interest takes minutes to derive, though its input is short.** Take README.md's
+   loan from 200000, with a payment of 40 and a rate of `499/3650000` (4.99% a year). Five years (1,825
+   periods) take 10 s, and ten take 74 s. I stopped thirty after 400 s. A low `max_digits` is no help
+   here. Much of that is the price of exact answers, as Python's fractions take 18 s for ten years.
+   With interest rounded to cents, ten years take 0.015 s.
+
+### What I tried
+All of it was from a separate program.
+- 507,000 random forms built from known answers, with up to 16 relations and 6 defaults, and numbers
+  that include 25-digit fractions, 2^63 and multiples of the prime that the search uses. None was
+  refused, and every example finished its record. No field that was ruled out was finished by its true
+  value, or by its value in another example's record. A higher limit never lost anything. Shuffling
+  the relations and the supplied fields changed no value, and never ruled out a field that had been
+  offered.
+- That a schema with no defaults "answers as today, and is no slower", against fa534e5. The 253,000 of
+  those forms that had none got the same answers, at the default limit and at a random one. Of six
+  timed calls, five were no slower, and one took 3.1 microseconds against 3.0.
+- 369,000 parts of invoices with up to 20 lines, a rounded discount, a tax zone and shipping, with and
+  without defaults. A field whose true value would finish one was always offered if there were no
+  defaults, and otherwise offered or undecided. The slowest took 0.34 s.
+- 29 costly forms with no defaults, against the 3 seconds. A chain of 500,000 sums took 2.9 s, and the
+  rest 1.7 s or less.
+- Eight rows of README.md's table of speeds. The counts were exact, and the times within a factor of 2.
+- README.md's CPU limit, which stopped each long derivation at 5 s, and 200 calls in concurrent tasks
+  with different work limits, which answered as they do one at a time.
+- Lookups with Decimal keys and with text that looks like numbers, exponents at the ends of Int, and
+  odd arguments to the demo.
+
 ## 2027-01-08, of d9ed367 (after defaults)
 I found one bug, which is about time. I found no wrong answer and no panic.
 
