@@ -867,3 +867,63 @@ test "defaults leave nothing undecided on an ordinary form" {
   expect all_additions(usual_invoice(), "quantity=3") == "net=3 price=1"
   expect all_additions(usual_order(), "quantity=0 total=0") == "price=1"
 }
+
+fn offered(rest: Incomplete) -> List<Text> { rest.additions.map(offer => offer.field) }
+
+test "a default rate of 0 is passed over unless the tax is 0" {
+  rules = with_defaults(invoice(), "rate=0")
+  rest = incomplete(rules, "quantity=3 tax=4.95")
+  expect rest.known.defaulted == [] and rest.obstacles == []
+  expect rest.undetermined == ["net", "price", "rate", "gross"] and offered(rest).has("rate")
+  expect incomplete(rules, "quantity=3 tax=0").known.defaulted == ["rate"]
+}
+
+fn free_order() -> Schema { with_defaults(order(), "price=0 quantity=1 shipping=0") }
+
+test "later defaults get their turns after one that would make a product impossible" {
+  whole = completed(free_order(), "subtotal=10")
+  expect whole.values == given("subtotal=10 quantity=1 shipping=0 price=10 total=10")
+  expect whole.defaulted == ["quantity", "shipping"]
+  expect completed(free_order(), "subtotal=0").defaulted == ["price", "quantity", "shipping"]
+}
+
+test "a product that the supplied values make impossible isn't refused, and stops no default" {
+  rest = incomplete(free_order(), "price=0 subtotal=5")
+  expect rest.known.values == given("price=0 subtotal=5 shipping=0 total=5")
+  expect rest.known.defaulted == ["shipping"]
+  expect rest.obstacles.map(found => "{found.field}: {found.cause}")
+    == ["quantity: division_by_zero"]
+  expect incomplete(flat_box(), "volume=24 length=0").known.defaulted == ["height"]
+}
+
+fn flat_box() -> Schema {
+  with_defaults(Schema([Relation.product("volume", ["length", "width", "height"])]), "height=0")
+}
+
+// Expects the record to have just its supplied values, and no obstacle.
+fn left_as_supplied(rules: Schema, supplied: Str) -> Incomplete {
+  rest = incomplete(rules, supplied)
+  expect rest.known.values == given(supplied) and rest.obstacles == []
+  rest
+}
+
+test "a default can't make a product impossible, however many factors are missing" {
+  _ = left_as_supplied(flat_box(), "volume=24")
+}
+
+test "nor can a factor that's derived from a default" {
+  relations = [Relation.sum("end", ["start", "hours"]), Relation.product("cost", ["hours", "rate"])]
+  rest = left_as_supplied(with_defaults(Schema(relations), "end=9"), "start=9 cost=10")
+  expect offered(rest) == ["end", "hours", "rate"]
+}
+
+test "nor can a total that's derived from a default" {
+  rest = left_as_supplied(with_defaults(order(), "shipping=0"), "price=0 total=10")
+  expect offered(rest).has("quantity")
+}
+
+test "nor can a default total, if the constant or an earlier default is 0" {
+  waived = Schema([Relation.product("fee", ["hours", "rate"], times: Number(0))])
+  _ = left_as_supplied(with_defaults(waived, "fee=5"), "")
+  expect incomplete(with_defaults(order(), "price=0 subtotal=5"), "").known.defaulted == ["price"]
+}
