@@ -7,7 +7,7 @@ import big
 import ./addition
 import ./allowed
 import ./fallback
-import ./meaning { are_allowed, are_reduced, breaks, forces, has_all_fields, keeps_all, satisfies }
+import ./meaning { are_allowed, are_reduced, breaks, forces, has_all_fields, is_impossible, keeps_all, satisfies }
 import ./number
 import ./obstacle
 import ./range
@@ -121,6 +121,13 @@ pub fn complete(
       and every step in result.record().derivations {
         not supplied.has(step.field) and not result.record().defaulted.has(step.field)
       }
+  }
+
+  // No default makes a product impossible.
+  claim if succeeds {
+    every rule in rules.relations {
+      if is_impossible(rule, result.record().values) { is_impossible(rule, reached.values) }
+    }
   }
 
   // Whatever the true record is, if it satisfies the relations with allowed values, it has each

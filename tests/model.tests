@@ -116,7 +116,8 @@ pub fn close(rules: [Rule], supplied: Known, declared: Declared = Map()) -> Know
 
 pub data Filled { known: Known, defaulted: List<Text> }
 
-// Like `close`, and then takes each default in turn, unless its field is known or it doesn't fit.
+// Like `close`, and then takes each default in turn, unless its field is known, it doesn't fit, or it
+// makes a product impossible.
 pub fn fill(rules: [Rule], supplied: Known, declared: Declared, defaults: Known) -> Filled? {
   var filled = Filled { known: try close(rules, supplied, declared), defaulted: [] }
   for field, cell in defaults {
@@ -124,11 +125,23 @@ pub fn fill(rules: [Rule], supplied: Known, declared: Declared, defaults: Known)
 
     var tried = copy filled.known
     tried[field] = cell
-    filled.known = close(rules, tried, declared) else continue
+    after = close(rules, tried, declared) else continue
+    if rules.any(rule => is_impossible(rule, after) and not is_impossible(rule, filled.known)) {
+      continue
+    }
+
+    filled.known = after
     filled.defaulted.push(field)
   }
 
   filled
+}
+
+// Whether what's known of a product already multiplies to 0, though its total is something else.
+fn is_impossible(rule: Rule, known: Known) -> Bool {
+  :product(constant) | :rounded(constant, _, _) = rule.operation else return false
+  so_far = product_of(constant, rule.operands.filter(name => known.has(name)), known)
+  so_far.top.is_zero() and known.has(rule.target) and not ratio_in(known, rule.target).top.is_zero()
 }
 
 // `rule` is an index in the rules.
