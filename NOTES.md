@@ -1,16 +1,5 @@
 # Notes
 
-## Open questions about the spec
-The ticket for defaults says that a field falls back on its default when the caller leaves it out. It
-doesn't say what happens if the other fields say otherwise. These are the answers for now.
-- **Should a default give way to a value that can be derived?** It does, by rule 4. An order with a
-  price of 2.5 and a subtotal of 10 has a quantity of 4, whatever its default.
-- **Should a default that doesn't fit get the record refused?** It's passed over instead, since no
-  supplied field would be behind the other answer (rule 5). With a shipping of 9, a default zone whose
-  shipping is 4 isn't taken, and the zone stays undetermined (rule 4).
-- **Which default gives way, if not all can be taken?** The one that was declared later. An order
-  with a price of 2.5 and a total of 19 takes its quantity of 1, and derives a shipping of 16.5.
-
 ## Rules that must always hold
 1. A value that I supplied comes back as I gave it.
 2. Nothing is rounded unless I declared it, and nothing overflows.
@@ -30,6 +19,8 @@ doesn't say what happens if the other fields say otherwise. These are the answer
     default that I declared.
 12. A schema with no defaults is declared as it was before there were any, gives the same answers,
     and is no slower.
+13. No default makes a product impossible. A product, rounded or not, is impossible if its total is
+    known and isn't 0, while its constant or a known factor is 0, however many factors are missing.
 
 ## Other rules
 - A lookup is many-to-one as a whole. If any two keys share a value, it never runs backward, even
@@ -73,8 +64,14 @@ doesn't say what happens if the other fields say otherwise. These are the answer
 - The range in a rounding obstacle stops at the factor's minimum and maximum.
 - Where rounding, allowed values or defaults keep the search from telling, a field is left undecided
   even with the work limit lifted, and the search goes on to the next one.
+- A derived value beats a default. An order with a price of 2.5 and a subtotal of 10 has a quantity
+  of 4, whatever its default.
+- A default that doesn't fit is passed over. With a shipping of 9, a default zone whose shipping is 4
+  isn't taken, and the zone stays undetermined.
+- If not all the defaults can be taken, the one that was declared earlier wins.
 - A default that fits is taken even if a division by zero, a many-to-one lookup or rounding keeps a
   relation from giving its field. So a price of 0 and a subtotal of 0 take the default quantity.
-- A default of 0 for a factor is taken even if the product isn't 0, as `5 = price * 0` isn't refused.
+- A product that the supplied values already make impossible stops no default, unless that would get
+  the record refused. So a volume of 24 and a length of 0 take a default height of 0.
 - Fields that took a default, or were derived from one, come after the undetermined ones among the
   additions and the undecided fields, in the order in which the relations first name them.

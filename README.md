@@ -154,9 +154,14 @@ allowed, and be in a row of each lookup that names the field.
 
 A default is a last resort. All that the supplied fields give is derived and checked first. Then each
 default is taken in the order in which they were declared, unless its field can be derived by then,
-or it would get the record refused. So defaults never cause a refusal, and **an earlier default wins
-over a later one:** a price of 2.5 and a total of 19 take the quantity of 1, and give a shipping of
-16.5.
+or it would get the record refused or make a product impossible. So defaults never cause a refusal,
+and **an earlier default wins over a later one:** a price of 2.5 and a total of 19 take the quantity
+of 1, and give a shipping of 16.5.
+
+A product, rounded or not, is *impossible* if its total is known and isn't 0, while its constant or a
+known factor is 0, however many factors are missing. A default is passed over if it, or anything
+that's derived with it, would do that to a product that wasn't impossible before. So a subtotal of 10
+doesn't take a default price of 0, and later defaults get their turns.
 
 A field that took its default, or was derived from one, can still be an addition or be undecided. If
 a default quantity of 0 hides the price, then supplying a quantity would finish the record.
@@ -312,7 +317,7 @@ Refusals, in which defaults have no part:
   the allowed values, to leave no other answer. The same goes for the value in a `:no_row`.
 
 So **an incomplete record may be one that can never be finished.** A price of 0 with a subtotal of 5
-isn't refused while the quantity is missing, and a default price of 0 is taken even with that subtotal.
+isn't refused while the quantity is missing.
 
 The search:
 - The work limit changes nothing but the additions and the undecided fields.
@@ -339,13 +344,15 @@ The package tests these itself before it answers, by checks that are proved:
 - No record, whole or partial, has a value that its field doesn't allow.
 - A complete record satisfies every relation, and an incomplete one satisfies those whose fields it
   has.
+- No default makes a product impossible.
 - Supplying an addition's example gives a complete record.
 - Reducing a fraction loses nothing, and two answers that are said to differ do so in value.
 
 ### Only tested
 These are tested by examples and against a plain model on random schemas, which have fractions, text
 fields, cycles, rounding, allowed values and defaults:
-- **Which defaults are taken:** each one that fits, unless its field can be derived by its turn.
+- **Which defaults are taken:** each one that fits and makes no product impossible, unless its field
+  can be derived by its turn.
 - **That the search misses nothing:** a field that could finish the record is either offered or
   undecided.
 - That a known field is only offered or undecided if it rests on a default.

@@ -1,12 +1,12 @@
 // Falls back on defaults, once all that the supplied fields give has been derived and checked.
 //
 // The defaults take turns, in the order in which they were declared. One is passed over if its
-// field is known by then, or if it would get the record refused. So a refusal never rests on a
-// default.
+// field is known by then, or if it would get the record refused or make a product impossible. So a
+// refusal never rests on a default.
 
 import ./agenda { Agenda }
 import ./allowed { breach_of }
-import ./meaning { gives_no_more }
+import ./meaning { gives_no_more, is_impossible }
 import ./record { Record }
 import ./refusal
 import ./relation { Relation }
@@ -27,6 +27,10 @@ internal fn fill(schema: Schema, take known: Record) -> Record {
     }
   }
 
+  claim every relation in schema.relations {
+    if is_impossible(relation, result.values) { is_impossible(relation, old known.values) }
+  }
+
   claim every supplied: Values {
     if (old known).is_derived_from(schema, supplied) { result.is_derived_from(schema, supplied) }
   }
@@ -36,8 +40,15 @@ internal fn fill(schema: Schema, take known: Record) -> Record {
   taken = choose(schema, known.values, (_, _, _) => {})
   if taken.is_empty() { return known }
 
+  was_impossible = schema.relations.map(relation => relation.is_impossible(known.values))
   filled = known.with_defaults(schema, taken)
   if not refusal.accepts(schema, filled.values) { panic("a default is only taken if it fits") }
+  for index, relation in schema.relations {
+    if relation.is_impossible(filled.values) and not was_impossible[index] {
+      panic("no default makes a product impossible")
+    }
+  }
+
   filled
 }
 
@@ -56,6 +67,7 @@ internal fn choose<E>(
   }
 
   var values = copy known, agenda = Agenda(schema, known), taken = Set<Text>()
+  var has_zero = schema.relations.map(relation => relation.multiplies_by_zero(known))
   for field, value in schema.defaults {
     invariant every name, _ in known { values.has(name) and not agenda.is_unknown(name) }
     invariant every name in taken { not known.has(name) }
@@ -79,6 +91,7 @@ internal fn choose<E>(
 
     // Only what changed is checked or undone, as a schema may have a default for every line.
     fits = added.all(name => breach_of(schema.allowed, name, values[name]) is none)
+      and not added.any(name => makes_impossible(schema, name, values, has_zero))
       and agenda.checkable(schema, added).all(index => {
         relation = schema.relations[index]
         lacking = relation.operands.first_where(name => not values.has(name))
@@ -88,6 +101,14 @@ internal fn choose<E>(
 
     if fits {
       taken.add(field)
+      for name in added {
+        if not values[name].is_zero() { continue }
+
+        for index in schema.fields[name].mentions {
+          relation = schema.relations[index]
+          if relation.is_product() and name != relation.target { has_zero[index] = true }
+        }
+      }
     } else {
       agenda.forget(schema, added)
       for name in added { values.swap_remove(name) }
@@ -95,4 +116,16 @@ internal fn choose<E>(
   }
 
   schema.defaults.filter((field, _) => taken.has(field))
+}
+
+// Whether this new value makes a product impossible that wasn't. `has_zero` says of each relation
+// whether it multiplied by zero before, which saves going through a long product for each default.
+fn makes_impossible(schema: Schema, field: Str, values: Values, has_zero: [Bool]) -> Bool {
+  is_zero = values[field].is_zero()
+  schema.fields[field].mentions.any(index => {
+    relation = schema.relations[index]
+    if field == relation.target { return has_zero[index] and not is_zero }
+
+    is_zero and relation.is_product() and not has_zero[index] and relation.has_nonzero_total(values)
+  })
 }

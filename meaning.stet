@@ -94,7 +94,8 @@ pub spec fn breaks(values: Values, relation: Relation, allowed: AllowedByField) 
     or any field in relation.operands { lacks_any_fit(relation, field, values, allowed) }
 }
 
-// Whether it's a product whose total is known and isn't 0, while its constant or a known factor is 0.
+// Whether it's a product whose total is known and isn't 0, while its constant or a known factor
+// is 0.
 pub spec fn is_impossible(relation: Relation, values: Values) -> Bool {
   :product(constant) | :rounded(constant, _) = relation.rule else return false
   values.has(relation.target)

@@ -100,8 +100,7 @@ fn spread(edit agenda: Agenda, schema: Schema, firm: Values, field: Text) -> Lis
 fn is_always_blocked(relation: Relation, field: Str, firm: Values) -> Bool {
   field != relation.target and match relation.rule {
     :sum(_) => false
-    :product(constant) | :rounded(constant, _) => constant.is_zero()
-      or relation.operands.any(name => firm.get(name) is some(:number(factor)) and factor.is_zero())
+    :product(_) | :rounded(_, _) => relation.multiplies_by_zero(firm)
     :lookup(lookup) => lookup.is_many_to_one
   }
 }

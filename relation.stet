@@ -193,6 +193,24 @@ internal fn Relation.lacks_row_with(self, field: Str, value: Value) -> Bool {
   if field == @target { not lookup.has_value(value) } else { lookup.forward(value) is none }
 }
 
+internal fn Relation.is_product(self) -> Bool { @rule is :product(_) | :rounded(_, _) }
+
+// Whether it's a product, and its constant or a known factor is 0.
+internal fn Relation.multiplies_by_zero(self, values: Values) -> Bool {
+  :product(constant) | :rounded(constant, _) = @rule else return false
+  constant.is_zero() or @operands.any(name => values.get(name) is some(factor) and factor.is_zero())
+}
+
+internal fn Relation.has_nonzero_total(self, values: Values) -> Bool {
+  values.get(@target) is some(total) and not total.is_zero()
+}
+
+internal fn Relation.is_impossible(self, values: Values) -> Bool {
+  claim result == meaning.is_impossible(self, values)
+
+  @has_nonzero_total(values) and @multiplies_by_zero(values)
+}
+
 // Returns the value that the relation gives to one of its fields, or none if it doesn't determine
 // it.
 internal fn Relation.solve(self, field: Str, values: Values, allowed: AllowedByField) -> Value? {

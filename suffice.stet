@@ -7,7 +7,9 @@ import big
 import ./addition
 import ./allowed
 import ./fallback
-import ./meaning { are_allowed, are_reduced, breaks, forces, has_all_fields, is_impossible, keeps_all, satisfies }
+import ./meaning {
+  are_allowed, are_reduced, breaks, forces, has_all_fields, is_impossible, keeps_all, satisfies,
+}
 import ./number
 import ./obstacle
 import ./range

@@ -845,8 +845,8 @@ test "a default that's passed over leaves nothing behind, and a later one may gi
 
 test "a field that took its default is offered if another value would finish the record" {
   rules = with_defaults(order(), "quantity=0 shipping=0")
-  expect incomplete(rules, "subtotal=5").undetermined == ["price"]
-  expect all_additions(rules, "subtotal=5") == "price=1 quantity=1"
+  expect incomplete(rules, "subtotal=0").undetermined == ["price"]
+  expect all_additions(rules, "subtotal=0") == "price=1 quantity=1"
   expect all_additions(usual_invoice(), "quantity=3 tax=4.95")
     == "net=60 price=20 gross=64.89 rate=1"
 }

@@ -23,6 +23,8 @@ pub fn Value.as_text(self) -> Str? {
   if self is :text(text) { text } else { none }
 }
 
+internal fn Value.is_zero(self) -> Bool { self is :number(number) and number.is_zero() }
+
 // Numbers are compared by their values, however they're written.
 pub spec fn Value.is_same_as(self, other: Value) -> Bool {
   if self is :number(a) and other is :number(b) {

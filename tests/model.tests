@@ -116,8 +116,8 @@ pub fn close(rules: [Rule], supplied: Known, declared: Declared = Map()) -> Know
 
 pub data Filled { known: Known, defaulted: List<Text> }
 
-// Like `close`, and then takes each default in turn, unless its field is known, it doesn't fit, or it
-// makes a product impossible.
+// Like `close`, and then takes each default in turn, unless its field is known, it doesn't fit, or
+// it makes a product impossible.
 pub fn fill(rules: [Rule], supplied: Known, declared: Declared, defaults: Known) -> Filled? {
   var filled = Filled { known: try close(rules, supplied, declared), defaulted: [] }
   for field, cell in defaults {
