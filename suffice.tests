@@ -927,3 +927,25 @@ test "nor can a default total, if the constant or an earlier default is 0" {
   _ = left_as_supplied(with_defaults(waived, "fee=5"), "")
   expect incomplete(with_defaults(order(), "price=0 subtotal=5"), "").known.defaulted == ["price"]
 }
+
+fn example_for(rest: Incomplete, field: Str) -> Number {
+  rest.additions.first_where(offer => offer.field == field)?.example.as_number()
+    else panic("{field} isn't offered")
+}
+
+test "a rate is offered if overriding its default would let the default quantity fit" {
+  rules = with_defaults(invoice(), "rate=0.0825 quantity=1")
+  rest = incomplete(rules, each("price=100 gross=120", "price=100 tax=20"))
+  expect rest.known.defaulted == ["rate"] and rest.known.derivations == []
+
+  rate = example_for(rest, "rate")
+  expect rate.compare(exact("0.19995")) >= 0 and rate.compare(exact("0.20005")) < 0
+}
+
+test "so is each field that overrides the quantity, if that would let the default rate fit" {
+  rest = incomplete(with_defaults(invoice(), "quantity=1 rate=0.0825"), "price=2.5 tax=2.48")
+  expect rest.known.defaulted == ["quantity"] and offered(rest).has("rate")
+  for field, value in given("quantity=12 net=30 gross=32.48") {
+    expect Value(example_for(rest, field)) == value
+  }
+}
