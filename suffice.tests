@@ -666,29 +666,46 @@ test "a field is left undecided if the search can't tell, even with no limit" {
     and rest.undecided == ["a", "b"]
 }
 
-// Supplies each of the 64 subsets of a complete invoice's fields.
+const invoice_defaults: List<Text> = [
+  "",
+  "rate=0.0825",
+  "quantity=1",
+  "rate=0.0825 quantity=1",
+  "quantity=1 rate=0.0825",
+]
+
+// Supplies each of the 64 subsets of a complete invoice's fields, with each choice of defaults.
 fn check_every_part(whole: Values) {
-  rules = invoice()
-  for subset in 0..64 {
-    var supplied = Values()
-    for i, field in whole.keys() {
-      if (subset >> i) % 2 == 1 { supplied[field] = whole[field] }
-    }
+  for defaults in invoice_defaults {
+    rules = with_defaults(invoice(), defaults)
+    for subset in 0..64 {
+      var supplied = Values()
+      for i, field in whole.keys() {
+        if (subset >> i) % 2 == 1 { supplied[field] = whole[field] }
+      }
 
-    outcome = complete(rules, supplied)
-    expect outcome.record().values.all((field, value) => whole[field] == value)
-
-    :incomplete(rest) = outcome else continue
-    for field in rest.undetermined {
-      example = rest.additions.first_where(offer => offer.field == field)?.example
-      tried = addition.with_value(supplied, field, example else whole[field])
-      expect (complete(rules, tried, :at_most(0)) is :complete(_)) == (example is not none)
+      check_part(rules, supplied, whole)
     }
   }
 }
 
+fn check_part(rules: Schema, supplied: Values, whole: Values) {
+  outcome = complete(rules, supplied)
+  known = outcome.record()
+  if known.defaulted.all(field => known.values[field] == whole[field]) {
+    expect known.values.all((field, value) => whole[field] == value)
+  }
+
+  :incomplete(rest) = outcome else return
+  for field in whole.keys().filter(field => not supplied.has(field)) {
+    example = rest.additions.first_where(offer => offer.field == field)?.example
+    tried = addition.with_value(supplied, field, example else whole[field])
+    expect (complete(rules, tried, :at_most(0)) is :complete(_)) == (example is not none)
+  }
+}
+
 test "any part of an invoice at the edges of the usual is offered each field that would finish it" {
-  (price, quantity, rate) = (each("0.01", "10000"), each(1, 1000), each("0.01", "0.3"))
+  (price, quantity, rate) = (each("0.01", "10000"), each(1, 1000), each("0.01", "0.0825", "0.3"))
   check_every_part(completed(invoice(), "price={price} quantity={quantity} rate={rate}").values)
 }
 
@@ -698,7 +715,15 @@ test "any part of a drawn invoice is offered each field that would finish it" (s
   quantity = 1 + (rng.below(1000) >> (rng.below(2) * rng.below(10)))
   parts = [100, 10_000, 700_000_000][rng.below(3)]
   rate = "{parts / 100 + rng.below(parts / 100 * 29 + 1)}/{parts}"
-  check_every_part(completed(invoice(), "price={cents}/100 quantity={quantity} rate={rate}").values)
+
+  // A default seldom fits unless it's the true value.
+  for rest in [
+    "quantity={quantity} rate={rate}",
+    "quantity=1 rate={rate}",
+    "quantity={quantity} rate=0.0825",
+  ] {
+    check_every_part(completed(invoice(), "price={cents}/100 {rest}").values)
+  }
 }
 
 // Declares defaults that are written as `given` reads them.
