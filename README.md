@@ -234,7 +234,8 @@ undecided and goes on to the next. That's enough for forms like the invoice, but
   tax alone, a rate above 0.5 might, and the rate is now and then undecided.
 
 Otherwise it only happens if the record took a default. A field that might finish the record by
-overriding some defaults is tried without each of them in turn, and is left undecided if that fails.
+overriding some defaults is tried without each of them in turn, and then with any other defaults that
+would be taken in its place. It's left undecided if that fails.
 
 ## Speed
 Take a loan whose periods are each `interest = balance * rate`, `owed = balance + interest` and
@@ -364,9 +365,10 @@ fields, cycles, rounding, allowed values and defaults:
 - The `relation` text in a derivation, an obstacle or a refusal.
 
 These are only tested too:
-- That any part of an invoice like the one above, with no defaults, is offered each field whose true
-  value would finish it. The test draws prices up to 10000, quantities up to 1000 and rates from 0.01
-  to 0.3.
+- That any part of an invoice like the one above is offered each field whose true value would finish
+  it, at the default limit. That goes for one with no defaults, and for one with a default rate of
+  0.0825, a default quantity of 1, or both in either order. The test draws prices up to 10000,
+  quantities up to 1000 and rates from 0.01 to 0.3.
 - That a fraction is always in lowest terms, since `big`'s gcd isn't proved. A lookup relies on that to
   find a number's row. So, where there's a lookup, do the proofs that no other value or answer is
   possible.

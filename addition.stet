@@ -6,7 +6,7 @@
 
 import ./candidates
 import ./cost
-import ./fallback
+import ./fallback { Choice }
 import ./override { Leeway }
 import ./record { Record }
 import ./refusal
@@ -137,10 +137,33 @@ fn search_overriding(
     if overriding.is_empty() { continue }
 
     Work.spend(cost.of_walk(schema, known.values))
-    kept = known.without([overridden])
-    missing = overriding.filter(field => not kept.has(field) and not is_offered(verdicts, field))
-    search(schema, supplied, kept, missing, :not_unless_overriding, edit verdicts)
+    search_again(schema, supplied, known.without([overridden]), overriding, edit verdicts)
   }
+
+  // A default that wasn't taken may fit once another is out of the way.
+  if known.defaulted.size == schema.defaults.size { return }
+
+  for overridden, overriding in rivals {
+    if overriding.all(field => is_offered(verdicts, field)) { continue }
+
+    others = schema.defaults.filter((field, _) => field != overridden)
+    instead = choose_defaults(schema, leeway.firm, others)
+    if instead.taken.keys() != known.defaulted.filter(field => field != overridden) {
+      search_again(schema, supplied, instead.values, overriding, edit verdicts)
+    }
+  }
+}
+
+// Tries each of `fields` that isn't offered yet, from the values that other defaults would give.
+fn search_again(
+  schema: Schema,
+  supplied: Values,
+  known: Values,
+  fields: [Text],
+  edit verdicts: Map<Text, Verdict>,
+) fails OutOfWork {
+  missing = fields.filter(field => not known.has(field) and not is_offered(verdicts, field))
+  search(schema, supplied, known, missing, :not_unless_overriding, edit verdicts)
 }
 
 fn is_offered(verdicts: Map<Text, Verdict>, field: Str) -> Bool {
@@ -222,13 +245,18 @@ fn pay_for_check(schema: Schema, known: Values, found: Values) fails OutOfWork {
 }
 
 // `finishes` also tries defaults, which can lead to values that the search never saw. So this tries
-// them first, and pays for each step three times: now, then, and when the record is derived.
+// them first.
 fn pay_for_defaults(schema: Schema, supplied: Values, known: Values, found: Values)
     fails OutOfWork {
   for _ in 0..2 { pay_for_check(schema, known, found) }
-  Work.spend(cost.of_walk(schema, schema.defaults))
+  _ = choose_defaults(schema, record.derive(schema, supplied).values, schema.defaults)
+}
 
-  _ = fallback.choose(schema, record.derive(schema, supplied).values, (relation, field, values) => {
+// This pays for each step three times, since `finishes` may choose again and then derive the
+// record.
+fn choose_defaults(schema: Schema, known: Values, defaults: Values) -> Choice fails OutOfWork {
+  Work.spend(cost.of_walk(schema, known) + cost.of_walk(schema, defaults))
+  fallback.choose(schema, known, defaults, (relation, field, values) => {
     Work.spend(cost.of_printing(relation))
     for _ in 0..3 {
       Work.spend(cost.of_names(relation) + cost.of_reaching(schema, field))

@@ -37,7 +37,7 @@ internal fn fill(schema: Schema, take known: Record) -> Record {
 
   if schema.defaults.is_empty() { return known }
 
-  taken = choose(schema, known.values, (_, _, _) => {})
+  taken = choose(schema, known.values, schema.defaults, (_, _, _) => {}).taken
   if taken.is_empty() { return known }
 
   was_impossible = schema.relations.map(relation => relation.is_impossible(known.values))
@@ -52,23 +52,28 @@ internal fn fill(schema: Schema, take known: Record) -> Record {
   filled
 }
 
-// Returns the defaults to take. So that the search can pay for this, it calls `before_solving` with
-// each relation that it uses, the field that it's used for, and the values so far.
+// `values` has all that's known once the defaults in `taken` are.
+internal data Choice { taken: Values, values: Values }
+
+// Gives each of these defaults its turn. So that the search can pay for this, it calls
+// `before_solving` with each relation that it uses, the field that it's used for, and the values so
+// far.
 internal fn choose<E>(
   schema: Schema,
   known: Values,
+  defaults: Values,
   before_solving: fn(Relation, Str, Values) fails E,
-) -> Values fails E {
+) -> Choice fails E {
   claim if succeeds {
-    result.keys() == schema.defaults.keys().filter(field => result.has(field))
-      and every field, value in result {
-        not known.has(field) and schema.defaults.get(field) == value
+    result.taken.keys() == defaults.keys().filter(field => result.taken.has(field))
+      and every field, value in result.taken {
+        not known.has(field) and defaults.get(field) == value
       }
   }
 
   var values = copy known, agenda = Agenda(schema, known), taken = Set<Text>()
   var has_zero = schema.relations.map(relation => relation.multiplies_by_zero(known))
-  for field, value in schema.defaults {
+  for field, value in defaults {
     invariant every name, _ in known { values.has(name) and not agenda.is_unknown(name) }
     invariant every name in taken { not known.has(name) }
 
@@ -115,7 +120,7 @@ internal fn choose<E>(
     }
   }
 
-  schema.defaults.filter((field, _) => taken.has(field))
+  Choice { taken: defaults.filter((field, _) => taken.has(field)), values }
 }
 
 // Whether this new value makes a product impossible that wasn't. `has_zero` says of each relation

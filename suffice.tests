@@ -667,25 +667,22 @@ test "a field is left undecided if the search can't tell, even with no limit" {
 }
 
 const invoice_defaults: List<Text> = [
-  "",
   "rate=0.0825",
   "quantity=1",
   "rate=0.0825 quantity=1",
   "quantity=1 rate=0.0825",
 ]
 
-// Supplies each of the 64 subsets of a complete invoice's fields, with each choice of defaults.
-fn check_every_part(whole: Values) {
-  for defaults in invoice_defaults {
-    rules = with_defaults(invoice(), defaults)
-    for subset in 0..64 {
-      var supplied = Values()
-      for i, field in whole.keys() {
-        if (subset >> i) % 2 == 1 { supplied[field] = whole[field] }
-      }
-
-      check_part(rules, supplied, whole)
+// Supplies each of the 64 subsets of a complete invoice's fields.
+fn check_every_part(rules: Schema, enough: Str) {
+  whole = completed(invoice(), enough).values
+  for subset in 0..64 {
+    var supplied = Values()
+    for i, field in whole.keys() {
+      if (subset >> i) % 2 == 1 { supplied[field] = whole[field] }
     }
+
+    check_part(rules, supplied, whole)
   }
 }
 
@@ -705,8 +702,10 @@ fn check_part(rules: Schema, supplied: Values, whole: Values) {
 }
 
 test "any part of an invoice at the edges of the usual is offered each field that would finish it" {
-  (price, quantity, rate) = (each("0.01", "10000"), each(1, 1000), each("0.01", "0.0825", "0.3"))
-  check_every_part(completed(invoice(), "price={price} quantity={quantity} rate={rate}").values)
+  enough =
+    "price={each("0.01", "10000")} quantity={each(1, 1000)} rate={each("0.01", "0.0825", "0.3")}"
+  check_every_part(invoice(), enough)
+  for defaults in invoice_defaults { check_every_part(with_defaults(invoice(), defaults), enough) }
 }
 
 test "any part of a drawn invoice is offered each field that would finish it" (seed: u64) {
@@ -715,15 +714,13 @@ test "any part of a drawn invoice is offered each field that would finish it" (s
   quantity = 1 + (rng.below(1000) >> (rng.below(2) * rng.below(10)))
   parts = [100, 10_000, 700_000_000][rng.below(3)]
   rate = "{parts / 100 + rng.below(parts / 100 * 29 + 1)}/{parts}"
+  drawn = "quantity={quantity} rate={rate}"
+  check_every_part(invoice(), "price={cents}/100 {drawn}")
 
   // A default seldom fits unless it's the true value.
-  for rest in [
-    "quantity={quantity} rate={rate}",
-    "quantity=1 rate={rate}",
-    "quantity={quantity} rate=0.0825",
-  ] {
-    check_every_part(completed(invoice(), "price={cents}/100 {rest}").values)
-  }
+  rest = [drawn, "quantity=1 rate={rate}", "quantity={quantity} rate=0.0825"][rng.below(3)]
+  defaults = invoice_defaults[rng.below(invoice_defaults.size)]
+  check_every_part(with_defaults(invoice(), defaults), "price={cents}/100 {rest}")
 }
 
 // Declares defaults that are written as `given` reads them.
