@@ -377,4 +377,5 @@ These are only tested too:
 - When an `Allowed` is refused, what an `InvalidSchema` or a refusal from `read_fields` says, and how a
   cause prints.
 - The default limit's 3 seconds. timed/costly_searches.stet tries nine kinds of costly form, with and
-  without rounding, allowed values and defaults.
+  without rounding, allowed values and defaults. timed/costly_defaults.stet tries ten in which
+  defaults lead to one costly step again and again.

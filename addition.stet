@@ -256,13 +256,25 @@ fn pay_for_defaults(schema: Schema, supplied: Values, known: Values, found: Valu
 // record.
 fn choose_defaults(schema: Schema, known: Values, defaults: Values) -> Choice fails OutOfWork {
   Work.spend(cost.of_walk(schema, known) + cost.of_walk(schema, defaults))
-  fallback.choose(schema, known, defaults, (relation, field, values) => {
-    Work.spend(cost.of_printing(relation))
-    for _ in 0..3 {
-      Work.spend(cost.of_names(relation) + cost.of_reaching(schema, field))
-      cost.pay_for_solving(relation, field, values, schema.allowed)
-    }
-  })
+  fallback.choose(
+    schema,
+    known,
+    defaults,
+    (relation, field, values) => {
+      Work.spend(cost.of_printing(relation) + 3 * cost.of_names(relation))
+      for _ in 0..3 {
+        cost.pay_for_solving(relation, field, values, schema.allowed)
+      }
+    },
+    (agenda, added, values) => {
+      Work.spend(3 * cost.of_reaching(schema, agenda, added))
+      for name in added {
+        Work.spend(3 * cost.of_value(values[name]))
+        declared = schema.allowed.get(name) else continue
+        Work.spend(3 * cost.of_allowing(declared, values[name]))
+      }
+    },
+  )
 }
 
 // Returns the relations that still have an unknown field, and what the unknown fields allow.

@@ -3,6 +3,7 @@
 // timed/costly_searches.stet checks them together.
 
 import big { Integer }
+import ./agenda { Agenda }
 import ./allowed { Allowed, AllowedByField }
 import ./number { Number }
 import ./relation { Relation }
@@ -59,9 +60,12 @@ pub fn of_walk(schema: Schema, known: Values) -> Int {
   units
 }
 
-// Marking a field as known in an agenda, and forgetting it again.
-pub fn of_reaching(schema: Schema, field: Str) -> Int {
-  (2 + schema.fields[field].mentions.size) * of_text(field)
+// Marking these fields as known, as the agenda just has, and forgetting them again. That includes
+// going through each relation that they made ready, whether or not it gave a field.
+pub fn of_reaching(schema: Schema, agenda: Agenda, fields: [Text]) -> Int {
+  var units = fields.sum(field => (2 + schema.fields[field].mentions.size) * of_text(field))
+  for index in agenda.checkable(schema, fields) { units += of_names(schema.relations[index]) }
+  units
 }
 
 // Copying it, with its constant or its rows.

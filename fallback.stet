@@ -5,7 +5,7 @@
 // refusal never rests on a default.
 
 import ./agenda { Agenda }
-import ./allowed { breach_of }
+import ./allowed { AllowedByField, breach_of }
 import ./meaning { gives_no_more, is_impossible }
 import ./record { Record }
 import ./refusal
@@ -37,7 +37,7 @@ internal fn fill(schema: Schema, take known: Record) -> Record {
 
   if schema.defaults.is_empty() { return known }
 
-  taken = choose(schema, known.values, schema.defaults, (_, _, _) => {}).taken
+  taken = choose(schema, known.values, schema.defaults, (_, _, _) => {}, (_, _, _) => {}).taken
   if taken.is_empty() { return known }
 
   was_impossible = schema.relations.map(relation => relation.is_impossible(known.values))
@@ -57,12 +57,13 @@ internal data Choice { taken: Values, values: Values }
 
 // Gives each of these defaults its turn. So that the search can pay for this, it calls
 // `before_solving` with each relation that it uses, the field that it's used for, and the values so
-// far.
+// far. It calls `before_checking` with the fields that each default has led to.
 internal fn choose<E>(
   schema: Schema,
   known: Values,
   defaults: Values,
   before_solving: fn(Relation, Str, Values) fails E,
+  before_checking: fn(Agenda, [Text], Values) fails E,
 ) -> Choice fails E {
   claim if succeeds {
     result.taken.keys() == defaults.keys().filter(field => result.taken.has(field))
@@ -95,13 +96,14 @@ internal fn choose<E>(
     }
 
     // Only what changed is checked or undone, as a schema may have a default for every line.
+    before_checking(agenda, added, values)
     fits = added.all(name => breach_of(schema.allowed, name, values[name]) is none)
       and not added.any(name => makes_impossible(schema, name, values, has_zero))
       and agenda.checkable(schema, added).all(index => {
         relation = schema.relations[index]
         lacking = relation.operands.first_where(name => not values.has(name))
         before_solving(relation, lacking else relation.target, values)
-        relation.violation(values, schema.allowed) is none
+        not is_broken(relation, values, schema.allowed)
       })
 
     if fits {
@@ -121,6 +123,15 @@ internal fn choose<E>(
   }
 
   Choice { taken: defaults.filter((field, _) => taken.has(field)), values }
+}
+
+// `violation` would subtract two totals that differ, which can take far longer than solving did.
+fn is_broken(relation: Relation, values: Values, allowed: AllowedByField) -> Bool {
+  if values.has(relation.target) and relation.operands.all(name => values.has(name)) {
+    relation.solve(relation.target, values, allowed) != values[relation.target]
+  } else {
+    relation.violation(values, allowed) is not none
+  }
 }
 
 // Whether this new value makes a product impossible that wasn't. `has_zero` says of each relation

@@ -63,7 +63,7 @@ fn Leeway.leading_to(
   var agenda = supposing(schema, @firm, assumed), leading = List<Text>()
   for field in fields {
     reached = spread(edit agenda, schema, @firm, field)
-    Work.spend(cost.of_text(field) + reached.sum(name => cost.of_reaching(schema, name)))
+    Work.spend(cost.of_text(field) + cost.of_reaching(schema, agenda, reached))
     if is_goal(agenda) { leading.push(field) }
     agenda.forget(schema, reached)
   }
