@@ -73,7 +73,38 @@ fn check_chain() {
   check_hidden_rate("the chain", relations, parts, Map.of_pairs([("total", Value(7))]))
 }
 
+// Any line's default tax of 0 gives a rate of 0, and so every other line's tax.
+fn taxed_lines(count: Size, total: Int, cpu_limit: Duration) -> Outcome {
+  var relations = List<Relation>(), supplied = Values()
+  for i in 0..count {
+    relations.push(Relation.product("tax{i}", ["net{i}", "rate"]))
+    relations.push(Relation.sum("gross{i}", ["net{i}", "tax{i}"]))
+    supplied["net{i}"] = Value(10)
+  }
+
+  grosses = numbered("gross", count)
+  relations.push(Relation.sum("total", grosses.map(gross => gross[..])))
+  supplied["total"] = Value(total)
+  rules = Schema(relations, defaults: numbered("tax", count).map(tax => Default(tax, 0)))
+  complete_within(cpu_limit, "a total of {total} for {count} lines", rules, supplied, :at_most(0))
+}
+
+fn check_taxed_lines(count: Size, cpu_limit: Duration) {
+  rest = incomplete(taxed_lines(count, 11 * count, cpu_limit))
+  check(rest.known.defaulted.is_empty(), "a field took its default")
+  check(rest.undetermined.size == 2 * count + 1, "{rest.undetermined.size} fields are undetermined")
+
+  check(
+    taxed_lines(count, 10 * count, cpu_limit) is :complete(whole)
+      and whole.number("rate") == Number(0)
+      and whole.defaulted == ["tax0"],
+    "only the first tax has to take its default, and give a rate of 0",
+  )
+}
+
 fn main() {
   check_tree()
   check_chain()
+  check_taxed_lines(2000, 1s)
+  check_taxed_lines(10_000, 10s)
 }
