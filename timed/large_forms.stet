@@ -1,6 +1,9 @@
 // Runs forms that have very many fields, each within its own time.
 
-import suffice { Default, Incomplete, Number, Outcome, Relation, Schema, Value, Values, WorkLimit }
+import random
+import suffice {
+  Allowed, Default, Incomplete, Number, Outcome, Relation, Schema, Value, Values, WorkLimit,
+}
 import tasks
 
 data Mismatch { message: Text }
@@ -102,9 +105,63 @@ fn check_taxed_lines(count: Size, cpu_limit: Duration) {
   )
 }
 
+// What goes wrong once the rate is 0.
+type Misfit = disagreement | not_allowed | no_row | impossible
+
+// Returns a relation that gives either field from the other, and what `to` is if `from` is `value`.
+fn two_way(edit rng: random.Rng, from: Str, to: Str, value: Int) -> (Relation, Int) {
+  n = 1 + rng.below(9)
+  match rng.below(4) {
+    0 => (Relation.sum(to, [from], plus: Number(n)), value + n)
+    1 => (Relation.sum(from, [to], plus: Number(n)), value - n)
+    2 => (Relation.product(to, [from], times: Number(n)), value * n)
+    else => (Relation.lookup(from, to, [(value, n), (value + 1, 0)]), n)
+  }
+}
+
+// Draws lines whose defaults each come to a rate of 0, by their own relations. Between them are
+// defaults that fit.
+fn check_equivalent_defaults(edit rng: random.Rng, misfit: Misfit, count: Size) {
+  var relations = List<Relation>(), defaults = List<Default>()
+  for i in 0..count {
+    var field: Text = "rate", value = 0
+    for depth in 0..=rng.below(3) {
+      (relation, next) = two_way(edit rng, field, "line{i}.{depth}", value)
+      relations.push(relation)
+      field = "line{i}.{depth}"
+      value = next
+    }
+
+    relations.push(Relation.sum("charged{i}", ["fee{i}"]))
+    defaults.extend([Default(field, value), Default("fee{i}", i)])
+  }
+
+  relations.push(match misfit {
+    :disagreement => Relation.product("seven", ["rate", "rate"])
+    :not_allowed => Relation.sum("seven", ["rate", "other"])
+    :no_row => Relation.lookup("rate", "seven", [(1, 7), (2, 7)])
+    :impossible => Relation.product("seven", ["rate", "other"])
+  })
+
+  rng.shuffle(edit relations)
+  allowed: List<Allowed> = if misfit == :not_allowed {
+    [Allowed("other", maximum: Number(6))]
+  } else {
+    []
+  }
+
+  rules = Schema(relations, allowed, defaults)
+  supplied: Values = Map.of_pairs([("seven", Value(7))])
+  outcome = complete_within(1s, "{misfit} for {count} defaults", rules, supplied, :at_most(0))
+  check(outcome.record().defaulted == numbered("fee", count), "just the fees take their defaults")
+}
+
 fn main() {
   check_tree()
   check_chain()
   check_taxed_lines(2000, 1s)
   check_taxed_lines(10_000, 10s)
+
+  var rng = random.new(1)
+  for misfit in Misfit.all { check_equivalent_defaults(edit rng, misfit, 5000) }
 }
