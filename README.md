@@ -255,9 +255,20 @@ outcome = tasks.isolated(limits: limits, () => suffice.complete(loan, supplied))
   catch tasks.StopReport(_) { fail TooCostly {} }
 ```
 
-Taking defaults is part of deriving, and takes a few microseconds for each. But all that follows from
-a default is derived before it's passed over, so 2,000 that each fail at the end of one long chain
-take 1 s.
+Taking defaults is part of deriving, and takes a few microseconds for each. All that follows from a
+default is derived before it's passed over, but that's done just once for defaults that lead to each
+other, one field at a time. Take lines that each have `tax = net * rate`, `gross = net + tax` and a
+default tax of 0, with a total of the grosses that rules that out. 10,000 of them take 0.03 s.
+
+**Other defaults that are passed over can take minutes,** if there are thousands, and each leads to
+much of the record or to a very wide relation. The time grows at least with the square of the size,
+and the work limit doesn't stop it:
+
+| Defaults that are all passed over | 2,000 | 10,000 |
+|-|-|-|
+| Each gives different values, as a default tax of 1 does on those lines if their nets differ | 5 s | 200 s |
+| Each leads only one way, as a default zone on each line does if a many-to-one lookup gives the rate | 6 s | 270 s |
+| Each is on a different field of one long chain of sums, and fails at its end with a different value | 1 s | 35 s |
 
 The search is slow where there are many missing fields or many rows to try, and where a missing field
 is multiplied by itself many times. These loans start at 200000:

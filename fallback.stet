@@ -4,7 +4,7 @@
 // field is known by then, or if it would get the record refused or make a product impossible. So a
 // refusal never rests on a default.
 
-import ./agenda { Agenda }
+import ./agenda { Agenda, Step }
 import ./allowed { AllowedByField, breach_of }
 import ./meaning { gives_no_more, is_impossible }
 import ./record { Record }
@@ -72,15 +72,18 @@ internal fn choose<E>(
       }
   }
 
-  var values = copy known, agenda = Agenda(schema, known), taken = Set<Text>()
+  var values = copy known
+  var agenda = Agenda(schema, known)
+  var taken = Set<Text>()
+  var hopeless = Set<Text>()
   var has_zero = schema.relations.map(relation => relation.multiplies_by_zero(known))
   for field, value in defaults {
     invariant every name, _ in known { values.has(name) and not agenda.is_unknown(name) }
     invariant every name in taken { not known.has(name) }
 
-    if values.has(field) { continue }
+    if values.has(field) or hopeless.has(field) { continue }
 
-    var added: List<Text> = [field]
+    var added: List<Text> = [field], steps = List<Step>()
     values[field] = value
     agenda.mark_known(schema, field)
     while agenda.next(schema) is some(step) {
@@ -93,36 +96,63 @@ internal fn choose<E>(
       values[step.field] = relation.solve(step.field, values, schema.allowed) else continue
       agenda.mark_known(schema, step.field)
       added.push(step.field)
+      steps.push(step)
     }
 
     // Only what changed is checked or undone, as a schema may have a default for every line.
     before_checking(agenda, added, values)
     fits = added.all(name => breach_of(schema.allowed, name, values[name]) is none)
-      and not added.any(name => makes_impossible(schema, name, values, has_zero))
       and agenda.checkable(schema, added).all(index => {
         relation = schema.relations[index]
         lacking = relation.operands.first_where(name => not values.has(name))
         before_solving(relation, lacking else relation.target, values)
         not is_broken(relation, values, schema.allowed)
       })
+      and not added.any(name => makes_impossible(schema, name, values, has_zero))
 
     if fits {
       taken.add(field)
       for name in added {
-        if not values[name].is_zero() { continue }
-
-        for index in schema.fields[name].mentions {
-          relation = schema.relations[index]
-          if relation.is_product() and name != relation.target { has_zero[index] = true }
-        }
+        if values[name].is_zero() { note_zero(schema, name, edit has_zero) }
       }
     } else {
+      // What doesn't fit now never will, so nor will any default that leads to it.
+      hopeless.extend(equivalent_defaults(schema, defaults, field, steps, values, before_solving))
       agenda.forget(schema, added)
       for name in added { values.swap_remove(name) }
     }
   }
 
   Choice { taken: defaults.filter((field, _) => taken.has(field)), values }
+}
+
+// `steps` are all that followed from the default of `first`. Returns the fields to which they gave
+// their own defaults, by relations that would also run the other way and give that first value.
+fn equivalent_defaults<E>(
+  schema: Schema,
+  defaults: Values,
+  first: Text,
+  steps: [Step],
+  values: Values,
+  before_solving: fn(Relation, Str, Values) fails E,
+) -> List<Text> fails E {
+  last = steps.find_last_where(
+    step => defaults.get(step.field) is some(value) and value == values[step.field]
+  ) else return []
+
+  var leads_back = Map.of_pairs([(first, true)])
+  for step in steps[..=last] {
+    relation = schema.relations[step.relation]
+    inputs = relation.fields().filter(name => leads_back.has(name))
+    leads_back[step.field] = if inputs is [input] and leads_back[input] {
+      before_solving(relation, input, values)
+      relation.solve(input, values, schema.allowed) == values[input]
+    } else {
+      false
+    }
+  }
+
+  leads_back.keys().filter(field => leads_back[field] and defaults.get(field) == values[field])
 }
 
 // `violation` would subtract two totals that differ, which can take far longer than solving did.
@@ -144,4 +174,11 @@ fn makes_impossible(schema: Schema, field: Str, values: Values, has_zero: [Bool]
 
     is_zero and relation.is_product() and not has_zero[index] and relation.has_nonzero_total(values)
   })
+}
+
+fn note_zero(schema: Schema, field: Str, edit has_zero: List<Bool>) {
+  for index in schema.fields[field].mentions {
+    relation = schema.relations[index]
+    if relation.is_product() and field != relation.target { has_zero[index] = true }
+  }
 }

@@ -971,3 +971,15 @@ test "so is each field that overrides the quantity, if that would let the defaul
     expect Value(example_for(rest, field)) == value
   }
 }
+
+test "a default isn't passed over with an earlier one that it doesn't lead back to" {
+  relation = each(
+    Relation.lookup("a", "b", [(2, 4), (1, 4)]),
+    Relation.product("b", ["a", "a"]),
+    Relation.sum("b", ["a", "capped"]),
+    Relation.rounded_product("b", ["a"], Number(4), :up),
+  )
+
+  rules = Schema([Relation.sum("capped", ["a"]), relation], [Allowed("capped", maximum: Number(1))])
+  expect incomplete(with_defaults(rules, "a=2 b=4"), "").known.defaulted == ["b"]
+}

@@ -336,6 +336,32 @@ test "the values and the defaults that are taken are the model's" (seed: u64) {
   }
 }
 
+// These defaults agree with each other, so one that's passed over often gives the others' values.
+test "so they are if the defaults are from one record, and a further relation rules that out" (
+  seed: u64,
+) {
+  var rng = random.new(seed)
+  for _ in 0..50 {
+    (plain, truth) = if rng.below(2) == 0 {
+      planted_case(edit rng)
+    } else {
+      cases.planted_rounded_case(edit rng)
+    }
+
+    var fields = fields_of(plain.rules)
+    rng.shuffle(edit fields)
+    limited = fields.last_where(field => truth[field] is :number(_)) else continue
+
+    var case = Case { ..plain, defaults: only(truth, fields) }
+    case.rules.push(Rule { target: "capped", operands: [limited], operation: :sum(model.whole(1)) })
+    case.declared["capped"] = model.Limits { maximum: model.ratio_in(truth, limited) }
+
+    expected = model.fill(case.rules, case.supplied, case.declared, case.defaults) else continue
+    record = case.complete(:at_most(0)).record()
+    expect record.values == values_of(expected.known) and record.defaulted == expected.defaulted
+  }
+}
+
 test "defaults change no refusal, and no derivation that's made without them" (seed: u64) {
   var rng = random.new(seed)
   for _ in 0..50 {
