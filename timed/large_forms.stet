@@ -2,7 +2,7 @@
 
 import random
 import suffice {
-  Allowed, Default, Incomplete, Number, Outcome, Relation, Schema, Value, Values, WorkLimit,
+  Allowed, Default, Incomplete, Number, Outcome, Record, Relation, Schema, Value, Values, WorkLimit,
 }
 import tasks
 
@@ -156,11 +156,44 @@ fn check_equivalent_defaults(edit rng: random.Rng, misfit: Misfit, count: Size) 
   check(outcome.record().defaulted == numbered("fee", count), "just the fees take their defaults")
 }
 
+fn sources_of_each_field(name: Str, record: Record) -> Map<Text, List<Text>> {
+  start = Clock.monotonic()
+  sources = tasks.isolated(
+    limits: tasks.Limits { cpu: :total(1s) },
+    () => Map.of(record.values.keys(), field => (field, record.sources([field]))),
+  ) catch tasks.StopReport(_) {
+    fail Mismatch { message: "the sources of {name} weren't listed within 1s" }
+  }
+
+  Console.print("the sources of {name} took {Clock.monotonic() - start}")
+  sources
+}
+
+fn check_plain_lines(count: Size) {
+  var relations = List<Relation>(), supplied = Values(), expected = Map<Text, List<Text>>()
+  for i in 0..count {
+    relations.push(Relation.product("net{i}", ["price{i}", "quantity{i}"]))
+    supplied["price{i}"] = Value(20)
+    supplied["quantity{i}"] = Value(3)
+    expected["net{i}"] = ["price{i}", "quantity{i}"]
+  }
+
+  nets = numbered("net", count)
+  relations.push(Relation.sum("total", nets.map(net => net[..])))
+  expected["total"] = supplied.keys()
+  for field, _ in supplied { expected[field] = [field] }
+
+  record = suffice.complete(Schema(relations), supplied).record()
+  check(record.number("total") == Number(60 * count), "the total is wrong")
+  check(sources_of_each_field("the plain lines", record) == expected, "some sources are wrong")
+}
+
 fn main() {
   check_tree()
   check_chain()
   check_taxed_lines(2000, 1s)
   check_taxed_lines(10_000, 10s)
+  check_plain_lines(30_000)
 
   var rng = random.new(1)
   for misfit in Misfit.all { check_equivalent_defaults(edit rng, misfit, 5000) }
