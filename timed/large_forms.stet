@@ -188,6 +188,35 @@ fn check_plain_lines(count: Size) {
   check(sources_of_each_field("the plain lines", record) == expected, "some sources are wrong")
 }
 
+// Draws lines whose fields are supplied in any order, defaulted, derived or left undetermined. A
+// call that goes through all the fields of any of those kinds makes this slow.
+fn check_mixed_lines(edit rng: random.Rng, count: Size) {
+  var relations = List<Relation>(), defaults = List<Default>(), given = List<Text>()
+  for i in 0..count {
+    relations.push(Relation.sum("end{i}", ["start{i}", "hours{i}"]))
+    for field in relations[i].fields() {
+      match rng.below(3) {
+        0 => given.push(field)
+        1 => defaults.push(Default(field, 0))
+        else => {}
+      }
+    }
+  }
+
+  rng.shuffle(edit given)
+  supplied = Map.of(given, field => (field, Value(0)))
+  record = suffice.complete(Schema(relations, defaults: defaults), supplied, :at_most(0)).record()
+
+  var expected = Map.of(given, field => (field, List.filled(1, field)))
+  for field in record.defaulted { expected[field] = [] }
+  for step in record.derivations {
+    positions = step.inputs.filter_map(input => supplied.position(input))
+    expected[step.field] = positions.sorted().map(position => given[position])
+  }
+
+  check(sources_of_each_field("the mixed lines", record) == expected, "some sources are wrong")
+}
+
 fn main() {
   check_tree()
   check_chain()
@@ -197,4 +226,5 @@ fn main() {
 
   var rng = random.new(1)
   for misfit in Misfit.all { check_equivalent_defaults(edit rng, misfit, 5000) }
+  check_mixed_lines(edit rng, 30_000)
 }
