@@ -270,6 +270,10 @@ and the work limit doesn't stop it:
 | Each leads only one way, as a default zone on each line does if a many-to-one lookup gives the rate | 6 s | 270 s |
 | Each is on a different field of one long chain of sums, and fails at its end with a different value | 1 s | 35 s |
 
+`sources` goes through just the derivations that are behind the fields that you name. So listing each
+field's sources in turn takes 0.05 s for an invoice of 30,000 lines. In a long chain, each field has
+all the earlier ones behind it, and the same takes 1 s for 10,000 sums.
+
 The search is slow where there are many missing fields or many rows to try, and where a missing field
 is multiplied by itself many times. These loans start at 200000:
 
@@ -390,3 +394,5 @@ These are only tested too:
 - The default limit's 3 seconds. timed/costly_searches.stet tries nine kinds of costly form, with and
   without rounding, allowed values and defaults. timed/costly_defaults.stet tries ten in which
   defaults lead to one costly step again and again.
+- That passing over defaults that lead to each other, and listing the sources of many lines, stay
+  quick. timed/large_forms.stet tries those.

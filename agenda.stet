@@ -110,7 +110,9 @@ pub fn Agenda.next(edit self, schema: Schema) -> Step? {
     }
 
     // Another relation may have given its last field while it waited.
-    if schema.relations[relation].fields().first_where(name => @unknown.has(name)) is some(field) {
+    Relation { target, operands, .. } = schema.relations[relation]
+    if @unknown.has(target) { return Step { relation, field: target } }
+    if operands.first_where(name => @unknown.has(name)) is some(field) {
       return Step { relation, field }
     }
   }

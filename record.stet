@@ -20,6 +20,33 @@ pub type Record {
   pub readonly derivations: List<Derivation>,
   pub readonly defaulted: List<Text>,
 }
+  claim are_acyclic(@derivations)
+  claim every step in @derivations {
+    every input in step.inputs { @values.has(input) }
+  }
+  claim are_laid_out(@values.keys(), @derivations, @defaulted)
+
+// The supplied fields come first. The derived ones follow in order, with the defaulted ones
+// together somewhere among them. So `sources` needs no index, which would slow down every record.
+spec fn are_laid_out(fields: [Text], derivations: [Derivation], defaulted: [Text]) -> Bool {
+  start = fields.size - derivations.size - defaulted.size
+  start >= 0
+    and (every at, field in fields { (at >= start) == is_reached(field, derivations, defaulted) })
+    and every at, step in derivations {
+      fields[start + at] == step.field or fields[start + defaulted.size + at] == step.field
+    }
+}
+
+spec fn fields_of(derivations: [Derivation]) -> [Text] { derivations.map(step => step.field) }
+
+// No field is derived twice, or used before it's derived.
+spec fn are_acyclic(derivations: [Derivation]) -> Bool {
+  every at, step in derivations {
+    not step.inputs.has(step.field) and every earlier in derivations[..at] {
+      earlier.field != step.field and not earlier.inputs.has(step.field)
+    }
+  }
+}
 
 // `relation` is how the relation prints, and `inputs` are its other fields.
 pub data Derivation { field: Text, value: Value, relation: Text, inputs: List<Text> }
@@ -90,6 +117,7 @@ spec fn Derivation.follows_by(
 // Derives all that it can, one relation at a time.
 internal fn derive(schema: Schema, supplied: Values) -> Record {
   claim result.is_derived_from(schema, supplied) and result.defaulted.is_empty()
+  claim result.values.keys() == supplied.keys() + fields_of(result.derivations)
   claim every relation in schema.relations {
     gives_no_more(relation, result.values, schema.allowed)
   }
@@ -98,6 +126,7 @@ internal fn derive(schema: Schema, supplied: Values) -> Record {
   var agenda = Agenda(schema, supplied)
   while agenda.next(schema) is some(step) {
     invariant agenda.follows(schema)
+    invariant values.keys() == supplied.keys() + fields_of(derivations)
     invariant every name: Text {
       agenda.is_unknown(name) == (schema.fields.has(name) and not values.has(name))
     }
@@ -132,6 +161,9 @@ internal fn derive(schema: Schema, supplied: Values) -> Record {
     derivations.push(derivation)
   }
 
+  proof order_is_acyclic(derivations, supplied.keys())
+  proof derives_nothing_given(derivations, supplied.keys())
+  proof one_stage_is_laid_out(supplied.keys(), derivations)
   Record { values, derivations, defaulted: [] }
 }
 
@@ -151,6 +183,14 @@ internal fn Record.with_defaults(take self, schema: Schema, taken: Values) -> Re
   start = joined(@values, taken)
   later = derive(schema, start)
   spec (first, second) = (self, later)
+  proof stages_are_acyclic(first, start, second)
+  proof derives_nothing_given(second.derivations, second.given(start))
+  proof stages_are_laid_out(
+    first.values.keys(),
+    first.derivations,
+    taken.keys(),
+    second.derivations,
+  )
   both = Record {
     values: take later.values,
     derivations: take @derivations + take later.derivations,
@@ -169,6 +209,10 @@ internal fn Record.with_defaults(take self, schema: Schema, taken: Values) -> Re
 fn joined(first: Values, second: Values) -> Values {
   claim every field: Text {
     result.get(field) == if second.has(field) { second.get(field) } else { first.get(field) }
+  }
+
+  claim if every field, _ in second { not first.has(field) } {
+    result.keys() == first.keys() + second.keys()
   }
 
   var both = copy first
@@ -217,24 +261,68 @@ spec fn rests_on(derivations: [Derivation], field: Text, source: Text) -> Bool {
 pub fn Record.sources(self, fields: [Text]) -> List<Text> {
   claim @are_sources(result, fields)
 
-  var needed = Set.of(fields)
-  for at, derivation in reverse @derivations {
+  // This holds positions in `values`. The latest is taken first, so that any copies of it are next.
+  var waiting = Heap<Int>(), found = List<Text>()
+  @add_positions(edit waiting, fields)
+  while waiting.pop(is_later) is some(position) {
+    invariant every at in waiting.items() { 0 <= at < @values.size }
     invariant every source: Text {
-      any_rests_on(@derivations[..at], needed, source)
-        == any field in fields { rests_on(@derivations, field, source) }
+      (found.has(source) or @any_has_source(waiting.items(), source))
+        == any field in fields { @has_source(field, source) }
     }
 
-    spec before = needed
-    if needed.swap_remove(derivation.field) { needed.extend(derivation.inputs) }
-    prove @derivations[..at + 1] == @derivations[..at] + [derivation]
-    prove every source: Text {
-      any_rests_on(@derivations[..at], needed, source)
-        == any_rests_on(@derivations[..at + 1], before, source)
-    } by {
-      one_step_back(@derivations[..at + 1], before, needed, source)
+    if waiting.peek() == position { continue }
+
+    proof @sources_at(position)
+    if position < @supplied_count() {
+      found.push(@values.key_at(position))
+    } else if @derivation_at(position) is some(step) {
+      spec before = waiting.items()
+      @add_positions(edit waiting, step.inputs)
+      prove every source: Text {
+        @any_has_source(waiting.items(), source)
+          == (@any_has_source(before, source) or @has_source(step.field, source))
+      }
     }
   }
 
-  defaulted = Set.of(@defaulted)
-  @values.keys().filter(field => needed.has(field) and not defaulted.has(field))
+  proof @only_values_have_sources()
+  found.reverse()
+  found
+}
+
+fn is_later(a: Int, b: Int) -> Bool { a > b }
+
+fn Record.add_positions(self, edit waiting: Heap<Int>, fields: [Text]) {
+  claim every at in waiting.items() { (old waiting).items().has(at) or 0 <= at < @values.size }
+  claim every source: Text {
+    @any_has_source(waiting.items(), source)
+      == (@any_has_source((old waiting).items(), source)
+        or any field in fields { @has_source(field, source) })
+  }
+
+  for field in fields {
+    waiting.push(@values.position(field) else continue, is_later)
+  }
+}
+
+fn Record.supplied_count(self) -> Int { @values.size - @derivations.size - @defaulted.size }
+
+// Returns none if the value at this position wasn't derived.
+fn Record.derivation_at(self, position: Int) -> read Derivation? {
+  spec name = @values.keys()[position]
+
+  require 0 <= position < @values.size
+  claim if result is some(step) {
+    @derivations.has(step) and step.field == name
+  } else {
+    every step in @derivations { step.field != name }
+  }
+
+  for defaults_before in [0, @defaulted.size] {
+    step = @derivations.get(position - @supplied_count() - defaults_before) else continue
+    if step.field == @values.key_at(position) { return step }
+  }
+
+  none
 }

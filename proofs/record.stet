@@ -110,27 +110,112 @@ proof fn follow_in_order(first: [Derivation], second: [Derivation], start: [Text
   }
 }
 
-spec fn any_rests_on(derivations: [Derivation], fields: Set<Text>, source: Text) -> Bool {
-  any field in fields { rests_on(derivations, field, source) }
-}
-
-proof fn one_step_back(
-  derivations: [Derivation],
-  before: Set<Text>,
-  after: Set<Text>,
-  source: Text,
-) {
-  spec last = derivations[derivations.size - 1]
-  spec earlier = derivations[..derivations.size - 1]
-
-  require derivations.size > 0
-  require every name: Text {
-    after.has(name)
-      == ((before.has(name) and name != last.field)
-        or (before.has(last.field) and last.inputs.has(name)))
+proof fn order_is_acyclic(derivations: [Derivation], given: [Text]) {
+  require are_in_order(derivations, given)
+  claim are_acyclic(derivations)
+  claim every step in derivations {
+    every input in step.inputs { is_reached(input, derivations, given) }
   }
 
-  claim any_rests_on(earlier, after, source) == any_rests_on(derivations, before, source)
+  if derivations.size > 0 { order_is_acyclic(derivations[..derivations.size - 1], given) }
+}
+
+proof fn stages_are_acyclic(first: Record, start: Values, second: Record) {
+  require keeps_all(start, first.values), are_in_order(second.derivations, second.given(start))
+  claim are_acyclic(first.derivations + second.derivations)
+
+  derives_nothing_given(second.derivations, second.given(start))
+}
+
+proof fn one_stage_is_laid_out(supplied: [Text], derivations: [Derivation]) {
+  require every step in derivations { not supplied.has(step.field) }
+  claim are_laid_out(supplied + fields_of(derivations), derivations, [])
+}
+
+proof fn stages_are_laid_out(
+  fields: [Text],
+  first: [Derivation],
+  defaulted: [Text],
+  second: [Derivation],
+) {
+  require are_laid_out(fields, first, [])
+  require every field in fields { not is_reached(field, second, defaulted) }
+  claim are_laid_out(fields + defaulted + fields_of(second), first + second, defaulted)
+}
+
+spec fn Record.has_source(self, field: Text, source: Text) -> Bool {
+  @values.has(field)
+    and @values.has(source)
+    and not @defaulted.has(source)
+    and rests_on(@derivations, field, source)
+}
+
+spec fn Record.any_has_source(self, positions: [Int], source: Text) -> Bool {
+  any at in positions {
+    0 <= at < @values.size and @has_source(@values.keys()[at], source)
+  }
+}
+
+// A derived field has the sources of its inputs. Any other is its own, unless it took a default.
+proof fn Record.sources_at(self, position: Int) {
+  spec field = @values.keys()[position]
+
+  require 0 <= position < @values.size
+
+  claim every step in @derivations {
+    if step.field == field {
+      every source: Text {
+        @has_source(field, source) == any input in step.inputs { @has_source(input, source) }
+      }
+    }
+  }
+
+  claim if every step in @derivations { step.field != field } {
+    every source: Text {
+      @has_source(field, source) == (source == field and not @defaulted.has(field))
+    }
+  }
+
+  if @derivations.find_where(step => step.field == field) is some(at) {
+    prove every source: Text {
+      rests_on(@derivations, field, source)
+        == any input in @derivations[at].inputs { rests_on(@derivations, input, source) }
+    } by {
+      rests_on_inputs(@derivations, at, source)
+    }
+  } else {
+    rests_on_itself(@derivations, field)
+  }
+}
+
+proof fn Record.only_values_have_sources(self) {
+  claim every field: Text {
+    if not @values.has(field) {
+      every source: Text { rests_on(@derivations, field, source) == (source == field) }
+    }
+  } by {
+    rests_on_itself(@derivations, field)
+  }
+}
+
+proof fn rests_on_inputs(derivations: [Derivation], at: Int, source: Text) {
+  require are_acyclic(derivations), 0 <= at < derivations.size
+  claim rests_on(derivations, derivations[at].field, source)
+    == any input in derivations[at].inputs { rests_on(derivations, input, source) }
+
+  earlier = derivations[..derivations.size - 1]
+  prove every input in derivations[at].inputs {
+    rests_on(derivations, input, source) == rests_on(earlier, input, source)
+  }
+
+  if at < earlier.size { rests_on_inputs(earlier, at, source) }
+}
+
+proof fn rests_on_itself(derivations: [Derivation], field: Text) {
+  require every step in derivations { step.field != field }
+  claim every source: Text { rests_on(derivations, field, source) == (source == field) }
+
+  if derivations.size > 0 { rests_on_itself(derivations[..derivations.size - 1], field) }
 }
 
 proof fn sources_are_given(derivations: [Derivation], given: [Text], field: Text, source: Text) {

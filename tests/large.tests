@@ -24,6 +24,13 @@ test "a long chain is followed against the order of its relations" {
   expect record.number("f0") == Number(20_000) and record.sources(["f0"]) == ["f20000"]
 }
 
+test "a source is listed once, however many ways lead to it" {
+  ladder = Schema(List.filled_by(200, i => Relation.sum("f{i + 2}", ["f{i + 1}", "f{i}"])))
+  supplied = suffice.read_fields(ladder, [("f1", "1"), ("f0", "0")])
+  record = suffice.complete(ladder, supplied).record()
+  expect record.sources(["f0", "f201", "f0", "unknown", "f201"]) == ["f1", "f0"]
+}
+
 test "an addition is found in the last row of a long table" {
   stock = Schema([
     Relation.lookup("id", "width", List.filled_by(10_000, i => (i, i + 1))),
