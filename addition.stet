@@ -110,7 +110,8 @@ fn findings_for(take fields: List<Text>, verdicts: Map<Text, Verdict>) -> Findin
 }
 
 // Rules out the fields that can override no default. The others are tried again without each
-// default that they might override, and stay undecided if that fails.
+// default that they might override, and then with any that would be taken in its place. They stay
+// undecided if that fails.
 fn search_overriding(
   schema: Schema,
   supplied: Values,

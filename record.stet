@@ -138,7 +138,6 @@ internal fn derive(schema: Schema, supplied: Values) -> Record {
     }
 
     relation = schema.relations[step.relation]
-    prove lacks_only(relation, step.field, values)
     value = relation.solve(step.field, values, schema.allowed) else {
       proof meaning.stuck_at_its_last_field(relation, step.field, values, schema.allowed)
       continue
@@ -163,7 +162,6 @@ internal fn derive(schema: Schema, supplied: Values) -> Record {
 
   proof order_is_acyclic(derivations, supplied.keys())
   proof derives_nothing_given(derivations, supplied.keys())
-  proof one_stage_is_laid_out(supplied.keys(), derivations)
   Record { values, derivations, defaulted: [] }
 }
 

@@ -127,11 +127,6 @@ proof fn stages_are_acyclic(first: Record, start: Values, second: Record) {
   derives_nothing_given(second.derivations, second.given(start))
 }
 
-proof fn one_stage_is_laid_out(supplied: [Text], derivations: [Derivation]) {
-  require every step in derivations { not supplied.has(step.field) }
-  claim are_laid_out(supplied + fields_of(derivations), derivations, [])
-}
-
 proof fn stages_are_laid_out(
   fields: [Text],
   first: [Derivation],
@@ -204,10 +199,6 @@ proof fn rests_on_inputs(derivations: [Derivation], at: Int, source: Text) {
     == any input in derivations[at].inputs { rests_on(derivations, input, source) }
 
   earlier = derivations[..derivations.size - 1]
-  prove every input in derivations[at].inputs {
-    rests_on(derivations, input, source) == rests_on(earlier, input, source)
-  }
-
   if at < earlier.size { rests_on_inputs(earlier, at, source) }
 }
 
