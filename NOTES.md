@@ -71,7 +71,7 @@
 - If not all the defaults can be taken, the one that was declared earlier wins.
 - A default that fits is taken even if a division by zero, a many-to-one lookup or rounding keeps a
   relation from giving its field. So a price of 0 and a subtotal of 0 take the default quantity.
-- A product that the supplied values already make impossible stops no default, unless that would get
-  the record refused. So a volume of 24 and a length of 0 take a default height of 0.
+- A default isn't passed over for a product that the supplied values already make impossible. So a
+  volume of 24 and a length of 0 take a default height of 0, while the width is missing.
 - Fields that took a default, or were derived from one, come after the undetermined ones among the
   additions and the undecided fields, in the order in which the relations first name them.

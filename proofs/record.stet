@@ -399,4 +399,10 @@ pub proof fn Record.is_all_allowed(self, schema: Schema, supplied: Values) {
   claim are_allowed(@values, schema.allowed)
     == (are_allowed(supplied, schema.allowed)
       and every step in @derivations { is_allowed(schema.allowed, step.field, step.value) })
+
+  // Each value was supplied or derived. Without this step, the proof takes a long search.
+  prove every field, value in @values {
+    supplied.get(field) == value
+      or any step in @derivations { step.field == field and step.value == value }
+  }
 }
