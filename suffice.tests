@@ -983,3 +983,73 @@ test "a default isn't passed over with an earlier one that it doesn't lead back 
   rules = Schema([Relation.sum("capped", ["a"]), relation], [Allowed("capped", maximum: Number(1))])
   expect incomplete(with_defaults(rules, "a=2 b=4"), "").known.defaulted == ["b"]
 }
+
+test "a step counts from zero, and not from the minimum" {
+  hours = Allowed("hours", minimum: exact("0.3"), step: exact("0.25"))
+  rules = Schema([Relation.sum("end", ["start", "hours"])], [hours])
+  expect completed(rules, "start=9 end=9.5").number("hours") == exact("0.5")
+  expect refusal_of(rules, "start=9 end=9.55").text()
+    == "hours is 0.55 (from start, end), which is off its step of 0.25"
+}
+
+fn floored_product(allowed: [Allowed]) -> Schema {
+  Schema([Relation.rounded_product("total", ["a", "b"], Number(1), :floor)], allowed)
+}
+
+test "a negative factor turns the range of the other around" {
+  supplied = "total=3 b=-2"
+  expect hidden(floored_product([]), supplied) == "a is more than -2 and at most -1.5"
+
+  in_halves = floored_product([Allowed("a", step: exact("0.5"))])
+  expect completed(in_halves, supplied).number("a") == exact("-1.5")
+  expect refusal_of(floored_product([Allowed("a", step: Number(1))]), supplied).text()
+    == "no a fits total = round(a * b, 1, floor) with a total of 3 (from total, b)"
+}
+
+test "a rounded total takes a default that's a multiple of its unit" {
+  rules = with_defaults(till(:half_up), "cash=1.05")
+  expect incomplete(rules, "").known.defaulted == ["cash"]
+  expect hidden(rules, "") == "due is at least 1.025 and less than 1.075"
+}
+
+test "a rounded total may have a default that's off its unit, but never takes it" {
+  rules = with_defaults(till(:half_up), "cash=1.02")
+  expect left_as_supplied(rules, "").undetermined == ["cash", "due"]
+  expect all_additions(rules, "") == "due=1"
+}
+
+test "a lookup runs backward from a default" {
+  rules = Schema([
+    Relation.product("subtotal", ["price", "quantity"]),
+    Relation.lookup("item", "price", [("bolt", exact("0.25")), ("nut", exact("0.1"))]),
+  ])
+
+  whole = completed(with_defaults(rules, "price=0.25"), "quantity=8")
+  expect whole.values == given("quantity=8 price=0.25 subtotal=2 item=bolt")
+  expect whole.defaulted == ["price"]
+  expect whole.sources(["item"]) == [] and whole.sources(["subtotal"]) == ["quantity"]
+}
+
+test "a repeated factor takes its default only if that fits" {
+  square = Schema([Relation.product("area", ["side", "side"])])
+  whole = completed(with_defaults(square, "side=-3"), "area=9")
+  expect whole.number("side") == Number(-3) and whole.defaulted == ["side"]
+
+  too_short = with_defaults(square, "side=2")
+  expect incomplete(too_short, "area=9").known.defaulted == []
+  expect all_additions(too_short, "area=9") == "side=3"
+}
+
+test "sources are right for fields that are derived before a default is taken, and after" {
+  whole = completed(usual_order(), "subtotal=12 price=3")
+  expect whole.values == given("subtotal=12 price=3 quantity=4 shipping=0 total=12")
+  expect whole.sources(["quantity"]) == ["subtotal", "price"]
+  expect whole.sources(["total"]) == ["subtotal"]
+}
+
+test "a record that took a default takes none when it's supplied again, and is its own source" {
+  values = completed(usual_order(), "subtotal=12 price=3").values
+  :complete(again) = complete(usual_order(), values) else panic("every field was supplied")
+  expect again.values == values and again.derivations == [] and again.defaulted == []
+  for field, _ in values { expect again.sources([field]) == [field] }
+}

@@ -179,6 +179,13 @@ test "some fields of a long blank chain are offered, and the rest are undecided"
   expect rest.additions.map(offer => offer.field) + rest.undecided == rest.undetermined
 }
 
+// This fails if a price in cost.stet changes, since a user's answers would change with it.
+test "the default limit stops after 382 fields of a blank chain of 1,000 sums" {
+  rest = blank_chain(1000)
+  expect rest.additions.map(offer => offer.field) == rest.undetermined[..382]
+  expect rest.undecided == rest.undetermined[382..] and rest.undecided.size == 619
+}
+
 test "the default limit is enough to reach the last of 100,000 rows" {
   stock = Schema([
     Relation.lookup("item", "price", List.filled_by(100_000, i => ("s{i}", i + 1))),
