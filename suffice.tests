@@ -1,18 +1,12 @@
 import random
 import ./helpers { exact, given }
-
-fn shift() -> Schema {
-  Schema([Relation.sum("end", ["start", "hours"]), Relation.sum("hours", ["worked", "rest"])])
+import ./outcomes {
+  additions, all_additions, causes, completed, example_for, hidden, incomplete, left_as_supplied,
+  offered, refusal_of,
 }
-
-fn completed(rules: Schema, supplied: Str) -> Record {
-  :complete(whole) = complete(rules, given(supplied)) else panic("{supplied} isn't enough")
-  whole
-}
-
-fn incomplete(rules: Schema, supplied: Str) -> Incomplete {
-  :incomplete(rest) = complete(rules, given(supplied)) else panic("{supplied} is enough")
-  rest
+import ./samples {
+  delivery, flat_box, floored_product, free_order, hire, invoice, markup, order, packing, shift,
+  shop, till, usual_delivery, usual_invoice, usual_order, with_defaults,
 }
 
 test "any sufficient set of fields gives the same record" {
@@ -66,11 +60,6 @@ test "a refusal of a field says which, and why" {
   expect Refusal.unreadable_number("a", 3).text() == "a has to be a number of at most 3 digits"
 }
 
-fn refusal_of(rules: Schema, supplied: Str) -> Refusal {
-  _ = complete(rules, given(supplied)) catch e { return e }
-  panic("{supplied} was accepted")
-}
-
 test "extra fields that agree are accepted" {
   whole = completed(shift(), "start=9 end=17 hours=8 worked=7.9 rest=0.1")
   expect whole.derivations.is_empty()
@@ -114,13 +103,6 @@ test "a field's sources are only the supplied fields that it rests on" {
   expect whole.sources(["hours"]) == ["rest", "worked"] and whole.sources(["start"]) == ["start"]
 }
 
-fn order() -> Schema {
-  Schema([
-    Relation.product("subtotal", ["price", "quantity"]),
-    Relation.sum("total", ["subtotal", "shipping"]),
-  ])
-}
-
 test "a quotient isn't rounded, and a rounded one doesn't agree" {
   whole = completed(order(), "total=14 shipping=4 quantity=3")
   expect whole.values == given("total=14 shipping=4 quantity=3 subtotal=10 price=10/3")
@@ -161,20 +143,6 @@ test "a zero gives no field while its relation lacks another" {
   expect incomplete(order(), "quantity=0 shipping=4").undetermined == ["subtotal", "price", "total"]
   square = Schema([Relation.product("area", ["side", "side"])])
   expect incomplete(square, "area=0").undetermined == ["side"]
-}
-
-// Each item has a price of its own, but two zones share a shipping fee.
-fn shop() -> Schema {
-  Schema(
-    order().relations + [
-      Relation.lookup("item", "price", [
-        ("bolt", exact("0.25")),
-        ("nut", exact("0.1")),
-        ("flyer", Number(0)),
-      ]),
-      Relation.lookup("zone", "shipping", [("city", 4), ("north", 9), ("south", 9)]),
-    ]
-  )
 }
 
 test "a lookup runs forward, and backward if it's one-to-one" {
@@ -228,16 +196,6 @@ test "reading never drops or replaces a value" {
   expect read_fields(shop(), [("total", each("", "ten"))]) fails :unreadable_number("total", 5000)
   expect read_fields(shop(), [("total", "1,000")]) fails :unreadable_number("total", 5000)
   expect read_fields(shop(), [("total", "1e3")], max_digits: 3) fails :unreadable_number("total", 3)
-}
-
-// Returns the additions in the form that `given` reads, after trying each.
-fn additions(rules: Schema, supplied: Str) -> Text {
-  offered = incomplete(rules, supplied).additions.map(each_one => {
-    "{each_one.field}={each_one.example.as_text() else "{each_one.example}"}"
-  })
-
-  for extra in offered { _ = completed(rules, "{supplied} {extra}") }
-  offered.join(" ")
 }
 
 test "an addition has to finish the whole record" {
@@ -344,11 +302,6 @@ test "an addition is offered even if only a divisor's zero gets it past a lookup
   expect additions(rules, "") == "x=0 y=5 a=1 b=2 name=five"
 }
 
-fn delivery() -> Schema {
-  fees = Relation.lookup("zone", "shipping", [("city", 4), ("north", 9), ("south", 9)])
-  Schema(order().relations + [fees])
-}
-
 test "an ordinary search leaves nothing undecided" {
   rest = incomplete(delivery(), "quantity=4 total=19")
   expect rest.additions.map(offer => offer.field) == ["zone"] and rest.undecided.is_empty()
@@ -373,14 +326,6 @@ test "at a limit of zero, a record is still completed or refused" {
   }
 
   panic("a price of 3 was accepted")
-}
-
-fn hire() -> Schema {
-  Schema([Relation.sum("end", ["start", "hours"])], allowed: [
-    Allowed("start", minimum: Number(0), maximum: Number(24), step: exact("0.25")),
-    Allowed("end", minimum: Number(0), maximum: Number(24)),
-    Allowed("hours", minimum: exact("0.5")),
-  ])
 }
 
 test "a derived value that isn't allowed is refused, with the supplied fields behind it" {
@@ -463,23 +408,6 @@ test "an addition's only value has to be allowed" {
   expect rest.additions.is_empty() and rest.undecided.is_empty()
 }
 
-fn invoice() -> Schema {
-  cent = exact("0.01")
-  money =
-    ["price", "net", "tax", "gross"].map(field => Allowed(field, minimum: Number(0), step: cent))
-  Schema(
-    [
-      Relation.product("net", ["price", "quantity"]),
-      Relation.rounded_product("tax", ["net", "rate"], cent, :half_up),
-      Relation.sum("gross", ["net", "tax"]),
-    ],
-    money + [
-      Allowed("quantity", minimum: Number(1), step: Number(1)),
-      Allowed("rate", minimum: Number(0), maximum: Number(1)),
-    ],
-  )
-}
-
 test "an invoice's tax is rounded, and a supplied one has to match it exactly" {
   supplied = "price=19.99 quantity=3 rate=0.0825"
   expect completed(invoice(), "{supplied} {each("", "gross=64.92")}").values
@@ -512,13 +440,6 @@ test "a rounded product is broken if no allowed factor fits" {
     == "no rate fits tax = round(net * rate, 0.01, half_up) with a total of 10.01 (from price, quantity, tax)"
 }
 
-// Returns the field of the only obstacle, and the range of its values that fit.
-fn hidden(rules: Schema, supplied: Str) -> Text {
-  [found] = incomplete(rules, supplied).obstacles else panic("there isn't just one obstacle")
-  :rounding(fitting) = found.cause else panic("it isn't rounding: {found}")
-  "{found.field} is {fitting}"
-}
-
 test "a factor stays undetermined if several values fit" {
   rest = incomplete(invoice(), "price=19.99 quantity=3 tax=4.95")
   expect rest.known.values == given("price=19.99 quantity=3 tax=4.95 net=59.97 gross=64.92")
@@ -545,10 +466,6 @@ test "a rounded product doesn't divide by zero, whatever its total" {
   ]
 }
 
-fn causes(rules: Schema, supplied: Str) -> List<Text> {
-  incomplete(rules, supplied).obstacles.map(found => "{found.cause}")
-}
-
 test "an obstacle's cause prints as its name" {
   expect causes(Schema([order().relations[0]]), "subtotal=0 quantity=0") == ["division_by_zero"]
   expect causes(Schema([delivery().relations[2]]), "shipping=9") == ["many_to_one"]
@@ -562,11 +479,6 @@ test "another relation can give a factor that rounding hides, and then it's chec
   expect complete(invoice(), given("rate=0.0825 net=60 price=20 tax=4.951")) fails :not_allowed(_)
 }
 
-fn markup(steps: [Allowed]) -> Schema {
-  gross = Relation.rounded_product("gross", ["net"], exact("0.01"), :half_up, times: exact("1.2"))
-  Schema([gross], steps)
-}
-
 test "a factor is derived if it's the only allowed value that fits" {
   in_cents = markup([Allowed("net", step: exact("0.01"))])
   expect completed(in_cents, "gross=11.99").number("net") == exact("9.99")
@@ -577,22 +489,11 @@ test "a factor is derived if it's the only allowed value that fits" {
 
 expect complete(markup([]), given("gross=11.995")) fails :no_fit(_)
 
-fn till(way: Round) -> Schema {
-  Schema([Relation.rounded_product("cash", ["due"], exact("0.05"), way)])
-}
-
 test "a tie is rounded in the way that was declared" {
   expect completed(till(:half_up), "due=-1.025").number("cash") == exact("-1.05")
   expect completed(till(:half_even), "due=-1.025").number("cash") == Number(-1)
   expect hidden(till(:half_up), "cash=0") == "due is more than -0.025 and less than 0.025"
   expect hidden(till(:half_even), "cash=0") == "due is at least -0.025 and at most 0.025"
-}
-
-fn packing(most: Number?) -> Schema {
-  Schema(
-    [Relation.rounded_product("boxes", ["items"], Number(1), :ceiling, times: exact("1/12"))],
-    [Allowed("items", minimum: Number(0), maximum: most, step: Number(1))],
-  )
 }
 
 test "a minimum or a maximum can leave just one factor" {
@@ -606,12 +507,6 @@ test "a rounded square runs forward only" {
   square = Schema([Relation.rounded_product("area", ["side", "side"], Number(1), :floor)])
   expect completed(square, "side=1.5").number("area") == Number(2)
   expect incomplete(square, "area=0.5").obstacles.is_empty()
-}
-
-// Like `additions`, and nothing may be undecided.
-fn all_additions(rules: Schema, supplied: Str) -> Text {
-  expect incomplete(rules, supplied).undecided == []
-  additions(rules, supplied)
 }
 
 test "an addition is found through a cycle that has a rounded product" {
@@ -723,15 +618,6 @@ test "any part of a drawn invoice is offered each field that would finish it" (s
   check_every_part(with_defaults(invoice(), defaults), "price={cents}/100 {rest}")
 }
 
-// Declares defaults that are written as `given` reads them.
-fn with_defaults(rules: Schema, defaults: Str) -> Schema {
-  Schema(
-    rules.relations,
-    rules.allowed.values(),
-    given(defaults).map((field, value) => Default(field, value)),
-  )
-}
-
 test "a default is declared once, for a field of the schema, and is of its kind" {
   twice = [Default("quantity", 1), Default("shipping", 0), Default("quantity", 1)]
   expect Schema(order().relations, defaults: twice) fails :default_declared_twice("quantity")
@@ -768,10 +654,6 @@ test "an invalid default says which, and why" {
     == "the default of a is off its step of 1"
   expect InvalidSchema.default_in_no_row("a").text() == "a lookup has no row with the default of a"
 }
-
-fn usual_order() -> Schema { with_defaults(order(), "quantity=1 shipping=0") }
-fn usual_delivery() -> Schema { with_defaults(delivery(), "quantity=1 zone=city") }
-fn usual_invoice() -> Schema { with_defaults(invoice(), "rate=0.0825") }
 
 test "a field that's left out takes its default, and is neither derived nor a source" {
   whole = completed(usual_order(), "price=2.5")
@@ -890,8 +772,6 @@ test "defaults leave nothing undecided on an ordinary form" {
   expect all_additions(usual_order(), "quantity=0 total=0") == "price=1"
 }
 
-fn offered(rest: Incomplete) -> List<Text> { rest.additions.map(offer => offer.field) }
-
 test "a default rate of 0 is passed over unless the tax is 0" {
   rules = with_defaults(invoice(), "rate=0")
   rest = incomplete(rules, "quantity=3 tax=4.95")
@@ -899,8 +779,6 @@ test "a default rate of 0 is passed over unless the tax is 0" {
   expect rest.undetermined == ["net", "price", "rate", "gross"] and offered(rest).has("rate")
   expect incomplete(rules, "quantity=3 tax=0").known.defaulted == ["rate"]
 }
-
-fn free_order() -> Schema { with_defaults(order(), "price=0 quantity=1 shipping=0") }
 
 test "later defaults get their turns after one that would make a product impossible" {
   whole = completed(free_order(), "subtotal=10")
@@ -916,17 +794,6 @@ test "a product that the supplied values make impossible isn't refused, and stop
   expect rest.obstacles.map(found => "{found.field}: {found.cause}")
     == ["quantity: division_by_zero"]
   expect incomplete(flat_box(), "volume=24 length=0").known.defaulted == ["height"]
-}
-
-fn flat_box() -> Schema {
-  with_defaults(Schema([Relation.product("volume", ["length", "width", "height"])]), "height=0")
-}
-
-// Expects the record to have just its supplied values, and no obstacle.
-fn left_as_supplied(rules: Schema, supplied: Str) -> Incomplete {
-  rest = incomplete(rules, supplied)
-  expect rest.known.values == given(supplied) and rest.obstacles == []
-  rest
 }
 
 test "a default can't make a product impossible, however many factors are missing" {
@@ -948,11 +815,6 @@ test "nor can a default total, if the constant or an earlier default is 0" {
   waived = Schema([Relation.product("fee", ["hours", "rate"], times: Number(0))])
   _ = left_as_supplied(with_defaults(waived, "fee=5"), "")
   expect incomplete(with_defaults(order(), "price=0 subtotal=5"), "").known.defaulted == ["price"]
-}
-
-fn example_for(rest: Incomplete, field: Str) -> Number {
-  rest.additions.first_where(offer => offer.field == field)?.example.as_number()
-    else panic("{field} isn't offered")
 }
 
 test "a rate is offered if overriding its default would let the default quantity fit" {
@@ -990,10 +852,6 @@ test "a step counts from zero, and not from the minimum" {
   expect completed(rules, "start=9 end=9.5").number("hours") == exact("0.5")
   expect refusal_of(rules, "start=9 end=9.55").text()
     == "hours is 0.55 (from start, end), which is off its step of 0.25"
-}
-
-fn floored_product(allowed: [Allowed]) -> Schema {
-  Schema([Relation.rounded_product("total", ["a", "b"], Number(1), :floor)], allowed)
 }
 
 test "a negative factor turns the range of the other around" {
