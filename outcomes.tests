@@ -1,8 +1,8 @@
-// Each of these completes a record that's written as `given` reads it, and fails the test unless
-// the outcome is of the kind that it expects.
+// Helpers that complete a record, which is written as `given` reads it. Each fails the test if the
+// outcome isn't of the kind that it expects.
 
 import ./helpers { given }
-import ./suffice { Incomplete, Number, Record, Refusal, Schema, complete }
+import ./suffice { Incomplete, Record, Refusal, Schema, Values, complete }
 
 pub fn completed(rules: Schema, supplied: Str) -> Record {
   :complete(whole) = complete(rules, given(supplied)) else panic("{supplied} isn't enough")
@@ -37,25 +37,20 @@ pub fn hidden(rules: Schema, supplied: Str) -> Text {
   "{found.field} is {fitting}"
 }
 
-// Returns the additions in the form that `given` reads, after trying each.
+// Returns each field that's offered, with its example.
+pub fn examples_in(rest: Incomplete) -> Values {
+  Map.of(rest.additions, offer => (offer.field, offer.example))
+}
+
+// Returns the additions as `given` reads them. Each has to finish the record, and no field may be
+// undecided.
 pub fn additions(rules: Schema, supplied: Str) -> Text {
-  offered = incomplete(rules, supplied).additions.map(each_one => {
-    "{each_one.field}={each_one.example.as_text() else "{each_one.example}"}"
+  rest = incomplete(rules, supplied)
+  expect rest.undecided == []
+  offers = rest.additions.map(offer => {
+    "{offer.field}={offer.example.as_text() else "{offer.example}"}"
   })
 
-  for extra in offered { _ = completed(rules, "{supplied} {extra}") }
-  offered.join(" ")
-}
-
-// Like `additions`, and nothing may be undecided.
-pub fn all_additions(rules: Schema, supplied: Str) -> Text {
-  expect incomplete(rules, supplied).undecided == []
-  additions(rules, supplied)
-}
-
-pub fn offered(rest: Incomplete) -> List<Text> { rest.additions.map(offer => offer.field) }
-
-pub fn example_for(rest: Incomplete, field: Str) -> Number {
-  rest.additions.first_where(offer => offer.field == field)?.example.as_number()
-    else panic("{field} isn't offered")
+  for offer in offers { _ = completed(rules, "{supplied} {offer}") }
+  offers.join(" ")
 }

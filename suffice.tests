@@ -1,8 +1,7 @@
 import random
 import ./helpers { exact, given }
 import ./outcomes {
-  additions, all_additions, causes, completed, example_for, hidden, incomplete, left_as_supplied,
-  offered, refusal_of,
+  additions, causes, completed, examples_in, hidden, incomplete, left_as_supplied, refusal_of,
 }
 import ./samples {
   delivery, flat_box, floored_product, free_order, hire, invoice, markup, order, packing, shift,
@@ -510,33 +509,33 @@ test "a rounded square runs forward only" {
 }
 
 test "an addition is found through a cycle that has a rounded product" {
-  expect all_additions(invoice(), "quantity=3 rate=0.0825 gross=64.92")
+  expect additions(invoice(), "quantity=3 rate=0.0825 gross=64.92")
     == "net=59.97 price=19.99 tax=4.95"
-  expect all_additions(invoice(), "quantity=3 rate=0.0825 gross=64.93") == ""
+  expect additions(invoice(), "quantity=3 rate=0.0825 gross=64.93") == ""
 }
 
 test "an addition is found within a range that rounding leaves, however far out it is" {
-  expect all_additions(invoice(), "price=19.99 quantity=3 tax=4.95") == "rate=9/109"
-  expect all_additions(invoice(), "quantity=3 rate=1e-30 tax=4.95").words().count() == 3
+  expect additions(invoice(), "price=19.99 quantity=3 tax=4.95") == "rate=9/109"
+  expect additions(invoice(), "quantity=3 rate=1e-30 tax=4.95").words().count() == 3
 }
 
 test "a field is ruled out if rounding would always hide another" {
-  expect all_additions(invoice(), "price=19.99 quantity=3") == "rate=1"
-  expect all_additions(invoice(), "quantity=3 rate=0.0825") == "net=3 price=1"
-  expect all_additions(invoice(), "quantity=3 tax=4.95") == "rate=1"
-  expect all_additions(markup([]), "") == "net=1"
+  expect additions(invoice(), "price=19.99 quantity=3") == "rate=1"
+  expect additions(invoice(), "quantity=3 rate=0.0825") == "net=3 price=1"
+  expect additions(invoice(), "quantity=3 tax=4.95") == "rate=1"
+  expect additions(markup([]), "") == "net=1"
 }
 
 test "an example keeps every field within what it allows" {
-  expect all_additions(hire(), "start=17") == "end=20 hours=1"
-  expect all_additions(hire(), "start=23.5") == "end=24 hours=0.5"
-  expect all_additions(hire(), "start=23.75") == ""
+  expect additions(hire(), "start=17") == "end=20 hours=1"
+  expect additions(hire(), "start=23.5") == "end=24 hours=0.5"
+  expect additions(hire(), "start=23.75") == ""
 }
 
 test "an addition is found past a lookup of a rounded total" {
   fees = Relation.lookup("boxes", "fee", [(40, 9), (70, 9), (90, 12)])
   rules = Schema(packing(none).relations + [fees], [Allowed("items", step: Number(1))])
-  expect all_additions(rules, "fee=9") == "items=840"
+  expect additions(rules, "fee=9") == "items=840"
 }
 
 test "an addition is found where only one fraction closes a cycle" {
@@ -547,14 +546,14 @@ test "an addition is found where only one fraction closes a cycle" {
     Relation.sum("gross", ["net", "tax"]),
   ])
 
-  expect all_additions(rules, "gross=64.92") == "discount=1999/300 list=1999/30"
+  expect additions(rules, "gross=64.92") == "discount=1999/300 list=1999/30"
 }
 
 test "a field is left undecided if the search can't tell, even with no limit" {
   whole = ["a", "b"].map(field => Allowed(field, minimum: Number(2), step: Number(1)))
   factors = Schema([Relation.product("area", ["a", "b"])], whole)
-  expect all_additions(factors, "area=91") == "a=7 b=7"
-  expect all_additions(factors, "area=97") == ""
+  expect additions(factors, "area=91") == "a=7 b=7"
+  expect additions(factors, "area=97") == ""
 
   // This is 1,000,000,007 times 998,244,353.
   expect complete(factors, given("area=998244359987710471"), :unlimited) is :incomplete(rest)
@@ -687,7 +686,7 @@ test "a blank form has its defaults, and is offered what would finish it with th
   rest = incomplete(usual_order(), "")
   expect rest.known.values == given("quantity=1 shipping=0")
   expect rest.undetermined == ["subtotal", "price", "total"]
-  expect all_additions(usual_order(), "") == "subtotal=1 price=1 total=1"
+  expect additions(usual_order(), "") == "subtotal=1 price=1 total=1"
   expect complete(usual_order(), given(""), :at_most(0)) is :incomplete(unsearched)
     and unsearched.known == rest.known
     and unsearched.undecided == rest.undetermined
@@ -733,8 +732,8 @@ test "a default that fits is taken where a relation can't give its field" {
 
 test "a default that would get the record refused is passed over" {
   expect incomplete(usual_order(), "price=0 subtotal=5").undetermined == ["quantity"]
-  expect all_additions(usual_delivery(), "price=1 shipping=9") == "zone=north"
-  expect all_additions(usual_invoice(), "price=20 quantity=3 tax=3") == "rate=0.05"
+  expect additions(usual_delivery(), "price=1 shipping=9") == "zone=north"
+  expect additions(usual_invoice(), "price=20 quantity=3 tax=3") == "rate=0.05"
 }
 
 test "a default that's passed over leaves nothing behind, and a later one may give its field" {
@@ -750,9 +749,8 @@ test "a default that's passed over leaves nothing behind, and a later one may gi
 test "a field that took its default is offered if another value would finish the record" {
   rules = with_defaults(order(), "quantity=0 shipping=0")
   expect incomplete(rules, "subtotal=0").undetermined == ["price"]
-  expect all_additions(rules, "subtotal=0") == "price=1 quantity=1"
-  expect all_additions(usual_invoice(), "quantity=3 tax=4.95")
-    == "net=60 price=20 gross=64.89 rate=1"
+  expect additions(rules, "subtotal=0") == "price=1 quantity=1"
+  expect additions(usual_invoice(), "quantity=3 tax=4.95") == "net=60 price=20 gross=64.89 rate=1"
 }
 
 test "at a limit of zero, it's undecided" {
@@ -763,20 +761,20 @@ test "at a limit of zero, it's undecided" {
 test "a field that was derived from a default can override it too" {
   packs = Relation.product("quantity", ["packs"], times: Number(6))
   rules = with_defaults(Schema(order().relations + [packs]), "packs=0 shipping=0")
-  expect all_additions(rules, "subtotal=0") == "price=1 quantity=1 packs=1"
+  expect additions(rules, "subtotal=0") == "price=1 quantity=1 packs=1"
 }
 
 test "defaults leave nothing undecided on an ordinary form" {
-  expect all_additions(usual_invoice(), "") == ""
-  expect all_additions(usual_invoice(), "quantity=3") == "net=3 price=1"
-  expect all_additions(usual_order(), "quantity=0 total=0") == "price=1"
+  expect additions(usual_invoice(), "") == ""
+  expect additions(usual_invoice(), "quantity=3") == "net=3 price=1"
+  expect additions(usual_order(), "quantity=0 total=0") == "price=1"
 }
 
 test "a default rate of 0 is passed over unless the tax is 0" {
   rules = with_defaults(invoice(), "rate=0")
   rest = incomplete(rules, "quantity=3 tax=4.95")
   expect rest.known.defaulted == [] and rest.obstacles == []
-  expect rest.undetermined == ["net", "price", "rate", "gross"] and offered(rest).has("rate")
+  expect rest.undetermined == ["net", "price", "rate", "gross"] and examples_in(rest).has("rate")
   expect incomplete(rules, "quantity=3 tax=0").known.defaulted == ["rate"]
 }
 
@@ -803,12 +801,12 @@ test "a default can't make a product impossible, however many factors are missin
 test "nor can a factor that's derived from a default" {
   relations = [Relation.sum("end", ["start", "hours"]), Relation.product("cost", ["hours", "rate"])]
   rest = left_as_supplied(with_defaults(Schema(relations), "end=9"), "start=9 cost=10")
-  expect offered(rest) == ["end", "hours", "rate"]
+  expect rest.additions.map(offer => offer.field) == ["end", "hours", "rate"]
 }
 
 test "nor can a total that's derived from a default" {
   rest = left_as_supplied(with_defaults(order(), "shipping=0"), "price=0 total=10")
-  expect offered(rest).has("quantity")
+  expect examples_in(rest).has("quantity")
 }
 
 test "nor can a default total, if the constant or an earlier default is 0" {
@@ -822,15 +820,15 @@ test "a rate is offered if overriding its default would let the default quantity
   rest = incomplete(rules, each("price=100 gross=120", "price=100 tax=20"))
   expect rest.known.defaulted == ["rate"] and rest.known.derivations == []
 
-  rate = example_for(rest, "rate")
+  rate = examples_in(rest)["rate"].as_number() else panic("a rate is a number")
   expect rate.compare(exact("0.19995")) >= 0 and rate.compare(exact("0.20005")) < 0
 }
 
 test "so is each field that overrides the quantity, if that would let the default rate fit" {
   rest = incomplete(with_defaults(invoice(), "quantity=1 rate=0.0825"), "price=2.5 tax=2.48")
-  expect rest.known.defaulted == ["quantity"] and offered(rest).has("rate")
+  expect rest.known.defaulted == ["quantity"] and examples_in(rest).has("rate")
   for field, value in given("quantity=12 net=30 gross=32.48") {
-    expect Value(example_for(rest, field)) == value
+    expect examples_in(rest).get(field) == value
   }
 }
 
@@ -873,7 +871,7 @@ test "a rounded total takes a default that's a multiple of its unit" {
 test "a rounded total may have a default that's off its unit, but never takes it" {
   rules = with_defaults(till(:half_up), "cash=1.02")
   expect left_as_supplied(rules, "").undetermined == ["cash", "due"]
-  expect all_additions(rules, "") == "due=1"
+  expect additions(rules, "") == "due=1"
 }
 
 test "a lookup runs backward from a default" {
@@ -895,7 +893,7 @@ test "a repeated factor takes its default only if that fits" {
 
   too_short = with_defaults(square, "side=2")
   expect incomplete(too_short, "area=9").known.defaulted == []
-  expect all_additions(too_short, "area=9") == "side=3"
+  expect additions(too_short, "area=9") == "side=3"
 }
 
 test "sources are right for fields that are derived before a default is taken, and after" {

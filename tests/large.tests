@@ -3,20 +3,9 @@
 
 import random
 import suffice { Allowed, Default, Incomplete, Number, Relation, Schema, Value }
+import /outcomes { additions, incomplete }
 import ./cases { Case, planted_case }
 import ./model { Cell, Rule }
-
-fn incomplete(rules: Schema, pairs: [(Str, Str)]) -> Incomplete {
-  :incomplete(rest) =
-    suffice.complete(rules, suffice.read_fields(rules, pairs)) else panic("the record is complete")
-  rest
-}
-
-fn additions(rules: Schema, pairs: [(Str, Str)]) -> List<Text> {
-  rest = incomplete(rules, pairs)
-  expect rest.undecided.is_empty()
-  rest.additions.map(addition => "{addition.field}={addition.example}")
-}
 
 test "a long chain is followed against the order of its relations" {
   chain = Schema(List.filled_by(20_000, i => Relation.sum("f{i}", ["f{i + 1}"], plus: Number(1))))
@@ -37,14 +26,14 @@ test "an addition is found in the last row of a long table" {
     Relation.product("area", ["width", "width"]),
   ])
 
-  expect additions(stock, [("area", "1e8")]) == ["width=10000", "id=9999"]
+  expect additions(stock, "area=1e8") == "width=10000 id=9999"
 }
 
 test "a rate that compounds is an addition only if it's exact" {
   savings = Schema(List.filled_by(60, i => Relation.product("month{i + 1}", ["month{i}", "rate"])))
-  expect additions(savings, [("month0", "1000"), ("month60", "4321.94")]) == []
-  expect additions(savings, [("month0", "1"), ("month60", "1152921504606846976")])
-    == ["month1=2", "rate=2", "month59=576460752303423488"]
+  expect additions(savings, "month0=1000 month60=4321.94") == ""
+  expect additions(savings, "month0=1 month60=1152921504606846976")
+    == "month1=2 rate=2 month59=576460752303423488"
 }
 
 test "an item is found in a long catalog, however many other lines the invoice has" {
@@ -56,7 +45,7 @@ test "an item is found in a long catalog, however many other lines the invoice h
     ]
   )
 
-  expect additions(invoice, [("shipping", "1"), ("total2000", "19000")]) == [`item="part9998"`]
+  expect additions(invoice, "shipping=1 total2000=19000") == "item=part9998"
 }
 
 // Puts rows that are unlikely to fit ahead of a lookup's own.
@@ -95,14 +84,14 @@ test "relations that are settled neither change the search for additions nor slo
 test "a blank form is answered at once, though its rate is squared again and again" {
   squares = List.filled_by(16, i => Relation.product("g{i + 1}", ["g{i}", "g{i}"]))
   growth = Schema([Relation.sum("g0", ["rate"], plus: Number(1))] + squares)
-  expect additions(growth, []) == ["g0=1", "rate=1"]
+  expect additions(growth, "") == "g0=1 rate=1"
 }
 
 test "so is one whose rate doesn't allow the first guesses" {
   squares = List.filled_by(12, i => Relation.product("g{i + 1}", ["g{i}", "g{i}"]))
   rate = Allowed("rate", minimum: Number(5), maximum: Number(9))
   growth = Schema([Relation.sum("g0", ["rate"], plus: Number(1))] + squares, [rate])
-  expect additions(growth, []) == ["g0=7", "rate=6"]
+  expect additions(growth, "") == "g0=7 rate=6"
 }
 
 // Returns f0 and the fields that follow from it, one by one. Nothing limits f0, except that it may
@@ -137,7 +126,7 @@ fn open_chain(edit rng: random.Rng) -> Schema {
 
 test "a field that nothing limits is offered at once, however high its powers go" (seed: u64) {
   var rng = random.new(seed)
-  expect additions(open_chain(edit rng), []).any(offer => offer.starts_with("f0="))
+  expect additions(open_chain(edit rng), "").words().any(offer => offer.starts_with("f0="))
 }
 
 fn is_offered_or_undecided(rest: Incomplete, field: Text) -> Bool {
@@ -146,26 +135,27 @@ fn is_offered_or_undecided(rest: Incomplete, field: Text) -> Bool {
 
 test "twenty-four squares with the last given are answered" {
   squares = Schema(List.filled_by(24, i => Relation.product("x{i + 1}", ["x{i}", "x{i}"])))
-  rest = incomplete(squares, [("x24", "1")])
+  rest = incomplete(squares, "x24=1")
   expect is_offered_or_undecided(rest, "x0") and rest.additions.all(offer => offer.field == "x0")
 }
 
 test "a product whose whole price wouldn't fit in an Int is left undecided" {
   power = Schema([Relation.product("total", List.filled(100_000, "rate"[..]) + ["base"])])
   rate = "{"7".repeat(5000)}/1{"0".repeat(4999)}"
-  expect incomplete(power, [("rate", rate)]).undecided == ["total", "base"]
+  expect incomplete(power, "rate={rate}").undecided == ["total", "base"]
 }
 
 test "a sum of very many amounts in cents is well within the default limit" {
   lines = List.filled_by(20_000, i => ("line{i}", "{i}.{i % 100}"))
   pairs = lines.map(line => (line.0[..], line.1[..]))
   invoice = Schema([Relation.sum("total", pairs.map(pair => pair.0) + ["tip"])])
-  expect additions(invoice, pairs) == ["total=1", "tip=1"]
+  supplied = suffice.read_fields(invoice, pairs).map((field, amount) => "{field}={amount}")
+  expect additions(invoice, supplied.join(" ")) == "total=1 tip=1"
 }
 
 fn blank_chain(length: Size) -> Incomplete {
   sums = List.filled_by(length, i => Relation.sum("x{i + 1}", ["x{i}"], plus: Number(1)))
-  incomplete(Schema(sums), [])
+  incomplete(Schema(sums), "")
 }
 
 test "every field of a short blank chain is offered" {
@@ -192,7 +182,7 @@ test "the default limit is enough to reach the last of 100,000 rows" {
     Relation.product("area", ["price", "price"]),
   ])
 
-  expect additions(stock, [("area", "10000000000")]) == ["price=100000", `item="s99999"`]
+  expect additions(stock, "area=10000000000") == "price=100000 item=s99999"
 }
 
 test "very many defaults are each taken or passed over" {
@@ -200,7 +190,7 @@ test "very many defaults are each taken or passed over" {
   limits = List.filled_by(20_000, i => Allowed("net{i}", maximum: Number(5)))
   defaults = List.filled_by(20_000, i => Default("quantity{i}", 1 + i % 2))
   total = Relation.sum("total", lines.map(line => line.target[..]))
-  rest = incomplete(Schema(lines + [total], limits, defaults), [])
+  rest = incomplete(Schema(lines + [total], limits, defaults), "")
   expect rest.known.defaulted == List.filled_by(10_000, i => "quantity{2 * i}")
 }
 
@@ -217,5 +207,5 @@ test "the search pays for the defaults that an example would have tried" {
     [Default("rate", 2), Default("margin", 0)],
   )
 
-  expect incomplete(rules, []).undecided.has("base")
+  expect incomplete(rules, "").undecided.has("base")
 }

@@ -6,7 +6,7 @@ import suffice { Incomplete, WorkLimit }
 import ./cases { Case, planted_case, random_case }
 import ./model
 
-fn incomplete(case: Case, limit: WorkLimit) -> Incomplete {
+fn incomplete_at(case: Case, limit: WorkLimit) -> Incomplete {
   :incomplete(rest) = case.complete(limit) else panic("it was incomplete at another limit")
   rest
 }
@@ -19,17 +19,17 @@ test "a higher limit only settles more fields, and settles them as no limit does
     expect full.undecided.is_empty()
     expect case.complete() is :incomplete(usual) and usual.additions == full.additions
 
-    var lower = incomplete(case, :at_most(0)), limit = 0
+    var lower = incomplete_at(case, :at_most(0)), limit = 0
     expect lower.additions.is_empty() and lower.undecided == full.undetermined
 
     while not lower.undecided.is_empty() {
       limit += 1 + rng.below(1000 + limit / 2)
-      higher = incomplete(case, :at_most(limit))
+      higher = incomplete_at(case, :at_most(limit))
       expect higher.undecided == lower.undecided.filter(field => higher.undecided.has(field))
       expect higher.additions
         == full.additions.filter(offer => not higher.undecided.has(offer.field))
 
-      again = incomplete(case, :at_most(limit))
+      again = incomplete_at(case, :at_most(limit))
       expect again.additions == higher.additions and again.undecided == higher.undecided
       lower = higher
     }
@@ -42,10 +42,10 @@ fn check_rising_limits(edit rng: random.Rng, case: Case) {
   :incomplete(full) = case.complete(:unlimited) else return
   expect without_search(case, :at_most(0)) == without_search(case, :unlimited)
 
-  var lower = incomplete(case, :at_most(0)), limit = 0
+  var lower = incomplete_at(case, :at_most(0)), limit = 0
   while lower.undecided != full.undecided {
     limit += 1 + rng.below(1000 + 3 * limit)
-    higher = incomplete(case, :at_most(limit))
+    higher = incomplete_at(case, :at_most(limit))
     expect higher.undecided == lower.undecided.filter(field => higher.undecided.has(field))
     expect higher.additions == full.additions.filter(offer => not higher.undecided.has(offer.field))
     lower = higher

@@ -151,7 +151,7 @@ fn is_finished(case: Case, field: Text, value: Cell) -> Bool {
 }
 
 // Returns the fields that are offered, after trying each one's example on the model.
-fn offered(case: Case) -> List<Text> {
+fn fields_offered(case: Case) -> List<Text> {
   :incomplete(rest) = case.complete() else panic("the model says that a field is missing")
   expect rest.undecided.is_empty()
   for addition in rest.additions {
@@ -184,9 +184,9 @@ test "each addition finishes the record, and no small value finishes it for anot
     known = model.close(case.rules, case.supplied) else continue
     if known.size == fields_of(case.rules).size { continue }
 
-    additions = offered(case)
+    offered = fields_offered(case)
     for field in fields_of(case.rules) {
-      if case.supplied.has(field) or additions.has(field) { continue }
+      if case.supplied.has(field) or offered.has(field) { continue }
       expect not small_values(field).any(value => is_finished(case, field, value))
     }
   }
@@ -202,9 +202,9 @@ test "a field is offered if its true value would finish the record" (seed: u64) 
     expect case.complete().record().values == values_of(only(truth, known.keys()))
     if known.size == fields_of(case.rules).size { continue }
 
-    additions = offered(case)
+    offered = fields_offered(case)
     for field in fields_of(case.rules) {
-      expect additions.has(field) or not is_finished(case, field, truth[field])
+      expect offered.has(field) or not is_finished(case, field, truth[field])
     }
   }
 }
