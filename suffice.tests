@@ -372,7 +372,7 @@ test "allowed values are declared once, for a number field of the schema" {
   expect Schema(relations, [Allowed("price"), Allowed("price")]) fails :declared_twice("price")
 }
 
-test "a declaration needs a positive step, and has to allow some value" {
+test "an Allowed needs a positive step, and has to allow some value" {
   (low, high) = (exact("0.2"), exact("0.8"))
   expect Allowed("a", step: Number(each(0, -1))) fails :step_not_positive("a")
   expect Allowed("a", minimum: low, maximum: high, step: Number(1)) fails :nothing_allowed("a")
@@ -381,7 +381,7 @@ test "a declaration needs a positive step, and has to allow some value" {
   expect Allowed("a", minimum: low, maximum: high, step: high) succeeds
 }
 
-test "a declaration is invalid just when no multiple of its step is between its ends" {
+test "an Allowed is invalid just when no multiple of its step is between its ends" {
   (low, high, step) = (each(-7..=7), each(-7..=7), each(1, 3, 5))
   is_valid = {
     _ = Allowed("a", exact("{low}/4"), exact("{high}/4"), exact("{step}/4"))
@@ -439,7 +439,7 @@ test "a rounded product is broken if no allowed factor fits" {
     == "no rate fits tax = round(net * rate, 0.01, half_up) with a total of 10.01 (from price, quantity, tax)"
 }
 
-test "a factor stays undetermined if several values fit" {
+test "a rounded product's factor stays undetermined if several values fit" {
   rest = incomplete(invoice(), "price=19.99 quantity=3 tax=4.95")
   expect rest.known.values == given("price=19.99 quantity=3 tax=4.95 net=59.97 gross=64.92")
   expect rest.undetermined == ["rate"]
@@ -478,7 +478,7 @@ test "another relation can give a factor that rounding hides, and then it's chec
   expect complete(invoice(), given("rate=0.0825 net=60 price=20 tax=4.951")) fails :not_allowed(_)
 }
 
-test "a factor is derived if it's the only allowed value that fits" {
+test "a rounded product's factor is derived if it's the only allowed value that fits" {
   in_cents = markup([Allowed("net", step: exact("0.01"))])
   expect completed(in_cents, "gross=11.99").number("net") == exact("9.99")
   expect completed(in_cents, "gross=-11.99").number("net") == exact("-9.99")
@@ -715,7 +715,7 @@ test "a field that the supplied ones give is derived, whatever its default" {
   expect whole.sources(["quantity"]) == ["price", "subtotal"]
 }
 
-test "so is one that an earlier default gives" {
+test "a field that an earlier default gives is derived, whatever its own default" {
   supplied = "price=2.5 total=19"
   whole = completed(usual_order(), supplied)
   expect whole.defaulted == ["quantity"] and whole.number("shipping") == exact("16.5")
@@ -753,12 +753,12 @@ test "a field that took its default is offered if another value would finish the
   expect additions(usual_invoice(), "quantity=3 tax=4.95") == "net=60 price=20 gross=64.89 rate=1"
 }
 
-test "at a limit of zero, it's undecided" {
+test "at a limit of zero, a field that might override its default is undecided" {
   expect complete(usual_invoice(), given("quantity=3 tax=4.95"), :at_most(0)) is :incomplete(rest)
     and rest.undecided == ["net", "price", "gross", "rate"]
 }
 
-test "a field that was derived from a default can override it too" {
+test "a field that was derived from a default is offered if it would override that default" {
   packs = Relation.product("quantity", ["packs"], times: Number(6))
   rules = with_defaults(Schema(order().relations + [packs]), "packs=0 shipping=0")
   expect additions(rules, "subtotal=0") == "price=1 quantity=1 packs=1"
@@ -798,18 +798,18 @@ test "a default can't make a product impossible, however many factors are missin
   _ = left_as_supplied(flat_box(), "volume=24")
 }
 
-test "nor can a factor that's derived from a default" {
+test "a factor that's derived from a default can't make a product impossible" {
   relations = [Relation.sum("end", ["start", "hours"]), Relation.product("cost", ["hours", "rate"])]
   rest = left_as_supplied(with_defaults(Schema(relations), "end=9"), "start=9 cost=10")
   expect rest.additions.map(offer => offer.field) == ["end", "hours", "rate"]
 }
 
-test "nor can a total that's derived from a default" {
+test "a total that's derived from a default can't make a product impossible" {
   rest = left_as_supplied(with_defaults(order(), "shipping=0"), "price=0 total=10")
   expect examples_in(rest).has("quantity")
 }
 
-test "nor can a default total, if the constant or an earlier default is 0" {
+test "a product's default total is passed over if its constant or an earlier default is 0" {
   waived = Schema([Relation.product("fee", ["hours", "rate"], times: Number(0))])
   _ = left_as_supplied(with_defaults(waived, "fee=5"), "")
   expect incomplete(with_defaults(order(), "price=0 subtotal=5"), "").known.defaulted == ["price"]
@@ -824,7 +824,7 @@ test "a rate is offered if overriding its default would let the default quantity
   expect rate.compare(exact("0.19995")) >= 0 and rate.compare(exact("0.20005")) < 0
 }
 
-test "so is each field that overrides the quantity, if that would let the default rate fit" {
+test "a field is offered if overriding the default quantity would let the default rate fit" {
   rest = incomplete(with_defaults(invoice(), "quantity=1 rate=0.0825"), "price=2.5 tax=2.48")
   expect rest.known.defaulted == ["quantity"] and examples_in(rest).has("rate")
   for field, value in given("quantity=12 net=30 gross=32.48") {

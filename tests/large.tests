@@ -87,7 +87,7 @@ test "a blank form is answered at once, though its rate is squared again and aga
   expect additions(growth, "") == "g0=1 rate=1"
 }
 
-test "so is one whose rate doesn't allow the first guesses" {
+test "a blank form of many squares is answered at once, though its rate allows no first guess" {
   squares = List.filled_by(12, i => Relation.product("g{i + 1}", ["g{i}", "g{i}"]))
   rate = Allowed("rate", minimum: Number(5), maximum: Number(9))
   growth = Schema([Relation.sum("g0", ["rate"], plus: Number(1))] + squares, [rate])

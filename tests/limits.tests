@@ -52,7 +52,7 @@ fn check_rising_limits(edit rng: random.Rng, case: Case) {
   }
 }
 
-test "with rounding and allowed values too, a higher limit only settles more fields" (seed: u64) {
+test "with rounding and allowed values, a higher limit only settles more fields" (seed: u64) {
   var rng = random.new(seed)
   for _ in 0..10 {
     (case, _) = cases.planted_rounded_case(edit rng)
@@ -60,7 +60,7 @@ test "with rounding and allowed values too, a higher limit only settles more fie
   }
 }
 
-test "with defaults too, a higher limit only settles more fields" (seed: u64) {
+test "with defaults, a higher limit only settles more fields" (seed: u64) {
   var rng = random.new(seed)
   for _ in 0..20 {
     (case, _) = cases.case_with_defaults(edit rng)

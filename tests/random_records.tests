@@ -337,7 +337,7 @@ test "the values and the defaults that are taken are the model's" (seed: u64) {
 }
 
 // These defaults agree with each other, so one that's passed over often gives the others' values.
-test "so they are if the defaults are from one record, and a further relation rules that out" (
+test "defaults from one record that a further relation rules out are taken as in the model" (
   seed: u64,
 ) {
   var rng = random.new(seed)
