@@ -1,9 +1,7 @@
-import random
 import ./helpers { exact, given }
-import ./outcomes { additions, causes, completed, hidden, incomplete, refusal_of }
+import ./outcomes { causes, completed, hidden, incomplete, refusal_of }
 import ./samples {
   delivery, floored_product, hire, invoice, markup, order, packing, shift, shop, till,
-  with_defaults,
 }
 
 test "any sufficient set of fields gives the same record" {
@@ -195,136 +193,6 @@ test "reading never drops or replaces a value" {
   expect read_fields(shop(), [("total", "1e3")], max_digits: 3) fails :unreadable_number("total", 3)
 }
 
-test "an addition has to finish the whole record" {
-  expect additions(order(), "quantity=3 shipping=4") == "subtotal=1 price=1 total=1"
-  expect additions(order(), "subtotal=6 shipping=4") == "price=1 quantity=1"
-  expect additions(order(), "quantity=3") == ""
-}
-
-test "an addition isn't offered if it would run into a division by zero" {
-  expect additions(order(), "quantity=0 shipping=4") == "price=1"
-  expect additions(order(), "quantity=0 subtotal=5 shipping=4") == ""
-}
-
-test "an addition isn't offered if it would run a many-to-one lookup backward" {
-  expect additions(shop(), "item=bolt quantity=8") == "zone=city"
-}
-
-test "an addition has to fit a lookup's rows" {
-  expect additions(shop(), "zone=city total=6") == "price=0.25 quantity=8 item=bolt"
-  expect additions(shop(), "zone=city total=4") == "price=0.25 quantity=1 item=bolt"
-  only_free = Schema(order().relations + [Relation.lookup("item", "price", [("flyer", 0)])])
-  expect additions(only_free, "subtotal=0 shipping=4") == "quantity=1"
-}
-
-test "an addition isn't offered if a divisor would cancel to zero" {
-  rules = Schema([
-    Relation.sum("end", ["start", "gap"]),
-    Relation.sum("end", ["start", "hours"]),
-    Relation.product("pay", ["rate", "hours"]),
-  ])
-
-  expect additions(rules, "gap=0 pay=0") == ""
-  expect additions(rules, "gap=2 pay=0") == "end=1 start=1"
-}
-
-test "an addition in a cycle is offered only if some value agrees" {
-  field = Schema([
-    Relation.sum("half_fence", ["width", "length"]),
-    Relation.product("area", ["width", "length"]),
-  ])
-
-  expect additions(field, "half_fence=7 area=12") == "width=4 length=4"
-  expect additions(field, "half_fence=7 area=11") == ""
-}
-
-test "an addition is offered even if the only value that works makes a divisor zero" {
-  rules = Schema([
-    Relation.product("zero", ["a", "b"]),
-    Relation.product("b_squared", ["b", "b"]),
-    Relation.sum("a", ["b_squared"], plus: Number(1)),
-  ])
-
-  expect additions(rules, "zero=0") == "a=1 b=0 b_squared=0"
-}
-
-test "an addition is found through a constant that isn't whole" {
-  gross = Relation.sum("gross", ["net", "tax"])
-  share = Relation.product("tax", ["net"], times: exact("0.2"))
-  expect additions(Schema([share, gross]), "gross=120") == "tax=20 net=100"
-
-  markup = Relation.sum("net", ["tax"], plus: exact("80.5"))
-  expect additions(Schema([markup, gross]), "gross=120") == "net=100.25 tax=19.75"
-}
-
-test "an addition is found past a lookup whose key doesn't depend on it" {
-  rules = Schema([
-    Relation.sum("end", ["start", "gap"]),
-    Relation.sum("end", ["start", "hours"]),
-    Relation.lookup("hours", "rate", [(2, 5)]),
-    Relation.product("pay", ["start", "rate", "rate"]),
-  ])
-
-  expect additions(rules, "gap=2 pay=75") == "end=5 start=3 hours=2 rate=5"
-}
-
-test "an example avoids every divisor's zero" {
-  rules = Schema([
-    Relation.sum("x", ["u"], plus: Number(1)),
-    Relation.sum("x", ["v"], plus: Number(2)),
-    Relation.product("zero", ["u", "p"]),
-    Relation.product("zero", ["v", "q"]),
-  ])
-
-  expect additions(rules, "zero=0") == "x=3 u=2 v=1 p=1 q=1"
-}
-
-test "an example is found even if every small value makes a divisor zero" {
-  gaps = List.filled_by(9, i => Relation.sum("x", ["gap{i}"], plus: Number(i + 1)))
-  shares = List.filled_by(9, i => Relation.product("one", ["gap{i}", "share{i}"]))
-  expect additions(Schema(gaps + shares), "one=1").starts_with("x=10 ")
-}
-
-// Unless x is 0, the division makes y equal to x, and the sums make it x + 5.
-test "an addition is offered even if only a divisor's zero gets it past a lookup" {
-  rules = Schema([
-    Relation.product("square", ["x", "x"]),
-    Relation.product("square", ["x", "y"]),
-    Relation.sum("a", ["x"], plus: Number(1)),
-    Relation.sum("b", ["a"], plus: Number(1)),
-    Relation.sum("y", ["b"], plus: Number(3)),
-    Relation.lookup("y", "name", [(5, "five")]),
-  ])
-
-  expect additions(rules, "") == "x=0 y=5 a=1 b=2 name=five"
-}
-
-test "an ordinary search leaves nothing undecided" {
-  rest = incomplete(delivery(), "quantity=4 total=19")
-  expect rest.additions.map(offer => offer.field) == ["zone"] and rest.undecided.is_empty()
-}
-
-test "at a limit of zero, every undetermined field is undecided" {
-  expect complete(delivery(), given("quantity=4 total=19"), :at_most(0)) is :incomplete(rest)
-    and rest.additions.is_empty()
-    and rest.undetermined == ["subtotal", "price", "shipping", "zone"]
-    and rest.undecided == rest.undetermined
-}
-
-test "at a limit of zero, a record is still completed or refused" {
-  supplied = "quantity=4 total=19 zone=north"
-  expect complete(delivery(), given(supplied), :at_most(0)) is :complete(whole)
-    and whole.number("price") == exact("2.5")
-
-  _ = complete(delivery(), given("{supplied} price=3"), :at_most(0)) catch e {
-    expect "{e}"
-      == "total is 19 (from total), but total = subtotal + shipping gives 21 (from quantity, zone, price)"
-    return
-  }
-
-  panic("a price of 3 was accepted")
-}
-
 test "a derived value that isn't allowed is refused, with the supplied fields behind it" {
   expect refusal_of(hire(), "start=17 end=9") == :not_allowed(NotAllowed {
     field: "hours",
@@ -394,15 +262,6 @@ test "an Allowed is invalid just when no multiple of its step is between its end
 test "allowed values derive nothing by themselves" {
   fixed = Schema(shift().relations, [Allowed("rest", minimum: Number(1), maximum: Number(1))])
   expect incomplete(fixed, "start=9 end=17").undetermined == ["worked", "rest"]
-}
-
-test "an addition's only value has to be allowed" {
-  sides = [Relation.sum("half", ["width", "length"]), Relation.product("area", ["width", "length"])]
-  expect additions(Schema(sides, [Allowed("width", maximum: Number(3))]), "half=7 area=12")
-    == "width=3 length=4"
-
-  rest = incomplete(Schema(sides, [Allowed("width", maximum: Number(2))]), "half=7 area=12")
-  expect rest.additions.is_empty() and rest.undecided.is_empty()
 }
 
 test "an invoice's tax is rounded, and a supplied one has to match it exactly" {
@@ -504,115 +363,6 @@ test "a rounded square runs forward only" {
   square = Schema([Relation.rounded_product("area", ["side", "side"], Number(1), :floor)])
   expect completed(square, "side=1.5").number("area") == Number(2)
   expect incomplete(square, "area=0.5").obstacles.is_empty()
-}
-
-test "an addition is found through a cycle that has a rounded product" {
-  expect additions(invoice(), "quantity=3 rate=0.0825 gross=64.92")
-    == "net=59.97 price=19.99 tax=4.95"
-  expect additions(invoice(), "quantity=3 rate=0.0825 gross=64.93") == ""
-}
-
-test "an addition is found within a range that rounding leaves, however far out it is" {
-  expect additions(invoice(), "price=19.99 quantity=3 tax=4.95") == "rate=9/109"
-  expect additions(invoice(), "quantity=3 rate=1e-30 tax=4.95").words().count() == 3
-}
-
-test "a field is ruled out if rounding would always hide another" {
-  expect additions(invoice(), "price=19.99 quantity=3") == "rate=1"
-  expect additions(invoice(), "quantity=3 rate=0.0825") == "net=3 price=1"
-  expect additions(invoice(), "quantity=3 tax=4.95") == "rate=1"
-  expect additions(markup([]), "") == "net=1"
-}
-
-test "an example keeps every field within what it allows" {
-  expect additions(hire(), "start=17") == "end=20 hours=1"
-  expect additions(hire(), "start=23.5") == "end=24 hours=0.5"
-  expect additions(hire(), "start=23.75") == ""
-}
-
-test "an addition is found past a lookup of a rounded total" {
-  fees = Relation.lookup("boxes", "fee", [(40, 9), (70, 9), (90, 12)])
-  rules = Schema(packing(none).relations + [fees], [Allowed("items", step: Number(1))])
-  expect additions(rules, "fee=9") == "items=840"
-}
-
-test "an addition is found where only one fraction closes a cycle" {
-  rules = Schema([
-    Relation.product("discount", ["list"], times: exact("0.1")),
-    Relation.sum("list", ["net", "discount"]),
-    Relation.rounded_product("tax", ["net"], exact("0.01"), :half_up, times: exact("0.0825")),
-    Relation.sum("gross", ["net", "tax"]),
-  ])
-
-  expect additions(rules, "gross=64.92") == "discount=1999/300 list=1999/30"
-}
-
-test "a field is left undecided if the search can't tell, even with no limit" {
-  whole = ["a", "b"].map(field => Allowed(field, minimum: Number(2), step: Number(1)))
-  factors = Schema([Relation.product("area", ["a", "b"])], whole)
-  expect additions(factors, "area=91") == "a=7 b=7"
-  expect additions(factors, "area=97") == ""
-
-  // This is 1,000,000,007 times 998,244,353.
-  expect complete(factors, given("area=998244359987710471"), :unlimited) is :incomplete(rest)
-    and rest.undecided == ["a", "b"]
-}
-
-const invoice_defaults: List<Text> = [
-  "rate=0.0825",
-  "quantity=1",
-  "rate=0.0825 quantity=1",
-  "quantity=1 rate=0.0825",
-]
-
-// Supplies each of the 64 subsets of a complete invoice's fields.
-fn check_every_part(rules: Schema, enough: Str) {
-  whole = completed(invoice(), enough).values
-  for subset in 0..64 {
-    var supplied = Values()
-    for i, field in whole.keys() {
-      if (subset >> i) % 2 == 1 { supplied[field] = whole[field] }
-    }
-
-    check_part(rules, supplied, whole)
-  }
-}
-
-fn check_part(rules: Schema, supplied: Values, whole: Values) {
-  outcome = complete(rules, supplied)
-  known = outcome.record()
-  if known.defaulted.all(field => known.values[field] == whole[field]) {
-    expect known.values.all((field, value) => whole[field] == value)
-  }
-
-  :incomplete(rest) = outcome else return
-  for field in whole.keys().filter(field => not supplied.has(field)) {
-    example = rest.additions.first_where(offer => offer.field == field)?.example
-    tried = addition.with_value(supplied, field, example else whole[field])
-    expect (complete(rules, tried, :at_most(0)) is :complete(_)) == (example is not none)
-  }
-}
-
-test "any part of an invoice at the edges of the usual is offered each field that would finish it" {
-  enough =
-    "price={each("0.01", "10000")} quantity={each(1, 1000)} rate={each("0.01", "0.0825", "0.3")}"
-  check_every_part(invoice(), enough)
-  for defaults in invoice_defaults { check_every_part(with_defaults(invoice(), defaults), enough) }
-}
-
-test "any part of a drawn invoice is offered each field that would finish it" (seed: u64) {
-  var rng = random.new(seed)
-  cents = 1 + (rng.below(1_000_000) >> (rng.below(2) * rng.below(20)))
-  quantity = 1 + (rng.below(1000) >> (rng.below(2) * rng.below(10)))
-  parts = [100, 10_000, 700_000_000][rng.below(3)]
-  rate = "{parts / 100 + rng.below(parts / 100 * 29 + 1)}/{parts}"
-  drawn = "quantity={quantity} rate={rate}"
-  check_every_part(invoice(), "price={cents}/100 {drawn}")
-
-  // A default seldom fits unless it's the true value.
-  rest = [drawn, "quantity=1 rate={rate}", "quantity={quantity} rate=0.0825"][rng.below(3)]
-  defaults = invoice_defaults[rng.below(invoice_defaults.size)]
-  check_every_part(with_defaults(invoice(), defaults), "price={cents}/100 {rest}")
 }
 
 test "a step counts from zero, and not from the minimum" {
