@@ -11,6 +11,34 @@ fn incomplete_at(case: Case, limit: WorkLimit) -> Incomplete {
   rest
 }
 
+// Prints all of the answer that doesn't come from the search.
+fn without_search(case: Case, limit: WorkLimit) -> Text {
+  outcome = case.complete(limit) catch e { return "refused: {e}" }
+  record = "{outcome.record().values} {outcome.record().derivations} {outcome.record().defaulted}"
+  :incomplete(rest) = outcome else return record
+  "{record} {rest.undetermined} {rest.obstacles}"
+}
+
+// Raises the limit from zero until the answer is the unlimited one, in which a field may still be
+// undecided. Each rise is up to about `rise_percent` of the limit so far.
+fn check_rising_limits(edit rng: random.Rng, case: Case, rise_percent: Int = 300) {
+  :incomplete(full) = case.complete(:unlimited) else return
+  expect without_search(case, :at_most(0)) == without_search(case, :unlimited)
+
+  var lower = incomplete_at(case, :at_most(0)), limit = 0
+  expect lower.additions.is_empty()
+  while lower.undecided != full.undecided {
+    limit += 1 + rng.below(1000 + limit * rise_percent / 100)
+    higher = incomplete_at(case, :at_most(limit))
+    expect higher.undecided == lower.undecided.filter(field => higher.undecided.has(field))
+    expect higher.additions == full.additions.filter(offer => not higher.undecided.has(offer.field))
+
+    again = incomplete_at(case, :at_most(limit))
+    expect again.additions == higher.additions and again.undecided == higher.undecided
+    lower = higher
+  }
+}
+
 test "a higher limit only settles more fields, and settles them as no limit does" (seed: u64) {
   var rng = random.new(seed)
   for _ in 0..10 {
@@ -18,37 +46,8 @@ test "a higher limit only settles more fields, and settles them as no limit does
     :incomplete(full) = case.complete(:unlimited) else continue
     expect full.undecided.is_empty()
     expect case.complete() is :incomplete(usual) and usual.additions == full.additions
-
-    var lower = incomplete_at(case, :at_most(0)), limit = 0
-    expect lower.additions.is_empty() and lower.undecided == full.undetermined
-
-    while not lower.undecided.is_empty() {
-      limit += 1 + rng.below(1000 + limit / 2)
-      higher = incomplete_at(case, :at_most(limit))
-      expect higher.undecided == lower.undecided.filter(field => higher.undecided.has(field))
-      expect higher.additions
-        == full.additions.filter(offer => not higher.undecided.has(offer.field))
-
-      again = incomplete_at(case, :at_most(limit))
-      expect again.additions == higher.additions and again.undecided == higher.undecided
-      lower = higher
-    }
-  }
-}
-
-// Here a field may stay undecided at every limit, so this stops once the answer is the unlimited
-// one.
-fn check_rising_limits(edit rng: random.Rng, case: Case) {
-  :incomplete(full) = case.complete(:unlimited) else return
-  expect without_search(case, :at_most(0)) == without_search(case, :unlimited)
-
-  var lower = incomplete_at(case, :at_most(0)), limit = 0
-  while lower.undecided != full.undecided {
-    limit += 1 + rng.below(1000 + 3 * limit)
-    higher = incomplete_at(case, :at_most(limit))
-    expect higher.undecided == lower.undecided.filter(field => higher.undecided.has(field))
-    expect higher.additions == full.additions.filter(offer => not higher.undecided.has(offer.field))
-    lower = higher
+    expect incomplete_at(case, :at_most(0)).undecided == full.undetermined
+    check_rising_limits(edit rng, case, rise_percent: 50)
   }
 }
 
@@ -68,14 +67,6 @@ test "with defaults, a higher limit only settles more fields" (seed: u64) {
       check_rising_limits(edit rng, case)
     }
   }
-}
-
-// Prints all of the answer that doesn't come from the search.
-fn without_search(case: Case, limit: WorkLimit) -> Text {
-  outcome = case.complete(limit) catch e { return "refused: {e}" }
-  record = "{outcome.record().values} {outcome.record().derivations} {outcome.record().defaulted}"
-  :incomplete(rest) = outcome else return record
-  "{record} {rest.undetermined} {rest.obstacles}"
 }
 
 test "the limit changes nothing but the additions and the undecided fields" (seed: u64) {
