@@ -1,9 +1,9 @@
 // The values that a number field allows.
 
+import ./invalid_schema { InvalidSchema }
 import ./meaning { Ratio, is_at_most, is_multiple, ratio_of }
 import ./number { Number }
 import ./range { Range }
-import ./relation { InvalidSchema }
 import ./value { Value }
 
 // Both ends are inclusive, and a value has to be a whole multiple of the step.

@@ -8,7 +8,7 @@ import ./samples {
   delivery, flat_box, free_order, invoice, order, till, usual_delivery, usual_invoice, usual_order,
   with_defaults,
 }
-import ./suffice { Allowed, Default, InvalidSchema, Number, complete }
+import ./suffice { Allowed, Default, Number, complete }
 
 // Declaring a default
 
@@ -35,18 +35,6 @@ test "a default has to be in a row of each lookup that names its field" {
   timed = Schema(delivery().relations + [Relation.lookup("zone", "days", [("north", 2)])])
   expect with_defaults(timed, "zone=city") fails :default_in_no_row("zone")
   expect with_defaults(timed, "zone=north shipping=4") succeeds
-}
-
-test "an invalid default says which, and why" {
-  expect InvalidSchema.default_for_unknown_field("a").text()
-    == "a has a default, but no relation names it"
-  expect InvalidSchema.default_declared_twice("a").text() == "the default of a is declared twice"
-  expect InvalidSchema.default_of_wrong_kind("a", :number).text()
-    == "the default of a has to be a number"
-  expect InvalidSchema.default_of_wrong_kind("a", :text).text() == "the default of a has to be text"
-  expect InvalidSchema.default_not_allowed("a", :step(Number(1))).text()
-    == "the default of a is off its step of 1"
-  expect InvalidSchema.default_in_no_row("a").text() == "a lookup has no row with the default of a"
 }
 
 // Taking a default

@@ -55,18 +55,3 @@ test "a row that's repeated doesn't make a lookup many-to-one" {
   sizes = Relation.lookup("size", "liters", [("small", 1), ("small", 1), ("large", 2)])
   expect sizes.solve("size", given("liters=1"), Map()) == Value("small")
 }
-
-test "a mistake in a schema says which field it's about" {
-  expect InvalidSchema.repeated_field("a").text() == "a relation names a twice"
-  expect InvalidSchema.mixed_kinds("a").text() == "a is used both as a number and as text"
-  expect InvalidSchema.empty_lookup("a").text() == "the lookup of a has no rows"
-  expect InvalidSchema.ambiguous_key("a", Value(1)).text()
-    == "a lookup has two different rows where a is 1"
-  expect InvalidSchema.unit_not_positive("a").text() == "a has to be rounded to a positive unit"
-  expect InvalidSchema.unknown_field("a").text() == "a has allowed values, but no relation names it"
-  expect InvalidSchema.holds_text("a").text()
-    == "a holds text, so it can't have a minimum, a maximum or a step"
-  expect InvalidSchema.declared_twice("a").text() == "the allowed values of a are declared twice"
-  expect InvalidSchema.step_not_positive("a").text() == "the step of a has to be positive"
-  expect InvalidSchema.nothing_allowed("a").text() == "a allows no value"
-}

@@ -1,8 +1,9 @@
 // The relations among a record's fields.
 
 import ./allowed { Allowed, AllowedByField, breach_of, is_allowed }
+import ./invalid_schema { InvalidSchema }
 import ./meaning { names_in, ratio_of }
-import ./relation { InvalidSchema, Relation }
+import ./relation { Relation }
 import ./value { Kind, ToValue, Value, Values }
 
 // The fields are those that the relations name, in the order in which they're first named.

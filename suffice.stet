@@ -7,6 +7,7 @@ import big
 import ./addition
 import ./allowed
 import ./fallback
+import ./invalid_schema
 import ./meaning {
   are_allowed, are_reduced, breaks, forces, has_all_fields, is_impossible, keeps_all, satisfies,
 }
@@ -27,7 +28,7 @@ pub type Kind = value.Kind
 pub type Relation = relation.Relation
 pub type Allowed = allowed.Allowed
 pub type Default = schema.Default
-pub type InvalidSchema = relation.InvalidSchema
+pub type InvalidSchema = invalid_schema.InvalidSchema
 pub type Schema = schema.Schema
 pub type Record = record.Record
 pub type Derivation = record.Derivation
