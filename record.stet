@@ -317,6 +317,9 @@ fn Record.derivation_at(self, position: Int) -> read Derivation? {
     every step in @derivations { step.field != name }
   }
 
+  // In `values`, the defaulted fields lie between those that were derived before any default was
+  // taken and those that were derived after. So none of them comes before this field, or all do.
+  // The record doesn't keep where they start, so this tries both.
   for defaults_before in [0, @defaulted.size] {
     step = @derivations.get(position - @supplied_count() - defaults_before) else continue
     if step.field == @values.key_at(position) { return step }

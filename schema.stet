@@ -35,10 +35,10 @@ pub fn Schema.new(
   claim succeeds
     == (agree_on_kinds(old relations)
       and are_for_numbers(allowed, old relations)
-      and name_each_once(defaults)
+      and default_fields_are_distinct(defaults)
       and every each_one in defaults { each_one.suits(old relations, allowed) })
-  claim if succeeds { lists_just(result.defaults, defaults) }
-  claim if succeeds { holds_just(result.allowed, allowed) }
+  claim if succeeds { has_just_defaults(result.defaults, defaults) }
+  claim if succeeds { has_just_allowed(result.allowed, allowed) }
   claim if succeeds { identical(result.relations, old relations) }
   claim if succeeds { has_just_fields_of(result.fields, result.relations) }
 
@@ -74,17 +74,40 @@ pub fn Schema.new(
     }
   }
 
-  limits = by_field(allowed, fields)
-  values = if defaults.is_empty() {
+  allowed_by_field = check_allowed(allowed, fields)
+
+  // This case is only for speed. With nothing to check, the call would still add about 1% to
+  // declaring a small schema.
+  defaults_by_field = if defaults.is_empty() {
     Values()
   } else {
-    values_of(defaults, relations, fields, limits)
+    check_defaults(defaults, relations, fields, allowed_by_field)
   }
 
-  Schema { relations, fields, allowed: limits, defaults: values }
+  Schema { relations, fields, allowed: allowed_by_field, defaults: defaults_by_field }
 }
 
-fn values_of(
+// Returns each declaration of allowed values by its field.
+fn check_allowed(allowed: [Allowed], fields: Map<Text, Field>) -> AllowedByField
+    fails InvalidSchema {
+  claim succeeds
+    == (allowed_fields_are_distinct(allowed)
+      and every each_one in allowed { fields.get(each_one.field)?.kind == :number })
+  claim if succeeds { has_just_allowed(result, allowed) }
+
+  var declared = AllowedByField()
+  for each_one in allowed {
+    field = fields.get(each_one.field) else fail :unknown_field(each_one.field)
+    if field.kind == :text { fail :holds_text(each_one.field) }
+    if declared.has(each_one.field) { fail :declared_twice(each_one.field) }
+    declared[each_one.field] = each_one
+  }
+
+  declared
+}
+
+// Returns each default's value by its field, in the order in which they were declared.
+fn check_defaults(
   defaults: [Default],
   relations: [Relation],
   fields: Map<Text, Field>,
@@ -92,13 +115,13 @@ fn values_of(
 ) -> Values fails InvalidSchema {
   proved require every name, field in fields { lists_mentions(field.mentions, name, relations) }
   claim succeeds
-    == (name_each_once(defaults) and every each_one in defaults {
+    == (default_fields_are_distinct(defaults) and every each_one in defaults {
       fields.get(each_one.field)?.kind == each_one.value.kind()
         and is_allowed(allowed, each_one.field, each_one.value)
         and every relation in relations { each_one.has_row_in(relation) }
     })
 
-  claim if succeeds { lists_just(result, defaults) }
+  claim if succeeds { has_just_defaults(result, defaults) }
 
   var declared = Values()
   for Default { field, value } in defaults {
@@ -112,23 +135,6 @@ fn values_of(
     }
 
     declared[field] = value
-  }
-
-  declared
-}
-
-fn by_field(allowed: [Allowed], fields: Map<Text, Field>) -> AllowedByField fails InvalidSchema {
-  claim succeeds
-    == (are_distinct(allowed)
-      and every each_one in allowed { fields.get(each_one.field)?.kind == :number })
-  claim if succeeds { holds_just(result, allowed) }
-
-  var declared = AllowedByField()
-  for each_one in allowed {
-    field = fields.get(each_one.field) else fail :unknown_field(each_one.field)
-    if field.kind == :text { fail :holds_text(each_one.field) }
-    if declared.has(each_one.field) { fail :declared_twice(each_one.field) }
-    declared[each_one.field] = each_one
   }
 
   declared
@@ -152,27 +158,27 @@ spec fn agree_on_kinds(relations: [Relation]) -> Bool {
 
 // Whether each declaration is for a different field, in which some relation needs a number.
 spec fn are_for_numbers(allowed: [Allowed], relations: [Relation]) -> Bool {
-  are_distinct(allowed) and every each_one in allowed {
+  allowed_fields_are_distinct(allowed) and every each_one in allowed {
     any relation in relations {
       names_in(relation).has(each_one.field) and relation.kind_of(each_one.field) == :number
     }
   }
 }
 
-spec fn are_distinct(allowed: [Allowed]) -> Bool {
+spec fn allowed_fields_are_distinct(allowed: [Allowed]) -> Bool {
   every i, each_one in allowed {
     every earlier in allowed[..i] { earlier.field != each_one.field }
   }
 }
 
-spec fn holds_just(declared: AllowedByField, allowed: [Allowed]) -> Bool {
+spec fn has_just_allowed(declared: AllowedByField, allowed: [Allowed]) -> Bool {
   (every each_one in allowed { declared.get(each_one.field) == each_one })
     and every field, _ in declared {
       any each_one in allowed { each_one.field == field }
     }
 }
 
-spec fn name_each_once(defaults: [Default]) -> Bool {
+spec fn default_fields_are_distinct(defaults: [Default]) -> Bool {
   every i, each_one in defaults {
     every earlier in defaults[..i] { earlier.field != each_one.field }
   }
@@ -196,7 +202,7 @@ spec fn Default.has_row_in(self, relation: Relation) -> Bool {
     and (@field != relation.operands[0] or lookup.has_row_with_key(@value))
 }
 
-spec fn lists_just(values: Values, defaults: [Default]) -> Bool {
+spec fn has_just_defaults(values: Values, defaults: [Default]) -> Bool {
   values.keys() == defaults.map(each_one => each_one.field)
     and every each_one in defaults { values.get(each_one.field) == each_one.value }
 }

@@ -2,8 +2,8 @@
 
 part of meaning
 
-// The code reduces its running total at each step, and the definitions above don't. These lemmas
-// say that it comes to the same thing.
+// The code reduces its running total at each step, and meaning.stet's `exact_sum` and
+// `exact_product` don't. The next two lemmas say that it comes to the same thing.
 
 pub proof fn sum_ignores_reducing(total: Number, exact: Ratio, term: Number, next: Number) {
   require is_exactly(total, exact), is_exactly(next, plus(ratio_of(total), ratio_of(term)))
