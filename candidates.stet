@@ -14,7 +14,7 @@ import ./number { Number }
 import ./relation { Relation }
 import ./schema { Schema }
 import ./trial { Finding }
-import ./value { Value, Values }
+import ./value { Value, Values, number_in }
 import ./work { OutOfWork, Work }
 
 type Demand =
@@ -210,5 +210,5 @@ fn Derived.formula_of(self, field: Str) -> Formula {
   }
 
   Work.spend(cost.of_value(@fixed[field]))
-  Formula.constant(@fixed[field].as_number() else panic("an equation's fields hold numbers"))
+  Formula.constant(number_in(@fixed, field))
 }

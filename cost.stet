@@ -8,7 +8,7 @@ import ./allowed { Allowed, AllowedByField }
 import ./number { Number }
 import ./relation { Relation }
 import ./schema { Schema }
-import ./value { Value, Values }
+import ./value { Value, Values, number_in }
 import ./work { Work }
 
 // Copying it, or finding it in a Map.
@@ -181,10 +181,6 @@ fn pay_for_rounding(
   }
 
   Work.spend(8 * (reducing(length, length) + 4 * multiplying(length, length)))
-}
-
-fn number_in(values: Values, field: Str) -> read Number {
-  values[field].as_number() else panic("an equation's fields hold numbers")
 }
 
 pub fn length_of(number: Number) -> Int { bits(number.numerator) + bits(number.denominator) }

@@ -166,6 +166,8 @@ internal fn Number.round_to(self, unit: Number, way: Round) -> Number {
 
 // Returns the nearest number with that many decimal places, in the direction that `rounding` says.
 pub fn Number.round(self, places: Size, rounding: Round) -> Number {
+  // This is `round_to` with a unit of 1 / scale. Calling that would multiply twice by the unit's
+  // numerator of 1, and take up to a fifth longer.
   scale = power_of_ten(places)
   units =
     @numerator.mul(scale).div_rounded(@denominator, rounding) else panic("a denominator isn't zero")

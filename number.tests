@@ -62,6 +62,17 @@ test "a conversion never rounds unless it's asked to" {
   expect Number(Int.max_value()).add(Number(1)).to_int() is none
 }
 
+test "rounding to some places is rounding to a unit of that size" (
+  top: Int,
+  bottom: u16,
+  way: Round,
+) {
+  number = fraction(top, Int(bottom) + 1)
+  for places in 0..5 {
+    expect number.round(places, way) == number.round_to(fraction(1, Int(10).pow(places)), way)
+  }
+}
+
 // The proofs don't cover this, and a lookup finds its rows by it.
 test "a large fraction is reduced to the same terms however it's written" (
   top: [Int; 3],

@@ -10,7 +10,7 @@ import ./meaning {
 import ./number { Number }
 import ./range { Range }
 import ./rounding { Gap, Rounding }
-import ./value { Kind, ToValue, Value, Values }
+import ./value { Kind, ToValue, Value, Values, number_in }
 
 // The rule gives the target from the operands.
 pub type Relation {
@@ -378,10 +378,6 @@ internal fn Relation.violation(self, values: Values, allowed: AllowedByField) ->
   }
 
   none
-}
-
-fn number_in(values: Values, field: Str) -> read Number {
-  values.get(field)?.as_number() else panic("the other fields of an equation are known numbers")
 }
 
 pub Relation is Shown {

@@ -23,6 +23,11 @@ pub fn Value.as_text(self) -> Str? {
   if self is :text(text) { text } else { none }
 }
 
+// The field has to be known, and hold a number.
+internal fn number_in(values: Values, field: Str) -> read Number {
+  values.get(field)?.as_number() else panic("the other fields of an equation are known numbers")
+}
+
 internal fn Value.is_zero(self) -> Bool { self is :number(number) and number.is_zero() }
 
 // Numbers are compared by their values, however they're written.
