@@ -8,6 +8,7 @@ import ./candidates
 import ./cost
 import ./fallback { Choice }
 import ./override { Leeway }
+import ./reach { Sieve }
 import ./record { Record }
 import ./refusal
 import ./relation { Relation }
@@ -189,23 +190,18 @@ fn search(
   }
 
   Work.spend(cost.of_walk(schema, known))
-  lacking = schema.relations.map(relation => relation.fields().count(name => not known.has(name)))
-  var hopeful = Set<Text>()
+  var sieve = Sieve(schema, known)
   for field in missing {
-    if could_reach_all(schema, known, lacking, hopeful, field) {
-      hopeful.add(field)
-    } else {
-      verdicts[field] = failure
-    }
+    if not sieve.admit(schema, known, field) { verdicts[field] = failure }
   }
 
-  if hopeful.is_empty() { return }
+  if sieve.hopeful.is_empty() { return }
 
   // Every row of a lookup may be tried, so the search leaves out all that's settled.
   open = unsettled_part(schema, known)
   settled = Map.of_pairs(open.fields.filter_map((name, _) => (name, try known.get(name))))
 
-  for field in hopeful {
+  for field in sieve.hopeful {
     match candidates.first_to_finish(open, settled, field) {
       :finished(found) => {
         example = found[field]
@@ -296,43 +292,6 @@ fn unsettled_part(schema: Schema, known: Values) -> Schema fails OutOfWork {
 
   for declared in allowed { Work.spend(2 * cost.of_allowing(declared, Value(0))) }
   Schema(open, allowed) catch e { panic("part of a valid schema is valid, but {e}") }
-}
-
-// Rules out most fields cheaply, by supposing that no divisor is zero, no row is missing and
-// rounding hides nothing. `lacking` has how many unknown fields each relation names, and `hopeful`
-// has fields that are already known to reach all. An Agenda would cost the whole schema for each
-// field.
-fn could_reach_all(
-  schema: Schema,
-  known: Values,
-  lacking: [Int],
-  hopeful: Set<Text>,
-  added: Text,
-) -> Bool fails OutOfWork {
-  var reached = Set.of([added]), filled = Map<Size, Int>(), waiting = Deque<Text>()
-  waiting.push_back(added)
-  while waiting.pop_front() is some(field) {
-    if hopeful.has(field) { return true }
-
-    for index in schema.fields[field].mentions {
-      Work.spend(cost.of_text(field))
-      filled.increment(index)
-      if filled[index] != lacking[index] - 1 { continue }
-
-      relation = schema.relations[index]
-      Work.spend(cost.of_names(relation))
-      last = relation.fields().first_where(name => not known.has(name) and not reached.has(name))
-        else continue
-      if relation.rule is :lookup(lookup) and lookup.is_many_to_one and last != relation.target {
-        continue
-      }
-
-      reached.add(last)
-      waiting.push_back(last)
-    }
-  }
-
-  known.size + reached.size == schema.fields.size
 }
 
 fn finishes(schema: Schema, supplied: Values, field: Text, value: Value) -> Bool {

@@ -192,8 +192,14 @@ pub fn Agenda.forget(edit self, schema: Schema, fields: [Text]) {
 // Returns the relations that name one of these fields, and lack at most one. No other can be broken
 // by their values.
 pub fn Agenda.checkable(self, schema: Schema, fields: [Text]) -> Set<Size> {
-  naming = fields.flat_map(field => schema.fields[field].mentions)
-  Set.of(naming.filter(relation => @unknown_counts[relation] <= 1))
+  var found = Set<Size>()
+  for field in fields {
+    for relation in schema.fields[field].mentions {
+      if @unknown_counts[relation] <= 1 { found.add(relation) }
+    }
+  }
+
+  found
 }
 
 pub fn Agenda.knows(self, field: Str) -> Bool { not @unknown.has(field) }

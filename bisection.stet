@@ -10,6 +10,7 @@ import ./cost
 import ./narrowing { Spans }
 import ./number { Number }
 import ./paid
+import ./reach
 import ./relation { Relation }
 import ./rounding { Rounding }
 import ./schema { Schema }
@@ -72,13 +73,10 @@ fn halves(span: Span, middle: Number, step: Number?) -> List<Span> {
 // sweep takes its span to all the others.
 fn sweep_order(schema: Schema, known: Values, field: Text) -> List<Size> {
   Work.spend(cost.of_walk(schema, known))
-  var agenda = Agenda(schema, known), order = Set<Size>()
-  agenda.mark_known(schema, field)
-  while agenda.next(schema) is some(step) {
-    order.add(step.relation)
-    agenda.mark_known(schema, step.field)
-  }
+  var agenda = Agenda(schema, known)
 
+  // Nothing stands in the way here, since a relation can narrow a field that it couldn't give.
+  var order = Set.of(reach.follow(edit agenda, schema, field, (_, _) => true).relations)
   for index in 0..schema.relations.size { order.add(index) }
   order.keys()
 }
@@ -88,22 +86,20 @@ fn sweep_order(schema: Schema, known: Values, field: Text) -> List<Size> {
 fn could_derive_all(schema: Schema, known: Values, field: Text, spans: Spans) -> Bool {
   Work.spend(cost.of_walk(schema, known))
   var agenda = Agenda(schema, known)
-  agenda.mark_known(schema, field)
-  while agenda.next(schema) is some(step) {
-    if could_give(schema, schema.relations[step.relation], step.field, spans) {
-      agenda.mark_known(schema, step.field)
-    }
-  }
+  _ = reach.follow(edit agenda, schema, field, (relation, last) => {
+    could_give(schema, relation, last, spans)
+  })
 
   agenda.is_finished()
 }
 
+// The spans can show that a divisor is always zero, or that rounding always hides a factor.
 fn could_give(schema: Schema, relation: Relation, field: Text, spans: Spans) -> Bool {
   if field == relation.target { return true }
 
   match relation.rule {
     :sum(_) => true
-    :lookup(lookup) => not lookup.is_many_to_one
+    :lookup(_) => not relation.has_many_to_one_key(field)
     :product(constant) => not divisor_of(relation, constant, field, spans).is_zero()
     :rounded(constant, rounding) => {
       divisor = divisor_of(relation, constant, field, spans)

@@ -6,6 +6,7 @@
 
 import ./agenda { Agenda }
 import ./cost
+import ./reach
 import ./record { Record }
 import ./relation { Relation }
 import ./schema { Schema }
@@ -62,7 +63,7 @@ fn Leeway.leading_to(
   Work.spend(2 * cost.of_walk(schema, @firm))
   var agenda = supposing(schema, @firm, assumed), leading = List<Text>()
   for field in fields {
-    reached = spread(edit agenda, schema, @firm, field)
+    reached = suppose(edit agenda, schema, @firm, field)
     Work.spend(cost.of_text(field) + cost.of_reaching(schema, agenda, reached))
     if is_goal(agenda) { leading.push(field) }
     agenda.forget(schema, reached)
@@ -77,32 +78,25 @@ fn supposing(schema: Schema, firm: Values, assumed: [Text]) -> Agenda {
   // A relation that's ready by now is blocked by values that can't change.
   while agenda.next(schema) is not none {}
 
-  for field in assumed { _ = spread(edit agenda, schema, firm, field) }
+  for field in assumed { _ = suppose(edit agenda, schema, firm, field) }
   agenda
 }
 
 // Marks the field as known, and all that it might lead to. Returns those that weren't known before.
-fn spread(edit agenda: Agenda, schema: Schema, firm: Values, field: Text) -> List<Text> {
-  if agenda.knows(field) { return [] }
-
-  var reached: List<Text> = [field]
-  agenda.mark_known(schema, field)
-  while agenda.next(schema) is some(step) {
-    if is_always_blocked(schema.relations[step.relation], step.field, firm) { continue }
-
-    agenda.mark_known(schema, step.field)
-    reached.push(step.field)
-  }
-
-  reached
+fn suppose(edit agenda: Agenda, schema: Schema, firm: Values, field: Text) -> List<Text> {
+  reach.follow(
+    edit agenda,
+    schema,
+    field,
+    (relation, last) => could_give(relation, last, firm),
+  ).fields
 }
 
-fn is_always_blocked(relation: Relation, field: Str, firm: Values) -> Bool {
-  field != relation.target and match relation.rule {
-    :sum(_) => false
-    :product(_) | :rounded(_, _) => relation.multiplies_by_zero(firm)
-    :lookup(lookup) => lookup.is_many_to_one
-  }
+// Only a firm zero is sure to block a division, since one that rests on a default may be
+// overridden.
+fn could_give(relation: Relation, field: Str, firm: Values) -> Bool {
+  field == relation.target
+    or not (relation.has_many_to_one_key(field) or relation.multiplies_by_zero(firm))
 }
 
 // Returns these fields, and all that relations join them to without going through a firm one.

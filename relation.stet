@@ -154,6 +154,11 @@ internal fn Relation.lacks_row_with(self, field: Str, value: Value) -> Bool {
   if field == @target { not lookup.has_value(value) } else { lookup.forward(value) is none }
 }
 
+// Whether it's a many-to-one lookup, and this field of it is the key, which it never gives.
+internal fn Relation.has_many_to_one_key(self, field: Str) -> Bool {
+  @rule is :lookup(lookup) and lookup.is_many_to_one and field != @target
+}
+
 internal fn Relation.is_product(self) -> Bool { @rule is :product(_) | :rounded(_, _) }
 
 // Whether it's a product, and its constant or a known factor is 0.
