@@ -6,7 +6,7 @@
 
 import ./candidates
 import ./cost
-import ./fallback { Choice }
+import ./fallback
 import ./override { Leeway }
 import ./reach { Sieve }
 import ./record { Record }
@@ -149,7 +149,7 @@ fn search_overriding(
     if overriding.all(field => is_offered(verdicts, field)) { continue }
 
     others = schema.defaults.filter((field, _) => field != overridden)
-    instead = choose_defaults(schema, leeway.firm, others)
+    instead = fallback.choose(schema, leeway.firm, others)
     if instead.taken.keys() != known.defaulted.filter(field => field != overridden) {
       search_again(schema, supplied, instead.values, overriding, edit verdicts)
     }
@@ -246,32 +246,7 @@ fn pay_for_check(schema: Schema, known: Values, found: Values) fails OutOfWork {
 fn pay_for_defaults(schema: Schema, supplied: Values, known: Values, found: Values)
     fails OutOfWork {
   for _ in 0..2 { pay_for_check(schema, known, found) }
-  _ = choose_defaults(schema, record.derive(schema, supplied).values, schema.defaults)
-}
-
-// This pays for each step three times, since `finishes` may choose again and then derive the
-// record.
-fn choose_defaults(schema: Schema, known: Values, defaults: Values) -> Choice fails OutOfWork {
-  Work.spend(cost.of_walk(schema, known) + cost.of_walk(schema, defaults))
-  fallback.choose(
-    schema,
-    known,
-    defaults,
-    (relation, field, values) => {
-      Work.spend(cost.of_printing(relation) + 3 * cost.of_names(relation))
-      for _ in 0..3 {
-        cost.pay_for_solving(relation, field, values, schema.allowed)
-      }
-    },
-    (agenda, added, values) => {
-      Work.spend(3 * cost.of_reaching(schema, agenda, added))
-      for name in added {
-        Work.spend(3 * cost.of_value(values[name]))
-        declared = schema.allowed.get(name) else continue
-        Work.spend(3 * cost.of_allowing(declared, values[name]))
-      }
-    },
-  )
+  _ = fallback.choose(schema, record.derive(schema, supplied).values, schema.defaults)
 }
 
 // Returns the relations that still have an unknown field, and what the unknown fields allow.

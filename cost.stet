@@ -101,6 +101,43 @@ fn printing(constant: Number) -> Int {
   500 + 2 * multiplying(length, length)
 }
 
+// When the search chooses defaults, it pays for each step three times, since checking an example
+// may choose them again, and then derive the record with those that were taken.
+const passes_per_choice = 3
+
+// Pays for setting out to choose among these defaults.
+internal fn pay_for_draft(schema: Schema, known: Values, defaults: Values) {
+  if Work.is_free() { return }
+
+  Work.spend(of_walk(schema, known) + of_walk(schema, defaults))
+}
+
+// Pays for using a relation in a default's turn, to derive the field or to check it.
+internal fn pay_for_step_of_turn(
+  relation: Relation,
+  field: Str,
+  values: Values,
+  allowed: AllowedByField,
+) {
+  if Work.is_free() { return }
+
+  Work.spend(of_printing(relation) + passes_per_choice * of_names(relation))
+  for _ in 0..passes_per_choice { pay_for_solving(relation, field, values, allowed) }
+}
+
+// Pays for the fields that a default's turn has added: for storing them, testing that they're
+// allowed, and undoing them.
+internal fn pay_for_turn(schema: Schema, agenda: Agenda, added: [Text], values: Values) {
+  if Work.is_free() { return }
+
+  Work.spend(passes_per_choice * of_reaching(schema, agenda, added))
+  for name in added {
+    Work.spend(passes_per_choice * of_value(values[name]))
+    declared = schema.allowed.get(name) else continue
+    Work.spend(passes_per_choice * of_allowing(declared, values[name]))
+  }
+}
+
 // Pays for `relation.solve(field, values, allowed)`. It does so a term at a time, since the whole
 // price of a long product may not fit in an Int.
 internal fn pay_for_solving(

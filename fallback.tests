@@ -8,7 +8,7 @@ import ./samples {
   delivery, flat_box, free_order, invoice, order, till, usual_delivery, usual_invoice, usual_order,
   with_defaults,
 }
-import ./suffice { Allowed, Default, Number, complete }
+import ./suffice { Allowed, Default, Number, Relation, complete }
 
 // Declaring a default
 

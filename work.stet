@@ -9,6 +9,9 @@ pub data OutOfWork {}
 
 internal port Work {
   spend(units: Int) fails OutOfWork
+
+  // Whether there's no need to work out a price. That's never so in the search, even with no limit.
+  is_free() readonly -> Bool
 }
 
 internal data Budget { left: WorkLimit }
@@ -19,4 +22,14 @@ pub Budget is Work {
     if units > left { fail OutOfWork {} }
     @left = :at_most(left - units)
   }
+
+  fn is_free(self) -> Bool { false }
+}
+
+// Deriving shares the choice of defaults with the search, but doesn't pay for it.
+internal data Free {}
+
+pub Free is Work {
+  fn spend(self, _units: Int) fails OutOfWork {}
+  fn is_free(self) -> Bool { true }
 }
