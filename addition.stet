@@ -204,15 +204,9 @@ fn search(
   for field in sieve.hopeful {
     match candidates.first_to_finish(open, settled, field) {
       :finished(found) => {
-        example = found[field]
-        pay_for_check(schema, known, found)
-        if not schema.defaults.is_empty() {
-          pay_for_defaults(schema, with_value(supplied, field, example), known, found)
-        }
-
         // A default that `known` leaves out may be taken all the same, and spoil the example.
-        if finishes(schema, supplied, field, example) {
-          verdicts[field] = :can_finish(example)
+        if confirm(schema, supplied, known, field, found) {
+          verdicts[field] = :can_finish(found[field])
         } else if failure == :cannot_finish {
           panic("what's settled stays satisfied")
         }
@@ -223,30 +217,20 @@ fn search(
   }
 }
 
-// `finishes` derives the whole record again, and can't be stopped. But the values that it will
-// reach are known by now. It uses each relation at most twice, and with those values, running one
-// backward takes little longer than running it forward.
-fn pay_for_check(schema: Schema, known: Values, found: Values) fails OutOfWork {
-  var whole = copy known
-  for name, value in found { whole[name] = value }
-  Work.spend(2 * cost.of_walk(schema, whole))
-  for relation in schema.relations {
-    for _ in 0..2 {
-      cost.pay_for_solving(relation, relation.target, whole, schema.allowed)
-    }
+// Whether supplying the field finishes the record, as it finished the unsettled part in `found`.
+fn confirm(schema: Schema, supplied: Values, known: Values, field: Text, found: Values) -> Bool
+    fails OutOfWork {
+  claim if succeeds and result { finishes(schema, supplied, field, found[field]) }
 
-    Work.spend(cost.of_value(whole[relation.target]) + cost.of_printing(relation))
+  // `finishes` can't be stopped, so it's paid for first. It also tries defaults, which can lead to
+  // values that the search never saw, and the only way to price those is to try them here.
+  cost.pay_for_check(schema, record.joined(known, found))
+  if not schema.defaults.is_empty() {
+    derived = record.derive(schema, with_value(supplied, field, found[field]))
+    _ = fallback.choose(schema, derived.values, schema.defaults)
   }
 
-  for name, declared in schema.allowed { Work.spend(cost.of_allowing(declared, whole[name])) }
-}
-
-// `finishes` also tries defaults, which can lead to values that the search never saw. So this tries
-// them first.
-fn pay_for_defaults(schema: Schema, supplied: Values, known: Values, found: Values)
-    fails OutOfWork {
-  for _ in 0..2 { pay_for_check(schema, known, found) }
-  _ = fallback.choose(schema, record.derive(schema, supplied).values, schema.defaults)
+  finishes(schema, supplied, field, found[field])
 }
 
 // Returns the relations that still have an unknown field, and what the unknown fields allow.
@@ -255,7 +239,7 @@ fn unsettled_part(schema: Schema, known: Values) -> Schema fails OutOfWork {
   for relation in schema.relations {
     if relation.fields().all(field => known.has(field)) { continue }
 
-    Work.spend(2 * cost.of_relation(relation))
+    Work.spend(cost.of_redeclaring(relation))
     open.push(relation)
   }
 
@@ -265,7 +249,7 @@ fn unsettled_part(schema: Schema, known: Values) -> Schema fails OutOfWork {
     some(declared)
   })
 
-  for declared in allowed { Work.spend(2 * cost.of_allowing(declared, Value(0))) }
+  for declared in allowed { Work.spend(cost.of_redeclaring_allowed(declared)) }
   Schema(open, allowed) catch e { panic("part of a valid schema is valid, but {e}") }
 }
 

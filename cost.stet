@@ -1,6 +1,7 @@
 // What each step of the search costs, in units of work. A price depends only on the sizes of what
 // the step is given. Each was measured so that a unit takes about a nanosecond or less, and
-// timed/costly_searches.stet checks them together.
+// timed/costly_searches.stet checks them together. Changing one changes where a limit stops the
+// search, and so what a user is offered.
 
 import big { Integer }
 import ./agenda { Agenda }
@@ -60,9 +61,13 @@ pub fn of_walk(schema: Schema, known: Values) -> Int {
   units
 }
 
+// One walk to build an agenda, and one to mark all that some fields might lead to.
+pub fn of_supposing(schema: Schema, known: Values) -> Int { 2 * of_walk(schema, known) }
+
 // Marking these fields as known, as the agenda just has, and forgetting them again. That includes
 // going through each relation that they made ready, whether or not it gave a field.
 pub fn of_reaching(schema: Schema, agenda: Agenda, fields: [Text]) -> Int {
+  // Each name is looked up once to mark it and once to forget it, and is counted in its relations.
   var units = fields.sum(field => (2 + schema.fields[field].mentions.size) * of_text(field))
   for index in agenda.checkable(schema, fields) { units += of_names(schema.relations[index]) }
   units
@@ -87,6 +92,11 @@ pub fn of_allowing(allowed: Allowed, value: Value) -> Int {
     + dividing(length + declared, declared)
 }
 
+// Putting a declaration in a new schema goes through it twice: once to copy it from the old one,
+// and once in `Schema.new`.
+pub fn of_redeclaring(relation: Relation) -> Int { 2 * of_relation(relation) }
+pub fn of_redeclaring_allowed(allowed: Allowed) -> Int { 2 * of_allowing(allowed, Value(0)) }
+
 // Wording a derivation. A constant is first written to a decimal place for each bit of its bottom.
 pub fn of_printing(relation: Relation) -> Int {
   match relation.rule {
@@ -99,6 +109,32 @@ pub fn of_printing(relation: Relation) -> Int {
 fn printing(constant: Number) -> Int {
   length = bits(constant.numerator) + 4 * bits(constant.denominator)
   500 + 2 * multiplying(length, length)
+}
+
+// Checking an example goes through the relations twice: to derive the record, and to see that they
+// all hold.
+const uses_per_check = 2
+
+// With defaults, all that is done before they're taken and again after. The search also derives the
+// record once more beforehand, to try them at a price.
+const checks_with_defaults = 3
+
+// Pays for checking an example, from the values that it will lead to. With those, running a
+// relation backward takes little longer than running it forward. This leaves out choosing defaults.
+internal fn pay_for_check(schema: Schema, whole: Values) {
+  checks = if schema.defaults.is_empty() { 1 } else { checks_with_defaults }
+  for _ in 0..checks {
+    Work.spend(uses_per_check * of_walk(schema, whole))
+    for relation in schema.relations {
+      for _ in 0..uses_per_check {
+        pay_for_solving(relation, relation.target, whole, schema.allowed)
+      }
+
+      Work.spend(of_value(whole[relation.target]) + of_printing(relation))
+    }
+
+    for name, declared in schema.allowed { Work.spend(of_allowing(declared, whole[name])) }
+  }
 }
 
 // When the search chooses defaults, it pays for each step three times, since checking an example

@@ -60,7 +60,7 @@ fn Leeway.leading_to(
   fields: [Text],
   is_goal: fn(Agenda) -> Bool,
 ) -> List<Text> fails OutOfWork {
-  Work.spend(2 * cost.of_walk(schema, @firm))
+  Work.spend(cost.of_supposing(schema, @firm))
   var agenda = supposing(schema, @firm, assumed), leading = List<Text>()
   for field in fields {
     reached = suppose(edit agenda, schema, @firm, field)

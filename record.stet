@@ -204,7 +204,8 @@ internal fn Record.with_defaults(take self, schema: Schema, taken: Values) -> Re
   both
 }
 
-fn joined(first: Values, second: Values) -> Values {
+// Where both have a field, the second's value is kept.
+internal fn joined(first: Values, second: Values) -> Values {
   claim every field: Text {
     result.get(field) == if second.has(field) { second.get(field) } else { first.get(field) }
   }
