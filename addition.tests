@@ -3,7 +3,7 @@
 import ./helpers { exact, given }
 import ./outcomes { additions, incomplete }
 import ./samples { delivery, hire, invoice, markup, order, packing, shop }
-import ./suffice { Allowed, Number, complete }
+import ./suffice { Allowed, Number, Relation, complete }
 
 // With exact relations
 

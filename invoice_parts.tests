@@ -2,9 +2,9 @@
 // finish it has to be offered.
 
 import random
-import ./addition
 import ./outcomes { completed }
 import ./samples { invoice, with_defaults }
+import ./search
 import ./suffice { Schema, Values, complete }
 
 const invoice_defaults: List<Text> = [
@@ -37,7 +37,7 @@ fn check_part(rules: Schema, supplied: Values, whole: Values) {
   :incomplete(rest) = outcome else return
   for field in whole.keys().filter(field => not supplied.has(field)) {
     example = rest.additions.first_where(offer => offer.field == field)?.example
-    tried = addition.with_value(supplied, field, example else whole[field])
+    tried = search.with_value(supplied, field, example else whole[field])
     expect (complete(rules, tried, :at_most(0)) is :complete(_)) == (example is not none)
   }
 }

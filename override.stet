@@ -1,26 +1,38 @@
-// Works out which fields might finish a record by overriding one of its defaults.
+// Searches a record that took defaults, where a field might finish it by overriding one of them.
 //
 // If a default quantity of 0 hides the price, supplying a quantity finishes the record, though that
-// field isn't missing. So would any field that the quantity can be derived from. This module only
-// follows which fields lead to which, so it may name one that can't finish, but never misses one.
+// field isn't missing. So would any field that the quantity can be derived from. Such fields are
+// the default's rivals. They're found just by following which fields lead to which, so some may not
+// be able to finish, but none is missed.
 
 import ./agenda { Agenda }
 import ./cost
+import ./fallback
 import ./reach
 import ./record { Record }
 import ./relation { Relation }
 import ./schema { Schema }
+import ./search { Verdicts, new_examples_finish }
 import ./value { Values }
 import ./work { OutOfWork, Work }
 
-// `firm` has the values that rest on no default, which no addition can change. `defaulted` has the
-// fields whose defaults may have a bearing on the missing ones, and `known` has the fields that
-// might finish the record though they have a value.
-internal data Leeway { firm: Values = Values(), defaulted: List<Text> = [], known: List<Text> = [] }
+// What an addition could change in a record.
+internal data Leeway {
+  // The values that rest on no default, which it can't change.
+  firm: Values = Values(),
+
+  // The fields whose defaults may have a bearing on the missing ones.
+  defaulted: List<Text> = [],
+
+  // The fields that might finish the record though they have a value.
+  overridable: List<Text> = [],
+}
 
 // This is needed even at a limit of zero, so it isn't paid for. It walks the schema a few times.
 internal fn Leeway.new(schema: Schema, record: Record, missing: [Text]) -> Leeway {
-  claim every field in result.known { record.values.has(field) and not record.defaulted.is_empty() }
+  claim every field in result.overridable {
+    record.values.has(field) and not record.defaulted.is_empty()
+  }
 
   if record.defaulted.is_empty() { return Leeway {} }
 
@@ -33,8 +45,87 @@ internal fn Leeway.new(schema: Schema, record: Record, missing: [Text]) -> Leewa
     return Leeway { firm, defaulted }
   }
 
-  known = schema.field_names().filter(field => linked.has(field) and record.values.has(field))
-  Leeway { firm, defaulted, known }
+  overridable = schema.field_names().filter(field => linked.has(field) and record.values.has(field))
+  Leeway { firm, defaulted, overridable }
+}
+
+// Does what `search.settle` does, for the missing fields and the overridable ones. A field that
+// can't finish the record with its defaults is only ruled out if it's no default's rival.
+internal fn settle(
+  schema: Schema,
+  supplied: Values,
+  record: Record,
+  leeway: Leeway,
+  missing: [Text],
+  edit verdicts: Verdicts,
+) fails OutOfWork {
+  claim new_examples_finish(old verdicts, verdicts, schema, supplied)
+
+  impossible = offer_from(schema, supplied, record.values, missing, edit verdicts)
+  left = (missing + leeway.overridable).filter(field => not verdicts.has(field))
+  rivals = leeway.rivals(schema, left)
+  all_rivals = Set.of(rivals.values().flat_map(fields => fields))
+  for field in left {
+    needs_to_override = record.values.has(field) or impossible.has(field)
+    if needs_to_override and not all_rivals.has(field) { verdicts[field] = :cannot_finish }
+  }
+
+  offer_rivals(schema, supplied, record, leeway.firm, rivals, edit verdicts)
+}
+
+// Tries each default's rivals without it, and then with any defaults that would be taken in its
+// place. They stay undecided if that fails.
+fn offer_rivals(
+  schema: Schema,
+  supplied: Values,
+  record: Record,
+  firm: Values,
+  rivals: Map<Text, List<Text>>,
+  edit verdicts: Verdicts,
+) fails OutOfWork {
+  claim new_examples_finish(old verdicts, verdicts, schema, supplied)
+
+  for overridden, fields in rivals {
+    if fields.is_empty() { continue }
+
+    Work.spend(cost.of_walk(schema, record.values))
+    _ = offer_from(schema, supplied, record.without([overridden]), fields, edit verdicts)
+  }
+
+  // A default that wasn't taken may fit once another is out of the way.
+  if record.defaulted.size == schema.defaults.size { return }
+
+  for overridden, fields in rivals {
+    if fields.all(field => verdicts.has(field)) { continue }
+
+    others = schema.defaults.filter((field, _) => field != overridden)
+    instead = fallback.choose(schema, firm, others)
+    if instead.taken.keys() != record.defaulted.filter(field => field != overridden) {
+      _ = offer_from(schema, supplied, instead.values, fields, edit verdicts)
+    }
+  }
+}
+
+// Tries each of `fields` that's undecided and isn't in `known`, and offers those that finish the
+// record. Returns those that can't from these values, which other defaults might yet change.
+fn offer_from(
+  schema: Schema,
+  supplied: Values,
+  known: Values,
+  fields: [Text],
+  edit verdicts: Verdicts,
+) -> Set<Text> fails OutOfWork {
+  claim new_examples_finish(old verdicts, verdicts, schema, supplied)
+
+  missing = fields.filter(field => not known.has(field) and not verdicts.has(field))
+  var impossible = Set<Text>()
+  search.try_each(schema, supplied, known, missing, (field, attempt) => match attempt {
+    :confirmed(example) => verdicts[field] = :can_finish(example)
+    :impossible => _ = impossible.add(field)
+    :spoiled | :unsure => {}
+  })
+
+  impossible
 }
 
 // Returns, for each defaulted field, those of `fields` that might both override it and lead to all

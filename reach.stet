@@ -48,7 +48,7 @@ internal fn follow<E>(
 internal type Sieve { lacking: List<Int>, internal readonly hopeful: Set<Text> }
 
 internal fn Sieve.new(schema: Schema, known: Values) -> Sieve {
-  lacking = schema.relations.map(relation => relation.fields().count(name => not known.has(name)))
+  lacking = schema.relations.map(relation => relation.count_lacking(known))
   Sieve { lacking, hopeful: Set() }
 }
 

@@ -140,6 +140,11 @@ pub fn Relation.fields(self) -> List<Text> {
   names
 }
 
+// Counts the fields that have no value. A repeated factor counts each time.
+internal fn Relation.count_lacking(self, values: Values) -> Int {
+  @operands.count(name => not values.has(name)) + if values.has(@target) { 0 } else { 1 }
+}
+
 // Returns the kind of value that the relation needs in one of its fields.
 internal fn Relation.kind_of(self, field: Str) -> Kind {
   match @rule {

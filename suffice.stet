@@ -18,6 +18,7 @@ import ./record
 import ./refusal
 import ./relation
 import ./schema
+import ./search
 import ./value
 import ./work
 
@@ -170,7 +171,7 @@ pub fn complete(
   claim if succeeds and result is :incomplete(rest) {
     every offer in rest.additions {
       addition.may_be_added(offer.field, rest.known, rest.undetermined)
-        and addition.is_enough(rules, addition.with_value(supplied, offer.field, offer.example))
+        and search.is_enough(rules, search.with_value(supplied, offer.field, offer.example))
     }
   }
 
@@ -187,7 +188,7 @@ pub fn complete(
     every field in rest.undetermined { rest.undecided.has(field) }
   }
 
-  claim if addition.is_enough(rules, supplied) returns true { succeeds and result is :complete(_) }
+  claim if search.is_enough(rules, supplied) returns true { succeeds and result is :complete(_) }
 
   refusal.check_fields(rules, supplied)
   refusal.check_supplied(rules, supplied)
