@@ -1,79 +1,42 @@
-// Runs forms that have very many fields, each within its own time.
+// Runs forms that have very many fields, each within its own time. An argument sets the seed.
 
 import random
-import suffice {
-  Allowed, Default, Incomplete, Number, Outcome, Record, Relation, Schema, Value, Values, WorkLimit,
+import suffice { Allowed, Default, Number, Outcome, Record, Relation, Schema, Value, Values }
+import ./support/form { Form, numbered }
+import ./support/harness {
+  check, check_offered_or_undecided, expect_incomplete, promised_time, run_within, seeded_rng,
 }
-import tasks
-
-data Mismatch { message: Text }
-
-fn check(holds: Bool, message: Str) {
-  if not holds { fail Mismatch { message } }
-}
-
-// It's CPU time that's limited, so that a busy machine doesn't fail.
-fn complete_within(
-  cpu_limit: Duration,
-  name: Str,
-  rules: Schema,
-  supplied: Values,
-  work_limit: WorkLimit = :at_most(suffice.default_work_limit),
-) -> Outcome {
-  start = Clock.monotonic()
-  outcome = tasks.isolated(
-    limits: tasks.Limits { cpu: :total(cpu_limit) },
-    () => suffice.complete(rules, supplied, work_limit),
-  ) catch tasks.StopReport(_) {
-    fail Mismatch { message: "{name} wasn't answered within {cpu_limit}" }
-  }
-
-  Console.print("{name} took {Clock.monotonic() - start}")
-  outcome
-}
-
-fn incomplete(take outcome: Outcome) -> Incomplete {
-  :incomplete(rest) = outcome else fail Mismatch { message: "it was completed" }
-  rest
-}
-
-fn numbered(name: Str, count: Size) -> List<Text> { List.filled_by(count, i => "{name}{i}") }
 
 // A default d of 0 hides the rate, so each field that rests on d might override it.
-fn check_hidden_rate(name: Str, relations: List<Relation>, parts: [Text], take supplied: Values) {
-  rules = Schema([Relation.product("z", ["d", "rate"])] + relations, defaults: [Default("d", 0)])
-  supplied["z"] = Value(0)
-  for part in parts { supplied[part] = Value(1) }
+fn check_hidden_rate(name: Str, take form: Form) {
+  form.relations.insert(0, Relation.product("z", ["d", "rate"]))
+  form.defaults.push(Default("d", 0))
+  form.supplied["z"] = Value(0)
 
-  rest = incomplete(complete_within(3s, name, rules, supplied))
+  rest = expect_incomplete(form.complete_within(promised_time, name))
   check(rest.known.defaulted == ["d"], "d has to take its default")
   check(rest.undetermined == ["rate"], "only the rate may be undetermined")
-  check(
-    rest.additions.any(addition => addition.field == "rate") != rest.undecided.has("rate"),
-    "the rate has to be either offered or undecided",
-  )
+  check_offered_or_undecided(rest, "rate")
 }
 
 fn check_tree() {
-  rows = [(0, 0), (1, 0)]
-  var relations = List<Relation>()
-  for i in 2..=32767 { relations.push(Relation.lookup("n{i}", "n{i / 2}", rows)) }
-  for i in 16384..=32767 { relations.push(Relation.lookup("d", "n{i}", rows)) }
-
-  parts = numbered("p", 100_000)
-  relations.push(Relation.sum("total", parts.map(part => part[..]) + ["n1"]))
-  check_hidden_rate("the tree", relations, parts, Values())
+  var form = Form {}
+  form.add_tree(leaves: 16_384, rows: [(0, 0), (1, 0)])
+  parts = form.supply_ones(100_000)
+  form.relations.push(Relation.sum("total", parts.map(part => part[..]) + ["n1"]))
+  check_hidden_rate("the tree", form)
 }
 
 fn check_chain() {
-  var relations: List<Relation> = [Relation.sum("b1", ["d"], plus: Number(1))]
+  var form = Form { relations: [Relation.sum("b1", ["d"], plus: Number(1))] }
   for i in 2..=1000 {
-    relations.push(Relation.sum("b{i}", ["b{i - 1}"], plus: Number(1)))
+    form.relations.push(Relation.sum("b{i}", ["b{i - 1}"], plus: Number(1)))
   }
 
-  parts = numbered("p", 100_000)
-  relations.push(Relation.product("total", parts.map(part => part[..]) + ["b1000", "q"]))
-  check_hidden_rate("the chain", relations, parts, Map.of_pairs([("total", Value(7))]))
+  parts = form.supply_ones(100_000)
+  form.relations.push(Relation.product("total", parts.map(part => part[..]) + ["b1000", "q"]))
+  form.supplied["total"] = Value(7)
+  check_hidden_rate("the chain", form)
 }
 
 // Any line's default tax of 0 gives a rate of 0, and so every other line's tax.
@@ -88,12 +51,13 @@ fn taxed_lines(count: Size, total: Int, cpu_limit: Duration) -> Outcome {
   grosses = numbered("gross", count)
   relations.push(Relation.sum("total", grosses.map(gross => gross[..])))
   supplied["total"] = Value(total)
-  rules = Schema(relations, defaults: numbered("tax", count).map(tax => Default(tax, 0)))
-  complete_within(cpu_limit, "a total of {total} for {count} lines", rules, supplied, :at_most(0))
+  defaults = numbered("tax", count).map(tax => Default(tax, 0))
+  form = Form { relations, defaults, supplied }
+  form.complete_within(cpu_limit, "a total of {total} for {count} lines", :at_most(0))
 }
 
 fn check_taxed_lines(count: Size, cpu_limit: Duration) {
-  rest = incomplete(taxed_lines(count, 11 * count, cpu_limit))
+  rest = expect_incomplete(taxed_lines(count, 11 * count, cpu_limit))
   check(rest.known.defaulted.is_empty(), "a field took its default")
   check(rest.undetermined.size == 2 * count + 1, "{rest.undetermined.size} fields are undetermined")
 
@@ -150,23 +114,15 @@ fn check_equivalent_defaults(edit rng: random.Rng, misfit: Misfit, count: Size) 
     []
   }
 
-  rules = Schema(relations, allowed, defaults)
-  supplied: Values = Map.of_pairs([("seven", Value(7))])
-  outcome = complete_within(1s, "{misfit} for {count} defaults", rules, supplied, :at_most(0))
+  form = Form { relations, allowed, defaults, supplied: Map.of_pairs([("seven", Value(7))]) }
+  outcome = form.complete_within(1s, "{misfit} for {count} defaults", :at_most(0))
   check(outcome.record().defaulted == numbered("fee", count), "just the fees take their defaults")
 }
 
 fn sources_of_each_field(name: Str, record: Record) -> Map<Text, List<Text>> {
-  start = Clock.monotonic()
-  sources = tasks.isolated(
-    limits: tasks.Limits { cpu: :total(1s) },
-    () => Map.of(record.values.keys(), field => (field, record.sources([field]))),
-  ) catch tasks.StopReport(_) {
-    fail Mismatch { message: "the sources of {name} weren't listed within 1s" }
-  }
-
-  Console.print("the sources of {name} took {Clock.monotonic() - start}")
-  sources
+  run_within(1s, "the sources of {name}", () => {
+    Map.of(record.values.keys(), field => (field, record.sources([field])))
+  })
 }
 
 fn check_plain_lines(count: Size) {
@@ -224,7 +180,7 @@ fn main() {
   check_taxed_lines(10_000, 10s)
   check_plain_lines(30_000)
 
-  var rng = random.new(1)
+  var rng = seeded_rng()
   for misfit in Misfit.all { check_equivalent_defaults(edit rng, misfit, 5000) }
   check_mixed_lines(edit rng, 30_000)
 }

@@ -1,11 +1,12 @@
 // Runs long loans, each with its rate or its payment left out.
 
 import suffice { Incomplete, Number, Relation, Schema, WorkLimit }
-import tasks
+import ./support/harness {
+  Mismatch, check, check_offered_or_undecided, expect_incomplete, promised_time, run_within,
+}
 
 // `term` is the rate or the payment, with its value. Interest is rounded to `unit`, if there's one.
 data Loan { periods: Size, first: Text, term: (Text, Text), last: Text, unit: Number? = none }
-data Mismatch { message: Text }
 
 fn schema_of(loan: Loan) -> Schema {
   var relations = List<Relation>()
@@ -34,25 +35,13 @@ fn search(loan: Loan, work_limit: WorkLimit, cpu_limit: Duration) -> Incomplete 
   ]
   supplied = suffice.read_fields(rules, pairs)
 
-  start = Clock.monotonic()
-  outcome = tasks.isolated(
-    limits: tasks.Limits { cpu: :total(cpu_limit) },
-    () => suffice.complete(rules, supplied, work_limit),
-  )
-  Console.print(
-    "{loan.periods} periods from {loan.first} with {loan.term} took {Clock.monotonic() - start}"
-  )
-
-  :incomplete(rest) = outcome else fail Mismatch { message: "it was completed" }
-  rest
+  name = "{loan.periods} periods from {loan.first} with {loan.term}"
+  outcome = run_within(cpu_limit, name, () => suffice.complete(rules, supplied, work_limit))
+  expect_incomplete(outcome)
 }
 
 fn search_by_default(loan: Loan) -> Incomplete {
-  search(loan, :at_most(suffice.default_work_limit), 3s)
-}
-
-fn check(holds: Bool, message: Str) {
-  if not holds { fail Mismatch { message } }
+  search(loan, :at_most(suffice.default_work_limit), promised_time)
 }
 
 fn check_all_additions(loan: Loan, expected: Str) {
@@ -106,10 +95,7 @@ fn check_interest_only() {
     last: "200000",
   })
 
-  check(
-    rest.additions.any(addition => addition.field == "rate") != rest.undecided.has("rate"),
-    "the rate has to be either offered or undecided",
-  )
+  check_offered_or_undecided(rest, "rate")
 }
 
 fn check_missing_payment() {
@@ -137,11 +123,7 @@ fn check_rounded_interest() {
   )
 
   for (term, missing) in [(rate, "payment"), (payment, "rate")] {
-    rest = search_by_default(Loan { ..loan, term })
-    check(
-      rest.additions.any(addition => addition.field == missing) != rest.undecided.has(missing),
-      "the {missing} has to be either offered or undecided",
-    )
+    check_offered_or_undecided(search_by_default(Loan { ..loan, term }), missing)
   }
 
   check_all_additions(loan, "balance1=199800.9 payment=1199.1 balance359=1194.17 owed359=1200.14")
