@@ -1,22 +1,21 @@
-// Draws forms that are quick to derive and costly to search, each kind in its own way. With the
+// Draws forms that are quick to derive and costly to search, each shape in its own way. With the
 // default limit, every one has to be answered within 3 s. An argument sets the seed.
 
 import random
-import suffice { Allowed, Default, Number, Relation, Schema, Value, Values }
-import tasks
+import suffice { Allowed, Default, Number, Relation, Value, Values }
+import ./support/form { Form, numbered }
+import ./support/harness { expect_incomplete, seeded_rng }
+import ./support/survey { Survey }
 
-data Form { relations: List<Relation>, supplied: List<(Text, Number)> = [] }
-data TooSlow { forms: List<Text> }
-
-type Kind = loan | powers | chain | rows | wide | divisors | quotients | islands | long_names
+type Shape = loan | powers | chain | rows | wide | divisors | quotients | islands | long_names
 
 // `limits` gives each missing field allowed values.
 type Features = plain | rounding | limits | both
 
 // `count` is how many times a part repeats, and `digits` is how long its numbers are.
-data Plan { kind: Kind, count: Size, digits: Size, features: Features }
+data Plan { shape: Shape, count: Size, digits: Size, features: Features }
 
-table most_parts(kind: Kind) -> Size {
+table most_parts(shape: Shape) -> Size {
   :powers                     => 60
   :loan or :divisors          => 1000
   :quotients or :long_names   => 1000
@@ -59,27 +58,31 @@ fn repeated<E>(count: Size, piece: fn(Int) -> List<Relation> fails E) -> List<Re
   List.filled_by(count, i => i).flat_map(i => piece(i))
 }
 
+fn values_of(numbers: [(Text, Number)]) -> Values {
+  Map.of(numbers, pair => (pair.0, Value(pair.1)))
+}
+
 fn draw(edit rng: random.Rng, plan: Plan) -> Form {
-  Plan { kind, count, digits, features } = plan
+  Plan { shape, count, digits, features } = plan
   (a, b) = (number(edit rng, digits), number(edit rng, digits))
   unit = if features is :rounding | :both { a.div(Number(1000)) } else { none }
-  match kind {
+  match shape {
     :loan => Form {
       relations: repeated(count, i => [
         product(unit, "interest{i}", ["balance{i}", "rate"]),
         Relation.sum("owed{i}", ["balance{i}", "interest{i}"]),
         Relation.sum("owed{i}", ["balance{i + 1}", "payment"]),
       ]),
-      supplied: [
+      supplied: values_of([
         ("balance0", a),
         (if rng.below(3) == 0 { "rate" } else { "payment" }, b),
         ("balance{count}", if rng.below(2) == 0 { a } else { Number(0) }),
-      ],
+      ]),
     }
     :powers => Form {
       relations: chain(edit rng, 1, digits)
         + List.filled_by(count, i => product(unit, "x{i + 2}", ["x{i + 1}", "x{i + 1}"])),
-      supplied: if rng.below(2) == 0 { [("x{count + 1}", a)] } else { [] },
+      supplied: if rng.below(2) == 0 { values_of([("x{count + 1}", a)]) } else { Values() },
     }
     :chain => Form { relations: chain(edit rng, count, digits) }
     :rows => Form {
@@ -87,10 +90,10 @@ fn draw(edit rng: random.Rng, plan: Plan) -> Form {
         Relation.lookup("item", "x0", List.filled_by(count, i => ("s{i}", i))),
         Relation.product("area", ["x100", "x100"]),
       ],
-      supplied: [("area", Number(-1))],
+      supplied: values_of([("area", Number(-1))]),
     }
     :wide => {
-      parts = List.filled_by(count, i => "part{i}")
+      parts = numbered("part", count)
       names = (parts + ["missing"])
       operands = names.map(name => name[..])
       Form {
@@ -101,8 +104,8 @@ fn draw(edit rng: random.Rng, plan: Plan) -> Form {
             product(unit, "all", operands)
           },
         ],
-        supplied: parts.map(
-          name => (name, if rng.below(2) == 0 { a } else { number(edit rng, 6) })
+        supplied: values_of(
+          parts.map(name => (name, if rng.below(2) == 0 { a } else { number(edit rng, 6) }))
         ),
       }
     }
@@ -111,14 +114,14 @@ fn draw(edit rng: random.Rng, plan: Plan) -> Form {
         Relation.sum("x", ["gap{i}"], plus: Number(i)),
         product(unit, "whole", ["gap{i}", "share{i}"]),
       ]),
-      supplied: [("whole", a)],
+      supplied: values_of([("whole", a)]),
     }
     :quotients => Form {
       relations: repeated(count, i => [
         product(unit, "whole", ["x{i}", "share{i}"]),
         Relation.sum("x{i + 1}", ["x{i}", "share{i}"]),
       ]),
-      supplied: [("whole", a), ("x{count}", b)],
+      supplied: values_of([("whole", a), ("x{count}", b)]),
     }
     :islands => Form { relations: List.filled_by(count, i => Relation.sum("x{i}", ["y{i}"])) }
     :long_names => Form { relations: chain(edit rng, count, 1, "x".repeat(digits)) }
@@ -126,15 +129,9 @@ fn draw(edit rng: random.Rng, plan: Plan) -> Form {
 }
 
 // The minimum is one that the first guesses don't meet.
-fn limits_for(
-  edit rng: random.Rng,
-  relations: List<Relation>,
-  supplied: Values,
-  digits: Size,
-) -> List<Allowed> {
-  rules = Schema(relations)
-  :incomplete(rest) =
-    suffice.complete(rules, supplied, :at_most(0)) else panic("a field is missing")
+fn limits_for(edit rng: random.Rng, form: Form, digits: Size) -> List<Allowed> {
+  rules = form.schema()
+  rest = expect_incomplete(suffice.complete(rules, form.supplied, :at_most(0)))
   minimum = Number(5).add(number(edit rng, digits))
   step = if rng.below(2) == 0 { Number(1).div(whole(edit rng, digits)) } else { none }
   rest.undetermined
@@ -142,53 +139,31 @@ fn limits_for(
     .map(field => Allowed(field, minimum: minimum, step: step))
 }
 
-// It's CPU time that's limited, so that a busy machine doesn't fail.
-fn is_answered_in_time(rules: Schema, supplied: Values) -> Bool {
-  tasks.isolated(
-    limits: tasks.Limits { cpu: :total(3s) },
-    () => suffice.complete(rules, supplied) is :incomplete(_),
-  ) catch tasks.StopReport(_) {
-    false
-  }
-}
-
-fn time(name: Str, rules: Schema, supplied: Values, edit slow: List<Text>) {
-  start = Clock.monotonic()
-  if not is_answered_in_time(rules, supplied) { slow.push(name) }
-  Console.print("{name} took {Clock.monotonic() - start}")
-}
-
 fn main() {
-  seed = if Env.args() is [word] { word.to_u64() else panic("a seed is a number") } else { 1 }
-  var rng = random.new(seed), slow = List<Text>()
+  var rng = seeded_rng(), survey = Survey {}
   for is_plain in [true, false] {
-    for kind in Kind.all {
+    for shape in Shape.all {
       for digits in [Size(1), 2, 40, 5000] {
         features = if is_plain { Features.plain } else { Features.all[1 + rng.below(3)] }
         plan = Plan {
-          kind,
-          count: 2 + (rng.below(most_parts(kind)) >> rng.below(4)),
+          shape,
+          count: 2 + (rng.below(most_parts(shape)) >> rng.below(4)),
           digits,
           features,
         }
 
-        form = draw(edit rng, plan)
-        supplied = Map.of(form.supplied, pair => (pair.0, Value(pair.1)))
-        allowed = if features is :limits | :both {
-          limits_for(edit rng, form.relations, supplied, digits)
-        } else {
-          []
-        }
-
-        time("{plan}", Schema(form.relations, allowed), supplied, edit slow)
-        if supplied.is_empty() { continue }
+        var form = draw(edit rng, plan)
+        if features is :limits | :both { form.allowed = limits_for(edit rng, form, digits) }
+        survey.time("{plan}", form)
+        if form.supplied.is_empty() { continue }
 
         // The same values are then defaults, which an addition may override.
-        defaults = supplied.map((field, value) => Default(field, value))
-        time("{plan} by default", Schema(form.relations, allowed, defaults), Values(), edit slow)
+        form.defaults = form.supplied.map((field, value) => Default(field, value))
+        form.supplied = Values()
+        survey.time("{plan} by default", form)
       }
     }
   }
 
-  if not slow.is_empty() { fail TooSlow { forms: slow } }
+  survey.check_none_slow()
 }
