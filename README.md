@@ -1,11 +1,15 @@
 # suffice
-Completes a record from whichever related fields were supplied, such as two of start, end and
-duration, and checks any extras for agreement. You declare sums, products and lookups among the
-fields, and may say which products are rounded, which values a field allows and what its default is.
-It derives what it can in exact fractions, one relation at a time, and returns the whole record with
-its derivations, or else the single additions that would finish it.
+This Stet package completes a record from whichever related fields were supplied. One caller may give
+you a start and an end, and another a start and a duration, and you get the same record from both. If
+a caller gives all three, it checks that they agree.
 
-Add it to a Stet program with `stet add PATH/TO/THIS/FOLDER local/suffice`.
+You declare the sums, products and lookups among the fields. The package derives what it can in exact
+fractions, one relation at a time. It returns the whole record and how each value was derived, or else
+says which single fields would finish it.
+
+## Completing a record
+Add the package to your program with `stet add PATH/TO/THIS/FOLDER local/suffice`. Then declare a
+`Schema`, read the supplied fields, and call `complete`.
 
 ```stet
 import local/suffice { Relation, Schema }
@@ -37,6 +41,31 @@ total is 19 (from total), but total = subtotal + shipping gives 21 (from quantit
 demo/main.stet is a larger example. Build it with `stet build demo/main.stet -o tmp/hire`, and try
 `tmp/hire start=9 end=11.5 station=park total=25.5`.
 
+## What's proved, and what's only tested
+These things are **proved** of every call that returns or refuses:
+- A supplied value comes back unchanged, and a record is called complete exactly when it has every
+  field.
+- Nothing is guessed. Each other value is a default that you declared, or follows exactly from a
+  relation. Nothing is rounded unless you declared it.
+- A record is refused exactly when a supplied field is unknown or of the wrong kind, a value isn't
+  allowed, or a relation is broken. A disagreement names the supplied fields behind both answers.
+
+The package **checks on every call** that a complete record satisfies every relation, and that each
+field that it offers really can finish the record.
+
+It's **only tested** that the package misses no field that could finish a record, that it takes the
+right defaults, that it reads, prints and reduces numbers correctly, and that no call panics or runs
+forever. [The full list](#the-proofs-and-tests-in-full) is at the end.
+
+## What can be slow
+An ordinary form takes microseconds to complete, or a few milliseconds if the package has to search
+for the fields that would finish it. That search has a work limit, and by default it ends within 3
+seconds in an optimized build.
+
+**Deriving has no limit.** It can take minutes if a long chain of products makes the numbers very
+long, or if thousands of defaults don't fit. For outside input, give `read_fields` a low `max_digits`,
+such as 20. If your schema has hundreds of relations or a chain of products, read [Speed](#speed).
+
 ## Relations
 A schema's fields are those that its relations name. Each holds either numbers or text.
 
@@ -45,11 +74,68 @@ A schema's fields are those that its relations name. Each holds either numbers o
 | `Relation.sum("end", ["start", "hours"])` | end = start + hours. It takes any number of parts, and a constant as `plus: Number(-1)`. For a difference, name the larger field first. |
 | `Relation.product("minutes", ["hours"], times: Number(60))` | minutes = hours * 60. It takes any number of factors, and `times` is optional. |
 | `Relation.rounded_product("tax", ["net", "rate"], cent, :half_up)` | tax = net * rate, rounded once to a multiple of a positive unit. The ways are `:up`, `:down`, `:ceiling`, `:floor`, `:half_up`, `:half_down` and `:half_even`. It takes `times` too. |
-| `Relation.lookup("zone", "shipping", rows)` | The two fields hold one of the (key, value) rows. It also runs backward, unless some two keys share a value. |
+| `Relation.lookup("zone", "shipping", rows)` | The two fields hold one of the (key, value) rows. It also runs backward, unless some two keys share a value. Then it's *many-to-one*, and never runs backward, even from a value that only one key has. |
 
 These, `Allowed(…)` and `Schema(…)` fail with an `InvalidSchema` if the declaration makes no sense.
 
+## Values
+`read_fields` reads text such as `2.50`, `1e3` or `10/3`. Leave out a field that's blank. If your
+values aren't text, pass `complete` a Map of `Value(x)`, where x is an Int, a Decimal, a `Number` or
+a string. Give a date or a time as a count, such as of days or seconds.
+
+```stet
+import local/suffice { Relation, Schema, Value, Values }
+
+fn main() {
+  span = Schema([Relation.sum("end", ["start", "seconds"])])
+  start = Moment.from_seconds(1_800_000_000)
+  supplied: Values = Map.of_pairs([("start", Value(start.seconds())), ("seconds", Value(5400))])
+  if suffice.complete(span, supplied).record().number("end")?.to_int() is some(end) {
+    Console.print("{Moment.from_seconds(end)}")
+  }
+}
+```
+```
+2027-01-15T09:30:00.000Z
+```
+A `Number` is an exact fraction of any size, so 10 for 3 items is a price of 10/3, and 3.33
+disagrees with it. Its `to_int()` and `to_decimal<Usd>()` return none rather than lose anything. To
+round, call `round(2, :half_even)` first.
+
+## What `complete` gives
+If it can fill in every field, `complete` returns `:complete(record)`. You can read the record's
+`values`, or get one by `number(field)` or `text(field)`. Its `derivations` say, in order, how each
+derived value was reached, and `defaulted` lists the fields that took their defaults, in the order in
+which those were declared. `sources(fields)` lists the supplied fields that some values rest on.
+
+Otherwise it returns `:incomplete(rest)`, which has these parts:
+- `known` is the record so far, and `undetermined` lists the fields that it lacks.
+- `obstacles` says why a relation that lacks just one field can't give it. Each has a `cause`, which
+  prints as `division_by_zero`, `many_to_one` or `rounding`.
+- `additions` lists the fields that would each finish the record. A field is an addition if some value
+  for it would give a complete record with no refusal, and its `example` is one such value.
+- `undecided` lists the fields for which the search couldn't tell. On an ordinary form it's usually
+  empty, and then no field but the additions could finish the record.
+
+**An incomplete record may be one that can never be finished.** A price of 0 with a subtotal of 5
+isn't refused while the quantity is missing. It's offered no addition, since no quantity would do.
+
+If what was supplied is wrong, `complete` fails with a `Refusal`, even if fields are missing too. A
+refusal prints as a sentence that says why.
+
+| `Refusal` | When |
+|-|-|
+| `:disagreement` | A field is reached twice with different values. It has both, each with its `sources`. |
+| `:no_row` | A lookup doesn't have a field's value. It has the value and its `sources`. |
+| `:no_fit` | No allowed value of a factor would give a rounded product's total. It has the factor, the `total`, and the `sources` of the total and the other factors. |
+| `:not_allowed` | A field doesn't allow its value. It has the value, its `sources`, and the `breach`, which is the minimum, else the maximum, else the step. |
+| `:unknown_field`, `:wrong_kind` | A supplied field isn't in the schema, or has text for a number or the reverse. |
+| `:supplied_twice`, `:unreadable_number` | `read_fields` was given a field twice, or can't read a number. It takes up to 5,000 digits unless you set `max_digits`. |
+
 ## Rounding and allowed values
+You can say that a product is rounded, and which values a field allows. This invoice rounds its tax to
+cents, and needs a whole quantity.
+
 ```stet
 import local/suffice { Allowed, Number, Relation, Schema }
 
@@ -104,23 +190,27 @@ add one, such as net=60 or price=20 or gross=64.89
 refused: quantity is 10/3 (from price, net), which is off its step of 1
 ```
 `Allowed` gives a number field any of a `minimum`, a `maximum` and a `step`. Both ends are inclusive,
-and a value has to be a whole multiple of the step. A supplied or derived value that isn't allowed is
-refused, even in an incomplete record, and is never adjusted.
+and a value has to be a whole multiple of the step, which counts from zero and not from the minimum. A
+supplied or derived value that isn't allowed is refused, even in an incomplete record, and is never
+adjusted.
 
 A rounded product holds only if its total is exactly the rounded value. If it lacks just one factor,
 and the others don't multiply to zero, it goes by how many of that factor's allowed values would give
 the total:
 
-| Values that fit | The factor |
+| Values that fit | What happens |
 |-|-|
-| One | Is derived. |
-| Several | Stays undetermined. The obstacle's cause is `:rounding(range)`, whose `low` and `high` each have a `value`, and say whether it `fits`. With a step, they're the lowest and highest that fit. |
-| None | Is refused as `:no_fit`. |
+| One | The factor is derived. |
+| Several | The factor stays undetermined. The obstacle's cause is `:rounding(range)`, whose `low` and `high` each have a `value`, and say whether it `fits`. With a step, they're the lowest and highest that fit. |
+| None | The record is refused as `:no_fit`. |
 
-If another relation gives the factor, that value is checked instead. Allowed values help to derive
-nothing else.
+If another relation gives the factor, that value is checked instead. Only the factor's own allowed
+values count here, and allowed values help to derive nothing else. So a field whose minimum is its
+maximum still has to be supplied, or given by a relation or a default.
 
 ## Defaults
+A field can have a default, which it takes if it's neither supplied nor derived.
+
 ```stet
 import local/suffice { Default, Relation, Schema }
 
@@ -166,51 +256,18 @@ doesn't take a default price of 0, and later defaults get their turns.
 A field that took its default, or was derived from one, can still be an addition or be undecided. If
 a default quantity of 0 hides the price, then supplying a quantity would finish the record.
 
-## Values
-`read_fields` reads text such as `2.50`, `1e3` or `10/3`. Leave out a field that's blank. If your
-values aren't text, pass `complete` a Map of `Value(x)`, where x is an Int, a Decimal, a `Number` or
-a string. Give a date or a time as a count, such as of days or seconds.
-
-```stet
-import local/suffice { Relation, Schema, Value, Values }
-
-fn main() {
-  span = Schema([Relation.sum("end", ["start", "seconds"])])
-  start = Moment.from_seconds(1_800_000_000)
-  supplied: Values = Map.of_pairs([("start", Value(start.seconds())), ("seconds", Value(5400))])
-  if suffice.complete(span, supplied).record().number("end")?.to_int() is some(end) {
-    Console.print("{Moment.from_seconds(end)}")
-  }
-}
-```
-A `Number` is an exact fraction of any size, so 10 for 3 items is a price of 10/3, and 3.33
-disagrees with it. Its `to_int()` and `to_decimal<Usd>()` return none rather than lose anything. To
-round, call `round(2, :half_even)` first.
-
-## What `complete` gives
-| Outcome | Has |
-|-|-|
-| `:complete(record)` | `values`, `number(field)`, `text(field)`, the `derivations` in order, the `defaulted` fields in the order of their defaults, and `sources(fields)`, which lists the supplied fields that those rest on |
-| `:incomplete(rest)` | The `known` part of the record, the `undetermined` fields, the `obstacles` (each with a `cause` that prints as `division_by_zero`, `many_to_one` or `rounding`), the `additions`, each with an `example` value that would finish the record, and the fields that the search left `undecided` |
-
-| `Refusal` | When |
-|-|-|
-| `:disagreement` | A field is reached twice with different values. It has both, each with its `sources`. |
-| `:no_row` | A lookup doesn't have a field's value. It has the value and its `sources`. |
-| `:no_fit` | No allowed value of a factor would give a rounded product's total. It has the factor, the `total`, and the `sources` of the total and the other factors. |
-| `:not_allowed` | A field doesn't allow its value. It has the value, its `sources`, and the `breach`, which is the minimum, else the maximum, else the step. |
-| `:unknown_field`, `:wrong_kind` | A supplied field isn't in the schema, or has text for a number or the reverse. |
-| `:supplied_twice`, `:unreadable_number` | From `read_fields`, which takes up to 5,000 digits unless you set `max_digits`. |
+That's all that an ordinary form needs. The rest of this page has the fine points of the search, the
+timings for large forms, and the full list of what's proved.
 
 ## The work limit
 Finding additions can take far longer than deriving, so that search has a limit for the whole call.
 
-| `complete(rules, supplied, work_limit: …)` | The search |
+| `complete(rules, supplied, work_limit: …)` | What happens |
 |-|-|
-| Left out | Gets `default_work_limit`, which is 1,000,000,000 units of work. It ends within 3 seconds in an optimized build, and usually within one. `stet run` and `--dev` take about four times as long. |
-| `:at_most(units)` | Gets that many units. One takes roughly a nanosecond, or less. |
-| `:at_most(0)` | Is skipped. Use this if you only want to derive fields, or to know whether they agree. |
-| `:unlimited` | Goes on to its end. Nothing is then undecided, unless rounding, allowed values or defaults keep it from telling. |
+| Left out | The search gets `default_work_limit`, which is 1,000,000,000 units of work. It ends within 3 seconds in an optimized build, and usually within one. `stet run` and `--dev` take about four times as long. |
+| `:at_most(units)` | It gets that many units. One takes roughly a nanosecond, or less. |
+| `:at_most(0)` | It's skipped. Use this if you only want to derive fields, or to know whether they agree. |
+| `:unlimited` | It goes on to its end. Nothing is then undecided, unless rounding, allowed values or defaults keep it from telling. |
 
 Reaching the limit is no refusal. You get the additions that were found, and `undecided` lists the
 fields that weren't settled, in the order of `undetermined`, and then any that rest on a default. No
@@ -244,15 +301,39 @@ Take a loan whose periods are each `interest = balance * rate`, `owed = balance 
 **Deriving is exact and has no limit, so it can be slow.** It takes a few microseconds for each
 relation while the numbers are short, but each product can make them longer. Just 60 periods take
 24 s with a rate of `1e-4999`, which `read_fields` accepts by default. For outside input, set a low
-`max_digits`: with a rate of `1e-20`, 60 periods take 0.01 s, and 360 take 1 s. If that isn't enough
-for your schema, limit the call's CPU time too. A call that's stopped returns nothing, so leave room
-for the search:
+`max_digits`: with a rate of `1e-20`, 60 periods take 0.01 s, and 360 take 1 s.
+
+That isn't enough for a very long chain. Ten years of daily interest at a rate of `499/3650000` take
+over a minute, unless the interest is rounded. For such a schema, limit the call's CPU time too. A call
+that's stopped returns nothing, so leave room for the search:
 
 ```stet
-supplied = suffice.read_fields(loan, pairs, max_digits: 20)
-limits = tasks.Limits { cpu: :total(5s) }
-outcome = tasks.isolated(limits: limits, () => suffice.complete(loan, supplied))
-  catch tasks.StopReport(_) { fail TooCostly {} }
+import local/suffice { Relation, Schema }
+import tasks
+
+fn main() {
+  var relations = List<Relation>()
+  for day in 0..30 * 365 {
+    relations.push(Relation.product("interest{day}", ["balance{day}", "rate"]))
+    relations.push(Relation.sum("owed{day}", ["balance{day}", "interest{day}"]))
+    relations.push(Relation.sum("owed{day}", ["balance{day + 1}", "payment"]))
+  }
+
+  loan = Schema(relations)
+  pairs: List<(Str, Str)> = [("balance0", "200000"), ("payment", "40"), ("rate", "499/3650000")]
+  supplied = suffice.read_fields(loan, pairs, max_digits: 20)
+  limits = tasks.Limits { cpu: :total(5s) }
+  outcome = tasks.isolated(limits: limits, () => suffice.complete(loan, supplied))
+    catch tasks.StopReport(_) {
+      Console.print("that takes too long")
+      return
+    }
+
+  Console.print("{outcome.record().values.size} fields are known")
+}
+```
+```
+that takes too long
 ```
 
 Taking defaults is part of deriving, and takes a few microseconds for each. All that follows from a
@@ -291,7 +372,7 @@ is multiplied by itself many times. These loans start at 200000:
 | 360 periods at 0.005 with interest rounded to cents, down to 1.04, with no payment | 6 undecided | 2.5 s |
 | 360 payments of 1199.10 with interest rounded to cents, down to 1.04, with no rate | 6 undecided | 1.2 s |
 
-## What's proved
+## The proofs and tests in full
 The proofs cover calls that return or refuse. That no call panics or runs forever is only tested.
 The main claims are at the top of `complete` in suffice.stet, and in the lemma below it. meaning.stet,
 rounding.stet and allowed.stet say what the declarations mean.
@@ -331,9 +412,6 @@ Refusals, in which defaults have no part:
 - A refusal's `sources` are just the supplied fields behind the values that it's about.
 - A disagreement's two answers differ. The fields named for each are enough, with the relations and
   the allowed values, to leave no other answer. The same goes for the value in a `:no_row`.
-
-So **an incomplete record may be one that can never be finished.** A price of 0 with a subtotal of 5
-isn't refused while the quantity is missing.
 
 The search:
 - The work limit changes nothing but the additions and the undecided fields.
@@ -396,3 +474,4 @@ These are only tested too:
   defaults lead to one costly step again and again.
 - That passing over defaults that lead to each other, and listing the sources of many lines, stay
   quick. timed/large_forms.stet tries those.
+- That each program on this page prints what's shown below it. test/readme.sh runs them.
