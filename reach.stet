@@ -44,7 +44,8 @@ internal fn follow<E>(
 //
 // This doesn't use `follow`, for speed, since it's asked about every missing field. It stops as
 // soon as it meets a hopeful field, and has no agenda to build or to set back. It also pays for
-// each step before it takes it.
+// each step before it takes it. Unlike override.stet, it doesn't look for a zero divisor. That's
+// safe, since a field that it admits is then tried with real values.
 internal type Sieve { lacking: List<Int>, internal readonly hopeful: Set<Text> }
 
 internal fn Sieve.new(schema: Schema, known: Values) -> Sieve {
