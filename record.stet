@@ -126,6 +126,8 @@ internal fn derive(schema: Schema, supplied: Values) -> Record {
   var agenda = Agenda(schema, supplied)
   while agenda.next(schema) is some(step) {
     invariant agenda.follows(schema)
+
+    // This keeps the order of the values that `sources` relies on.
     invariant values.keys() == supplied.keys() + fields_of(derivations)
     invariant every name: Text {
       agenda.is_unknown(name) == (schema.fields.has(name) and not values.has(name))
