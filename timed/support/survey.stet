@@ -13,5 +13,5 @@ pub fn Survey.time(edit self, name: Str, form: Form) {
 }
 
 pub fn Survey.check_none_slow(self) {
-  check(@slow.is_empty(), "these took longer than {promised_time}: {@slow}")
+  check(@slow.is_empty(), "these took longer than {promised_time}: {@slow.join("; ")}")
 }
