@@ -42,7 +42,7 @@ demo/main.stet is a larger example. Build it with `stet build demo/main.stet -o 
 `tmp/hire start=9 end=11.5 station=park total=25.5`.
 
 ## What's proved, and what's only tested
-These things are **proved** of every call that returns or refuses:
+These things are **proved** of every call of `complete` that returns or refuses:
 - A supplied value comes back unchanged, and a record is called complete exactly when it has every
   field.
 - Nothing is guessed. Each other value is a default that you declared, or follows exactly from a
